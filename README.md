@@ -1,0 +1,2 @@
+# threadprio
+Keeps a changing Linux program's threads at their intended priorities.

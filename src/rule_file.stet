@@ -1,0 +1,130 @@
+// Reads a rules file, whose lines look like these:
+//
+//     role loader     command=*--loader*
+//     protect render  name=Render*                      -> nice -5
+//     rule busy       name="IO *" role=loader cpu>=50   -> batch 10
+import ./priority
+import ./rules { Condition, Percent, Role, Rule, Rules }
+
+// Linux cuts a thread's name to this length.
+const max_name_bytes = 15
+
+pub table Problem  | message: Str {
+  open_quote       | "a quote isn't closed"
+  unknown_line     | "expected `rule`, `protect` or `role`, and then a name"
+  bad_name         | "a name is made of letters, digits, - and _"
+  repeated_name    | "that name is already taken"
+  bad_role         | "expected `role NAME command=PATTERN`"
+  unknown_role     | "that role isn't `main` or `child`, and isn't declared above"
+  bad_condition    | "expected name=PATTERN, role=ROLE, cpu>=PERCENT or cpu<PERCENT"
+  bad_percent      | "a percentage is a whole number from 0 to 100"
+  long_pattern     | "no thread can match, since Linux keeps only the first 15 bytes of a name"
+  missing_priority | "expected `->` and a priority"
+  bad_priority     | "expected idle, nice or batch from -20 to 19, or rr or fifo from 1 to 99"
+}
+
+pub data InvalidLine { line_number: Int, problem: Problem }
+
+pub fn parse(text: Str) -> Rules {
+  var parsed = Rules {}
+  for index, line in text.lines() {
+    add_line(edit parsed, line) catch problem {
+      fail InvalidLine { line_number: index + 1, problem }
+    }
+  }
+
+  parsed
+}
+
+fn add_line(edit parsed: Rules, line: Str) {
+  words = split_words(line)
+  if words.is_empty() { return }
+  [keyword, name, ..] = words else fail Problem.unknown_line
+  if keyword is not ("rule" | "protect" | "role") { fail Problem.unknown_line }
+  if not is_name(name) { fail Problem.bad_name }
+
+  if keyword == "role" {
+    if parsed.has_role(name) { fail Problem.repeated_name }
+    [_, _, condition] = words else fail Problem.bad_role
+    command = condition.strip_prefix("command=") else fail Problem.bad_role
+    parsed.roles.push(Role { name, command })
+  } else {
+    if parsed.in_order.any(rule => rule.name == name) { fail Problem.repeated_name }
+    rule = parse_rule(parsed, name, keyword == "protect", words[2..])
+    parsed.in_order.push(rule)
+  }
+}
+
+fn is_name(word: Str) -> Bool {
+  not word.is_empty() and word.bytes.all(c => c.is_letter() or c.is_digit() or c is '-' | '_')
+}
+
+fn parse_rule(above: Rules, name: Str, is_protected: Bool, words: [Text]) -> Rule {
+  arrow = words.find_where(word => word == "->")
+  conditions = words[..arrow else words.size].map(word => parse_condition(above, word))
+  var rule = Rule { name, is_protected, conditions, priority: none }
+  if arrow is some(at) {
+    rule.priority = some(priority.parse(words[at + 1..]) else fail Problem.bad_priority)
+  } else if not is_protected {
+    fail Problem.missing_priority
+  }
+
+  rule
+}
+
+// A condition that's misspelled or too long is refused, because a protected rule that silently
+// matched nothing would protect nothing.
+fn parse_condition(above: Rules, word: Str) -> Condition {
+  if word.strip_prefix("name=") is some(pattern) {
+    if shortest_match(pattern) > max_name_bytes { fail Problem.long_pattern }
+    :name(pattern)
+  } else if word.strip_prefix("role=") is some(role) {
+    if not above.has_role(role) { fail Problem.unknown_role }
+    :role(role)
+  } else if word.strip_prefix("cpu>=") is some(digits) {
+    :cpu_at_least(parse_percent(digits))
+  } else if word.strip_prefix("cpu<") is some(digits) {
+    :cpu_below(parse_percent(digits))
+  } else {
+    fail Problem.bad_condition
+  }
+}
+
+fn parse_percent(digits: Str) -> Percent {
+  number = digits.trim_suffix("%").parse_digits(10) else fail Problem.bad_percent
+  Percent.of(number) else fail Problem.bad_percent
+}
+
+// The number of bytes in the shortest name that a pattern matches.
+fn shortest_match(pattern: Str) -> Int {
+  var size = 0, is_escaped = false
+  for byte in pattern.bytes {
+    if is_escaped or byte is not ('*' | '\\') { size += 1 }
+    is_escaped = byte == '\\' and not is_escaped
+  }
+
+  size
+}
+
+// Splits a line at the spaces that aren't between double quotes. A # at the start of a word begins
+// a comment.
+fn split_words(line: Str) -> List<Text> {
+  var words = List<Text>(), word = "", is_quoted = false
+  for char in line.chars {
+    if char == '"' {
+      is_quoted = not is_quoted
+    } else if is_quoted {
+      word.push_char(char)
+    } else if char.is_space() {
+      if not word.is_empty() { words.push(replace(edit word, "")) }
+    } else if char == '#' and word.is_empty() {
+      break
+    } else {
+      word.push_char(char)
+    }
+  }
+
+  if is_quoted { fail Problem.open_quote }
+  if not word.is_empty() { words.push(word) }
+  words
+}

@@ -1,0 +1,22 @@
+#!/bin/sh
+# Tests the built program's messages and exit codes.
+set -eu
+
+# Runs the program, and checks its exit code and that it prints some text.
+expect() {
+  expected_code=$1 text=$2
+  shift 2
+  code=0
+  "$PROGRAM" "$@" > out 2>&1 || code=$?
+  if [ "$code" != "$expected_code" ] || ! grep -qF -- "$text" out; then
+    echo "$*: expected exit code $expected_code and '$text', but got $code: $(cat out)"
+    exit 1
+  fi
+}
+
+printf 'protect render name=Render*\nrule rest -> nice 5\n' > good
+printf '\nrule rest -> nice 25\n' > bad
+expect 0 '2 rules, 1 protected' check good
+expect 2 'threadprio: bad:2: expected idle, nice' check bad
+expect 2 'no such file or folder' check missing
+expect 0 usage --help
