@@ -1,4 +1,5 @@
-// The operator's rules, in the order in which they were written.
+// The operator's rules, and which of them apply to a thread.
+import glob
 import ./priority { Priority }
 
 pub type Percent = Int where 0 <= it <= 100
@@ -19,4 +20,70 @@ pub const child_role = "child"
 
 pub fn Rules.has_role(self, name: Str) -> Bool {
   name == main_role or name == child_role or @roles.any(role => role.name == name)
+}
+
+// A process has every role that fits it, so declaring a new role never takes a protection away.
+pub fn Rules.roles_of(self, command: [u8], is_main: Bool) -> List<Text> {
+  var names: List<Text> = [if is_main { main_role } else { child_role }]
+  for role in @roles {
+    if glob.matches_wildcard(role.command, command) { names.push(role.name) }
+  }
+
+  names
+}
+
+// What the rules can ask about a thread. `cpu` is none until it has been measured.
+pub data Traits { name: List<u8>, roles: List<Text>, cpu: Percent? }
+
+// Whether the rule matches, or still might once the thread's activity has been measured.
+fn Rule.could_match(self, traits: Traits) -> Bool {
+  @conditions.all(condition => match condition {
+    :name(pattern) => glob.matches_wildcard(pattern, traits.name)
+    :role(role) => traits.roles.has(role)
+    :cpu_at_least(limit) => traits.cpu is not some(cpu) or cpu >= limit
+    :cpu_below(limit) => traits.cpu is not some(cpu) or cpu < limit
+  })
+}
+
+pub fn Rule.awaits_measurement(self, traits: Traits) -> Bool {
+  traits.cpu is none and @conditions.any(condition => condition is :cpu_at_least(_) | :cpu_below(_))
+}
+
+pub fn Rules.protects(self, traits: Traits) -> Bool {
+  claim result == is_protected(self, traits)
+
+  @in_order.any(rule => rule.is_protected and rule.could_match(traits))
+}
+
+pub spec fn is_protected(rules: Rules, traits: Traits) -> Bool {
+  any rule in rules.in_order {
+    rule.is_protected and every condition in rule.conditions { not rules_out(condition, traits) }
+  }
+}
+
+// Activity that hasn't been measured rules nothing out.
+spec fn rules_out(condition: Condition, traits: Traits) -> Bool {
+  match condition {
+    :name(pattern) => not glob.matches_wildcard(pattern, traits.name)
+    :role(role) => not traits.roles.has(role)
+    :cpu_at_least(limit) => traits.cpu is some(cpu) and cpu < limit
+    :cpu_below(limit) => traits.cpu is some(cpu) and cpu >= limit
+  }
+}
+
+// The rule that gives a thread its priority: the first protected one that has a priority, and
+// otherwise the first ordinary one.
+pub fn Rules.winner(self, traits: Traits) -> Rule? {
+  candidates = @in_order.filter(rule => rule.priority is not none and rule.could_match(traits))
+  candidates.first_where(rule => rule.is_protected) else candidates.first()
+}
+
+// The matching rules that ask for another priority than the winner does. A rule with no conditions
+// is a default, which is meant to be overruled.
+pub fn Rules.overruled(self, traits: Traits, winner: Rule) -> List<Rule> {
+  @in_order.filter(rule => {
+    disagrees = rule.priority is not none and rule.priority != winner.priority
+    is_match = rule.could_match(traits) and not rule.awaits_measurement(traits)
+    disagrees and is_match and not rule.conditions.is_empty()
+  })
 }
