@@ -1,0 +1,171 @@
+// Follows a process and its descendants through /proc. Any of them may end between two reads.
+import io
+import ./proc_files { Stat }
+import ./program { Pid, Process, Program, Thread, ThreadId }
+import ./rights { Credentials }
+
+pub type Procfs {
+  tool: Credentials,
+  is_in_user_namespace: Bool,
+  main: Pid,
+
+  // A process stays a member after its parent exits.
+  members: Map<Pid, Member>,
+
+  // A process that isn't a descendant never becomes one, so it needn't be read again.
+  outsiders: Set<Int>,
+}
+
+data Member { started: Size, tids: List<Pid> = [] }
+
+pub table Unwatchable | message: Str {
+  no_such_process     | "there's no such process"
+  other_namespace     | "/proc belongs to another PID namespace, so its numbers mean other threads"
+}
+
+pub fn Procfs.open(main: Pid, own_pid: Int) -> Procfs {
+  own_stat = read_parsed("/proc/self/stat", proc_files.parse_stat)
+  if own_stat?.id != own_pid { fail Unwatchable.other_namespace }
+  tool =
+    read_parsed("/proc/self/status", proc_files.parse_status) else fail Unwatchable.other_namespace
+  uid_map = read_if_present("/proc/self/uid_map")
+
+  // A thread's number can be opened in /proc too, but only a process's is listed.
+  if main == own_pid or not list_ids("/proc").has(main) { fail Unwatchable.no_such_process }
+  stat = running_process(main) else fail Unwatchable.no_such_process
+  Procfs {
+    tool,
+    is_in_user_namespace: uid_map is some(map) and not proc_files.maps_every_user(map),
+    main,
+    members: Map.of_pairs([(main, Member { started: stat.started })]),
+    outsiders: Set.of([own_pid]),
+  }
+}
+
+pub Procfs is Program {
+  fn sample(edit self) -> Program.sample {
+    :ok(@read_members() catch e { return :failed(e) })
+  }
+
+  fn read_thread(self, id: ThreadId) -> Program.read_thread {
+    thread = running_thread(id.pid, id.tid) catch e { return :failed(e) }
+    if thread is some(found) and found.id == id { :ok(found) } else { :gone }
+  }
+}
+
+fn Procfs.read_members(edit self) -> List<Process> {
+  for pid in @members.keys() {
+    if visible_process(pid)?.started != @members.get(pid)?.started { _ = @members.swap_remove(pid) }
+  }
+
+  @admit_descendants()
+  var processes = List<Process>()
+  for pid in @members.keys().sorted() {
+    edit member = @members.get(pid) else panic("its key was just listed")
+    threads = running_threads(pid, member.tids)
+    member.tids = threads.map(thread => thread.id.tid)
+    processes.push(@describe(pid, threads))
+  }
+
+  processes
+}
+
+fn Procfs.admit_descendants(edit self) {
+  listed = Set.of(list_ids("/proc"))
+  @outsiders.retain(id => Pid.of(id) is some(pid) and listed.has(pid))
+
+  var strangers = List<(Pid, Stat)>()
+  for pid in listed {
+    if @members.has(pid) or @outsiders.has(pid) { continue }
+    if visible_process(pid) is some(stat) { strangers.push((pid, stat)) }
+  }
+
+  // Parents come first. A child that's placed before its parent is admitted by the next sample.
+  strangers.sort_by(((pid, stat)) => (stat.started, pid))
+  for (pid, stat) in strangers {
+    if Pid.of(stat.parent) is some(parent) and @members.has(parent) {
+      @members[pid] = Member { started: stat.started }
+    } else if stat.parent == 0 or @outsiders.has(stat.parent) {
+      @outsiders.add(pid)
+    }
+  }
+}
+
+// The details come from a running thread's files, since the first thread's are emptied if it exits
+// before the others.
+fn Procfs.describe(self, pid: Pid, take threads: List<Thread>) -> Process {
+  is_main = pid == @main
+  for thread in threads {
+    folder: Path = "/proc/{pid}/task/{thread.id.tid}"
+    command = read_if_present("{folder}/cmdline") else continue
+    target = read_parsed("{folder}/status", proc_files.parse_status) else continue
+    limits = read_parsed("{folder}/limits", proc_files.parse_limits) else continue
+    return Process {
+      is_main,
+      command: proc_files.parse_command(command),
+      rights: rights.of(@tool, @is_in_user_namespace, target, limits),
+      threads,
+    }
+  }
+
+  // Each of the listed threads has ended since, though it may have started others.
+  Process { is_main, command: [], rights: :not_owner, threads: [] }
+}
+
+// A listing can skip a thread when another exits meanwhile, so the known ones are read regardless.
+fn running_threads(pid: Pid, known: [Pid]) -> List<Thread> {
+  var tids = list_ids("/proc/{pid}/task") + known
+  tids.sort()
+  tids.dedup()
+  tids.filter_map(tid => running_thread(pid, tid))
+}
+
+fn running_thread(pid: Pid, tid: Pid) -> Thread? {
+  stat = try read_parsed("/proc/{pid}/task/{tid}/stat", proc_files.parse_stat)
+  if stat.has_exited { return none }
+  Thread {
+    id: ThreadId { pid, tid, started: stat.started },
+    name: stat.name,
+    scheduling: stat.scheduling,
+    cpu_time: stat.cpu_time,
+  }
+}
+
+// A process whose first thread has exited looks like a zombie, but still runs if it has others.
+fn running_process(pid: Pid) -> Stat? {
+  stat = try read_parsed("/proc/{pid}/stat", proc_files.parse_stat)
+  if stat.has_exited and stat.thread_count <= 1 { none } else { stat }
+}
+
+// Where /proc is mounted with hidepid, other users' processes can't be read.
+fn visible_process(pid: Pid) -> Stat? {
+  running_process(pid) catch io.Error { reason: :denied, .. } { none }
+}
+
+fn list_ids(folder: Path) -> List<Pid> {
+  names = io.list_names(folder) catch e {
+    if has_ended(e, folder) { [] } else { fail e }
+  }
+
+  names.filter_map(name => Pid.of(try name.parse_digits(10)))
+}
+
+fn read_parsed<T: Owned>(path: Path, parse: fn([u8]) -> T?) -> T? {
+  bytes = try read_if_present(path)
+
+  // Some files are empty while their thread is exiting.
+  if bytes.is_empty() { return none }
+  parse(bytes) else fail io.error(path, :invalid)
+}
+
+fn read_if_present(path: Path) -> List<u8>? {
+  io.read(path) catch e {
+    if has_ended(e, path) { none } else { fail e }
+  }
+}
+
+// If a thread ends after its file was opened, the read fails with ESRCH, which has no reason of its
+// own.
+fn has_ended(error: io.Error, path: Path) -> Bool {
+  error.reason == :missing or (error.reason == :other and not io.exists(path))
+}

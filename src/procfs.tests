@@ -1,0 +1,103 @@
+import system { FakeDisk }
+import ./samples { StatFile, limits_file, status_file }
+
+with Fs, Disk, FileInfo, FileControl = FakeDisk.new()
+
+const own_pid = 550
+
+fn add_thread(pid: Int, stat: StatFile) {
+  folder = "/proc/{pid}/task/{stat.id}"
+  Fs.files["{folder}/stat"] = stat.bytes()
+  Fs.files["{folder}/cmdline"] = concat(["hmd\0{stat.id}\0"])
+  Fs.files["{folder}/status"] = concat([status_file(1000)])
+  Fs.files["{folder}/limits"] = concat([limits_file("25", "0")])
+}
+
+fn add_process(stat: StatFile) {
+  Fs.files["/proc/{stat.id}/stat"] = stat.bytes()
+  add_thread(stat.id, stat)
+}
+
+fn remove_process(pid: Int) {
+  Fs.files.retain((path, _) => not path.starts_with("/proc/{pid}/"))
+}
+
+// Process 500 is the one that's watched, and the tool is its child.
+fn open_machine(capabilities: Str = "0") -> Procfs {
+  tool = StatFile { id: own_pid, parent: 500 }
+  Fs.files["/proc/self/stat"] = tool.bytes()
+  Fs.files["/proc/self/status"] = concat([status_file(1000, capabilities)])
+  add_process(tool)
+  add_process(StatFile { id: 400, parent: 0 })
+  add_process(StatFile { id: 500, parent: 400 })
+  Procfs.open(500, own_pid)
+}
+
+fn sampled_tids(edit procfs: Procfs) -> List<Int> {
+  procfs.read_members().flat_map(process => process.threads.map(thread => Int(thread.id.tid)))
+}
+
+test "descendants are followed, and neither strangers nor the tool itself" {
+  var procfs = open_machine()
+  add_thread(500, StatFile { id: 501 })
+  add_process(StatFile { id: 600, parent: 400 })
+  expect sampled_tids(edit procfs) == [500, 501]
+
+  add_process(StatFile { id: 700, parent: 500, started: 5000 })
+  add_process(StatFile { id: 300, parent: 700, started: 5001 })
+  expect sampled_tids(edit procfs) == [300, 500, 501, 700]
+}
+
+test "an orphan is still followed, until the last process ends" {
+  var procfs = open_machine()
+  add_process(StatFile { id: 700, parent: 500 })
+  expect sampled_tids(edit procfs) == [500, 700]
+
+  remove_process(500)
+  add_process(StatFile { id: 700, parent: 400 })
+  expect sampled_tids(edit procfs) == [700]
+
+  add_process(StatFile { id: 700, parent: 400, state: "Z" })
+  expect procfs.read_members().is_empty()
+}
+
+test "a number that's reused doesn't bring a stranger in" {
+  var procfs = open_machine()
+  id = procfs.read_members()[0].threads[0].id
+  add_process(StatFile { id: 500, parent: 400, started: 9000 })
+  add_process(StatFile { id: 501, parent: 500, started: 9001 })
+  with Program = edit procfs { expect Program.read_thread(id) is :gone }
+  expect procfs.read_members().is_empty()
+}
+
+test "a process whose first thread has exited is described by another" {
+  var procfs = open_machine()
+  add_process(StatFile { id: 500, parent: 400, state: "Z", thread_count: 2 })
+  add_thread(500, StatFile { id: 501 })
+  [process] = procfs.read_members() else panic("expected one process")
+  expect process.is_main and process.command == "hmd 501" and process.threads.size == 1
+  expect process.rights == :limited(rights.Limits { nice: 25 })
+}
+
+test "CAP_SYS_NICE only counts outside a user namespace" {
+  var outside = open_machine("800000")
+  expect outside.read_members()[0].rights == :unlimited
+
+  Fs.files["/proc/self/uid_map"] = concat(["0 1000 1\n"])
+  var inside = open_machine("800000")
+  expect inside.read_members()[0].rights is :limited(_)
+}
+
+test "what can't be watched is refused" {
+  _ = open_machine()
+  expect Procfs.open(499, own_pid) fails Unwatchable.no_such_process
+
+  Fs.files["/proc/self/stat"] = StatFile { id: own_pid + 1 }.bytes()
+  expect Procfs.open(500, own_pid) fails Unwatchable.other_namespace
+}
+
+test "a file that makes no sense isn't taken for a thread that has ended" {
+  var procfs = open_machine()
+  Fs.files["/proc/500/task/500/stat"] = concat(["500 (a) S"])
+  expect procfs.read_members() fails io.Error { reason: :invalid, .. }
+}
