@@ -1,0 +1,20 @@
+// Threads for the tests to look at.
+import ./priority { Priority }
+import ./program { Thread, ThreadId }
+import ./rights { Limits, Rights, Scheduling }
+import ./track { Sighting }
+
+pub const ordinary_user: Rights = :limited(Limits {})
+
+pub fn thread(tid: Int, name: Str, priority: Priority = :nice(0)) -> Thread {
+  Thread {
+    id: ThreadId { pid: 100, tid, started: 0 },
+    name: copy name.bytes,
+    scheduling: Scheduling { priority: :idle, nice: 0 }.moved_to(priority),
+    cpu_time: 0s,
+  }
+}
+
+pub fn sighting(name: Str, priority: Priority = :nice(0), rights: Rights = :unlimited) -> Sighting {
+  Sighting { thread: thread(101, name, priority), roles: ["main"], rights, at: Clock.monotonic() }
+}

@@ -1,0 +1,71 @@
+// What the tool remembers about one thread from sample to sample.
+import ./program { Thread }
+import ./rights { Rights }
+import ./rules { Percent, Traits }
+
+// One sample of one thread, with what's known about its process.
+pub data Sighting { thread: Thread, roles: List<Text>, rights: Rights, at: MonotonicTime }
+
+pub type Track {
+  pub readonly latest: Sighting,
+
+  // How many samples in a row have shown the latest name and roles.
+  pub readonly steady_samples: Int = 1,
+
+  // The earlier readings of its CPU time, oldest first, and the activity that they show.
+  readings: Deque<Reading> = Deque(),
+  cpu: Percent? = none,
+}
+
+data Reading { at: MonotonicTime, cpu_time: Duration }
+
+pub fn Track.new(take first: Sighting) -> Track {
+  claim result.steady_samples == 1 and result.latest == old first
+
+  Track { latest: first }
+}
+
+pub fn Track.traits(self) -> Traits {
+  claim result.name == @latest.thread.name and result.roles == @latest.roles
+
+  Traits { name: @latest.thread.name, roles: @latest.roles, cpu: @cpu }
+}
+
+pub fn Track.observe(edit self, sighting: Sighting, window: Duration) {
+  require window > 0s
+  claim @latest == sighting
+  claim @steady_samples <= max(old @steady_samples + 1, 1)
+  claim if sighting.thread.name != old @latest.thread.name { @steady_samples == 1 }
+
+  if sighting.thread.name == @latest.thread.name and sighting.roles == @latest.roles {
+    @steady_samples += 1
+    @readings.push_back(Reading { at: @latest.at, cpu_time: @latest.thread.cpu_time })
+  } else {
+    // What it did under another name says nothing about its new job.
+    @steady_samples = 1
+    @readings.clear()
+  }
+
+  @cpu =
+    measure(edit @readings, Reading { at: sighting.at, cpu_time: sighting.thread.cpu_time }, window)
+  @latest = sighting
+}
+
+// Returns the share of one core that the thread has used since the latest reading that's at least
+// `window` old, and drops the readings before that one.
+fn measure(edit readings: Deque<Reading>, now: Reading, window: Duration) -> Percent? {
+  require window > 0s
+
+  // The count restarts if another thread calls exec, and so takes over this one's number.
+  if readings.last() is some(last) and now.cpu_time < last.cpu_time { readings.clear() }
+  while readings.get(1) is some(next) and now.at - next.at >= window { _ = readings.pop_front() }
+
+  oldest = try readings.first()
+  elapsed = now.at - oldest.at
+  if elapsed < window { return none }
+
+  // CPU time moves in ticks, so a thread that never rests can seem to use a little more than a
+  // core.
+  used = now.cpu_time - oldest.cpu_time
+  if used >= elapsed { 100 } else { used * 100 / elapsed }
+}

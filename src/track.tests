@@ -1,0 +1,43 @@
+import tasks
+import ./sightings { sighting }
+
+test "a new name or new roles start the count again" {
+  var track = Track.new(sighting("loader"))
+  track.observe(sighting("loader"), 1s)
+  track.observe(sighting("loader", :nice(5)), 1s)
+  expect track.steady_samples == 3
+
+  track.observe(sighting("Render"), 1s)
+  track.observe(sighting("loader"), 1s)
+  expect track.steady_samples == 1
+
+  track.observe(Sighting { ..sighting("loader"), roles: ["main", "gpu"] }, 1s)
+  expect track.steady_samples == 1
+}
+
+// Lets half a second pass, in which the thread runs for the given time.
+fn run_for(edit track: Track, used: Duration, name: Str = "a") -> Percent? {
+  _ = tasks.sleep(500ms)
+  var next = sighting(name)
+  next.thread.cpu_time = track.latest.thread.cpu_time + used
+  track.observe(next, 1s)
+  track.traits().cpu
+}
+
+test "activity is measured over the latest window" {
+  var track = Track.new(sighting("a"))
+  expect run_for(edit track, 500ms) is none
+  expect run_for(edit track, 100ms) == 60
+  expect run_for(edit track, 0ms) == 10
+  expect run_for(edit track, 510ms) == 51
+  expect run_for(edit track, 510ms) == 100
+  expect track.readings.size == 2
+}
+
+test "measuring starts again after a new name, or if the CPU time goes back" {
+  var track = Track.new(sighting("a"))
+  expect run_for(edit track, 500ms) is none and run_for(edit track, 500ms) == 100
+  expect run_for(edit track, 500ms, "b") is none and run_for(edit track, 0ms, "b") is none
+  expect run_for(edit track, 0ms, "b") == 0
+  expect run_for(edit track, -1s, "b") is none
+}
