@@ -1,4 +1,5 @@
 // What the tool remembers about one thread from sample to sample.
+import ./priority { Priority }
 import ./program { Thread }
 import ./rights { Rights }
 import ./rules { Percent, Traits }
@@ -24,6 +25,8 @@ pub fn Track.new(take first: Sighting) -> Track {
 
   Track { latest: first }
 }
+
+pub fn Track.priority(self) -> Priority { @latest.thread.scheduling.priority }
 
 pub fn Track.traits(self) -> Traits {
   claim result.name == @latest.thread.name and result.roles == @latest.roles

@@ -1,0 +1,75 @@
+// Decides what to do about one thread. Nothing here touches the system.
+import ./priority { Priority, is_demotion, standing }
+import ./rules { Rules, is_protected }
+import ./track { Track }
+
+pub type SettleSamples = Int where it >= 2, "has to be at least 2"
+pub type SeveralSamples = Int where it >= 3, "has to be at least 3"
+
+// How many samples in a row have to show the same name before a thread is changed.
+pub data Patience { settle: SettleSamples = 2, irreversible: SeveralSamples = 5 }
+
+// The priority that a thread should have, and the rule that says so.
+pub data Goal { priority: Priority, rule: Text }
+
+pub type Plan =
+  | settling   // Its name is too new to judge it by.
+  | measuring  // A rule depends on its activity, which isn't known yet.
+  | no_rule
+  | correct(Goal)
+  | change(Goal)
+  | hold(Goal, Obstacle)
+
+// Why a thread isn't moved to its goal.
+pub type Obstacle =
+  | protected
+  | irreversible  // only until its name has been steady for longer
+  | needs_restart
+  | not_owner
+  | unmanaged
+
+pub fn decide(rules: Rules, patience: Patience, track: Track) -> Plan {
+  claim if result is :change(goal) { may_change(rules, patience, track, goal.priority) }
+
+  if track.steady_samples < patience.settle { return :settling }
+  traits = track.traits()
+  winner = rules.winner(traits) else return :no_rule
+  if winner.awaits_measurement(traits) { return :measuring }
+  goal = Goal { priority: winner.priority else panic("a winner has a priority"), rule: winner.name }
+
+  if goal.priority == track.priority() { return :correct(goal) }
+  match obstacle(rules, patience, track, goal.priority) {
+    none => :change(goal)
+
+    // The protection may be one that depends on activity, and so not apply after all.
+    some(:protected) if traits.cpu is none => :measuring
+    some(reason) => :hold(goal, reason)
+  }
+}
+
+fn obstacle(rules: Rules, patience: Patience, track: Track, to: Priority) -> Obstacle? {
+  from = track.latest.thread.scheduling
+  rights = track.latest.rights
+  if from.priority == :unmanaged { return :unmanaged }
+  if rules.protects(track.traits()) and is_demotion(from.priority, to) { return :protected }
+  if rights == :not_owner { return :not_owner }
+  if not rights.allow(from, to) { return :needs_restart }
+  if not rights.can_undo(from, to) and track.steady_samples < patience.irreversible {
+    return :irreversible
+  }
+
+  none
+}
+
+// All that has to be true of a thread before it's moved to a priority.
+pub spec fn may_change(rules: Rules, patience: Patience, track: Track, to: Priority) -> Bool {
+  from = track.latest.thread.scheduling
+  rights = track.latest.rights
+  is_worse = is_demotion(from.priority, to) or standing(to) < standing(from.priority)
+  is_reversible = rights.allow(from.moved_to(to), from.priority)
+
+  not (is_protected(rules, track.traits()) and is_worse)
+    and track.steady_samples >= patience.settle
+    and (is_reversible or track.steady_samples >= patience.irreversible)
+    and rights.allow(from, to)
+}
