@@ -28,6 +28,15 @@ pub type Obstacle =
   | not_owner
   | unmanaged
 
+pub fn Plan.goal(self) -> Goal? {
+  match self {
+    :settling | :measuring | :no_rule => none
+    :correct(goal) | :change(goal) | :hold(goal, _) => goal
+  }
+}
+
+pub fn Plan.is_out_of_order(self) -> Bool { self is :change(_) | :hold(_, _) }
+
 pub fn decide(rules: Rules, patience: Patience, track: Track) -> Plan {
   claim if result is :change(goal) { may_change(rules, patience, track, goal.priority) }
 
@@ -54,7 +63,7 @@ fn obstacle(rules: Rules, patience: Patience, track: Track, to: Priority) -> Obs
   if rules.protects(track.traits()) and is_demotion(from.priority, to) { return :protected }
   if rights == :not_owner { return :not_owner }
   if not rights.allow(from, to) { return :needs_restart }
-  if not rights.can_undo(from, to) and track.steady_samples < patience.irreversible {
+  if not track.can_undo(to) and track.steady_samples < patience.irreversible {
     return :irreversible
   }
 

@@ -28,6 +28,10 @@ pub fn Track.new(take first: Sighting) -> Track {
 
 pub fn Track.priority(self) -> Priority { @latest.thread.scheduling.priority }
 
+pub fn Track.can_undo(self, to: Priority) -> Bool {
+  @latest.rights.can_undo(@latest.thread.scheduling, to)
+}
+
 pub fn Track.traits(self) -> Traits {
   claim result.name == @latest.thread.name and result.roles == @latest.roles
 

@@ -20,3 +20,9 @@ expect 0 '2 rules, 1 protected' check good
 expect 2 'threadprio: bad:2: expected idle, nice' check bad
 expect 2 'no such file or folder' check missing
 expect 0 usage --help
+
+printf 'rule all -> idle\n' > idle
+expect 1 change plan idle $$ --interval 10ms --window 100ms
+expect 0 keep plan /dev/null $$ --interval 10ms --window 100ms
+expect 2 'no such process' plan good 2147483647
+expect 2 'at least 3' plan good $$ --settle-irreversible 2

@@ -1,0 +1,56 @@
+// Puts the tool's findings into words.
+import printf
+import unicode
+import ./planner { Goal, Obstacle, Patience, Plan }
+import ./rules { Rules }
+import ./track { Track }
+
+fn explain(obstacle: Obstacle) -> Str {
+  match obstacle {
+    :protected => "it's protected, so it isn't demoted"
+    :irreversible => "that can't be undone, so its name has to stay the same for longer"
+    :needs_restart => "it needs a restart, since the tool may not raise it that far"
+    :not_owner => "the tool may not change this process"
+    :unmanaged => "it has a policy that the tool doesn't manage, such as deadline"
+  }
+}
+
+// The program chooses its threads' names, so they could hold anything.
+fn safe_name(track: Track) -> Text {
+  printf.replace_control_chars(track.latest.thread.name.utf8_lossy())
+}
+
+// Lists threads with what the tool would do about each.
+pub fn plan_table(rules: Rules, patience: Patience, tracks: [Track]) -> Text {
+  var rows: List<List<Text>> = [
+    ["PID", "TID", "NAME", "ROLES", "CPU", "NOW", "WANTED", "RULE", "PLAN"],
+  ]
+  for track in tracks {
+    id = track.latest.thread.id
+    plan = planner.decide(rules, patience, track)
+    goal = plan.goal()
+    rows.push([
+      "{id.pid}",
+      "{id.tid}",
+      safe_name(track),
+      track.latest.roles.join(","),
+      track.traits().cpu.map(cpu => "{cpu}%") else "-",
+      "{track.priority()}",
+      goal.map(it => "{it.priority}") else "-",
+      goal.map(it => it.rule) else "-",
+      describe_plan(track, plan),
+    ])
+  }
+
+  unicode.format_table(rows, [])
+}
+
+fn describe_plan(track: Track, plan: Plan) -> Text {
+  match plan {
+    :settling => "wait for its name to settle"
+    :measuring => "wait for its activity to be measured"
+    :no_rule | :correct(_) => "keep"
+    :change(goal) => if track.can_undo(goal.priority) { "change" } else { "change (irreversible)" }
+    :hold(_, obstacle) => "hold: {explain(obstacle)}"
+  }
+}
