@@ -1,0 +1,67 @@
+// Makes a planned change, and checks it. This is the only code that changes a thread.
+import ./kernel { Kernel }
+import ./planner { Patience, may_change }
+import ./priority { Priority }
+import ./program { Program, Thread, ThreadId }
+import ./rules { Rules }
+import ./track { Track }
+
+pub type Attempt =
+  | verified
+  | overwritten(found: Priority)  // The call worked, but the thread was then at another priority.
+  | refused(reason: Text)
+  | renamed   // It wasn't tried, since the thread has had a new name since the sample.
+  | outdated  // It wasn't tried, since the thread has had a new priority since the sample.
+  | gone
+
+pub fn attempt(rules: Rules, patience: Patience, track: Track, to: Priority) -> Attempt {
+  proved require may_change(rules, patience, track, to)
+
+  // The thread has just been seen as it was when the change was planned.
+  claim before Kernel.set_priority(tid, priority) {
+    tid == track.latest.thread.id.tid
+      and priority == to
+      and last Program.read_thread(id) returned :ok(current)
+      and id == track.latest.thread.id
+      and current.name == track.latest.thread.name
+      and current.scheduling == track.latest.thread.scheduling
+  }
+
+  // A change is verified by a second look, after Linux has accepted it.
+  claim if succeeds and result == :verified {
+    Kernel.set_priority returned :done
+      and after Kernel.set_priority(_, _) returned _ {
+        last Program.read_thread(id) returned :ok(changed)
+          and id == track.latest.thread.id
+          and changed.scheduling.priority == to
+      }
+  }
+
+  // A sample of a large program takes long enough for a thread to have moved on.
+  planned = track.latest.thread
+  current = read_thread(planned.id) else return :gone
+  if current.name != planned.name { return :renamed }
+  if current.scheduling != planned.scheduling { return :outdated }
+
+  match Kernel.set_priority(planned.id.tid, to) {
+    :done => {}
+    :gone => return :gone
+    :refused(reason) => return :refused(reason)
+  }
+
+  changed = read_thread(planned.id) else return :gone
+  if changed.scheduling.priority == to {
+    :verified
+  } else {
+    :overwritten(changed.scheduling.priority)
+  }
+}
+
+fn read_thread(id: ThreadId) -> Thread? {
+  match Program.read_thread(id) {
+    :ok(thread) => thread
+    :gone => none
+    :failed(error) => fail error
+    :timed_out | :canceled | :malformed => fail NoAnswer {}
+  }
+}
