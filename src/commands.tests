@@ -1,10 +1,11 @@
 import system { FakeStdout }
+import tasks
 import ./fake_linux { FakeLinux }
 import ./program { Program }
 import ./rule_file
 import ./sightings { ordinary_user }
 
-with Program = FakeLinux {}, Stdout, Console = FakeStdout.new()
+with Program, Kernel = FakeLinux {}, Stdout, Console = FakeStdout.new()
 
 fn headset() -> Rules {
   rule_file.parse("""
@@ -39,4 +40,82 @@ test "a program that follows the rules is in order" {
 
 test "there's no plan for a program that has ended" {
   expect plan(headset(), Settings {}) fails ProgramEnded {}
+}
+
+// What `watch` has printed, without the times.
+fn findings() -> List<Text> {
+  Stdout.out.utf8_lossy()
+    .lines()
+    .filter_map(line => line.cut_text("Z 100/").1.map(rest => copy rest))
+}
+
+// Watches for ten seconds, while the program does something. Samples are 250ms apart, and the
+// program starts between two of them.
+fn watch_while(program_runs: fn()) -> Outcome {
+  (outcome, _) = tasks.all(
+    () => watch(headset(), Settings {}, 40),
+    () => {
+      pause(125ms)
+      program_runs()
+    },
+  )
+
+  outcome
+}
+
+fn pause(time: Duration) { expect tasks.sleep(time) == :woke }
+
+test "a thread is changed once, when its name has settled" {
+  Program.start(101, "bg-1")
+  expect watch_while(() => expect Program.priority(101) == :nice(0)) == :in_order
+  expect Program.priority(101) == :nice(10)
+  expect findings() == [`101 "bg-1" changed: nice 0 -> nice 10 (rule background), verified`]
+}
+
+test "a new thread isn't lowered for good under the name that it inherited" {
+  Program.rights = ordinary_user
+  Program.start(101, "bg-1", :nice(10))
+  outcome = watch_while(() => {
+    Program.start(102, "bg-1")
+    Program.start(103, "bg-1")
+    pause(1s)
+    Program.rename(102, "Render")
+  })
+
+  expect outcome == :in_order and Program.priority(102) == :nice(0)
+  waiting = "waiting: at nice 0, and rule background wants nice 10, but that can't be undone, "
+    + "so its name has to stay the same for longer"
+  expect findings() == [
+    "102 \"bg-1\" {waiting}",
+    "103 \"bg-1\" {waiting}",
+    `103 "bg-1" changed: nice 0 -> nice 10 (rule background), verified, irreversible`,
+  ]
+}
+
+test "a thread that needs a restart is reported once, and listed at the end" {
+  Program.rights = ordinary_user
+  Program.start(101, "Render", :nice(10))
+  expect watch_while(() => {}) == :out_of_order
+  [finding] = findings() else panic("expected one finding")
+  expect finding.starts_with(`101 "Render" restart: at nice 10, and rule render wants nice 0`)
+  expect Stdout.out.contains("Still not as intended:\nPID")
+}
+
+test "a change that Linux refuses is tried again only when the thread has changed" {
+  Program.start(101, "bg-1")
+  Kernel.set_priority.answer_next(:refused("Operation not permitted"))
+  outcome = watch_while(() => {
+    pause(5s)
+    expect Kernel.set_priority.calls.size == 1
+    Program.move(101, :nice(1))
+  })
+
+  expect outcome == :in_order
+  expect findings()[0] == `101 "bg-1" failed: couldn't set nice 10: Operation not permitted`
+}
+
+test "watching ends with the program" {
+  Program.start(101, "bg-audio")
+  expect watch_while(() => Program.threads.clear()) == :in_order
+  expect Program.sample.calls.size == 2
 }

@@ -1,20 +1,27 @@
 // threadprio keeps a program's threads at the priorities that a rules file gives them.
 import cli
 import io
+import sockets
 import system
 import unix
 import ./census { Window }
 import ./commands { Interval, Outcome, ProgramEnded, Settings }
+import ./changes
+import ./kernel { Kernel }
 import ./planner { Patience, SettleSamples, SeveralSamples }
 import ./procfs { Procfs, Unwatchable }
 import ./program { Pid, Program }
 import ./rule_file
 import ./rules { Rules }
 
+// No code can change a thread without meeting the conditions that `attempt` sets.
+claim never uses Kernel except [changes.attempt]
+
 // Keeps a program's threads at their intended priorities.
 type Command =
-  | check(rules: cli.File)                     // look for mistakes in a rules file
-  | plan(rules: cli.File, pid: Pid, Sampling)  // list what would be done to each thread
+  | check(rules: cli.File)                                // look for mistakes in a rules file
+  | plan(rules: cli.File, pid: Pid, Sampling)             // list what would be done to each thread
+  | watch(rules: cli.File, pid: Pid, Sampling, Watching)  // keep the threads at their priorities
 
 Command is cli.Cli
 
@@ -25,7 +32,14 @@ data Sampling {
   settle_irreversible: SeveralSamples = 5,  // the same, before a change that can't be undone
 }
 
+data Watching {
+  samples: SampleCount?,  // stop after this many, and not only when the program ends
+}
+
+type SampleCount = Int where it >= 1, "has to be at least 1"
+
 Sampling is cli.Cli
+Watching is cli.Cli
 
 fn Sampling.settings(self) -> Settings {
   patience = Patience { settle: @settle, irreversible: @settle_irreversible }
@@ -62,6 +76,16 @@ fn run(command: Command) -> u8 {
       loaded = read_rules(file)
       with Program = Procfs.open(pid, unix.Process.pid()) {
         exit_code(commands.plan(loaded, sampling.settings()))
+      }
+    }
+    :watch(file, pid, sampling, watching) => {
+      loaded = read_rules(file)
+      with Program = Procfs.open(pid, unix.Process.pid()) {
+        (outcome, _) = sockets.until_signal([:int, :term], 5s, () => {
+          commands.watch(loaded, sampling.settings(), watching.samples)
+        })
+
+        exit_code(outcome)
       }
     }
   }

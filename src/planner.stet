@@ -27,6 +27,7 @@ pub type Obstacle =
   | needs_restart
   | not_owner
   | unmanaged
+  | refused  // by something that the plan can't foresee, such as a cgroup or a security module
 
 pub fn Plan.goal(self) -> Goal? {
   match self {
@@ -63,6 +64,7 @@ fn obstacle(rules: Rules, patience: Patience, track: Track, to: Priority) -> Obs
   if rules.protects(track.traits()) and is_demotion(from.priority, to) { return :protected }
   if rights == :not_owner { return :not_owner }
   if not rights.allow(from, to) { return :needs_restart }
+  if track.refused == to { return :refused }
   if not track.can_undo(to) and track.steady_samples < patience.irreversible {
     return :irreversible
   }

@@ -1,17 +1,39 @@
 // Puts the tool's findings into words.
 import printf
+import time
 import unicode
+import ./finding { Finding }
 import ./planner { Goal, Obstacle, Patience, Plan }
 import ./rules { Rules }
 import ./track { Track }
 
-fn explain(obstacle: Obstacle) -> Str {
-  match obstacle {
-    :protected => "it's protected, so it isn't demoted"
-    :irreversible => "that can't be undone, so its name has to stay the same for longer"
-    :needs_restart => "it needs a restart, since the tool may not raise it that far"
-    :not_owner => "the tool may not change this process"
-    :unmanaged => "it has a policy that the tool doesn't manage, such as deadline"
+// The word that an obstacle is reported under, and the explanation.
+table wording(obstacle: Obstacle) -> (Str, Str) {
+  :protected     => ("conflict", "it's protected, so it isn't demoted")
+  :irreversible  => ("waiting", "that can't be undone, so its name has to stay the same for longer")
+  :needs_restart => ("restart", "it needs a restart, since the tool may not raise it that far")
+  :not_owner     => ("denied", "the tool may not change this process")
+  :unmanaged     => ("denied", "it has a policy that the tool doesn't manage, such as deadline")
+  :refused       => ("denied", "Linux refused that, so it isn't tried again")
+}
+
+pub fn line(at: Moment, track: Track, finding: Finding) -> Text {
+  id = track.latest.thread.id
+  "{time.format_ms(at)} {id.pid}/{id.tid} \"{safe_name(track)}\" {describe(finding)}\n"
+}
+
+fn describe(finding: Finding) -> Text {
+  match finding {
+    :changed(from, goal, is_reversible) => {
+      warning = if is_reversible { "" } else { ", irreversible" }
+      "changed: {from} -> {goal.priority} (rule {goal.rule}), verified{warning}"
+    }
+    :unverified(goal, found) => "failed: set to {goal.priority}, but then found at {found}"
+    :refused(goal, reason) => "failed: couldn't set {goal.priority}: {reason}"
+    :held(at, goal, obstacle) => {
+      (kind, explanation) = wording(obstacle)
+      "{kind}: at {at}, and rule {goal.rule} wants {goal.priority}, but {explanation}"
+    }
   }
 }
 
@@ -51,6 +73,6 @@ fn describe_plan(track: Track, plan: Plan) -> Text {
     :measuring => "wait for its activity to be measured"
     :no_rule | :correct(_) => "keep"
     :change(goal) => if track.can_undo(goal.priority) { "change" } else { "change (irreversible)" }
-    :hold(_, obstacle) => "hold: {explain(obstacle)}"
+    :hold(_, obstacle) => "hold: {wording(obstacle).1}"
   }
 }

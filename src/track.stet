@@ -1,4 +1,5 @@
 // What the tool remembers about one thread from sample to sample.
+import ./finding { Finding }
 import ./priority { Priority }
 import ./program { Thread }
 import ./rights { Rights }
@@ -16,6 +17,12 @@ pub type Track {
   // The earlier readings of its CPU time, oldest first, and the activity that they show.
   readings: Deque<Reading> = Deque(),
   cpu: Percent? = none,
+
+  // A priority that Linux refused, which isn't asked for again until something changes.
+  pub readonly refused: Priority? = none,
+
+  // The findings that still stand, so that each is reported once.
+  pub reported: List<Finding> = [],
 }
 
 data Reading { at: MonotonicTime, cpu_time: Duration }
@@ -55,8 +62,22 @@ pub fn Track.observe(edit self, sighting: Sighting, window: Duration) {
 
   @cpu =
     measure(edit @readings, Reading { at: sighting.at, cpu_time: sighting.thread.cpu_time }, window)
+  if sighting.thread.scheduling != @latest.thread.scheduling or sighting.rights != @latest.rights {
+    @refused = none
+  }
+
   @latest = sighting
 }
+
+// For a thread that was seen with another name between two samples.
+pub fn Track.unsettle(edit self) { @steady_samples = 0 }
+
+pub fn Track.record_change(edit self, to: Priority) {
+  @latest.thread.scheduling = @latest.thread.scheduling.moved_to(to)
+  @refused = none
+}
+
+pub fn Track.record_refusal(edit self, to: Priority) { @refused = to }
 
 // Returns the share of one core that the thread has used since the latest reading that's at least
 // `window` old, and drops the readings before that one.

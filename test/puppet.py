@@ -1,0 +1,43 @@
+"""A program to watch. It runs each line of its input as Python, and prints the result as JSON."""
+import json
+import os
+import queue
+import sys
+import threading
+
+inboxes = {}
+
+
+def serve(inbox):
+    while True:
+        job, reply = inbox.get()
+        reply.put(job())
+
+
+def on(tid, job):
+    """Runs the job on one of the threads."""
+    reply = queue.Queue()
+    inboxes[tid].put((job, reply))
+    return reply.get()
+
+
+def rename(tid, name):
+    with open(f"/proc/self/task/{tid}/comm", "w") as comm:
+        comm.write(name)
+
+
+def start(name=None, target=None):
+    """Starts a thread, which inherits the caller's priority, and its name if none is given."""
+    inbox = queue.Queue()
+    thread = threading.Thread(target=target or (lambda: serve(inbox)), daemon=True)
+    thread.start()
+    inboxes[thread.native_id] = inbox
+    if name:
+        rename(thread.native_id, name)
+    return thread.native_id
+
+
+threading.stack_size(256 * 1024)
+for line in sys.stdin:
+    print(json.dumps(eval(line)), flush=True)
+os._exit(0)
