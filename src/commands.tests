@@ -119,3 +119,54 @@ test "watching ends with the program" {
   expect watch_while(() => Program.threads.clear()) == :in_order
   expect Program.sample.calls.size == 2
 }
+
+test "drift is reported and corrected, and isn't a reversal unless the tool had acted" {
+  Program.start(101, "Render")
+  outcome = watch_while(() => {
+    pause(1s)
+    Program.move(101, :nice(4))
+  })
+
+  expect outcome == :in_order
+  expect findings() == [
+    `101 "Render" drift: moved from nice 0 to nice 4`,
+    `101 "Render" changed: nice 4 -> nice 0 (rule render), verified`,
+  ]
+}
+
+test "after three reversals, that thread is left alone, whatever it's called later" {
+  Program.start(101, "bg-1")
+  outcome = watch_while(() => {
+    for _ in 0..6 {
+      pause(1s)
+      Program.move(101, :nice(0))
+    }
+
+    Program.rename(101, "bg-2")
+    Program.start(102, "bg-1")
+  })
+
+  changed = `101 "bg-1" changed: nice 0 -> nice 10 (rule background), verified`
+  undone = `101 "bg-1" drift: moved from nice 10 to nice 0, undoing the tool's change`
+  expect outcome == :out_of_order
+  expect findings() == [
+    changed,
+    undone,
+    changed,
+    undone,
+    changed,
+    undone,
+    `101 "bg-1" conflict: the program has undone 3 changes, so the thread is left alone`,
+    `102 "bg-1" changed: nice 0 -> nice 10 (rule background), verified`,
+  ]
+}
+
+test "a change that's undone before it's read back is a reversal too" {
+  Program.start(101, "bg-1")
+  for _ in 0..3 { Kernel.set_priority.answer_next(:done) }
+  expect watch_while(() => {}) == :out_of_order and Kernel.set_priority.calls.size == 3
+  expect findings()[2..] == [
+    `101 "bg-1" failed: set to nice 10, but then found at nice 0`,
+    `101 "bg-1" conflict: the program has undone 3 changes, so the thread is left alone`,
+  ]
+}

@@ -2,8 +2,12 @@
 import ./planner { Goal, Obstacle }
 import ./priority { Priority }
 
+pub data Drift { from: Priority, to: Priority, is_reversal: Bool }
+
 pub type Finding =
+  | drifted(Drift)
   | changed(from: Priority, goal: Goal, is_reversible: Bool)
   | unverified(goal: Goal, found: Priority)
   | refused(goal: Goal, reason: Text)
   | held(at: Priority, goal: Goal, obstacle: Obstacle)
+  | left_alone(reversals: Int)

@@ -8,11 +8,15 @@ import ./track { Track }
 // Returns what's new since the last sample.
 pub fn tend(rules: Rules, patience: Patience, edit track: Track) -> List<Finding> {
   plan = planner.decide(rules, patience, track)
-  if plan is :settling | :measuring { return [] }
+  track.is_as_intended = plan is :correct(_)
+  var news = List<Finding>()
+  if track.drift is some(drift) { news.push(:drifted(drift)) }
+  if plan is :settling | :measuring { return news }
 
   var standing = List<Finding>()
   if plan is :hold(goal, obstacle) { standing.push(:held(track.priority(), goal, obstacle)) }
-  var news = standing.filter(finding => not track.reported.has(finding))
+  if plan is :left_alone { standing.push(:left_alone(track.reversals)) }
+  news.append(standing.filter(finding => not track.reported.has(finding)))
   track.reported = standing
 
   if plan is :change(goal) and change(rules, patience, edit track, goal) is some(finding) {
@@ -31,7 +35,11 @@ fn change(rules: Rules, patience: Patience, edit track: Track, goal: Goal) -> Fi
       track.record_change(goal.priority)
       finding
     }
-    :overwritten(found) => :unverified(goal, found)
+    :overwritten(found) => {
+      // The program undid it at once, which is a reversal like any other.
+      track.record_reversal()
+      :unverified(goal, found)
+    }
     :refused(reason) => {
       track.record_refusal(goal.priority)
       :refused(goal, reason)

@@ -8,7 +8,7 @@ import ./census { Window }
 import ./commands { Interval, Outcome, ProgramEnded, Settings }
 import ./changes
 import ./kernel { Kernel }
-import ./planner { Patience, SettleSamples, SeveralSamples }
+import ./planner { Patience, Reversals, SettleSamples, SeveralSamples }
 import ./procfs { Procfs, Unwatchable }
 import ./program { Pid, Program }
 import ./rule_file
@@ -33,7 +33,8 @@ data Sampling {
 }
 
 data Watching {
-  samples: SampleCount?,  // stop after this many, and not only when the program ends
+  reversals: Reversals = 3,  // leave a thread alone once the program has undone this many changes
+  samples: SampleCount?,     // stop after this many, and not only when the program ends
 }
 
 type SampleCount = Int where it >= 1, "has to be at least 1"
@@ -80,9 +81,11 @@ fn run(command: Command) -> u8 {
     }
     :watch(file, pid, sampling, watching) => {
       loaded = read_rules(file)
+      var settings = sampling.settings()
+      settings.patience.reversals = watching.reversals
       with Program = Procfs.open(pid, unix.Process.pid()) {
         (outcome, _) = sockets.until_signal([:int, :term], 5s, () => {
-          commands.watch(loaded, sampling.settings(), watching.samples)
+          commands.watch(loaded, settings, watching.samples)
         })
 
         exit_code(outcome)

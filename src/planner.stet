@@ -4,17 +4,25 @@ import ./rules { Rules, is_protected }
 import ./track { Track }
 
 pub type SettleSamples = Int where it >= 2, "has to be at least 2"
+pub type Reversals = Int where it >= 2, "has to be at least 2"
 pub type SeveralSamples = Int where it >= 3, "has to be at least 3"
 
-// How many samples in a row have to show the same name before a thread is changed.
-pub data Patience { settle: SettleSamples = 2, irreversible: SeveralSamples = 5 }
+pub data Patience {
+  // How many samples in a row have to show the same name before a thread is changed.
+  settle: SettleSamples = 2,
+  irreversible: SeveralSamples = 5,
+
+  // How many times the program may undo a change before its thread is left alone.
+  reversals: Reversals = 3,
+}
 
 // The priority that a thread should have, and the rule that says so.
 pub data Goal { priority: Priority, rule: Text }
 
 pub type Plan =
-  | settling   // Its name is too new to judge it by.
-  | measuring  // A rule depends on its activity, which isn't known yet.
+  | settling    // Its name is too new to judge it by.
+  | measuring   // A rule depends on its activity, which isn't known yet.
+  | left_alone  // The program keeps undoing the tool's changes.
   | no_rule
   | correct(Goal)
   | change(Goal)
@@ -31,16 +39,18 @@ pub type Obstacle =
 
 pub fn Plan.goal(self) -> Goal? {
   match self {
-    :settling | :measuring | :no_rule => none
+    :settling | :measuring | :left_alone | :no_rule => none
     :correct(goal) | :change(goal) | :hold(goal, _) => goal
   }
 }
 
-pub fn Plan.is_out_of_order(self) -> Bool { self is :change(_) | :hold(_, _) }
+pub fn Plan.is_out_of_order(self) -> Bool { self is :left_alone | :change(_) | :hold(_, _) }
 
 pub fn decide(rules: Rules, patience: Patience, track: Track) -> Plan {
   claim if result is :change(goal) { may_change(rules, patience, track, goal.priority) }
+  claim (result == :left_alone) == (track.reversals >= patience.reversals)
 
+  if track.reversals >= patience.reversals { return :left_alone }
   if track.steady_samples < patience.settle { return :settling }
   traits = track.traits()
   winner = rules.winner(traits) else return :no_rule
@@ -82,5 +92,6 @@ pub spec fn may_change(rules: Rules, patience: Patience, track: Track, to: Prior
   not (is_protected(rules, track.traits()) and is_worse)
     and track.steady_samples >= patience.settle
     and (is_reversible or track.steady_samples >= patience.irreversible)
+    and track.reversals < patience.reversals
     and rights.allow(from, to)
 }

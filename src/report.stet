@@ -24,6 +24,12 @@ pub fn line(at: Moment, track: Track, finding: Finding) -> Text {
 
 fn describe(finding: Finding) -> Text {
   match finding {
+    :drifted(drift) => {
+      cause = if drift.is_reversal { ", undoing the tool's change" } else { "" }
+      "drift: moved from {drift.from} to {drift.to}{cause}"
+    }
+    :left_alone(reversals) =>
+      "conflict: the program has undone {reversals} changes, so the thread is left alone"
     :changed(from, goal, is_reversible) => {
       warning = if is_reversible { "" } else { ", irreversible" }
       "changed: {from} -> {goal.priority} (rule {goal.rule}), verified{warning}"
@@ -71,6 +77,7 @@ fn describe_plan(track: Track, plan: Plan) -> Text {
   match plan {
     :settling => "wait for its name to settle"
     :measuring => "wait for its activity to be measured"
+    :left_alone => "leave alone: the program keeps undoing changes"
     :no_rule | :correct(_) => "keep"
     :change(goal) => if track.can_undo(goal.priority) { "change" } else { "change (irreversible)" }
     :hold(_, obstacle) => "hold: {wording(obstacle).1}"

@@ -1,5 +1,5 @@
 // What the tool remembers about one thread from sample to sample.
-import ./finding { Finding }
+import ./finding { Drift, Finding }
 import ./priority { Priority }
 import ./program { Thread }
 import ./rights { Rights }
@@ -17,6 +17,17 @@ pub type Track {
   // The earlier readings of its CPU time, oldest first, and the activity that they show.
   readings: Deque<Reading> = Deque(),
   cpu: Percent? = none,
+
+  // The priority that it had before the tool changed it, for as long as that change stands.
+  pub readonly original: Priority? = none,
+
+  // How many of the tool's changes the program has undone.
+  pub readonly reversals: Size = 0,
+
+  // Whether it was at its intended priority when it was last tended, and if it has left that
+  // priority in the latest sample, how.
+  pub is_as_intended: Bool = false,
+  pub readonly drift: Drift? = none,
 
   // A priority that Linux refused, which isn't asked for again until something changes.
   pub readonly refused: Priority? = none,
@@ -51,6 +62,12 @@ pub fn Track.observe(edit self, sighting: Sighting, window: Duration) {
   claim @steady_samples <= max(old @steady_samples + 1, 1)
   claim if sighting.thread.name != old @latest.thread.name { @steady_samples == 1 }
 
+  // Every change to a priority that the tool set is counted, and none is forgotten.
+  spec is_undone =
+    old @original is not none and sighting.thread.scheduling.priority != old @priority()
+  claim @reversals == old @reversals + (if is_undone { 1 } else { 0 })
+  claim @original == if is_undone { none } else { old @original }
+
   if sighting.thread.name == @latest.thread.name and sighting.roles == @latest.roles {
     @steady_samples += 1
     @readings.push_back(Reading { at: @latest.at, cpu_time: @latest.thread.cpu_time })
@@ -66,13 +83,30 @@ pub fn Track.observe(edit self, sighting: Sighting, window: Duration) {
     @refused = none
   }
 
+  @note_priority(sighting.thread.scheduling.priority)
   @latest = sighting
+}
+
+fn Track.note_priority(edit self, now: Priority) {
+  @drift = none
+  if now == @priority() { return }
+
+  is_reversal = @original is not none
+  if is_reversal { @record_reversal() }
+  if is_reversal or @is_as_intended { @drift = Drift { from: @priority(), to: now, is_reversal } }
+}
+
+pub fn Track.record_reversal(edit self) {
+  @reversals += 1
+  @original = none
 }
 
 // For a thread that was seen with another name between two samples.
 pub fn Track.unsettle(edit self) { @steady_samples = 0 }
 
 pub fn Track.record_change(edit self, to: Priority) {
+  @is_as_intended = true
+  @original = @original else @priority()
   @latest.thread.scheduling = @latest.thread.scheduling.moved_to(to)
   @refused = none
 }
