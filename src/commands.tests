@@ -83,8 +83,9 @@ test "a new thread isn't lowered for good under the name that it inherited" {
   })
 
   expect outcome == :in_order and Program.priority(102) == :nice(0)
-  waiting = "waiting: at nice 0, and rule background wants nice 10, but that can't be undone, "
-    + "so its name has to stay the same for longer"
+  waiting =
+    "waiting: at nice 0, and should be at nice 10 (rule background), but that can't be undone, "
+      + "so its name has to stay the same for longer"
   expect findings() == [
     "102 \"bg-1\" {waiting}",
     "103 \"bg-1\" {waiting}",
@@ -97,7 +98,9 @@ test "a thread that needs a restart is reported once, and listed at the end" {
   Program.start(101, "Render", :nice(10))
   expect watch_while(() => {}) == :out_of_order
   [finding] = findings() else panic("expected one finding")
-  expect finding.starts_with(`101 "Render" restart: at nice 10, and rule render wants nice 0`)
+  expect finding.starts_with(
+    `101 "Render" restart: at nice 10, and should be at nice 0 (rule render)`
+  )
   expect Stdout.out.contains("Still not as intended:\nPID")
 }
 
@@ -169,4 +172,42 @@ test "a change that's undone before it's read back is a reversal too" {
     `101 "bg-1" failed: set to nice 10, but then found at nice 0`,
     `101 "bg-1" conflict: the program has undone 3 changes, so the thread is left alone`,
   ]
+}
+
+// Lets the tool lower a thread under an inherited name, and then gives the thread its own.
+fn name_late(name: Str) -> Outcome {
+  Program.start(101, "bg-1", :nice(2))
+  watch_while(() => {
+    pause(2s)
+    expect Program.priority(101) == :nice(10)
+    Program.rename(101, name)
+  })
+}
+
+test "a change is undone when its rule no longer matches" {
+  expect name_late("decoder") == :in_order
+  expect findings()[1..]
+    == [`101 "decoder" changed: nice 10 -> nice 2 (undoing an earlier change), verified`]
+}
+
+test "a thread that turns out to be protected gets its priority back, whatever else it matches" {
+  _ = name_late(each("audio", "bg-audio"))
+  expect Program.priority(101) == :nice(2) and Kernel.set_priority.calls.size == 2
+}
+
+test "a change that can't be undone is reported as needing a restart" {
+  Program.rights = ordinary_user
+  expect name_late("audio") == :out_of_order
+  expect findings()
+    .any(line => line.starts_with(`101 "audio" restart: at nice 10, and should be at nice 2`))
+}
+
+test "undoing a change never demotes a protected thread" {
+  Program.start(101, "Render", :nice(10))
+  outcome = watch_while(() => {
+    pause(2s)
+    Program.rename(101, "audio")
+  })
+
+  expect outcome == :in_order and Program.priority(101) == :nice(0)
 }

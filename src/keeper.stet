@@ -32,7 +32,7 @@ fn change(rules: Rules, patience: Patience, edit track: Track, goal: Goal) -> Fi
   match changes.attempt(rules, patience, track, goal.priority) {
     :verified => {
       finding = Finding.changed(track.priority(), goal, track.can_undo(goal.priority))
-      track.record_change(goal.priority)
+      track.record_change(goal.priority, is_undo: goal.rule is none)
       finding
     }
     :overwritten(found) => {

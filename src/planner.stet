@@ -16,8 +16,9 @@ pub data Patience {
   reversals: Reversals = 3,
 }
 
-// The priority that a thread should have, and the rule that says so.
-pub data Goal { priority: Priority, rule: Text }
+// The priority that a thread should have, and the rule that says so. With no rule, the goal is to
+// undo an earlier change.
+pub data Goal { priority: Priority, rule: Text? }
 
 pub type Plan =
   | settling    // Its name is too new to judge it by.
@@ -53,10 +54,13 @@ pub fn decide(rules: Rules, patience: Patience, track: Track) -> Plan {
   if track.reversals >= patience.reversals { return :left_alone }
   if track.steady_samples < patience.settle { return :settling }
   traits = track.traits()
-  winner = rules.winner(traits) else return :no_rule
-  if winner.awaits_measurement(traits) { return :measuring }
-  goal = Goal { priority: winner.priority else panic("a winner has a priority"), rule: winner.name }
+  winner = rules.winner(traits)
+  if winner is some(rule) and rule.awaits_measurement(traits) { return :measuring }
+  by_rule = winner.map(rule => {
+    Goal { priority: rule.priority else panic("a winner has a priority"), rule: rule.name }
+  })
 
+  goal = (undoing(track, rules.protects(traits), by_rule) else by_rule) else return :no_rule
   if goal.priority == track.priority() { return :correct(goal) }
   match obstacle(rules, patience, track, goal.priority) {
     none => :change(goal)
@@ -65,6 +69,19 @@ pub fn decide(rules: Rules, patience: Patience, track: Track) -> Plan {
     some(:protected) if traits.cpu is none => :measuring
     some(reason) => :hold(goal, reason)
   }
+}
+
+// The tool takes back its own change if no rule asks for a priority any longer, or if it lowered a
+// thread that has since turned out to be protected.
+fn undoing(track: Track, protects: Bool, by_rule: Goal?) -> Goal? {
+  original = try track.original
+  if original == track.priority() { return none }
+  if protects and is_demotion(track.priority(), original) { return none }
+  if by_rule is some(goal) and not (protects and is_demotion(original, goal.priority)) {
+    return none
+  }
+
+  Goal { priority: original, rule: none }
 }
 
 fn obstacle(rules: Rules, patience: Patience, track: Track, to: Priority) -> Obstacle? {

@@ -32,15 +32,19 @@ fn describe(finding: Finding) -> Text {
       "conflict: the program has undone {reversals} changes, so the thread is left alone"
     :changed(from, goal, is_reversible) => {
       warning = if is_reversible { "" } else { ", irreversible" }
-      "changed: {from} -> {goal.priority} (rule {goal.rule}), verified{warning}"
+      "changed: {from} -> {goal.priority} ({source(goal)}), verified{warning}"
     }
     :unverified(goal, found) => "failed: set to {goal.priority}, but then found at {found}"
     :refused(goal, reason) => "failed: couldn't set {goal.priority}: {reason}"
     :held(at, goal, obstacle) => {
       (kind, explanation) = wording(obstacle)
-      "{kind}: at {at}, and rule {goal.rule} wants {goal.priority}, but {explanation}"
+      "{kind}: at {at}, and should be at {goal.priority} ({source(goal)}), but {explanation}"
     }
   }
+}
+
+fn source(goal: Goal) -> Text {
+  if goal.rule is some(name) { "rule {name}" } else { "undoing an earlier change" }
 }
 
 // The program chooses its threads' names, so they could hold anything.
@@ -65,7 +69,7 @@ pub fn plan_table(rules: Rules, patience: Patience, tracks: [Track]) -> Text {
       track.traits().cpu.map(cpu => "{cpu}%") else "-",
       "{track.priority()}",
       goal.map(it => "{it.priority}") else "-",
-      goal.map(it => it.rule) else "-",
+      goal.map(it => it.rule else "(undo)") else "-",
       describe_plan(track, plan),
     ])
   }

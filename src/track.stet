@@ -104,9 +104,9 @@ pub fn Track.record_reversal(edit self) {
 // For a thread that was seen with another name between two samples.
 pub fn Track.unsettle(edit self) { @steady_samples = 0 }
 
-pub fn Track.record_change(edit self, to: Priority) {
-  @is_as_intended = true
-  @original = @original else @priority()
+pub fn Track.record_change(edit self, to: Priority, is_undo: Bool) {
+  @is_as_intended = not is_undo
+  @original = if is_undo { none } else { @original else @priority() }
   @latest.thread.scheduling = @latest.thread.scheduling.moved_to(to)
   @refused = none
 }
