@@ -1,11 +1,18 @@
 // A track for each of the program's threads, brought up to date one sample at a time.
+import ./priority { Priority }
 import ./program { Process, Program, ThreadId }
 import ./rules { Rules }
 import ./track { Sighting, Track }
 
 pub type Window = Duration where it >= 100ms, "has to be at least 100ms"
 
-pub type Census { window: Window, pub tracks: Map<ThreadId, Track> = Map() }
+pub type Census {
+  window: Window,
+  pub tracks: Map<ThreadId, Track> = Map(),
+
+  // The priority of the program's first thread in the first sample.
+  usual: Priority? = none,
+}
 
 pub fn Census.new(window: Window) -> Census { Census { window } }
 
@@ -24,12 +31,20 @@ pub fn Census.update(edit self, rules: Rules) -> Bool {
           track.observe(sighting, @window)
           track
         }
-        none => Track.new(sighting)
+        none => Track.new(sighting, @usual)
       }
     }
   }
 
+  if @usual is none { @usual = first_threads_priority(processes) }
   not processes.is_empty()
+}
+
+fn first_threads_priority(processes: [Process]) -> Priority? {
+  main = try processes.first_where(process => process.is_main)
+  main.threads.min_by(
+    thread => (thread.id.tid != thread.id.pid, thread.id.started)
+  )?.scheduling.priority
 }
 
 fn sample() -> List<Process> {

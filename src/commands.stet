@@ -1,6 +1,7 @@
 // The commands that look at a running program.
 import io
 import tasks
+import time
 import ./census { Census, Window }
 import ./keeper
 import ./kernel { Kernel }
@@ -40,6 +41,12 @@ pub fn plan(rules: Rules, settings: Settings) -> Outcome {
   }
 
   io.write_stdout(report.plan_table(rules, patience, census.tracks.values()))
+  for _, track in census.tracks {
+    for finding in keeper.disagreements(rules, track) {
+      io.write_stdout(report.line(track, finding))
+    }
+  }
+
   if out_of_order(rules, patience, census).is_empty() { :in_order } else { :out_of_order }
 }
 
@@ -66,7 +73,7 @@ fn sample_and_tend(rules: Rules, patience: Patience, edit census: Census) -> Boo
   is_running = census.update(rules)
   for _, edit track in census.tracks {
     for finding in keeper.tend(rules, patience, edit track) {
-      io.write_stdout(report.line(Clock.now(), track, finding))
+      io.write_stdout("{time.format_ms(Clock.now())} {report.line(track, finding)}")
     }
   }
 

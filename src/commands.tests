@@ -10,6 +10,7 @@ with Program, Kernel = FakeLinux {}, Stdout, Console = FakeStdout.new()
 fn headset() -> Rules {
   rule_file.parse("""
     rule background name=bg-* -> nice 10
+    rule disk name=*-disk -> idle
     protect render name=Render -> nice 0
     protect audio name=*audio
     """)
@@ -74,6 +75,7 @@ test "a thread is changed once, when its name has settled" {
 
 test "a new thread isn't lowered for good under the name that it inherited" {
   Program.rights = ordinary_user
+  Program.start(100, "hmd")
   Program.start(101, "bg-1", :nice(10))
   outcome = watch_while(() => {
     Program.start(102, "bg-1")
@@ -210,4 +212,30 @@ test "undoing a change never demotes a protected thread" {
   })
 
   expect outcome == :in_order and Program.priority(101) == :nice(0)
+}
+
+test "rules that disagree are reported once, by both commands" {
+  Program.start(101, "bg-disk", :nice(10))
+  conflict = `101 "bg-disk" conflict: rule background (nice 10) overrules rule disk (idle)`
+  expect plan(headset(), Settings {}) == :in_order and Stdout.out.ends_with("100/{conflict}\n")
+  expect watch_while(() => {}) == :in_order and findings() == [conflict]
+}
+
+test "an inherited priority is corrected if a rule says how, and reported either way" {
+  Program.start(100, "hmd")
+  Program.start(101, "old", :nice(10))
+  outcome = watch_while(() => {
+    for tid in 102..=104 { Program.start(tid, "bg-1", :nice(10)) }
+    Program.start(105, "hmd")
+    pause(250ms)
+    Program.rename(102, "Render")
+    Program.rename(103, "decoder")
+  })
+
+  expect outcome == :in_order
+  expect findings() == [
+    `102 "Render" inherited: it started at nice 10, and the program at nice 0`,
+    `102 "Render" changed: nice 10 -> nice 0 (rule render), verified`,
+    `103 "decoder" inherited: it started at nice 10, and the program at nice 0`,
+  ]
 }

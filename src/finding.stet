@@ -1,6 +1,7 @@
 // What the tool has to say about a thread.
 import ./planner { Goal, Obstacle }
 import ./priority { Priority }
+import ./rules { Rule }
 
 pub data Drift { from: Priority, to: Priority, is_reversal: Bool }
 
@@ -10,4 +11,6 @@ pub type Finding =
   | unverified(goal: Goal, found: Priority)
   | refused(goal: Goal, reason: Text)
   | held(at: Priority, goal: Goal, obstacle: Obstacle)
+  | rules_disagree(winner: Rule, overruled: Rule)
+  | inherited(born_at: Priority, usual: Priority)
   | left_alone(reversals: Int)

@@ -1,7 +1,7 @@
 // Acts on each thread after a sample, and says what it found.
 import ./changes
 import ./finding { Finding }
-import ./planner { Goal, Patience }
+import ./planner { Goal, Patience, Plan }
 import ./rules { Rules }
 import ./track { Track }
 
@@ -13,9 +13,7 @@ pub fn tend(rules: Rules, patience: Patience, edit track: Track) -> List<Finding
   if track.drift is some(drift) { news.push(:drifted(drift)) }
   if plan is :settling | :measuring { return news }
 
-  var standing = List<Finding>()
-  if plan is :hold(goal, obstacle) { standing.push(:held(track.priority(), goal, obstacle)) }
-  if plan is :left_alone { standing.push(:left_alone(track.reversals)) }
+  standing = standing_findings(rules, track, plan)
   news.append(standing.filter(finding => not track.reported.has(finding)))
   track.reported = standing
 
@@ -24,6 +22,27 @@ pub fn tend(rules: Rules, patience: Patience, edit track: Track) -> List<Finding
   }
 
   news
+}
+
+// What stays true of a thread from one sample to the next.
+fn standing_findings(rules: Rules, track: Track, plan: Plan) -> List<Finding> {
+  if plan is :left_alone { return [:left_alone(track.reversals)] }
+
+  var findings = List<Finding>()
+  if track.usual is some(usual) and usual != track.priority() and plan is not :correct(_) {
+    findings.push(:inherited(track.priority(), usual))
+  }
+
+  findings.append(disagreements(rules, track))
+  if plan is :hold(goal, obstacle) { findings.push(:held(track.priority(), goal, obstacle)) }
+  findings
+}
+
+pub fn disagreements(rules: Rules, track: Track) -> List<Finding> {
+  traits = track.traits()
+  winner = rules.winner(traits) else return []
+  if winner.awaits_measurement(traits) { return [] }
+  rules.overruled(traits, winner).map(overruled => Finding.rules_disagree(winner, overruled))
 }
 
 fn change(rules: Rules, patience: Patience, edit track: Track, goal: Goal) -> Finding? {

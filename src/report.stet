@@ -1,10 +1,9 @@
 // Puts the tool's findings into words.
 import printf
-import time
 import unicode
 import ./finding { Finding }
 import ./planner { Goal, Obstacle, Patience, Plan }
-import ./rules { Rules }
+import ./rules { Rule, Rules }
 import ./track { Track }
 
 // The word that an obstacle is reported under, and the explanation.
@@ -17,9 +16,9 @@ table wording(obstacle: Obstacle) -> (Str, Str) {
   :refused       => ("denied", "Linux refused that, so it isn't tried again")
 }
 
-pub fn line(at: Moment, track: Track, finding: Finding) -> Text {
+pub fn line(track: Track, finding: Finding) -> Text {
   id = track.latest.thread.id
-  "{time.format_ms(at)} {id.pid}/{id.tid} \"{safe_name(track)}\" {describe(finding)}\n"
+  "{id.pid}/{id.tid} \"{safe_name(track)}\" {describe(finding)}\n"
 }
 
 fn describe(finding: Finding) -> Text {
@@ -28,6 +27,8 @@ fn describe(finding: Finding) -> Text {
       cause = if drift.is_reversal { ", undoing the tool's change" } else { "" }
       "drift: moved from {drift.from} to {drift.to}{cause}"
     }
+    :rules_disagree(winner, overruled) => "conflict: {demand(winner)} overrules {demand(overruled)}"
+    :inherited(born_at, usual) => "inherited: it started at {born_at}, and the program at {usual}"
     :left_alone(reversals) =>
       "conflict: the program has undone {reversals} changes, so the thread is left alone"
     :changed(from, goal, is_reversible) => {
@@ -41,6 +42,11 @@ fn describe(finding: Finding) -> Text {
       "{kind}: at {at}, and should be at {goal.priority} ({source(goal)}), but {explanation}"
     }
   }
+}
+
+fn demand(rule: Rule) -> Text {
+  priority = rule.priority else panic("only rules that have priorities disagree")
+  "rule {rule.name} ({priority})"
 }
 
 fn source(goal: Goal) -> Text {

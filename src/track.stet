@@ -18,6 +18,10 @@ pub type Track {
   readings: Deque<Reading> = Deque(),
   cpu: Percent? = none,
 
+  // If the thread is new since the first sample, the priority that the program itself had then.
+  // It's dropped when the thread's priority changes, since that can no longer be an inherited one.
+  pub readonly usual: Priority? = none,
+
   // The priority that it had before the tool changed it, for as long as that change stands.
   pub readonly original: Priority? = none,
 
@@ -38,10 +42,10 @@ pub type Track {
 
 data Reading { at: MonotonicTime, cpu_time: Duration }
 
-pub fn Track.new(take first: Sighting) -> Track {
+pub fn Track.new(take first: Sighting, usual: Priority? = none) -> Track {
   claim result.steady_samples == 1 and result.latest == old first
 
-  Track { latest: first }
+  Track { latest: first, usual }
 }
 
 pub fn Track.priority(self) -> Priority { @latest.thread.scheduling.priority }
@@ -91,6 +95,7 @@ fn Track.note_priority(edit self, now: Priority) {
   @drift = none
   if now == @priority() { return }
 
+  @usual = none
   is_reversal = @original is not none
   if is_reversal { @record_reversal() }
   if is_reversal or @is_as_intended { @drift = Drift { from: @priority(), to: now, is_reversal } }
@@ -105,6 +110,7 @@ pub fn Track.record_reversal(edit self) {
 pub fn Track.unsettle(edit self) { @steady_samples = 0 }
 
 pub fn Track.record_change(edit self, to: Priority, is_undo: Bool) {
+  @usual = none
   @is_as_intended = not is_undo
   @original = if is_undo { none } else { @original else @priority() }
   @latest.thread.scheduling = @latest.thread.scheduling.moved_to(to)

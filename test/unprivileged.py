@@ -27,6 +27,7 @@ with Puppet(UNPRIVILEGED) as puppet:
         # This thread is born with the loader's name and priority.
         render = puppet(f"on({loader}, start)")
         puppet(f"rename({render}, 'Render')")
+        tool.wait_for(render, "inherited")
         tool.wait_for(render, "restart")
 
         assert tool.stop() == 1
