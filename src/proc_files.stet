@@ -9,6 +9,7 @@ pub data Stat {
   id: Int,
   name: List<u8>,
   has_exited: Bool,
+  is_runnable: Bool,
   parent: Int,
   cpu_time: Duration,
   thread_count: Int,
@@ -25,6 +26,7 @@ pub fn parse_stat(bytes: [u8]) -> Stat? {
     id: try id.trim().to_int(),
     name: copy name,
     has_exited: (try fields.first()) is ['Z'] | ['X'],
+    is_runnable: (try fields.first()) is ['R'],
     parent: try number(fields, 4),
     cpu_time: clock_tick * (try number(fields, 14)) + clock_tick * (try number(fields, 15)),
     thread_count: try number(fields, 20),
@@ -59,6 +61,11 @@ pub fn parse_status(bytes: [u8]) -> Credentials? {
     permitted: try capabilities(bytes, "CapPrm:"),
     effective: try capabilities(bytes, "CapEff:"),
   }
+}
+
+pub fn parse_sleeps(status: [u8]) -> Int? {
+  [count] = try words_after(status, "voluntary_ctxt_switches:") else return none
+  count.to_int()
 }
 
 fn capabilities(status: [u8], label: Str) -> u64? {

@@ -7,6 +7,7 @@ test "a line that Linux wrote is read" {
     id: 1907,
     name: copy "cat".bytes,
     has_exited: false,
+    is_runnable: true,
     parent: 1900,
     cpu_time: 90ms,
     thread_count: 1,
@@ -44,6 +45,7 @@ expect parse_limits(limits_file("25", "unlimited"))
   == Limits { nice: 25, real_time: Int.max_value() }
 
 expect parse_limits(limits_file("18446744073709551614", "0")) == Limits { nice: Int.max_value() }
+expect parse_sleeps(status_file(0)) == 41
 expect parse_command("hmd\0--type\0gpu\0\0\0") == "hmd --type gpu"
 expect parse_command("") == ""
 expect maps_every_user("         0          0 4294967295\n")

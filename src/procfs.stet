@@ -48,8 +48,12 @@ pub Procfs is Program {
   }
 
   fn read_thread(self, id: ThreadId) -> Program.read_thread {
-    thread = running_thread(id.pid, id.tid) catch e { return :failed(e) }
-    if thread is some(found) and found.id == id { :ok(found) } else { :gone }
+    stat = thread_stat(id.pid, id.tid) catch e { return :failed(e) }
+    if stat is some(found) and found.started == id.started {
+      :ok(thread_of(id.pid, id.tid, found))
+    } else {
+      :gone
+    }
   }
 }
 
@@ -117,12 +121,23 @@ fn running_threads(pid: Pid, known: [Pid]) -> List<Thread> {
   var tids = list_ids("/proc/{pid}/task") + known
   tids.sort()
   tids.dedup()
-  tids.filter_map(tid => running_thread(pid, tid))
+  tids.filter_map(tid => {
+    stat = try thread_stat(pid, tid)
+    var thread = thread_of(pid, tid, stat)
+    if stat.is_runnable {
+      thread.sleeps = read_parsed("/proc/{pid}/task/{tid}/status", proc_files.parse_sleeps)
+    }
+
+    some(thread)
+  })
 }
 
-fn running_thread(pid: Pid, tid: Pid) -> Thread? {
+fn thread_stat(pid: Pid, tid: Pid) -> Stat? {
   stat = try read_parsed("/proc/{pid}/task/{tid}/stat", proc_files.parse_stat)
-  if stat.has_exited { return none }
+  if stat.has_exited { none } else { stat }
+}
+
+fn thread_of(pid: Pid, tid: Pid, stat: Stat) -> Thread {
   Thread {
     id: ThreadId { pid, tid, started: stat.started },
     name: stat.name,

@@ -101,3 +101,9 @@ test "a file that makes no sense isn't taken for a thread that has ended" {
   Fs.files["/proc/500/task/500/stat"] = concat(["500 (a) S"])
   expect procfs.read_members() fails io.Error { reason: :invalid, .. }
 }
+
+test "sleeps are counted only for a thread that wants to run" {
+  var procfs = open_machine()
+  add_thread(500, StatFile { id: 501, state: "R" })
+  expect procfs.read_members()[0].threads.map(thread => thread.sleeps) == [none, some(41)]
+}

@@ -7,8 +7,15 @@ pub type Pid = Int where 1 <= it <= 0x7fff_ffff
 // Linux reuses a thread's number, so the time at which it started is part of its identity.
 pub data ThreadId { pid: Pid, tid: Pid, started: Size }
 
-// A name is whatever bytes the program chose.
-pub data Thread { id: ThreadId, name: List<u8>, scheduling: Scheduling, cpu_time: Duration }
+pub data Thread {
+  id: ThreadId,
+  name: List<u8>,  // whatever bytes the program chose
+  scheduling: Scheduling,
+  cpu_time: Duration,
+
+  // How many times it has gone to sleep, if it's running or waiting for a core now.
+  sleeps: Int? = none,
+}
 
 pub data Process { is_main: Bool, command: List<u8>, rights: Rights, threads: List<Thread> }
 
@@ -16,5 +23,6 @@ pub port Program {
   // Returns every process that's still running, so the program has ended if there are none.
   sample() within forever -> ok(List<Process>) | failed(io.Error)
 
+  // A quick look at one thread, which leaves out `sleeps`.
   read_thread(id: ThreadId) within forever -> ok(Thread) | gone | failed(io.Error)
 }

@@ -40,7 +40,11 @@ pub type Track {
   pub reported: List<Finding> = [],
 }
 
-data Reading { at: MonotonicTime, cpu_time: Duration }
+data Reading { at: MonotonicTime, cpu_time: Duration, sleeps: Int? }
+
+fn Sighting.reading(self) -> Reading {
+  Reading { at: @at, cpu_time: @thread.cpu_time, sleeps: @thread.sleeps }
+}
 
 pub fn Track.new(take first: Sighting, usual: Priority? = none) -> Track {
   claim result.steady_samples == 1 and result.latest == old first
@@ -74,15 +78,14 @@ pub fn Track.observe(edit self, sighting: Sighting, window: Duration) {
 
   if sighting.thread.name == @latest.thread.name and sighting.roles == @latest.roles {
     @steady_samples += 1
-    @readings.push_back(Reading { at: @latest.at, cpu_time: @latest.thread.cpu_time })
+    @readings.push_back(@latest.reading())
   } else {
     // What it did under another name says nothing about its new job.
     @steady_samples = 1
     @readings.clear()
   }
 
-  @cpu =
-    measure(edit @readings, Reading { at: sighting.at, cpu_time: sighting.thread.cpu_time }, window)
+  @cpu = measure(edit @readings, sighting.reading(), window)
   if sighting.thread.scheduling != @latest.thread.scheduling or sighting.rights != @latest.rights {
     @refused = none
   }
@@ -131,6 +134,11 @@ fn measure(edit readings: Deque<Reading>, now: Reading, window: Duration) -> Per
   oldest = try readings.first()
   elapsed = now.at - oldest.at
   if elapsed < window { return none }
+
+  // A thread that hasn't slept is fully busy, however little of a core it was given. Otherwise
+  // lowering a busy thread would make it look quiet, and the change would be undone again and
+  // again.
+  if now.sleeps is not none and now.sleeps == oldest.sleeps { return 100 }
 
   // CPU time moves in ticks, so a thread that never rests can seem to use a little more than a
   // core.

@@ -16,10 +16,11 @@ test "a new name or new roles start the count again" {
 }
 
 // Lets half a second pass, in which the thread runs for the given time.
-fn run_for(edit track: Track, used: Duration, name: Str = "a") -> Percent? {
+fn run_for(edit track: Track, used: Duration, name: Str = "a", sleeps: Int? = none) -> Percent? {
   _ = tasks.sleep(500ms)
   var next = sighting(name)
   next.thread.cpu_time = track.latest.thread.cpu_time + used
+  next.thread.sleeps = sleeps
   track.observe(next, 1s)
   track.traits().cpu
 }
@@ -40,4 +41,11 @@ test "measuring starts again after a new name, or if the CPU time goes back" {
   expect run_for(edit track, 500ms, "b") is none and run_for(edit track, 0ms, "b") is none
   expect run_for(edit track, 0ms, "b") == 0
   expect run_for(edit track, -1s, "b") is none
+}
+
+test "a thread that others keep off the core is busy until it sleeps" {
+  var track = Track.new(sighting("a"))
+  expect run_for(edit track, 10ms, sleeps: 7) is none and run_for(edit track, 10ms, sleeps: 7) == 2
+  expect run_for(edit track, 10ms, sleeps: 7) == 100
+  expect run_for(edit track, 10ms, sleeps: 8) == 2
 }
