@@ -4,8 +4,10 @@ import os
 import queue
 import sys
 import threading
+import time
 
 inboxes = {}
+resting = threading.Event()
 
 
 def serve(inbox):
@@ -35,6 +37,23 @@ def start(name=None, target=None):
     if name:
         rename(thread.native_id, name)
     return thread.native_id
+
+
+def spin(tid):
+    """Keeps a thread busy until `resting` is set."""
+    def work():
+        while not resting.is_set():
+            pass
+
+    inboxes[tid].put((work, queue.Queue()))
+
+
+def is_allowed(action):
+    try:
+        action()
+    except PermissionError:
+        return False
+    return True
 
 
 threading.stack_size(256 * 1024)
