@@ -1,12 +1,21 @@
 // Acts on each thread after a sample, and says what it found.
 import ./changes
 import ./finding { Finding }
+import ./kernel { Kernel }
 import ./planner { Goal, Patience, Plan }
 import ./rules { Rules }
 import ./track { Track }
 
 // Returns what's new since the last sample.
 pub fn tend(rules: Rules, patience: Patience, edit track: Track) -> List<Finding> {
+  // Only a sample makes a name steadier, and a thread gets at most one change for each.
+  claim track.steady_samples <= max(old track.steady_samples, 0)
+  claim Kernel.set_priority.calls.size <= 1
+
+  claim before Kernel.set_priority(tid, to) {
+    tid == (old track).latest.thread.id.tid and planner.may_change(rules, patience, old track, to)
+  }
+
   plan = planner.decide(rules, patience, track)
   track.is_as_intended = plan is :correct(_)
   var news = List<Finding>()

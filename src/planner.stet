@@ -51,6 +51,15 @@ pub fn decide(rules: Rules, patience: Patience, track: Track) -> Plan {
   claim if result is :change(goal) { may_change(rules, patience, track, goal.priority) }
   claim (result == :left_alone) == (track.reversals >= patience.reversals)
 
+  // Nothing else holds a change back. A thread that the tool has changed before may be due an undo.
+  claim if rules.winner(track.traits()) is some(rule) and rule.priority is some(to) {
+    is_due = to != track.priority() and not rule.awaits_measurement(track.traits())
+    is_untried = track.original is none and track.refused is none
+    if is_due and is_untried and may_change(rules, patience, track, to) {
+      result is :change(goal) and goal.priority == to
+    }
+  }
+
   if track.reversals >= patience.reversals { return :left_alone }
   if track.steady_samples < patience.settle { return :settling }
   traits = track.traits()

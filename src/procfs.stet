@@ -158,10 +158,7 @@ fn visible_process(pid: Pid) -> Stat? {
 }
 
 fn list_ids(folder: Path) -> List<Pid> {
-  names = io.list_names(folder) catch e {
-    if has_ended(e, folder) { [] } else { fail e }
-  }
-
+  names = unless_ended(() => io.list_names(folder)) else return []
   names.filter_map(name => Pid.of(try name.parse_digits(10)))
 }
 
@@ -173,14 +170,14 @@ fn read_parsed<T: Owned>(path: Path, parse: fn([u8]) -> T?) -> T? {
   parse(bytes) else fail io.error(path, :invalid)
 }
 
-fn read_if_present(path: Path) -> List<u8>? {
-  io.read(path) catch e {
-    if has_ended(e, path) { none } else { fail e }
-  }
-}
+fn read_if_present(path: Path) -> List<u8>? { unless_ended(() => io.read(path)) }
 
 // If a thread ends after its file was opened, the read fails with ESRCH, which has no reason of its
-// own.
-fn has_ended(error: io.Error, path: Path) -> Bool {
-  error.reason == :missing or (error.reason == :other and not io.exists(path))
+// own. A second try then finds the file missing, or finds a thread that took the number by exec.
+fn unless_ended<T: Owned>(read_once: fn() -> T fails io.Error) -> T? {
+  {
+    read_once() catch io.Error { reason: :other, .. } { read_once() }
+  } catch io.Error { reason: :missing, .. } {
+    none
+  }
 }

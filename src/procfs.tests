@@ -107,3 +107,22 @@ test "sleeps are counted only for a thread that wants to run" {
   add_thread(500, StatFile { id: 501, state: "R" })
   expect procfs.read_members()[0].threads.map(thread => thread.sleeps) == [none, some(41)]
 }
+
+test "a read that fails as a thread ends is tried once more" {
+  for (second, expected) in [
+    (system.FsError.missing, "ended"),
+    (:other, "failed"),
+    (:denied, "failed"),
+  ] {
+    var reasons: List<system.FsError> = [second, :other]
+    outcome = {
+      found =
+        unless_ended<Int>(() => fail io.error("stat", reasons.pop() else panic("a third try")))
+      if found is none { "ended" } else { "read" }
+    } catch _ {
+      "failed"
+    }
+
+    expect outcome == expected and reasons.is_empty()
+  }
+}

@@ -39,6 +39,8 @@ pub type Track {
   // The findings that still stand, so that each is reported once.
   pub reported: List<Finding> = [],
 }
+  // A thread that has been left alone stays so.
+  claim every method { @reversals >= old @reversals }
 
 data Reading { at: MonotonicTime, cpu_time: Duration, sleeps: Int? }
 
@@ -67,8 +69,10 @@ pub fn Track.traits(self) -> Traits {
 pub fn Track.observe(edit self, sighting: Sighting, window: Duration) {
   require window > 0s
   claim @latest == sighting
-  claim @steady_samples <= max(old @steady_samples + 1, 1)
-  claim if sighting.thread.name != old @latest.thread.name { @steady_samples == 1 }
+
+  spec is_same =
+    sighting.thread.name == old @latest.thread.name and sighting.roles == old @latest.roles
+  claim @steady_samples == if is_same { old @steady_samples + 1 } else { 1 }
 
   // Every change to a priority that the tool set is counted, and none is forgotten.
   spec is_undone =
