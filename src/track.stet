@@ -89,7 +89,17 @@ pub fn Track.observe(edit self, sighting: Sighting, window: Duration) {
     @readings.clear()
   }
 
-  @cpu = measure(edit @readings, sighting.reading(), window)
+  measured = measure(edit @readings, sighting.reading(), window)
+
+  // If a thread that the tool changed runs less but still wants to run, the change is the likely
+  // cause. Believing that it had calmed down would undo the change.
+  is_held_back = @original is not none and sighting.thread.sleeps is not none
+  @cpu = if is_held_back and measured is some(now) and @cpu is some(before) {
+    max(now, before)
+  } else {
+    measured
+  }
+
   if sighting.thread.scheduling != @latest.thread.scheduling or sighting.rights != @latest.rights {
     @refused = none
   }

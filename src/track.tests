@@ -49,3 +49,13 @@ test "a thread that others keep off the core is busy until it sleeps" {
   expect run_for(edit track, 10ms, sleeps: 7) == 100
   expect run_for(edit track, 10ms, sleeps: 8) == 2
 }
+
+test "a thread that the tool lowered only counts as quieter once it's seen resting" {
+  var track = Track.new(sighting("a"))
+  expect run_for(edit track, 300ms) is none and run_for(edit track, 300ms) == 60
+
+  track.record_change(:nice(0), is_undo: false)
+  expect run_for(edit track, 10ms, sleeps: 7) == 60
+  expect run_for(edit track, 10ms, sleeps: 8) == 60
+  expect run_for(edit track, 10ms) == 2
+}
