@@ -13,3 +13,17 @@
 4. The tool only tries changes that it has permission to make, and only calls one done after reading it back.
 5. Only the watched program's threads are changed, and only if they're still as they were when the change was planned.
 6. Asking for a plan changes nothing.
+
+## Other rules that a user would notice
+- When no rule gives a thread a priority any longer, the tool undoes its own change, unless that would demote a protected thread.
+- A thread that the tool lowered, and that then matches a protected rule, gets its earlier priority back if the tool may raise it.
+- A move is a demotion if it costs the thread anything, so `nice` to `batch` always is, and so is `fifo` to `rr` at the same level.
+- Any change to a priority that the tool set is a reversal, whoever made it. Reversals count for the thread's whole life, under any name, but not across runs of the tool.
+- A change of roles starts the wait for a steady name again, and either change starts the measurement of activity again.
+- A thread whose name never settles is never changed, and doesn't count as off its priority. Nor does one whose activity is still being measured.
+- A thread that didn't sleep during the window counts as 100% busy, however little of a core it got. One that the tool has changed only counts as quieter when a sample finds it asleep.
+- A rule with no conditions is a default, and overruling it isn't a conflict. Rules that disagree don't affect the exit code.
+- A finding that still stands isn't printed again.
+- A change that Linux refuses isn't tried again until the thread's priority, its goal or the tool's rights change.
+- A descendant is followed after its parent exits, but one that's orphaned before a sample has seen it is missed. The tool never changes itself.
+- A name pattern that needs more than 15 bytes is refused, since it could never match.

@@ -1,2 +1,62 @@
 # threadprio
-Keeps a changing Linux program's threads at their intended priorities.
+Keeps a changing Linux program's threads at their intended priorities. It follows a process and its descendants, waits for each thread's name to settle, makes the changes that it has permission to make, and reads each one back.
+
+Build it with `stet build`, which needs a C compiler. That writes tmp/main, which needs the folder tmp/main.foreign beside it.
+
+    tmp/main check headset.rules                     # look for mistakes in the rules
+    sleep 20 &                                       # stands in for your program
+    tmp/main plan headset.rules $!                   # list each thread, and change nothing
+    tmp/main watch headset.rules $! --samples 8      # without --samples, until it ends or Ctrl-C
+
+It exits with 0 if the threads are in order or the watched program has ended, 1 if any thread is still off its priority, 2 for a mistake in the command or the rules, and 3 if /proc or the output failed. `watch --help` lists the options. Changes stay in place when the tool stops.
+
+## Rules
+[headset.rules](headset.rules) is an example. Each line is one of these, and `#` starts a comment.
+
+    role NAME command=PATTERN
+    protect NAME CONDITION... [-> PRIORITY]
+    rule NAME CONDITION... -> PRIORITY
+
+| Condition | Matches a thread |
+|-|-|
+| `name=PATTERN` | by its whole name, of which Linux keeps 15 bytes |
+| `role=ROLE` | in the process that you named (`main`), in a descendant (`child`), or in one whose command line matches a role declared above |
+| `cpu>=N`, `cpu<N` | by the percentage of one core that it used in the last second |
+
+A pattern has `*`, `?` and `\` to escape them, and goes in double quotes if it has a space. A priority is `idle`, `batch N` or `nice N` (-20 to 19), or `rr N` or `fifo N` (1 to 99).
+
+A thread has to meet all of a rule's conditions. It gets the priority of the first protected rule that matches and has one, and otherwise of the first ordinary rule. A thread that matches any protected rule is never demoted, even by that rule. End with a rule that has no conditions, and threads that you didn't name are corrected too.
+
+## What it reports
+`watch` prints a line for each finding, with the time, the process and thread numbers, and the name:
+
+    2027-01-08T09:30:01.250Z 4100/4107 "bg-loader" changed: nice 0 -> nice 10 (rule background), verified
+
+| Word | Meaning |
+|-|-|
+| changed | The priority was set and read back. A name has to be the same in 2 samples first, and samples are 250ms apart. |
+| waiting | The tool couldn't undo this change, so it waits for 5 samples with the same name. |
+| inherited | A new thread started at another priority than the program did, and no rule asks for that one. |
+| drift | The thread left its intended priority. |
+| conflict | Two rules disagree, a rule would demote a protected thread, or the program has undone 3 changes and the thread is now left alone. |
+| restart | The thread has to go up further than the tool may raise it. Start the thread again from one at the right priority, or the program with a higher RLIMIT_NICE or RLIMIT_RTPRIO. A tool with CAP_SYS_NICE can correct it in place. |
+| denied, failed | The tool may not change the thread, or a change didn't take. |
+
+A sample costs about 10 microseconds of CPU for each thread, measured on a program with 10,000 of them.
+
+## What's proved
+Every change goes through one function, and `plan` can't reach it. Going by the latest sample of a thread, these are proved of every change:
+- It never demotes a thread that matches a protected rule, or that still might once its activity is measured.
+- The thread's name has been the same for the set number of samples, and for the larger number if the change couldn't be undone.
+- The thread hasn't reached the limit of reversals. Once it has, its count never goes down.
+- The tool's model of Linux's permissions allows it.
+- The thread has just been read again, and still had the name and priority that the plan was made for. The change only counts as verified if a later read shows the new priority.
+
+It's also proved that when those conditions hold, the winning rule's change is planned, for a thread that the tool hasn't tried to change before.
+
+## What's only tested
+- Reading the rules file and /proc, finding descendants, carrying each thread's record from one sample to the next, roles, measuring activity, choosing the winning rule, undoing changes, and the reports.
+- That the model of permissions, which also says what's irreversible, is Linux's. A script compares the two on 180 moves, with RLIMIT_NICE and RLIMIT_RTPRIO at 0. Higher limits, other users and user namespaces are only tested on made-up data.
+- src/kernel.c, which makes the system call. It runs in the tool's own process with no sandbox, so the proofs rely on it.
+
+Linux can't check a thread and change it in one step. If a thread takes a protected name in the moment between the last look and the change, it's lowered until the tool undoes that, or reports that it needs a restart. If it raises its own priority in that moment, the change overwrites that.
