@@ -52,10 +52,10 @@ Every change goes through one function, and `plan` can't reach it. Going by the 
 - The tool's model of Linux's permissions allows it.
 - The thread has just been read again, and still had the name and priority that the plan was made for. The change only counts as verified if a later read shows the new priority.
 
-It's also proved that when those conditions hold, the winning rule's change is planned, for a thread that the tool hasn't tried to change before.
+It's also proved that when those conditions hold, the winning rule's change is planned, for a thread that the tool hasn't tried to change before, once any activity that the rule asks about has been measured.
 
 ## What's only tested
-- Reading the rules file and /proc, finding descendants, carrying each thread's record from one sample to the next, roles, measuring activity, choosing the winning rule, undoing changes, and the reports.
+- Reading the rules file and /proc, finding descendants, carrying each thread's record from one sample to the next, remembering which priorities the tool set, roles, measuring activity, choosing the winning rule, undoing changes, and the reports.
 - That the model of permissions, which also says what's irreversible, is Linux's. A script compares the two on 180 moves, with RLIMIT_NICE and RLIMIT_RTPRIO at 0. Higher limits, other users and user namespaces are only tested on made-up data.
 - src/kernel.c, which makes the system call. It runs in the tool's own process with no sandbox, so the proofs rely on it.
 
