@@ -51,11 +51,13 @@ fn findings() -> List<Text> {
     .filter_map(line => line.cut_text("Z 100/").1.map(rest => copy rest))
 }
 
-// Watches for ten seconds, while the program does something. Samples are 250ms apart, and the
-// program starts between two of them.
-fn watch_while(program_runs: fn()) -> Outcome {
+// Watches for ten seconds, while the program does something.
+fn watch_while(program_runs: fn()) -> Outcome { watch_with(headset(), 40, program_runs) }
+
+// Samples are 250ms apart, and the program starts between two of them.
+fn watch_with(rules: Rules, samples: Int, program_runs: fn()) -> Outcome {
   (outcome, _) = tasks.all(
-    () => watch(headset(), Settings {}, 40),
+    () => watch(rules, Settings {}, samples),
     () => {
       pause(125ms)
       program_runs()
@@ -239,6 +241,128 @@ test "an inherited priority is corrected if a rule says how, and reported either
     `102 "Render" changed: nice 10 -> nice 0 (rule render), verified`,
     `103 "decoder" inherited: it started at nice 10, and the program at nice 0`,
   ]
+}
+
+fn with_default() -> Rules {
+  rule_file.parse("""
+    protect audio name=*audio*
+    rule background name=bg-* -> nice 10
+    rule default -> nice 0
+    """)
+}
+
+fn start_beside_main(name: Str, at: priority.Priority) {
+  Program.start(100, "hmd")
+  Program.start(101, name, at)
+}
+
+test "a protected thread that a default would demote is in order" {
+  Program.rights = each(:unlimited, ordinary_user, :not_owner)
+  at: priority.Priority = each(:fifo(20), :rr(1), :nice(-1), :batch(-5), :unmanaged)
+  start_beside_main("audio", at)
+  expect watch(with_default(), Settings {}, each(2, 8)) == :in_order
+  expect Stdout.out == "" and Program.priority(101) == at
+}
+
+test "a plan keeps a protected thread that a default would demote" {
+  start_beside_main("audio", :nice(-10))
+  expect plan(with_default(), Settings {}) == :in_order
+  expect Stdout.out == """
+    PID  TID  NAME   ROLES  CPU  NOW       WANTED  RULE     PLAN
+    100  100  hmd    main   0%   nice 0    nice 0  default  keep
+    100  101  audio  main   0%   nice -10  -       -        keep
+
+    """
+}
+
+test "a protected rule with no conditions is a default too" {
+  start_beside_main("decode", :fifo(20))
+  expect watch(rule_file.parse("protect all -> nice 0"), Settings {}, 8) == :in_order
+  expect Stdout.out == "" and Program.priority(101) == :fifo(20)
+}
+
+test "a default raises a protected thread" {
+  start_beside_main("audio", :nice(10))
+  expect watch(with_default(), Settings {}, 8) == :in_order
+  expect findings() == [`101 "audio" changed: nice 10 -> nice 0 (rule default), verified`]
+}
+
+test "a protected thread that can't be raised to the default needs a restart" {
+  Program.rights = ordinary_user
+  start_beside_main("audio", :nice(10))
+  expect watch(with_default(), Settings {}, 8) == :out_of_order
+  expect findings() == [
+    `101 "audio" restart: at nice 10, and should be at nice 0 (rule default), `
+      + "but it needs a restart, since the tool may not raise it that far",
+  ]
+  expect Stdout.out.contains("Still not as intended:") and Stdout.out.contains("\n100  101  audio")
+}
+
+test "a rule with conditions that would demote a protected thread is a conflict" {
+  start_beside_main("bg-audio", :nice(0))
+  expect watch(with_default(), Settings {}, 8) == :out_of_order
+  expect Program.priority(101) == :nice(0)
+  expect findings() == [
+    `101 "bg-audio" conflict: at nice 0, and should be at nice 10 (rule background), `
+      + "but it's protected, so it isn't demoted",
+  ]
+  expect Stdout.out.contains("Still not as intended:")
+  expect Stdout.out.contains("\n100  101  bg-audio")
+}
+
+test "a default demotes a thread that isn't protected" {
+  start_beside_main("decode", :fifo(20))
+  expect watch(with_default(), Settings {}, 8) == :in_order
+  expect findings() == [`101 "decode" changed: fifo 20 -> nice 0 (rule default), verified`]
+}
+
+test "a thread that turns out to be protected goes back above the default, and is then in order" {
+  start_beside_main("bg-1", :nice(-10))
+  outcome = watch_with(with_default(), 16, () => {
+    pause(1s)
+    Program.rename(101, "audio")
+  })
+
+  expect outcome == :in_order
+  expect findings() == [
+    `101 "bg-1" changed: nice -10 -> nice 10 (rule background), verified`,
+    `101 "audio" changed: nice 10 -> nice -10 (undoing an earlier change), verified`,
+  ]
+}
+
+test "an undo that needs a restart is reported, even for a thread that's above the default" {
+  rules = rule_file.parse("""
+    protect audio name=audio
+    rule mixing name=mix -> nice -5
+    rule default -> nice 0
+    """)
+  Program.rights = ordinary_user
+  start_beside_main("mix", :nice(-10))
+  outcome = watch_with(rules, 20, () => {
+    pause(2s)
+    Program.rename(101, "audio")
+  })
+
+  expect outcome == :out_of_order
+  [_, _, finding] = findings() else panic("expected a wait, a change and one more finding")
+  expect finding.starts_with(`101 "audio" restart: at nice -5, and should be at nice -10 (undoing`)
+}
+
+test "drift and inherited priorities are reported for protected threads above the default" {
+  start_beside_main("audio", :nice(0))
+  outcome = watch_with(with_default(), 20, () => {
+    pause(1s)
+    Program.move(101, :fifo(20))
+    Program.start(102, "audio", :fifo(20))
+    pause(2s)
+    Program.move(101, :fifo(30))  // This isn't drift, since no rule asked for fifo 20.
+  })
+
+  expect findings() == [
+    `101 "audio" drift: moved from nice 0 to fifo 20`,
+    `102 "audio" inherited: it started at fifo 20, and the program at nice 0`,
+  ]
+  expect outcome == :in_order
 }
 
 // What a program may do between two samples, to one of two threads.

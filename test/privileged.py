@@ -65,3 +65,13 @@ with Puppet() as puppet, Puppet() as stranger, Tool("watch", RULES, puppet, "--i
     # The program is a zombie until it's waited for, and that counts as having ended.
     puppet.process.stdin.close()
     assert tool.wait() == 0
+
+# A default lowers a real-time thread, unless it's protected. Then it's in order where it is.
+with Puppet() as puppet:
+    audio, decode = puppet("start('audio'), start('decode')")
+    for tid in audio, decode:
+        os.sched_setscheduler(tid, os.SCHED_FIFO, os.sched_param(20))
+    rules = "protect audio name=*audio*\nrule default -> nice 0\n"
+    with Tool("watch", rules, puppet, "--interval=20ms", "--window=100ms", "--samples=8") as tool:
+        assert tool.wait() == 0 and "audio" not in tool.output()
+        assert [priority(audio), priority(decode)] == ["fifo 20", "nice 0"]
