@@ -60,6 +60,31 @@ pub fn decide(rules: Rules, patience: Patience, track: Track) -> Plan {
     }
   }
 
+  // Nothing but a rule with conditions ever says that a protected thread should be lower.
+  spec is_shielded = is_protected(rules, track.traits())
+  claim if is_shielded and result.goal() is some(goal) {
+    if is_demotion(track.priority(), goal.priority) {
+      any rule in rules.in_order {
+        rule.name == goal.rule and rule.priority == goal.priority and rule.conditions.size > 0
+      }
+    }
+  }
+
+  // If the winning rule would demote a protected thread, that's a conflict unless it's a default.
+  claim if is_shielded
+      and rules.winner(track.traits()) is some(rule)
+      and rule.priority is some(to) {
+    is_known = track.steady_samples >= patience.settle and track.traits().cpu is not none
+    is_undo = result.goal() is some(goal) and goal.rule is none and goal.priority == track.original
+    if is_demotion(track.priority(), to) and not is_undo and result != :left_alone {
+      if rule.conditions.size == 0 {
+        not result.is_out_of_order() and result.goal() is none
+      } else {
+        not is_known or (result is :hold(_, _) and result.is_out_of_order())
+      }
+    }
+  }
+
   if track.reversals >= patience.reversals { return :left_alone }
   if track.steady_samples < patience.settle { return :settling }
   traits = track.traits()
