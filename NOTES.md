@@ -5,6 +5,7 @@
 - **What is a process's role?** Taken to be `main` for the process that's named, `child` for its descendants, and any role whose pattern matches its command line.
 - **How many are "several" and "repeated"?** Five samples and three reversals. Options change them, but not to fewer than three and two.
 - **What is irreversible?** A change that the tool wouldn't have permission to undo. With CAP_SYS_NICE there are none.
+- **Is a protected thread that's been left alone in order, if only a default would demote it?** Taken to be no. The spec has the tool report repeated reversals, so it's listed like any thread that's left alone, wherever it is.
 
 ## Rules that must always hold
 1. A thread that matches a protected rule is never demoted, whatever else it matches.
@@ -13,6 +14,7 @@
 4. The tool only tries changes that it has permission to make, and only calls one done after reading it back.
 5. Only the watched program's threads are changed, and only if they're still as they were when the change was planned.
 6. Asking for a plan changes nothing.
+7. A protected thread is never called off its priority just because a default would demote it.
 
 ## Other rules that a user would notice
 - When no rule gives a thread a priority any longer, the tool undoes its own change, unless that would demote a protected thread.
@@ -23,6 +25,7 @@
 - A thread whose name never settles is never changed, and doesn't count as off its priority. Nor does one whose activity is still being measured.
 - A thread that didn't sleep during the window counts as 100% busy, however little of a core it got. One that the tool has changed only counts as quieter when a sample finds it asleep.
 - A rule with no conditions is a default, and overruling it isn't a conflict. Rules that disagree don't affect the exit code.
+- A protected thread is in order where it is if the rule that would give it its priority is a default, and would demote it. That includes a deadline thread, and a `protect` rule with no conditions. Drift and an inherited priority are still reported.
 - A finding that still stands isn't printed again.
 - A change that Linux refuses isn't tried again until the thread's priority, its goal or the tool's rights change.
 - A descendant is followed after its parent exits, but one that's orphaned before a sample has seen it is missed. The tool never changes itself.

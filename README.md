@@ -25,7 +25,7 @@ It exits with 0 if the threads are in order or the watched program has ended, 1 
 
 A pattern has `*`, `?` and `\` to escape them, and goes in double quotes if it has a space. A priority is `idle`, `batch N` or `nice N` (-20 to 19), or `rr N` or `fifo N` (1 to 99).
 
-A thread has to meet all of a rule's conditions. It gets the priority of the first protected rule that matches and has one, and otherwise of the first ordinary rule. A thread that matches any protected rule is never demoted, even by that rule. End with a rule that has no conditions, and threads that you didn't name are corrected too.
+A thread has to meet all of a rule's conditions. It gets the priority of the first protected rule that matches and has one, and otherwise of the first ordinary rule. A thread that matches any protected rule is never demoted, even by that rule. End with a default, which is a rule that has no conditions, and threads that you didn't name are corrected too. A default raises a protected thread, but one that it would demote is in order where it is.
 
 ## What it reports
 `watch` prints a line for each finding, with the time, the process and thread numbers, and the name:
@@ -38,7 +38,7 @@ A thread has to meet all of a rule's conditions. It gets the priority of the fir
 | waiting | The tool couldn't undo this change, so it waits for 5 samples with the same name. |
 | inherited | A new thread started at another priority than the program did, and no rule asks for that one. |
 | drift | The thread left its intended priority. |
-| conflict | Two rules disagree, a rule would demote a protected thread, or the program has undone 3 changes and the thread is now left alone. |
+| conflict | Two rules disagree, a rule with conditions would demote a protected thread, or the program has undone 3 changes and the thread is now left alone. |
 | restart | The thread has to go up further than the tool may raise it. Start the thread again from one at the right priority, or the program with a higher RLIMIT_NICE or RLIMIT_RTPRIO. A tool with CAP_SYS_NICE can correct it in place. |
 | denied, failed | The tool may not change the thread, or a change didn't take. |
 
@@ -53,6 +53,10 @@ Every change goes through one function, and `plan` can't reach it. Going by the 
 - The thread has just been read again, and still had the name and priority that the plan was made for. The change only counts as verified if a later read shows the new priority.
 
 It's also proved that when those conditions hold, the winning rule's change is planned, for a thread that the tool hasn't tried to change before, once any activity that the rule asks about has been measured.
+
+These are proved of the plan for a protected thread. Turning a plan into lines and an exit code is only tested.
+- It only wants the thread lower if a rule with conditions asks for that priority.
+- If the winning rule would demote the thread, the thread is in order if that's a default. If it has conditions, the thread is off its priority, once its name has settled and its activity is measured. This leaves out a thread that's due an undo, or left alone after reversals.
 
 ## What's only tested
 - Reading the rules file and /proc, finding descendants, carrying each thread's record from one sample to the next, remembering which priorities the tool set, roles, measuring activity, choosing the winning rule, undoing changes, and the reports.

@@ -24,7 +24,7 @@ pub type Plan =
   | settling    // Its name is too new to judge it by.
   | measuring   // A rule depends on its activity, which isn't known yet.
   | left_alone  // The program keeps undoing the tool's changes.
-  | no_rule
+  | no_rule     // No rule gives it a priority, apart from a default that may not demote it.
   | correct(Goal)
   | change(Goal)
   | hold(Goal, Obstacle)
@@ -94,13 +94,18 @@ pub fn decide(rules: Rules, patience: Patience, track: Track) -> Plan {
     Goal { priority: rule.priority else panic("a winner has a priority"), rule: rule.name }
   })
 
-  goal = (undoing(track, rules.protects(traits), by_rule) else by_rule) else return :no_rule
+  protects = rules.protects(traits)
+  goal = (undoing(track, protects, by_rule) else by_rule) else return :no_rule
   if goal.priority == track.priority() { return :correct(goal) }
+  is_default = winner is some(rule) and rule.is_default()
   match obstacle(rules, patience, track, goal.priority) {
     none => :change(goal)
 
     // The protection may be one that depends on activity, and so not apply after all.
     some(:protected) if traits.cpu is none => :measuring
+
+    // A default gives way to a protection, even if there's another obstacle too.
+    some(_) if is_default and protects and is_demotion(track.priority(), goal.priority) => :no_rule
     some(reason) => :hold(goal, reason)
   }
 }

@@ -45,6 +45,9 @@ fn Rule.could_match(self, traits: Traits) -> Bool {
   })
 }
 
+// A default is meant to be overruled, by another rule or by a protection.
+pub fn Rule.is_default(self) -> Bool { @conditions.is_empty() }
+
 pub fn Rule.awaits_measurement(self, traits: Traits) -> Bool {
   traits.cpu is none and @conditions.any(condition => condition is :cpu_at_least(_) | :cpu_below(_))
 }
@@ -78,12 +81,11 @@ pub fn Rules.winner(self, traits: Traits) -> Rule? {
   candidates.first_where(rule => rule.is_protected) else candidates.first()
 }
 
-// The matching rules that ask for another priority than the winner does. A rule with no conditions
-// is a default, which is meant to be overruled.
+// The matching rules that ask for another priority than the winner does, apart from defaults.
 pub fn Rules.overruled(self, traits: Traits, winner: Rule) -> List<Rule> {
   @in_order.filter(rule => {
     disagrees = rule.priority is not none and rule.priority != winner.priority
     is_match = rule.could_match(traits) and not rule.awaits_measurement(traits)
-    disagrees and is_match and not rule.conditions.is_empty()
+    disagrees and is_match and not rule.is_default()
   })
 }
