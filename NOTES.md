@@ -4,7 +4,7 @@
 - **What is a priority?** Taken to be a thread's scheduling policy with its level: `nice`, `batch`, `idle`, `rr` or `fifo`. Deadline threads, I/O priorities and cgroups are never touched.
 - **What is a process's role?** Taken to be `main` for the process that's named, `child` for its descendants, and any role whose pattern matches its command line.
 - **How many are "several" and "repeated"?** Five samples and three reversals. Options change them, but not to fewer than three and two.
-- **What is irreversible?** A change that the tool wouldn't have permission to undo. With CAP_SYS_NICE there are none.
+- **What is irreversible?** A change that the tool wouldn't have permission to undo. That includes the nice value that a real-time thread keeps, since it limits where the thread can go later. With CAP_SYS_NICE there are none.
 - **Is a protected thread that's been left alone in order, if only a default would demote it?** Taken to be no. The spec has the tool report repeated reversals, so it's listed like any thread that's left alone, wherever it is.
 
 ## Rules that must always hold

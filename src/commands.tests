@@ -3,6 +3,7 @@ import tasks
 import ./fake_linux { FakeLinux }
 import ./priority
 import ./program { Program }
+import ./rights { Limits }
 import ./rule_file
 import ./sightings { ordinary_user }
 
@@ -96,6 +97,23 @@ test "a new thread isn't lowered for good under the name that it inherited" {
     "103 \"bg-1\" {waiting}",
     `103 "bg-1" changed: nice 0 -> nice 10 (rule background), verified, irreversible`,
   ]
+}
+
+test "a passing name doesn't cost a real-time thread its nice value for good" {
+  rules = rule_file.parse("""
+    rule sensors name=sensor -> fifo 5
+    rule background name=bg-* -> nice 10
+    """)
+  Program.rights = :limited(Limits { real_time: 10 })
+  Program.start(101, "sensor")
+  outcome = watch_with(rules, 20, () => {
+    pause(1s)
+    Program.rename(101, "bg-1")
+    pause(500ms)
+    Program.rename(101, "decoder")
+  })
+
+  expect outcome == :in_order and Program.priority(101) == :nice(0)
 }
 
 test "a thread that needs a restart is reported once, and listed at the end" {

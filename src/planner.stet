@@ -143,7 +143,8 @@ pub spec fn may_change(rules: Rules, patience: Patience, track: Track, to: Prior
   from = track.latest.thread.scheduling
   rights = track.latest.rights
   is_worse = is_demotion(from.priority, to) or standing(to) < standing(from.priority)
-  is_reversible = rights.allow(from.moved_to(to), from.priority)
+  moved = from.moved_to(to)
+  is_reversible = rights.allow(moved, from.priority) and rights.allow(moved, :nice(from.nice))
 
   not (is_protected(rules, track.traits()) and is_worse)
     and track.steady_samples >= patience.settle

@@ -51,7 +51,16 @@ pub fn Rights.can_undo(self, from: Scheduling, to: Priority) -> Bool {
     if standing(to) < standing(from.priority) { not result }
   }
 
-  @allow(from.moved_to(to), from.priority)
+  // A move that can be undone puts no priority out of the tool's reach.
+  claim if result and @allow(from, to) {
+    every other: Priority {
+      if @allow(from, other) { @allow(from.moved_to(to), other) }
+    }
+  }
+
+  // A real-time thread may be free to return to its level, but not to the nice value that it kept.
+  moved = from.moved_to(to)
+  @allow(moved, from.priority) and @allow(moved, :nice(from.nice))
 }
 
 // Who a process runs as, from /proc/PID/status.

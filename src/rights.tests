@@ -34,6 +34,12 @@ test "RLIMIT_RTPRIO sets which real-time levels can be reached" {
     and not limited().allow(at(:fifo(50)), :rr(50))
 }
 
+test "a real-time thread can't be put back without the nice value that it kept" {
+  expect not limited(0, 10).can_undo(at(:fifo(5), 0), :nice(10))
+  expect limited(0, 10).can_undo(at(:fifo(5), 10), :nice(10))
+  expect limited(20, 10).can_undo(at(:fifo(5), 0), :nice(10))
+}
+
 test "a deadline thread is never moved" (rights: Rights, to: Priority) {
   expect not rights.allow(at(:unmanaged), to)
 }
