@@ -225,6 +225,32 @@ test "a change that can't be undone is reported as needing a restart" {
     .any(line => line.starts_with(`101 "audio" restart: at nice 10, and should be at nice 2`))
 }
 
+// An ordinary user lowers a thread, which is then renamed, and sampled too briefly to measure it.
+fn rename_after_lowering(name: Str) -> Outcome {
+  rules = rule_file.parse("""
+    protect busy cpu>=80
+    protect audio name=*audio
+    rule background name=bg-* -> nice 10
+    """)
+  Program.rights = ordinary_user
+  Program.start(101, "bg-1")
+  watch_with(rules, 12, () => {
+    pause(2s)
+    Program.rename(101, name)
+  })
+}
+
+test "no restart is asked for on behalf of a protection that may not apply" {
+  expect rename_after_lowering("bg-2") == :in_order
+  expect findings()
+    == [`101 "bg-1" changed: nice 0 -> nice 10 (rule background), verified, irreversible`]
+}
+
+test "a protection by name asks for a restart without waiting for a measurement" {
+  expect rename_after_lowering("bg-audio") == :out_of_order
+  expect findings()[1].starts_with(`101 "bg-audio" restart: at nice 10, and should be at nice 0`)
+}
+
 test "undoing a change never demotes a protected thread" {
   Program.start(101, "Render", :nice(10))
   outcome = watch_while(() => {

@@ -98,11 +98,13 @@ pub fn decide(rules: Rules, patience: Patience, track: Track) -> Plan {
   goal = (undoing(track, protects, by_rule) else by_rule) else return :no_rule
   if goal.priority == track.priority() { return :correct(goal) }
   is_default = winner is some(rule) and rule.is_default()
+  is_undo_for_protection = goal.rule is none and by_rule is not none
   match obstacle(rules, patience, track, goal.priority) {
     none => :change(goal)
 
     // The protection may be one that depends on activity, and so not apply after all.
     some(:protected) if traits.cpu is none => :measuring
+    some(_) if is_undo_for_protection and not rules.surely_protects(traits) => :measuring
 
     // A default gives way to a protection, even if there's another obstacle too.
     some(_) if is_default and protects and is_demotion(track.priority(), goal.priority) => :no_rule

@@ -58,6 +58,18 @@ pub fn Rules.protects(self, traits: Traits) -> Bool {
   @in_order.any(rule => rule.is_protected and rule.could_match(traits))
 }
 
+// Whether the thread is protected however its activity turns out.
+pub fn Rules.surely_protects(self, traits: Traits) -> Bool {
+  claim if traits.cpu is not none { result == is_protected(self, traits) }
+  claim if result and traits.cpu is none {
+    every cpu: Percent { is_protected(self, Traits { ..traits, cpu }) }
+  }
+
+  @in_order.any(rule => {
+    rule.is_protected and rule.could_match(traits) and not rule.awaits_measurement(traits)
+  })
+}
+
 pub spec fn is_protected(rules: Rules, traits: Traits) -> Bool {
   any rule in rules.in_order {
     rule.is_protected and every condition in rule.conditions { not rules_out(condition, traits) }
