@@ -19,6 +19,7 @@
 ## Other rules that a user would notice
 - When no rule gives a thread a priority any longer, the tool undoes its own change, unless that would demote a protected thread.
 - A thread that the tool lowered, and that then matches a protected rule, gets its earlier priority back if the tool may raise it. So does one that still might once its activity is measured, but no restart is asked for until that's known.
+- If such a thread can't go all the way back, its rule still raises it, and it's then reported as needing a restart.
 - A move is a demotion if it costs the thread anything, so `nice` to `batch` always is, and so is `fifo` to `rr` at the same level.
 - Any change to a priority that the tool set is a reversal, whoever made it. Reversals count for the thread's whole life, under any name, but not across runs of the tool.
 - A change of roles starts the wait for a steady name again, and either change starts the measurement of activity again.

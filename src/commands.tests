@@ -225,6 +225,20 @@ test "a change that can't be undone is reported as needing a restart" {
     .any(line => line.starts_with(`101 "audio" restart: at nice 10, and should be at nice 2`))
 }
 
+test "a protected thread that can't go all the way back is still raised to its rule's priority" {
+  Program.rights = :limited(Limits { nice: 20 })
+  Program.start(101, "bg-1", :nice(-5))
+  outcome = watch_while(() => {
+    pause(2s)
+    Program.rename(101, "Render")
+  })
+
+  expect outcome == :out_of_order and Program.priority(101) == :nice(0)
+  [_, _, raised, held] = findings() else panic("expected a wait, two changes and a restart")
+  expect raised == `101 "Render" changed: nice 10 -> nice 0 (rule render), verified`
+  expect held.starts_with(`101 "Render" restart: at nice 0, and should be at nice -5 (undoing`)
+}
+
 // An ordinary user lowers a thread, which is then renamed, and sampled too briefly to measure it.
 fn rename_after_lowering(name: Str) -> Outcome {
   rules = rule_file.parse("""

@@ -118,20 +118,23 @@ fn undoing(track: Track, protects: Bool, by_rule: Goal?) -> Goal? {
   original = try track.original
   if original == track.priority() { return none }
   if protects and is_demotion(track.priority(), original) { return none }
-  if by_rule is some(goal) and not (protects and is_demotion(original, goal.priority)) {
-    return none
+  if by_rule is some(goal) {
+    if not (protects and is_demotion(original, goal.priority)) { return none }
+
+    // If the thread can't go all the way back, its rule first raises it part of the way.
+    is_raise =
+      goal.priority != track.priority() and not is_demotion(track.priority(), goal.priority)
+    if is_raise and track.can_move(goal.priority) and not track.can_move(original) { return none }
   }
 
   Goal { priority: original, rule: none }
 }
 
 fn obstacle(rules: Rules, patience: Patience, track: Track, to: Priority) -> Obstacle? {
-  from = track.latest.thread.scheduling
-  rights = track.latest.rights
-  if from.priority == :unmanaged { return :unmanaged }
-  if rules.protects(track.traits()) and is_demotion(from.priority, to) { return :protected }
-  if rights == :not_owner { return :not_owner }
-  if not rights.allow(from, to) { return :needs_restart }
+  if track.priority() == :unmanaged { return :unmanaged }
+  if rules.protects(track.traits()) and is_demotion(track.priority(), to) { return :protected }
+  if track.latest.rights == :not_owner { return :not_owner }
+  if not track.can_move(to) { return :needs_restart }
   if track.refused == to { return :refused }
   if not track.can_undo(to) and track.steady_samples < patience.irreversible {
     return :irreversible

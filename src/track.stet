@@ -56,6 +56,10 @@ pub fn Track.new(take first: Sighting, usual: Priority? = none) -> Track {
 
 pub fn Track.priority(self) -> Priority { @latest.thread.scheduling.priority }
 
+pub fn Track.can_move(self, to: Priority) -> Bool {
+  @latest.rights.allow(@latest.thread.scheduling, to)
+}
+
 pub fn Track.can_undo(self, to: Priority) -> Bool {
   @latest.rights.can_undo(@latest.thread.scheduling, to)
 }
