@@ -368,6 +368,18 @@ test "a rule with conditions that would demote a protected thread is a conflict"
   expect Stdout.out.contains("\n100  101  bg-audio")
 }
 
+test "a protected thread keeps its policy, even if a rule offers the same level or a higher one" {
+  rules = rule_file.parse("""
+    protect all
+    rule loading name=loader -> batch -5
+    rule sensors name=sensor -> rr 5
+    """)
+  Program.start(101, "loader", :nice(each(-5, 0)))
+  Program.start(102, "sensor", :fifo(5))
+  expect watch(rules, Settings {}, 8) == :out_of_order
+  expect Kernel.set_priority never called
+}
+
 test "a default demotes a thread that isn't protected" {
   start_beside_main("decode", :fifo(20))
   expect watch(with_default(), Settings {}, 8) == :in_order

@@ -1,5 +1,5 @@
 // Decides what to do about one thread. Nothing here touches the system.
-import ./priority { Priority, is_demotion, standing }
+import ./priority { Priority, costs_anything, is_demotion }
 import ./rules { Rules, is_protected }
 import ./track { Track }
 
@@ -63,7 +63,7 @@ pub fn decide(rules: Rules, patience: Patience, track: Track) -> Plan {
   // Nothing but a rule with conditions ever says that a protected thread should be lower.
   spec is_shielded = is_protected(rules, track.traits())
   claim if is_shielded and result.goal() is some(goal) {
-    if is_demotion(track.priority(), goal.priority) {
+    if costs_anything(track.priority(), goal.priority) {
       any rule in rules.in_order {
         rule.name == goal.rule and rule.priority == goal.priority and rule.conditions.size > 0
       }
@@ -76,7 +76,7 @@ pub fn decide(rules: Rules, patience: Patience, track: Track) -> Plan {
       and rule.priority is some(to) {
     is_known = track.steady_samples >= patience.settle and track.traits().cpu is not none
     is_undo = result.goal() is some(goal) and goal.rule is none and goal.priority == track.original
-    if is_demotion(track.priority(), to) and not is_undo and result != :left_alone {
+    if costs_anything(track.priority(), to) and not is_undo and result != :left_alone {
       if rule.conditions.size == 0 {
         not result.is_out_of_order() and result.goal() is none
       } else {
@@ -147,11 +147,10 @@ fn obstacle(rules: Rules, patience: Patience, track: Track, to: Priority) -> Obs
 pub spec fn may_change(rules: Rules, patience: Patience, track: Track, to: Priority) -> Bool {
   from = track.latest.thread.scheduling
   rights = track.latest.rights
-  is_worse = is_demotion(from.priority, to) or standing(to) < standing(from.priority)
   moved = from.moved_to(to)
   is_reversible = rights.allow(moved, from.priority) and rights.allow(moved, :nice(from.nice))
 
-  not (is_protected(rules, track.traits()) and is_worse)
+  not (is_protected(rules, track.traits()) and costs_anything(from.priority, to))
     and track.steady_samples >= patience.settle
     and (is_reversible or track.steady_samples >= patience.irreversible)
     and track.reversals < patience.reversals

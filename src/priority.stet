@@ -41,6 +41,7 @@ pub Priority is Shown {
 // Whether the move makes a thread worse off in any way. Some moves do so in both directions: from
 // nice 5 to batch 0 a thread gains a larger share, but no longer preempts others when it wakes.
 pub fn is_demotion(from: Priority, to: Priority) -> Bool {
+  claim result == costs_anything(from, to)
   claim if from == to { not result }
   claim if standing(to) < standing(from) { result }
 
@@ -54,6 +55,21 @@ pub fn is_demotion(from: Priority, to: Priority) -> Bool {
     (:fifo(before), :rr(after)) => after <= before
     else => true
   }
+}
+
+// What the claims mean by a demotion. It's kept apart from `is_demotion`, so that one slip can't
+// change both.
+pub spec fn costs_anything(from: Priority, to: Priority) -> Bool {
+  loses_standing = standing(to) < standing(from)
+  stops_preempting = from is :nice(_) and to is :batch(_)
+  has_to_take_turns = from is :fifo(level) and to == :rr(level)
+  loses_standing or stops_preempting or has_to_take_turns
+}
+
+// Moves that a protected thread may be given never add up to one that it may not.
+pub proof fn no_demotion_by_steps(first: Priority, second: Priority, third: Priority) {
+  require not is_demotion(first, second), not is_demotion(second, third)
+  claim not is_demotion(first, third)
 }
 
 // The order in which the kernel favors threads, as sched(7) gives it.
