@@ -24,6 +24,15 @@ pub fn Rules.has_role(self, name: Str) -> Bool {
 
 // A process has every role that fits it, so declaring a new role never takes a protection away.
 pub fn Rules.roles_of(self, command: [u8], is_main: Bool) -> List<Text> {
+  claim every name: Text {
+    is_given = name == if is_main { "main" } else { "child" }
+    is_declared = any role in @roles {
+      role.name == name and glob.matches_wildcard(role.command, command)
+    }
+
+    result.has(name) == (is_given or is_declared)
+  }
+
   var names: List<Text> = [if is_main { main_role } else { child_role }]
   for role in @roles {
     if glob.matches_wildcard(role.command, command) { names.push(role.name) }
@@ -37,6 +46,8 @@ pub data Traits { name: List<u8>, roles: List<Text>, cpu: Percent? }
 
 // Whether the rule matches, or still might once the thread's activity has been measured.
 fn Rule.could_match(self, traits: Traits) -> Bool {
+  claim result == may_apply(self, traits)
+
   @conditions.all(condition => match condition {
     :name(pattern) => glob.matches_wildcard(pattern, traits.name)
     :role(role) => traits.roles.has(role)
@@ -49,6 +60,15 @@ fn Rule.could_match(self, traits: Traits) -> Bool {
 pub fn Rule.is_default(self) -> Bool { @conditions.is_empty() }
 
 pub fn Rule.awaits_measurement(self, traits: Traits) -> Bool {
+  claim if result {
+    traits.cpu is none and any condition in @conditions { condition is not (:name(_) | :role(_)) }
+  }
+
+  // Otherwise no measurement can show that the rule didn't apply after all.
+  claim if not result and traits.cpu is none and may_apply(self, traits) {
+    every cpu: Percent { may_apply(self, Traits { ..traits, cpu }) }
+  }
+
   traits.cpu is none and @conditions.any(condition => condition is :cpu_at_least(_) | :cpu_below(_))
 }
 
@@ -71,9 +91,15 @@ pub fn Rules.surely_protects(self, traits: Traits) -> Bool {
 }
 
 pub spec fn is_protected(rules: Rules, traits: Traits) -> Bool {
-  any rule in rules.in_order {
-    rule.is_protected and every condition in rule.conditions { not rules_out(condition, traits) }
-  }
+  any rule in rules.in_order { rule.is_protected and may_apply(rule, traits) }
+}
+
+spec fn may_apply(rule: Rule, traits: Traits) -> Bool {
+  every condition in rule.conditions { not rules_out(condition, traits) }
+}
+
+spec fn is_candidate(rule: Rule, traits: Traits) -> Bool {
+  rule.priority is not none and may_apply(rule, traits)
 }
 
 // Activity that hasn't been measured rules nothing out.
@@ -89,12 +115,36 @@ spec fn rules_out(condition: Condition, traits: Traits) -> Bool {
 // The rule that gives a thread its priority: the first protected one that has a priority, and
 // otherwise the first ordinary one.
 pub fn Rules.winner(self, traits: Traits) -> Rule? {
+  claim if result is none {
+    every rule in @in_order { not is_candidate(rule, traits) }
+  }
+
+  claim if result is some(winner) {
+    is_candidate(winner, traits) and any at in 0..@in_order.size {
+      @in_order[at] == winner and every rival_at, rival in @in_order {
+        if is_candidate(rival, traits) {
+          if rival.is_protected == winner.is_protected {
+            at <= rival_at
+          } else {
+            winner.is_protected
+          }
+        }
+      }
+    }
+  }
+
   candidates = @in_order.filter(rule => rule.priority is not none and rule.could_match(traits))
   candidates.first_where(rule => rule.is_protected) else candidates.first()
 }
 
 // The matching rules that ask for another priority than the winner does, apart from defaults.
 pub fn Rules.overruled(self, traits: Traits, winner: Rule) -> List<Rule> {
+  claim every rule in result { @in_order.has(rule) }
+  claim every rule in @in_order {
+    is_rival = is_candidate(rule, traits) and not rule.awaits_measurement(traits)
+    result.has(rule) == (is_rival and rule.priority != winner.priority and rule.conditions.size > 0)
+  }
+
   @in_order.filter(rule => {
     disagrees = rule.priority is not none and rule.priority != winner.priority
     is_match = rule.could_match(traits) and not rule.awaits_measurement(traits)

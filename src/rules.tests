@@ -57,3 +57,10 @@ test "rules that disagree are in conflict, apart from a default" {
 test "a name that Linux cut in the middle of a character still matches" {
   expect winner_name(Traits { name: concat(["bg-", [0xc3]]), roles: [], cpu: 0 }) == "background"
 }
+
+test "the two kinds of limit on activity meet without a gap or an overlap" {
+  rules = rule_file.parse("protect quiet cpu<20\nrule busy cpu>=20 -> idle")
+  cpu: Percent = each(0, 19, 20, 100)
+  expect rules.protects(thread("a", cpu)) == (cpu <= 19)
+  expect (rules.winner(thread("a", cpu)) is none) == (cpu <= 19)
+}
