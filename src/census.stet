@@ -1,14 +1,15 @@
 // A track for each of the program's threads, brought up to date one sample at a time.
 import ./priority { Priority }
-import ./program { Process, Program, ThreadId }
+import ./program { Process, Program, Thread, ThreadId }
 import ./rules { Rules }
 import ./track { Sighting, Track }
 
 pub type Window = Duration where it >= 100ms, "has to be at least 100ms"
+pub type Tracks = Map<ThreadId, Track>
 
 pub type Census {
   window: Window,
-  pub tracks: Map<ThreadId, Track> = Map(),
+  pub tracks: Tracks = Map(),
 
   // The priority of the program's first thread in the first sample.
   usual: Priority? = none,
@@ -18,12 +19,35 @@ pub fn Census.new(window: Window) -> Census { Census { window } }
 
 // Takes a sample, and returns false if the program has ended.
 pub fn Census.update(edit self, rules: Rules) -> Bool {
+  // Each thread's record is carried on by exactly one sample, and a new thread's starts afresh.
+  claim if succeeds {
+    every id, track in @tracks { track.follows((old @tracks).get(id)) }
+  }
+
+  // The records are of the threads in a new sample, all of them and no others.
+  claim if succeeds {
+    last Program.sample returned :ok(processes)
+      and @shows(rules, processes)
+      and result == (processes.size > 0)
+  }
+
   at = Clock.monotonic()
   processes = sample()
   var previous = replace(edit @tracks, Map())
-  for process in processes {
+  for index, process in processes {
+    invariant is_carrying(old @tracks, previous, @tracks)
+    invariant are_from(@tracks, rules, processes)
+    invariant every done in processes[..index] { has_each(@tracks, done.threads) }
+
     roles = rules.roles_of(process.command, process.is_main)
-    for thread in process.threads {
+    for count, thread in process.threads {
+      invariant is_carrying(old @tracks, previous, @tracks)
+      invariant are_from(@tracks, rules, processes)
+      invariant every done in processes[..index] { has_each(@tracks, done.threads) }
+      invariant has_each(@tracks, process.threads[..count])
+
+      // A thread that was listed twice would otherwise lose its record.
+      if @tracks.has(thread.id) { continue }
       sighting = Sighting { thread, roles, rights: process.rights, at }
       @tracks[thread.id] = match previous.swap_remove(thread.id) {
         some(known) => {
@@ -38,6 +62,34 @@ pub fn Census.update(edit self, rules: Rules) -> Bool {
 
   if @usual is none { @usual = first_threads_priority(processes) }
   not processes.is_empty()
+}
+
+pub spec fn Census.shows(self, rules: Rules, processes: [Process]) -> Bool {
+  are_from(@tracks, rules, processes)
+    and every process in processes { has_each(@tracks, process.threads) }
+}
+
+spec fn has_each(tracks: Tracks, threads: [Thread]) -> Bool {
+  every thread in threads { tracks.has(thread.id) }
+}
+
+spec fn are_from(tracks: Tracks, rules: Rules, processes: [Process]) -> Bool {
+  every id, track in tracks {
+    track.latest.thread.id == id
+      and any process in processes { is_from(track.latest, rules, process) }
+  }
+}
+
+// Partway through an update, each earlier record has either been carried on or is still waiting.
+spec fn is_carrying(earlier: Tracks, waiting: Tracks, done: Tracks) -> Bool {
+  (every id, track in done { track.follows(earlier.get(id)) })
+    and every id: ThreadId { done.has(id) or waiting.get(id) == earlier.get(id) }
+}
+
+spec fn is_from(sighting: Sighting, rules: Rules, process: Process) -> Bool {
+  process.threads.has(sighting.thread)
+    and sighting.rights == process.rights
+    and sighting.roles == rules.roles_of(process.command, process.is_main)
 }
 
 fn first_threads_priority(processes: [Process]) -> Priority? {

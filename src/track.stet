@@ -50,8 +50,21 @@ fn Sighting.reading(self) -> Reading {
 
 pub fn Track.new(take first: Sighting, usual: Priority? = none) -> Track {
   claim result.steady_samples == 1 and result.latest == old first
+  claim result.follows(none)
 
   Track { latest: first, usual }
+}
+
+// How a thread's record comes from the one before its latest sample. A new thread had none.
+pub spec fn Track.follows(self, earlier: Track?) -> Bool {
+  known = earlier else return @steady_samples == 1 and @reversals == 0 and @original is none
+  is_same = @latest.thread.name == known.latest.thread.name and @latest.roles == known.latest.roles
+  has_moved = @latest.thread.scheduling.priority != known.latest.thread.scheduling.priority
+  is_undone = has_moved and known.original is not none
+
+  @steady_samples == (if is_same { known.steady_samples + 1 } else { 1 })
+    and @reversals == known.reversals + (if is_undone { 1 } else { 0 })
+    and @original == (if is_undone { none } else { known.original })
 }
 
 pub fn Track.priority(self) -> Priority { @latest.thread.scheduling.priority }
@@ -83,6 +96,14 @@ pub fn Track.observe(edit self, sighting: Sighting, window: Duration) {
     old @original is not none and sighting.thread.scheduling.priority != old @priority()
   claim @reversals == old @reversals + (if is_undone { 1 } else { 0 })
   claim @original == if is_undone { none } else { old @original }
+
+  // A thread has drifted just when it has left a priority that the tool set or intended.
+  claim match @drift {
+    some(drift) => drift == Drift { from: old @priority(), to: @priority(), is_reversal: is_undone }
+      and drift.from != drift.to
+      and (is_undone or old @is_as_intended)
+    none => @priority() == old @priority() or not (is_undone or old @is_as_intended)
+  }
 
   if sighting.thread.name == @latest.thread.name and sighting.roles == @latest.roles {
     @steady_samples += 1
