@@ -16,6 +16,7 @@ pub type Attempt =
 
 pub fn attempt(rules: Rules, patience: Patience, track: Track, to: Priority) -> Attempt {
   proved require may_change(rules, patience, track, to)
+  claim Kernel.set_priority.calls.size <= 1
 
   // The thread has just been seen as it was when the change was planned.
   claim before Kernel.set_priority(tid, priority) {
@@ -35,6 +36,33 @@ pub fn attempt(rules: Rules, patience: Patience, track: Track, to: Priority) -> 
           and id == track.latest.thread.id
           and changed.scheduling.priority == to
       }
+  }
+
+  // Once Linux has accepted a change, the result is whatever the second look shows.
+  claim if succeeds {
+    after Kernel.set_priority(_, _) returned :done {
+      match result {
+        :verified => true
+        :overwritten(found) => found != to
+          and last Program.read_thread returned :ok(changed)
+          and changed.scheduling.priority == found
+        :gone => last Program.read_thread returned :gone
+        :refused(_) | :renamed | :outdated => false
+      }
+    }
+  }
+
+  // The change is only called off for a thread that has ended or moved on.
+  claim if succeeds and Kernel.set_priority never called {
+    match result {
+      :gone => last Program.read_thread returned :gone
+      :renamed =>
+        last Program.read_thread returned :ok(current) and current.name != track.latest.thread.name
+      :outdated => last Program.read_thread returned :ok(current)
+        and current.name == track.latest.thread.name
+        and current.scheduling != track.latest.thread.scheduling
+      :verified | :overwritten(_) | :refused(_) => false
+    }
   }
 
   // A sample of a large program takes long enough for a thread to have moved on.

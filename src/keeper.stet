@@ -16,6 +16,64 @@ pub fn tend(rules: Rules, patience: Patience, edit track: Track) -> List<Finding
     tid == (old track).latest.thread.id.tid and planner.may_change(rules, patience, old track, to)
   }
 
+  // A change that's planned is tried.
+  spec planned = planner.decide(rules, patience, old track)
+  claim if planned is :change(goal) { changes.attempt(to: goal.priority) called }
+
+  // The next sample is compared with this one's name, unless another was seen in between.
+  claim track.latest.thread.id == (old track).latest.thread.id
+    and track.traits() == (old track).traits()
+  claim if succeeds {
+    track.steady_samples
+      == if changes.attempt returned :renamed { 0 } else { old track.steady_samples }
+  }
+
+  // A change that's overwritten is a reversal. One that stands is remembered, with the priority
+  // from before the tool's first change, so that a later sample can count it or undo it.
+  claim if succeeds {
+    if changes.attempt returned :overwritten(_) {
+      track.reversals == old track.reversals + 1 and track.original is none
+    } else if changes.attempt returned :verified {
+      first = (old track).original else (old track).priority()
+      track.reversals == old track.reversals
+        and planned is :change(goal)
+        and track.priority() == goal.priority
+        and track.original == if goal.rule is none { none } else { first }
+    } else {
+      track.reversals == old track.reversals
+        and track.original == old track.original
+        and track.latest == old track.latest
+    }
+  }
+
+  // A change is reported as made just when it's been verified.
+  claim if succeeds {
+    (any finding in result { finding is :changed(_, _, _) }) == (changes.attempt returned :verified)
+  }
+
+  // Drift is reported. So is a thread that's left alone or held, unless it has been already.
+  claim if succeeds and (old track).drift is some(drift) { result.has(:drifted(drift)) }
+  claim if succeeds and old track.reversals >= patience.reversals {
+    track.reported.has(:left_alone(track.reversals))
+  }
+
+  claim if succeeds and planned is :hold(goal, obstacle) {
+    track.reported.has(:held(track.priority(), goal, obstacle))
+  }
+
+  claim if succeeds {
+    every finding in track.reported { result.has(finding) or (old track).reported.has(finding) }
+  }
+
+  // A finding that still stands isn't repeated.
+  claim if succeeds {
+    every finding in result {
+      if finding is :left_alone(_) | :held(_, _, _) | :inherited(_, _) | :rules_disagree(_, _) {
+        track.reported.has(finding) and not (old track).reported.has(finding)
+      }
+    }
+  }
+
   plan = planner.decide(rules, patience, track)
   track.is_as_intended = plan is :correct(_)
   var news = List<Finding>()

@@ -57,7 +57,12 @@ pub fn Track.new(take first: Sighting, usual: Priority? = none) -> Track {
 
 // How a thread's record comes from the one before its latest sample. A new thread had none.
 pub spec fn Track.follows(self, earlier: Track?) -> Bool {
-  known = earlier else return @steady_samples == 1 and @reversals == 0 and @original is none
+  known = earlier
+    else return @steady_samples == 1
+      and @reversals == 0
+      and @original is none
+      and @reported.is_empty()
+
   is_same = @latest.thread.name == known.latest.thread.name and @latest.roles == known.latest.roles
   has_moved = @latest.thread.scheduling.priority != known.latest.thread.scheduling.priority
   is_undone = has_moved and known.original is not none
@@ -65,6 +70,7 @@ pub spec fn Track.follows(self, earlier: Track?) -> Bool {
   @steady_samples == (if is_same { known.steady_samples + 1 } else { 1 })
     and @reversals == known.reversals + (if is_undone { 1 } else { 0 })
     and @original == (if is_undone { none } else { known.original })
+    and @reported == known.reported
 }
 
 pub fn Track.priority(self) -> Priority { @latest.thread.scheduling.priority }
