@@ -1,6 +1,6 @@
 // Decides what to do about one thread. Nothing here touches the system.
 import ./priority { Priority, costs_anything, is_demotion }
-import ./rules { Rules, is_protected }
+import ./rules { Rule, Rules, is_protected }
 import ./track { Track }
 
 pub type SettleSamples = Int where it >= 2, "has to be at least 2"
@@ -155,4 +155,82 @@ pub spec fn may_change(rules: Rules, patience: Patience, track: Track, to: Prior
     and (is_reversible or track.steady_samples >= patience.irreversible)
     and track.reversals < patience.reversals
     and rights.allow(from, to)
+}
+
+// A goal is the winning rule's, or else an undo that has a reason.
+pub proof fn every_goal_has_a_reason(rules: Rules, patience: Patience, track: Track) {
+  spec plan = decide(rules, patience, track)
+  spec traits = track.traits()
+  claim if plan.goal() is some(goal) and goal.rule is some(name) {
+    rules.winner(traits) is some(rule)
+      and rule.name == name
+      and rule.priority == goal.priority
+      and not rule.awaits_measurement(traits)
+  }
+
+  claim if plan.goal() is some(goal) and goal.rule is none {
+    goal.priority == track.original and is_due_an_undo(rules, track, rules.winner(traits))
+  }
+}
+
+// An undo that's due and allowed is planned, and one that isn't allowed leaves the thread out of
+// order, once its activity is known.
+pub proof fn undoes_when_due(rules: Rules, patience: Patience, track: Track, original: Priority) {
+  require track.original == original and track.traits().cpu is not none
+  require track.steady_samples >= patience.settle
+
+  spec plan = decide(rules, patience, track)
+  claim if is_due_an_undo(rules, track, rules.winner(track.traits())) {
+    if may_change(rules, patience, track, original) and track.refused != original {
+      plan == :change(Goal { priority: original, rule: none })
+    } else {
+      plan.is_out_of_order()
+    }
+  }
+}
+
+// A protection that may turn out not to apply never has a thread held for an undo.
+pub proof fn no_restart_on_a_guess(rules: Rules, patience: Patience, track: Track) {
+  claim if decide(rules, patience, track) is :hold(goal, _) and goal.rule is none {
+    rules.winner(track.traits()) is none or rules.surely_protects(track.traits())
+  }
+}
+
+// Whatever the tool did to it before, a steady thread isn't left where it is if it may be moved to
+// its rule's priority.
+pub proof fn no_thread_is_stranded(rules: Rules, patience: Patience, track: Track, to: Priority) {
+  require track.steady_samples >= patience.irreversible and track.traits().cpu is not none
+  require to != track.priority() and track.refused is none
+  claim if rules.winner(track.traits()) is some(rule) and rule.priority == to {
+    if may_change(rules, patience, track, to) { decide(rules, patience, track) is :change(_) }
+  }
+}
+
+// Apart from undos and reversals, a thread that's settled and measured is out of order just when
+// its rule asks for another priority, unless that's a default that would demote a protected thread.
+pub proof fn out_of_order_means_off_its_rule(rules: Rules, patience: Patience, track: Track) {
+  require track.steady_samples >= patience.settle and track.traits().cpu is not none
+  require track.reversals < patience.reversals
+
+  spec winner = rules.winner(track.traits())
+  claim if not is_due_an_undo(rules, track, winner) {
+    is_off = winner is some(rule)
+      and rule.priority is some(to)
+      and to != track.priority()
+      and not (rule.conditions.size == 0
+        and is_protected(rules, track.traits())
+        and costs_anything(track.priority(), to))
+    decide(rules, patience, track).is_out_of_order() == is_off
+  }
+}
+
+spec fn is_due_an_undo(rules: Rules, track: Track, winner: Rule?) -> Bool {
+  original = track.original else return false
+  now = track.latest.thread.scheduling.priority
+  is_shielded = is_protected(rules, track.traits())
+  is_too_low = winner is some(rule) and rule.priority is some(to) and costs_anything(original, to)
+
+  original != now
+    and (winner is none or (is_shielded and is_too_low))
+    and not (is_shielded and costs_anything(now, original))
 }
