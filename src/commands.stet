@@ -3,9 +3,11 @@ import io
 import tasks
 import time
 import ./census { Census, Window }
+import ./finding { Finding }
 import ./keeper
 import ./kernel { Kernel }
 import ./planner { Patience }
+import ./program { Program }
 import ./report
 import ./rules { Rules }
 import ./track { Track }
@@ -26,6 +28,10 @@ pub data ProgramEnded {}
 // Samples the program for long enough to judge a steady thread, and prints what `watch` would do.
 pub fn plan(rules: Rules, settings: Settings) -> Outcome {
   claim never uses Kernel
+  claim if succeeds {
+    last Census.update(final, _) returned true
+      and result == verdict(rules, settings.patience, final)
+  }
 
   patience = settings.patience
   var census = Census.new(settings.window), samples = 0, waited = 0s
@@ -53,6 +59,22 @@ pub fn plan(rules: Rules, settings: Settings) -> Outcome {
 // Keeps the threads at their priorities until the program ends, the task is canceled or
 // `max_samples` have been taken.
 pub fn watch(rules: Rules, settings: Settings, max_samples: Int? = none) -> Outcome {
+  // Each turn starts from the records that the last one left, with the same rules and limits.
+  claim before sample_and_tend(_, _, given) {
+    sample_and_tend never called
+      or (last sample_and_tend(_, _, kept) returned _ and identical(kept, given))
+  }
+
+  claim before sample_and_tend(used, patience, _) {
+    used == rules and patience == settings.patience
+  }
+
+  claim if succeeds {
+    last sample_and_tend(_, _, final) returned runs
+      and result == verdict(rules, settings.patience, final)
+      and (runs or result == :in_order)
+  }
+
   var census = Census.new(settings.window), samples = 0
   loop {
     // A signal mustn't come between a change and its report.
@@ -70,16 +92,67 @@ pub fn watch(rules: Rules, settings: Settings, max_samples: Int? = none) -> Outc
 }
 
 fn sample_and_tend(rules: Rules, patience: Patience, edit census: Census) -> Bool {
+  // Only a thread in this turn's sample is changed.
+  claim before Kernel.set_priority(tid, _) {
+    last Program.sample returned :ok(processes) and any process in processes {
+      any thread in process.threads { thread.id.tid == tid }
+    }
+  }
+
+  // Each thread is judged by its record from the last turn, and one more sample.
+  claim before keeper.tend(used, limits, track) {
+    used == rules
+      and limits == patience
+      and track.follows((old census).tracks.get(track.latest.thread.id))
+  }
+
+  // No thread is passed over, and each record is kept as it was left.
+  claim if succeeds {
+    every _, track in census.tracks {
+      any tend_and_print(_, _, tended) returned _ { tended == track }
+    }
+  }
+
+  claim if succeeds and not result { census.tracks.size == 0 }
+
   is_running = census.update(rules)
   for _, edit track in census.tracks {
-    for finding in keeper.tend(rules, patience, edit track) {
-      io.write_stdout("{time.format_ms(Clock.now())} {report.line(track, finding)}")
+    invariant every id, done in census.tracks {
+      _rest.has(id) or any tend_and_print(_, _, tended) returned _ { tended == done }
     }
+
+    tend_and_print(rules, patience, edit track)
   }
 
   is_running
 }
 
+fn tend_and_print(rules: Rules, patience: Patience, edit track: Track) {
+  claim if succeeds {
+    last keeper.tend(_, _, tended) returned findings
+      and tended == track
+      and every finding in findings { print_finding(track, finding) returned _ }
+  }
+
+  for finding in keeper.tend(rules, patience, edit track) { print_finding(track, finding) }
+}
+
+fn print_finding(track: Track, finding: Finding) {
+  claim if succeeds {
+    any io.write_stdout(text) returned _ { text.ends_with(report.line(track, finding)) }
+  }
+
+  io.write_stdout("{time.format_ms(Clock.now())} {report.line(track, finding)}")
+}
+
 fn out_of_order(rules: Rules, patience: Patience, census: Census) -> List<Track> {
   census.tracks.values().filter(track => planner.decide(rules, patience, track).is_out_of_order())
+}
+
+spec fn verdict(rules: Rules, patience: Patience, census: Census) -> Outcome {
+  is_any_off = any _, track in census.tracks {
+    planner.decide(rules, patience, track).is_out_of_order()
+  }
+
+  if is_any_off { :out_of_order } else { :in_order }
 }

@@ -7,6 +7,7 @@ import unix
 import ./census { Window }
 import ./commands { Interval, Outcome, ProgramEnded, Settings }
 import ./changes
+import ./keeper
 import ./kernel { Kernel }
 import ./planner { Patience, Reversals, SettleSamples, SeveralSamples }
 import ./procfs { Procfs, Unwatchable }
@@ -16,6 +17,11 @@ import ./rules { Rules }
 
 // No code can change a thread without meeting the conditions that `attempt` sets.
 claim never uses Kernel except [changes.attempt]
+
+// Nor can it make up a thread's record, or go round the code that counts and reports changes.
+claim never uses changes.attempt except [keeper.tend]
+claim never uses keeper.tend except [commands.tend_and_print]
+claim never uses commands.tend_and_print except [commands.sample_and_tend]
 
 // Keeps a program's threads at their intended priorities.
 type Command =
@@ -66,6 +72,21 @@ table exit_code(outcome: Outcome) -> u8 {
 }
 
 fn run(command: Command) -> u8 {
+  claim if command is not :watch(_, _, _, _) { Kernel.set_priority never called }
+
+  // The options set the waits and the limit of reversals.
+  claim before commands.watch(_, settings, _) {
+    command is :watch(_, _, sampling, watching)
+      and settings.patience.settle == sampling.settle
+      and settings.patience.irreversible == sampling.settle_irreversible
+      and settings.patience.reversals == watching.reversals
+  }
+
+  claim if succeeds {
+    is_off = commands.plan returned :out_of_order or commands.watch returned :out_of_order
+    result == if is_off { 1 } else { 0 }
+  }
+
   match command {
     :check(file) => {
       in_order = read_rules(file).in_order
