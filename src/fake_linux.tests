@@ -5,10 +5,23 @@ import ./program { Pid, Process, Program, Thread, ThreadId }
 import ./rights { Rights }
 import ./sightings
 
-pub shared type FakeLinux { pub rights: Rights = :unlimited, pub threads: Map<Int, Thread> = Map() }
+// What becomes of a change that the tool may make.
+pub type Reception = accepted | refused | overwritten
+
+// Threads from this number up are in a child process.
+pub const child_pid = 200
+
+pub shared type FakeLinux {
+  pub rights: Rights = :unlimited,
+  pub threads: Map<Int, Thread> = Map(),
+  pub child_command: Text = "hmd",
+  pub reception: Reception = :accepted,
+}
 
 pub fn FakeLinux.start(edit self, tid: Int, name: Str, priority: Priority = :nice(0)) {
-  @threads[tid] = sightings.thread(tid, name, priority)
+  var thread = sightings.thread(tid, name, priority)
+  if tid >= child_pid { thread.id.pid = child_pid }
+  @threads[tid] = thread
 }
 
 pub fn FakeLinux.rename(edit self, tid: Int, name: Str) {
@@ -30,16 +43,26 @@ pub FakeLinux is Kernel {
       panic("the tool tried a change that it may not make")
     }
 
-    @move(tid, to)
+    match @reception {
+      :accepted => @move(tid, to)
+      :refused => return :refused("Operation not permitted")
+      :overwritten => {}
+    }
+
     :done
   }
 }
 
 pub FakeLinux is Program {
   fn sample(self) -> Program.sample {
-    if @threads.is_empty() { return :ok([]) }
-    command = copy "hmd".bytes
-    :ok([Process { is_main: true, command, rights: @rights, threads: @threads.values() }])
+    var processes = List<Process>()
+    for pid, threads in @threads.values().group_by(thread => thread.id.pid) {
+      is_main = pid != child_pid
+      command = if is_main { copy "hmd".bytes } else { copy @child_command.bytes }
+      processes.push(Process { is_main, command, rights: @rights, threads })
+    }
+
+    :ok(processes)
   }
 
   fn read_thread(self, id: ThreadId) -> Program.read_thread {

@@ -1,0 +1,311 @@
+// A plain version of what README.md and NOTES.md say about one thread, in a small world. Of the
+// tool's logic it uses only `Rights.allow`, which stands for Linux here.
+import ./fake_linux { Reception }
+import ./priority { Priority }
+import ./rights { Rights, Scheduling }
+
+// From the lowest to the highest.
+pub table Level | priority: Priority {
+  idle          | :idle
+  batch_10      | :batch(10)
+  nice_10       | :nice(10)
+  batch_0       | :batch(0)
+  nice_0        | :nice(0)
+  nice_minus_5  | :nice(-5)
+  rr_5          | :rr(5)
+  fifo_5        | :fifo(5)
+  rr_20         | :rr(20)
+  deadline      | :unmanaged
+}
+
+fn is_lower(from: Priority, to: Priority) -> Bool {
+  ladder = Level.all.map(level => level.priority)
+  rung = ladder.find(from) else panic("every priority here is a Level's")
+  ladder[..rung].has(to) or (from is :nice(_) and to is :batch(_))
+}
+
+pub table Name | text: Str {
+  background   | "bg-1"
+  both         | "bg-audio"
+  audio        | "audio"
+  other        | "other"
+}
+
+// What a thread did between two samples. A starved one wanted to run, and didn't get to.
+pub type Load = asleep | working | starved
+
+// What a sample shows of a thread, apart from its activity and its priority.
+pub data Identity { name: Name, is_child: Bool, is_loader: Bool }
+
+pub table Condition | text: Str {
+  background        | "name=bg-*"
+  audio             | "name=*audio"
+  main              | "role=main"
+  child             | "role=child"
+  loader            | "role=loader"
+  busy              | "cpu>=40"
+  quiet             | "cpu<60"
+}
+
+pub type Conditions = List<Condition> where it.size <= 2
+pub type Wanted = Level where it != :deadline
+pub type Action = rule(Wanted) | protect(Wanted?)
+pub data Rule { conditions: Conditions, action: Action }
+
+fn Rule.priority(self) -> Priority? {
+  match @action {
+    :rule(level) => level.priority
+    :protect(level) => level.map(it => it.priority)
+  }
+}
+
+// Each rule is named for its position.
+pub fn rules_file(rules: [Rule]) -> Text {
+  var file = "role loader command=*--loader\n"
+  for at, rule in rules {
+    keyword = if rule.action is :protect(_) { "protect" } else { "rule" }
+    conditions = rule.conditions.map(condition => condition.text).join(" ")
+    file.add("{keyword} r{at} {conditions} {rule.priority().map(it => "-> {it}") else ""}\n")
+  }
+
+  file
+}
+
+// Activity is measured over this many intervals.
+pub const window = 4
+
+pub data World {
+  rules: List<Rule>,
+  settle: Int,
+  irreversible: Int,
+  reversals: Int,
+  rights: Rights,
+  reception: Reception = :accepted,
+}
+
+// A rule that matches a thread, or still might. Only some have a priority.
+data Match { name: Text, priority: Priority?, protects: Bool, is_default: Bool, is_sure: Bool }
+
+data Aim { priority: Priority, source: Text }
+const undo = "undoing an earlier change"
+
+table Obstacle | word: Str  | why: Str {
+  deadline     | "denied"   | "it has a policy that the tool doesn't manage, such as deadline"
+  protected    | "conflict" | "it's protected, so it isn't demoted"
+  stranger     | "denied"   | "the tool may not change this process"
+  refused      | "denied"   | "Linux refused that, so it isn't tried again"
+  too_high     | "restart"  | "it needs a restart, since the tool may not raise it that far"
+  too_soon     | "waiting"  | "that can't be undone, so its name has to stay the same for longer"
+}
+
+type Verdict = unknown | left_alone | free | right | move(Aim) | stay(Aim, Obstacle)
+
+pub type Diary {
+  // The program's own priority, for a thread that started later and hasn't moved since.
+  usual: Priority?,
+
+  scheduling: Scheduling,
+  identity: Identity,
+  rights: Rights? = none,
+  loads: List<Load> = [],  // one for each sample with this identity
+  cpu: Int? = none,
+  before_tool: Priority? = none,
+  reversals: Int = 0,
+  refused: Priority? = none,
+  was_right: Bool = false,
+  said: List<Text> = [],
+}
+
+pub fn Diary.new(identity: Identity, scheduling: Scheduling, usual: Priority?) -> Diary {
+  Diary { identity, scheduling, usual }
+}
+
+pub fn Diary.priority(self) -> Priority { @scheduling.priority }
+
+pub fn Diary.is_off(self, world: World) -> Bool {
+  @verdict(world) is :left_alone | :move(_) | :stay(_, _)
+}
+
+// Returns what the tool should say after a sample.
+pub fn Diary.sample(
+  edit self,
+  world: World,
+  identity: Identity,
+  load: Load,
+  scheduling: Scheduling,
+) -> List<Text> {
+  @measure(identity, load)
+  if scheduling != @scheduling or world.rights != @rights { @refused = none }
+  var lines = @drift(scheduling.priority)
+  @scheduling = scheduling
+  @rights = world.rights
+
+  verdict = @verdict(world)
+  @was_right = verdict == :right
+  if verdict == :unknown { return lines }
+  standing = @standing(world, verdict)
+  lines += standing.filter(line => not @said.has(line))
+  @said = standing
+  if verdict is :move(aim) { lines.push(@move(world, aim)) }
+  lines
+}
+
+fn Diary.measure(edit self, identity: Identity, load: Load) {
+  if identity != @identity { (@identity, @loads, @cpu) = (identity, [], none) }
+  @loads.push(load)
+  if @loads.size <= window { return }
+
+  never_slept = @loads.last_items(window + 1).all(it => it == :starved)
+  used = @loads.last_items(window).count(it => it == :working) * 100 / window
+  floor = if @before_tool is not none and load == :starved { @cpu else 0 } else { 0 }
+  @cpu = if never_slept { 100 } else { max(used, floor) }
+}
+
+fn Diary.drift(edit self, now: Priority) -> List<Text> {
+  if now == @priority() { return [] }
+  @usual = none
+  line = "drift: moved from {@priority()} to {now}"
+  if @before_tool.take() is none {
+    return if @was_right { [line] } else { [] }
+  }
+
+  @reversals += 1
+  ["{line}, undoing the tool's change"]
+}
+
+// This is none if it depends on activity that hasn't been measured.
+fn Diary.meets(self, condition: Condition) -> Bool? {
+  match condition {
+    :background => @identity.name is :background | :both
+    :audio => @identity.name is :audio | :both
+    :main => not @identity.is_child
+    :child => @identity.is_child
+    :loader => @identity.is_loader
+    :busy => (try @cpu) >= 40
+    :quiet => (try @cpu) < 60
+  }
+}
+
+fn Diary.matches(self, world: World) -> List<Match> {
+  var found = List<Match>()
+  for at, rule in world.rules {
+    answers = rule.conditions.map(condition => @meets(condition))
+    if answers.has(some(false)) { continue }
+    found.push(Match {
+      name: "rule r{at}",
+      priority: rule.priority(),
+      protects: rule.action is :protect(_),
+      is_default: answers.is_empty(),
+      is_sure: not answers.has(none),
+    })
+  }
+
+  found
+}
+
+fn winner_of(matches: [Match]) -> Match? {
+  matches.filter(it => it.priority is not none).sorted_by(it => not it.protects).first()
+}
+
+fn Diary.verdict(self, world: World) -> Verdict {
+  if @reversals >= world.reversals { return :left_alone }
+  matches = @matches(world)
+  winner = winner_of(matches)
+  if @loads.size < world.settle or winner?.is_sure == false { return :unknown }
+
+  is_protected = matches.any(it => it.protects)
+  aim = @aim(world, winner, is_protected) else return :free
+  if aim.priority == @priority() { return :right }
+  is_forbidden = is_protected and is_lower(@priority(), aim.priority)
+  obstacle = @obstacle(world, aim.priority, is_forbidden) else return :move(aim)
+
+  is_guess = not matches.any(it => it.protects and it.is_sure)
+  if obstacle == :protected and @cpu is none { return :unknown }
+  if aim.source == undo and winner is not none and is_guess { return :unknown }
+  if is_forbidden and winner?.is_default == true { :free } else { :stay(aim, obstacle) }
+}
+
+fn Diary.aim(self, world: World, winner: Match?, is_protected: Bool) -> Aim? {
+  var aims = List<Aim>()
+  if @before_tool is some(back) and back != @priority() {
+    has_reason = winner?.priority is not some(wanted) or (is_protected and is_lower(back, wanted))
+    if has_reason and not (is_protected and is_lower(@priority(), back)) {
+      aims.push(Aim { priority: back, source: undo })
+    }
+  }
+
+  if winner is some(rule) and rule.priority is some(wanted) {
+    aims.push(Aim { priority: wanted, source: rule.name })
+  }
+
+  // A step up that's allowed comes before one that isn't.
+  steps_up =
+    aims.filter(aim => aim.priority != @priority() and not is_lower(@priority(), aim.priority))
+  steps_up.first_where(aim => world.rights.allow(@scheduling, aim.priority)) else aims.first()
+}
+
+fn Diary.obstacle(self, world: World, to: Priority, is_forbidden: Bool) -> Obstacle? {
+  if @priority() == :unmanaged { return :deadline }
+  if is_forbidden { return :protected }
+  if world.rights == :not_owner { return :stranger }
+  if @refused == to { return :refused }
+  if not world.rights.allow(@scheduling, to) { return :too_high }
+  if @is_irreversible(world.rights, to) and @loads.size < world.irreversible { return :too_soon }
+  none
+}
+
+fn Diary.is_irreversible(self, rights: Rights, to: Priority) -> Bool {
+  Level.all.any(level => {
+    rights.allow(@scheduling, level.priority)
+      and not rights.allow(@scheduling.moved_to(to), level.priority)
+  })
+}
+
+fn Diary.standing(self, world: World, verdict: Verdict) -> List<Text> {
+  if verdict == :left_alone {
+    return ["conflict: the program has undone {@reversals} changes, so the thread is left alone"]
+  }
+
+  var lines = List<Text>()
+  if @usual is some(usual) and usual != @priority() and verdict != :right {
+    lines.push("inherited: it started at {@priority()}, and the program at {usual}")
+  }
+
+  matches = @matches(world)
+  if winner_of(matches) is some(winner) and winner.priority is some(wanted) {
+    for rival in matches.filter(it => it.is_sure and not it.is_default) {
+      if rival.priority is some(other) and other != wanted {
+        lines.push("conflict: {winner.name} ({wanted}) overrules {rival.name} ({other})")
+      }
+    }
+  }
+
+  if verdict is :stay(aim, obstacle) {
+    gap = "at {@priority()}, and should be at {aim.priority} ({aim.source})"
+    lines.push("{obstacle.word}: {gap}, but {obstacle.why}")
+  }
+
+  lines
+}
+
+fn Diary.move(edit self, world: World, aim: Aim) -> Text {
+  from = @priority()
+  match world.reception {
+    :refused => {
+      @refused = aim.priority
+      "failed: couldn't set {aim.priority}: Operation not permitted"
+    }
+    :overwritten => {
+      @reversals += 1
+      @before_tool = none
+      "failed: set to {aim.priority}, but then found at {from}"
+    }
+    :accepted => {
+      warning = if @is_irreversible(world.rights, aim.priority) { ", irreversible" } else { "" }
+      @before_tool = if aim.source == undo { none } else { @before_tool else from }
+      @scheduling = @scheduling.moved_to(aim.priority)
+      @usual = none
+      "changed: {from} -> {aim.priority} ({aim.source}), verified{warning}"
+    }
+  }
+}

@@ -1,0 +1,170 @@
+// Runs `watch` beside a generated program, and compares all that it does and says with the model.
+import system { FakeStdout }
+import tasks
+import ./commands { Settings }
+import ./fake_linux { FakeLinux, Reception, child_pid }
+import ./kernel { Kernel }
+import ./model { Diary, Identity, Level, Load, Name, Rule, World }
+import ./planner { Patience }
+import ./priority { Priority }
+import ./program { Program }
+import ./rights { Limits, Rights }
+import ./rule_file
+
+with Program, Kernel = FakeLinux {}, Stdout, Console = FakeStdout.new()
+
+// This is long, so that the time taken to print doesn't affect the measurement of activity.
+const interval = 1m
+
+table User        | rights: Rights {
+  root            | :unlimited
+  ordinary        | :limited(Limits {})
+  nice_limit      | :limited(Limits { nice: 20 })
+  real_time_limit | :limited(Limits { real_time: 10 })
+  stranger        | :not_owner
+}
+
+table Slot | tid: Int {
+  first    | 100
+  second   | 101
+  in_child | child_pid
+}
+
+// What happens between two samples.
+type Move =
+  | rename(Slot, Name)
+  | set_priority(Slot, Level)
+  | set_load(Slot, Load)
+  | replace(Slot)  // A new thread gets the same number, and inherits the name and the priority.
+  | exec_child
+  | set_user(User)
+  | set_reception(Reception)
+
+type Samples = Int where 0 <= it <= 6
+type Extra = Int where 0 <= it <= 2
+type SomeRules = List<Rule> where it.size <= 5
+
+data Actor { name: Name, level: Level, load: Load }
+
+data Story {
+  rules: SomeRules,
+  user: User,
+  extra_patience: [Extra; 3],
+  actors: [Actor; 3],
+  steps: [(Samples, Move); 16],
+}
+
+type Stage {
+  world: World,
+  actors: [Actor; 3],
+  diaries: Map<Slot, Diary> = Map(),
+  sleeps: [Int; 3] = [0; 3],
+  is_child_loading: Bool = false,
+  usual: Priority? = none,
+}
+
+fn Stage.make(edit self, move: Move) {
+  match move {
+    :rename(slot, name) => {
+      @actors[Int(slot)].name = name
+      Program.rename(slot.tid, name.text)
+    }
+    :set_priority(slot, level) => Program.move(slot.tid, level.priority)
+    :set_load(slot, load) => @actors[Int(slot)].load = load
+    :replace(slot) => {
+      edit thread = Program.threads.get(slot.tid) else panic("every slot has a thread")
+      thread.id.started += 1
+      _ = @diaries.swap_remove(slot)
+    }
+    :exec_child => {
+      @is_child_loading = not @is_child_loading
+      Program.child_command = if @is_child_loading { "hmd --loader" } else { "hmd" }
+    }
+    :set_user(user) => {
+      @world.rights = user.rights
+      Program.rights = user.rights
+    }
+    :set_reception(reception) => {
+      @world.reception = reception
+      Program.reception = reception
+    }
+  }
+}
+
+// Lets a thread run until the next sample, and returns what the model then says of it.
+fn Stage.predict(edit self, slot: Slot) -> List<Text> {
+  actor = @actors[Int(slot)]
+  var thread = Program.threads.get(slot.tid) else panic("every slot has a thread")
+  if actor.load == :working { thread.cpu_time += interval }
+  if actor.load != :starved { @sleeps[Int(slot)] += 1 }
+  thread.sleeps = if actor.load == :starved { @sleeps[Int(slot)] } else { none }
+  Program.threads[slot.tid] = thread
+
+  is_child = slot == :in_child
+  identity = Identity { name: actor.name, is_child, is_loader: is_child and @is_child_loading }
+  edit diary = @diaries.get_or_insert(slot, Diary.new(identity, thread.scheduling, @usual))
+  diary.sample(@world, identity, actor.load, thread.scheduling)
+    .map(line => "{thread.id.pid}/{slot.tid} \"{actor.name.text}\" {line}")
+}
+
+// Waits for the tool's next turn, checks it, and returns any listing that was printed after it.
+fn Stage.check_turn(edit self) -> Text {
+  expected = Slot.all.flat_map(slot => @predict(slot))
+  @usual = @usual else Program.priority(Slot.first.tid)
+  Stdout.out.clear()
+  expect tasks.sleep(interval) == :woke
+
+  printed = Stdout.out.utf8_lossy()
+  (findings, listing) = printed.cut_text("Still not as intended:\n")
+  expect findings.lines().map(line => copy (line.cut(' ').1 else line)) == expected
+  for slot, diary in @diaries { expect Program.priority(slot.tid) == diary.priority() }
+  listing else ""
+}
+
+// Returns whether the model has any thread off its priority at the end.
+fn Stage.play(edit self, steps: [(Samples, Move)]) -> Bool {
+  for (samples, move) in steps {
+    for _ in 0..samples { expect @check_turn() == "" }
+    @make(move)
+  }
+
+  listed = @check_turn().lines().filter_map(row => (try row.words().get(1)).to_int())
+  off = Slot.all.filter(slot => @diaries.get(slot) is some(diary) and diary.is_off(@world))
+  expect listed == off.map(slot => slot.tid)
+  not off.is_empty()
+}
+
+test "watch does and says just what the model does" (story: Story) {
+  [settle, irreversible, reversals] = story.extra_patience
+  patience = Patience {
+    settle: 2 + settle,
+    irreversible: 3 + irreversible,
+    reversals: 2 + reversals,
+  }
+
+  settings = Settings { patience, interval, window: interval * model.window }
+  world = World {
+    rules: story.rules,
+    settle: patience.settle,
+    irreversible: patience.irreversible,
+    reversals: patience.reversals,
+    rights: story.user.rights,
+  }
+
+  Program.rights = story.user.rights
+  for at, actor in story.actors {
+    Program.start(Slot.all[at].tid, actor.name.text, actor.level.priority)
+  }
+
+  var stage = Stage { world, actors: story.actors }
+  (is_any_off, outcome) = tasks.all(
+    () => stage.play(story.steps),
+    () => {
+      expect tasks.sleep(interval / 2) == :woke
+      rules = rule_file.parse(model.rules_file(story.rules))
+      commands.watch(rules, settings, story.steps.sum(step => Int(step.0)) + 1)
+    },
+  )
+
+  expect (outcome == :out_of_order) == is_any_off
+}
