@@ -140,6 +140,19 @@ test "a change that Linux refuses is tried again only when the thread has change
   expect findings()[0] == `101 "bg-1" failed: couldn't set nice 10: Operation not permitted`
 }
 
+test "a change that Linux refused is tried again after the tool has moved the thread" {
+  Program.start(101, "bg-1", :nice(5))
+  Kernel.set_priority.answer_next(:refused("Operation not permitted"))
+  outcome = watch_while(
+    () => for name in ["Render", "bg-1"] {
+      pause(1s)
+      Program.rename(101, name)
+    }
+  )
+
+  expect outcome == :in_order and Program.priority(101) == :nice(10)
+}
+
 test "watching ends with the program" {
   Program.start(101, "bg-audio")
   expect watch_while(() => Program.threads.clear()) == :in_order

@@ -1,10 +1,12 @@
 // Runs `watch` beside a generated program, and compares all that it does and says with the model.
+import arrays
+import random
 import system { FakeStdout }
 import tasks
 import ./commands { Settings }
 import ./fake_linux { FakeLinux, Reception, child_pid }
 import ./kernel { Kernel }
-import ./model { Diary, Identity, Level, Load, Name, Rule, World }
+import ./model { Action, Condition, Diary, Identity, Level, Load, Name, Rule, World }
 import ./planner { Patience }
 import ./priority { Priority }
 import ./program { Program }
@@ -134,7 +136,7 @@ fn Stage.play(edit self, steps: [(Samples, Move)]) -> Bool {
   not off.is_empty()
 }
 
-test "watch does and says just what the model does" (story: Story) {
+fn check(story: Story) {
   [settle, irreversible, reversals] = story.extra_patience
   patience = Patience {
     settle: 2 + settle,
@@ -167,4 +169,46 @@ test "watch does and says just what the model does" (story: Story) {
   )
 
   expect (outcome == :out_of_order) == is_any_off
+}
+
+test "watch does and says just what the model does" (story: Story) { check(story) }
+
+// A generated story seldom has the tool change one thread twice, so these are drawn to do that.
+test "watch agrees with the model on a thread that keeps changing jobs" (seed: u64) {
+  var rng = random.new(seed)
+  slot = pick(edit rng, Slot.all)
+  actor = Actor { name: pick(edit rng, Name.all), level: pick(edit rng, Level.all), load: :asleep }
+  check(Story {
+    rules: List.filled_by(4, _ => draw_rule(edit rng)),
+    user: pick(edit rng, User.all),
+    extra_patience: [0, 2, 1],
+    actors: [actor; 3],
+    steps: arrays.map(
+      [slot; 16],
+      it => (pick<Samples>(edit rng, [1, 2, 3, 6]), draw_move(edit rng, it)),
+    ),
+  })
+}
+
+fn pick<T: Plain>(edit rng: random.Rng, choices: [T]) -> T {
+  rng.choice(choices) else panic("there's nothing to choose from")
+}
+
+fn draw_rule(edit rng: random.Rng) -> Rule {
+  level = pick(edit rng, Level.all.filter(it => it != :deadline))
+  condition = pick(edit rng, Condition.all)
+  Rule {
+    conditions: [pick(edit rng, [condition, :background, :audio])],
+    action: pick<Action>(edit rng, [:rule(level), :rule(level), :protect(level), :protect(none)]),
+  }
+}
+
+fn draw_move(edit rng: random.Rng, slot: Slot) -> Move {
+  match rng.below(12) {
+    0 | 1 => :set_priority(slot, pick(edit rng, Level.all))
+    2 => :set_load(slot, pick(edit rng, Load.all))
+    3 => :set_reception(pick(edit rng, Reception.all))
+    4 => :replace(slot)
+    else => :rename(slot, pick(edit rng, Name.all))
+  }
 }
