@@ -29,5 +29,5 @@
 - A protected thread is in order where it is if the rule that would give it its priority is a default, and would demote it. That includes a deadline thread, and a `protect` rule with no conditions. Drift and an inherited priority are still reported.
 - A finding that still stands isn't printed again.
 - A change that Linux refuses isn't tried again until the thread's priority, its goal or the tool's rights change.
-- A descendant is followed after its parent exits, but one that's orphaned before a sample has seen it is missed. The tool never changes itself.
+- A descendant is followed after its parent exits, but one that's orphaned before a sample has seen it is missed. One that takes the number of an unrelated process that has only just ended may not be found for 40 samples. The tool never changes itself.
 - A name pattern that needs more than 15 bytes is refused, since it could never match.

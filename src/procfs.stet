@@ -4,16 +4,21 @@ import ./proc_files { Stat }
 import ./program { Pid, Process, Program, Thread, ThreadId }
 import ./rights { Credentials }
 
+// How many samples pass before the processes outside the program are read again.
+const outsider_memory = 40
+
 pub type Procfs {
   tool: Credentials,
   is_in_user_namespace: Bool,
   main: Pid,
+  own_pid: Int,
 
   // A process stays a member after its parent exits.
   members: Map<Pid, Member>,
 
-  // A process that isn't a descendant never becomes one, so it needn't be read again.
-  outsiders: Set<Int>,
+  // A process that isn't a descendant never becomes one, so it needn't be read in every sample.
+  outsiders: Set<Int> = Set(),
+  samples: Size = 0,
 }
 
 data Member { started: Size, tids: List<Pid> = [] }
@@ -37,8 +42,8 @@ pub fn Procfs.open(main: Pid, own_pid: Int) -> Procfs {
     tool,
     is_in_user_namespace: uid_map is some(map) and not proc_files.maps_every_user(map),
     main,
+    own_pid,
     members: Map.of_pairs([(main, Member { started: stat.started })]),
-    outsiders: Set.of([own_pid]),
   }
 }
 
@@ -75,6 +80,10 @@ fn Procfs.read_members(edit self) -> List<Process> {
 }
 
 fn Procfs.admit_descendants(edit self) {
+  // A descendant can take an outsider's number between two samples, and no listing shows that.
+  if @samples % outsider_memory == 0 { @outsiders = Set.of([@own_pid]) }
+  @samples += 1
+
   listed = Set.of(list_ids("/proc"))
   @outsiders.retain(id => Pid.of(id) is some(pid) and listed.has(pid))
 

@@ -70,6 +70,16 @@ test "a number that's reused doesn't bring a stranger in" {
   expect procfs.read_members().is_empty()
 }
 
+test "a descendant that takes a stranger's number between two samples is found in the end" {
+  var procfs = open_machine()
+  add_process(StatFile { id: 600, parent: 400 })
+  expect sampled_tids(edit procfs) == [500]
+
+  add_process(StatFile { id: 600, parent: 500, started: 9000 })
+  for _ in 1..40 { _ = procfs.read_members() }
+  expect sampled_tids(edit procfs) == [500, 600]
+}
+
 test "a process whose first thread has exited is described by another" {
   var procfs = open_machine()
   add_process(StatFile { id: 500, parent: 400, state: "Z", thread_count: 2 })
@@ -125,4 +135,58 @@ test "a read that fails as a thread ends is tried once more" {
 
     expect outcome == expected and reasons.is_empty()
   }
+}
+
+// There are few numbers, so that they're often reused.
+type Number = Int where 500 <= it <= 504
+type Event = start(Number, parent: Number) | end(Number) | sample
+
+// The test's own record of a process. One that's orphaned before a sample has seen it may be lost.
+data Kin { parent: Int, started: Int, is_ours: Bool, is_seen: Bool = false }
+
+fn is_traceable(family: Map<Int, Kin>, pid: Int) -> Bool {
+  family.get(pid) is some(kin) and (kin.is_seen or is_traceable(family, kin.parent))
+}
+
+fn end_process(edit family: Map<Int, Kin>, ended: Int) {
+  _ = family.swap_remove(ended)
+  remove_process(ended)
+  for pid, edit kin in family {
+    if kin.parent != ended { continue }
+    kin.parent = 400
+    add_process(StatFile { id: pid, parent: kin.parent, started: kin.started })
+  }
+}
+
+fn check_sample(edit procfs: Procfs, edit family: Map<Int, Kin>) {
+  sampled = sampled_tids(edit procfs)
+  expect sampled.all(pid => family.get(pid)?.is_ours == true)
+  for pid, edit kin in family {
+    expect sampled.has(pid) or not kin.is_seen
+    kin.is_seen = sampled.has(pid)
+  }
+}
+
+test "however processes come and go, descendants are found and strangers aren't" (
+  events: List<Event>,
+) {
+  var procfs = open_machine()
+  var family =
+    Map.of_pairs([(500, Kin { parent: 400, started: 4555, is_ours: true, is_seen: true })])
+  for index, event in events {
+    match event {
+      :sample => check_sample(edit procfs, edit family)
+      :end(pid) => end_process(edit family, pid)
+      :start(pid, by) => {
+        end_process(edit family, pid)
+        parent = if family.has(by) { Int(by) } else { 400 }
+        started = 5000 + index
+        family[pid] = Kin { parent, started, is_ours: family.get(parent)?.is_ours == true }
+        add_process(StatFile { id: pid, parent, started })
+      }
+    }
+  }
+
+  for _ in 0..40 { check_sample(edit procfs, edit family) }
+  for pid, kin in family { expect kin.is_seen == is_traceable(family, pid) }
 }
