@@ -35,6 +35,31 @@ test "a plan lists every thread" {
     """
 }
 
+test "a plan shows roles, and doesn't judge a thread that's too new" {
+  rules = rule_file.parse("""
+    role loader command=*--loader
+    rule resting role=loader cpu<10 -> idle
+    """)
+  Program.child_command = "hmd --loader"
+  Program.start(200, "old", :idle)
+  (outcome, _) = tasks.all(
+    () => plan(rules, Settings {}),
+    () => for tid in [201, 202] {
+      pause(440ms)
+      Program.start(tid, "new")
+    },
+  )
+
+  expect outcome == :in_order
+  expect Stdout.out == """
+    PID  TID  NAME  ROLES         CPU  NOW     WANTED  RULE     PLAN
+    200  200  old   child,loader  0%   idle    idle    resting  keep
+    200  201  new   child,loader  -    nice 0  -       -        wait for its activity to be measured
+    200  202  new   child,loader  -    nice 0  -       -        wait for its name to settle
+
+    """
+}
+
 test "a program that follows the rules is in order" {
   Program.start(100, "Render")
   Program.start(101, "bg-1", :nice(10))

@@ -26,3 +26,16 @@ expect 1 change plan idle $$ --interval 10ms --window 100ms
 expect 0 keep plan /dev/null $$ --interval 10ms --window 100ms
 expect 2 'no such process' plan good 2147483647
 expect 2 'at least 3' plan good $$ --settle-irreversible 2
+expect 2 'at least 2' plan good $$ --settle 1
+expect 2 'at least 2' watch /dev/null $$ --samples 1 --reversals 1
+
+sleep 60 &
+sleeper=$!
+trap 'kill $sleeper' EXIT
+"$PROGRAM" watch idle $sleeper --interval 1ms --settle 7 --samples 6 > out
+test ! -s out
+expect 0 verified watch idle $sleeper --interval 1ms --settle 7 --samples 7
+
+code=0
+"$PROGRAM" plan /dev/null $$ --interval 10ms --window 100ms > /dev/full 2> out || code=$?
+test $code = 3
