@@ -61,7 +61,7 @@ pub fn plan(rules: Rules, settings: Settings) -> Outcome {
 pub fn watch(rules: Rules, settings: Settings, max_samples: Int? = none) -> Outcome {
   // Each turn starts from the records that the last one left, with the same rules and limits.
   claim before sample_and_tend(_, _, given) {
-    sample_and_tend never called
+    (sample_and_tend never called and given.tracks.size == 0)
       or (last sample_and_tend(_, _, kept) returned _ and identical(kept, given))
   }
 
@@ -69,6 +69,7 @@ pub fn watch(rules: Rules, settings: Settings, max_samples: Int? = none) -> Outc
     used == rules and patience == settings.patience
   }
 
+  // The outcome is that of the last turn, and a program that has ended is in order.
   claim if succeeds {
     last sample_and_tend(_, _, final) returned runs
       and result == verdict(rules, settings.patience, final)

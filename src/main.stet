@@ -82,6 +82,9 @@ fn run(command: Command) -> u8 {
       and settings.patience.reversals == watching.reversals
   }
 
+  // The command is carried out, and its outcome is the exit code.
+  claim if succeeds and command is :plan(_, _, _) { commands.plan returned _ }
+  claim if succeeds and command is :watch(_, _, _, _) { commands.watch returned _ }
   claim if succeeds {
     is_off = commands.plan returned :out_of_order or commands.watch returned :out_of_order
     result == if is_off { 1 } else { 0 }

@@ -224,6 +224,14 @@ pub proof fn out_of_order_means_off_its_rule(rules: Rules, patience: Patience, t
   }
 }
 
+// A thread that's left alone is out of order. Any other has to settle before it can be.
+pub proof fn unjudged_threads(rules: Rules, patience: Patience, track: Track) {
+  spec is_left_alone = track.reversals >= patience.reversals
+  claim if is_left_alone or track.steady_samples < patience.settle {
+    decide(rules, patience, track).is_out_of_order() == is_left_alone
+  }
+}
+
 spec fn is_due_an_undo(rules: Rules, track: Track, winner: Rule?) -> Bool {
   original = track.original else return false
   now = track.latest.thread.scheduling.priority

@@ -51,6 +51,8 @@ pub fn Rights.can_undo(self, from: Scheduling, to: Priority) -> Bool {
     if standing(to) < standing(from.priority) { not result }
   }
 
+  claim if self == :unlimited and @allow(from, to) { result }
+
   // A move that can be undone puts no priority out of the tool's reach.
   claim if result and @allow(from, to) {
     every other: Priority {
