@@ -21,7 +21,7 @@
 - A thread that the tool lowered, and that then matches a protected rule, gets its earlier priority back if the tool may raise it. So does one that still might once its activity is measured, but no restart is asked for until that's known.
 - If such a thread can't go all the way back, its rule still raises it, and it's then reported as needing a restart.
 - A move is a demotion if it costs the thread anything, so `nice` to `batch` always is, and so is `fifo` to `rr` at the same level.
-- Any change to a priority that the tool set is a reversal, whoever made it. Reversals count for the thread's whole life, under any name, but not across runs of the tool.
+- Any change to a priority that the tool set for a rule is a reversal, whoever made it. A change after an undo isn't, unless it comes before the undo is read back. Reversals count for the thread's whole life, under any name, but not across runs of the tool.
 - A change of roles starts the wait for a steady name again, and either change starts the measurement of activity again.
 - A thread whose name never settles is never changed, and doesn't count as off its priority. Nor does one whose activity is still being measured.
 - A thread that didn't sleep during the window counts as 100% busy, however little of a core it got. One that the tool has changed only counts as quieter when a sample finds it asleep.
