@@ -1,5 +1,4 @@
 // Runs `watch` beside a generated program, and compares all that it does and says with the model.
-import arrays
 import random
 import system { FakeStdout }
 import tasks
@@ -178,15 +177,17 @@ test "watch agrees with the model on a thread that keeps changing jobs" (seed: u
   var rng = random.new(seed)
   slot = pick(edit rng, Slot.all)
   actor = Actor { name: pick(edit rng, Name.all), level: pick(edit rng, Level.all), load: :asleep }
+  var steps: [(Samples, Move); 16] = [(0, :exec_child); 16]
+  for edit step in steps {
+    step = (pick<Samples>(edit rng, [1, 2, 3, 6]), draw_move(edit rng, slot))
+  }
+
   check(Story {
     rules: List.filled_by(4, _ => draw_rule(edit rng)),
     user: pick(edit rng, User.all),
     extra_patience: [0, 2, 1],
     actors: [actor; 3],
-    steps: arrays.map(
-      [slot; 16],
-      it => (pick<Samples>(edit rng, [1, 2, 3, 6]), draw_move(edit rng, it)),
-    ),
+    steps,
   })
 }
 
