@@ -1,4 +1,5 @@
 import system { FakeDisk }
+import tasks
 import ./samples { StatFile, limits_file, status_file }
 
 with Fs, Disk, FileInfo, FileControl = FakeDisk.new()
@@ -189,4 +190,52 @@ test "however processes come and go, descendants are found and strangers aren't"
 
   for _ in 0..40 { check_sample(edit procfs, edit family) }
   for pid, kin in family { expect kin.is_seen == is_traceable(family, pid) }
+}
+
+// Each read takes this long, so that a program can act between any two of them.
+const read_time = 1ms
+
+type SlowReads {}
+
+SlowReads is Fs {
+  fn read(self, at: system.At, max_bytes: Int) -> Fs.read {
+    _ = tasks.sleep(read_time)
+    Fs.read(at, max_bytes)
+  }
+
+  forward begin,
+    write,
+    list,
+    list_with_stat,
+    stat_path,
+    prefetch,
+    mkdir,
+    mkdir_above,
+    rename,
+    remove
+}
+
+fn sample_while(edit procfs: Procfs, program_runs: fn()) -> List<Process> {
+  (processes, _) = tasks.all(
+    () => with Fs = SlowReads {} { procfs.read_members() },
+    () => {
+      pause(read_time / 2)
+      program_runs()
+    },
+  )
+
+  processes
+}
+
+fn pause(time: Duration) { expect tasks.sleep(time) == :woke }
+
+test "a thread that's caught between two policies doesn't stop the tool" {
+  var procfs = open_machine()
+  add_thread(500, StatFile { id: 501, policy: 1, level: 0 })
+  processes = sample_while(edit procfs, () => {
+    pause(30ms)
+    add_thread(500, StatFile { id: 501, policy: 1, level: 5 })
+  })
+
+  expect processes[0].threads[1].scheduling.priority == :fifo(5)
 }
