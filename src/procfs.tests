@@ -1,6 +1,7 @@
 import system { FakeDisk }
 import tasks
 import ./samples { StatFile, limits_file, status_file }
+import ./priority
 
 with Fs, Disk, FileInfo, FileControl = FakeDisk.new()
 
@@ -238,4 +239,29 @@ test "a thread that's caught between two policies doesn't stop the tool" {
   })
 
   expect processes[0].threads[1].scheduling.priority == :fifo(5)
+}
+
+table Policy | number: Int | level: Int | priority: priority.Priority {
+  nice       | 0           | 0          | :nice(0)
+  fifo       | 1           | 5          | :fifo(5)
+  rr         | 2           | 5          | :rr(5)
+  batch      | 3           | 0          | :batch(0)
+  idle       | 5           | 0          | :idle
+}
+
+type Reads = Int where 0 <= it <= 40
+
+test "any process may switch to any policy during a sample" (reads: Reads) {
+  var procfs = open_machine()
+  (pid, parent) = each((500, 400), (700, 500), (600, 400))
+  by_policy = each(Policy.all)
+  by_level = each(Policy.nice, :fifo)
+  add_process(StatFile { id: pid, parent, policy: by_policy.number, level: by_level.level })
+  processes = sample_while(edit procfs, () => {
+    pause(read_time * reads)
+    add_process(StatFile { id: pid, parent, policy: by_policy.number, level: by_policy.level })
+  })
+
+  found = processes.flat_map(process => process.threads).first_where(it => it.id.tid == pid)
+  expect found?.scheduling.priority == if pid == 600 { none } else { by_policy.priority }
 }
