@@ -1,11 +1,15 @@
 // Follows a process and its descendants through /proc. Any of them may end between two reads.
 import io
+import tasks
 import ./proc_files { Stat }
 import ./program { Pid, Process, Program, Thread, ThreadId }
 import ./rights { Credentials }
 
 // How many samples pass before the processes outside the program are read again.
 const outsider_memory = 40
+
+// How many times a file is read before the tool gives up on a better answer.
+const max_reads = 100
 
 pub type Procfs {
   tool: Credentials,
@@ -171,12 +175,19 @@ fn list_ids(folder: Path) -> List<Pid> {
   names.filter_map(name => Pid.of(try name.parse_digits(10)))
 }
 
+// Linux doesn't hold a thread still while it writes a file, so for a moment the fields may not fit
+// together, as with a real-time policy that has no level yet.
 fn read_parsed<T: Owned>(path: Path, parse: fn([u8]) -> T?) -> T? {
-  bytes = try read_if_present(path)
+  for _ in 0..max_reads {
+    bytes = try read_if_present(path)
 
-  // Some files are empty while their thread is exiting.
-  if bytes.is_empty() { return none }
-  parse(bytes) else fail io.error(path, :invalid)
+    // Some files are empty while their thread is exiting.
+    if bytes.is_empty() { return none }
+    if parse(bytes) is some(parsed) { return parsed }
+    if tasks.sleep(1ms) != :woke { fail io.error(path, :canceled) }
+  }
+
+  fail io.error(path, :invalid)
 }
 
 fn read_if_present(path: Path) -> List<u8>? { unless_ended(() => io.read(path)) }
