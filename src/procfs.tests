@@ -265,3 +265,15 @@ test "any process may switch to any policy during a sample" (reads: Reads) {
   found = processes.flat_map(process => process.threads).first_where(it => it.id.tid == pid)
   expect found?.scheduling.priority == if pid == 600 { none } else { by_policy.priority }
 }
+
+// When a later thread calls exec, Linux ends the first one and gives the caller its number. A read
+// that began before that shows what's left of the first.
+fn remains_of(pid: Int, state: Str, thread_count: Int) -> List<u8> {
+  StatFile { id: pid, state, parent: 0, thread_count }.bytes()
+}
+
+test "a program hasn't ended just because a later thread has called exec" {
+  var procfs = open_machine()
+  Fs.read.answer_next(:ok(remains_of(500, "X", 0)))
+  expect sampled_tids(edit procfs) == [500]
+}
