@@ -1,3 +1,4 @@
+import sim
 import system { FakeDisk }
 import tasks
 import ./samples { StatFile, limits_file, status_file }
@@ -194,7 +195,7 @@ test "however processes come and go, descendants are found and strangers aren't"
 }
 
 // Each read takes this long, so that a program can act between any two of them.
-const read_time = 1ms
+const read_time = 2ms
 
 type SlowReads {}
 
@@ -217,6 +218,7 @@ SlowReads is Fs {
 }
 
 fn sample_while(edit procfs: Procfs, program_runs: fn()) -> List<Process> {
+  sim.set_max_delay(0ms)
   (processes, _) = tasks.all(
     () => with Fs = SlowReads {} { procfs.read_members() },
     () => {
@@ -276,4 +278,27 @@ test "a program hasn't ended just because a later thread has called exec" {
   var procfs = open_machine()
   Fs.read.answer_next(:ok(remains_of(500, "X", 0)))
   expect sampled_tids(edit procfs) == [500]
+}
+
+test "whichever read meets an exec, no process is lost" {
+  var procfs = open_machine()
+  for pid in [700, 701] { add_process(StatFile { id: pid, parent: 500 }) }
+  _ = procfs.read_members()
+
+  orphan = StatFile { id: 701, parent: 400 }
+  newcomer = StatFile { id: 702, parent: 500 }
+  for stat in [orphan, newcomer] { add_process(stat) }
+  caller =
+    each(StatFile { id: 500, parent: 400 }, StatFile { id: 700, parent: 500 }, orphan, newcomer)
+  remains = remains_of(caller.id, each("X", "Z"), each(0, 1))
+  reads = each(0..30)
+  processes = sample_while(edit procfs, () => {
+    pause(read_time * reads)
+    Fs.files["/proc/{caller.id}/stat"] = remains
+    Fs.files["/proc/{caller.id}/task/{caller.id}/stat"] = remains
+    pause(read_time)
+    add_process(caller)
+  })
+
+  expect processes.size == 4 and sampled_tids(edit procfs) == [500, 700, 701, 702]
 }
