@@ -159,8 +159,12 @@ fn thread_of(pid: Pid, tid: Pid, stat: Stat) -> Thread {
   }
 }
 
+// A read that meets an exec by a later thread shows the process as dead. That thread has taken over
+// by the time the read ends, so a second look finds it.
+fn running_process(pid: Pid) -> Stat? { process_stat(pid) else process_stat(pid) }
+
 // A process whose first thread has exited looks like a zombie, but still runs if it has others.
-fn running_process(pid: Pid) -> Stat? {
+fn process_stat(pid: Pid) -> Stat? {
   stat = try read_parsed("/proc/{pid}/stat", proc_files.parse_stat)
   if stat.has_exited and stat.thread_count <= 1 { none } else { stat }
 }
