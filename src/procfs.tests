@@ -73,6 +73,18 @@ test "a number that's reused doesn't bring a stranger in" {
   expect procfs.read_members().is_empty()
 }
 
+test "a descendant that takes the watched process's number is still a child" {
+  var procfs = open_machine()
+  add_process(StatFile { id: 700, parent: 500 })
+  expect sampled_tids(edit procfs) == [500, 700]
+
+  remove_process(500)
+  expect sampled_tids(edit procfs) == [700]
+
+  add_process(StatFile { id: 500, parent: 700, started: 9000 })
+  expect procfs.read_members().map(process => process.is_main) == [false, false]
+}
+
 test "a descendant that takes a stranger's number between two samples is found in the end" {
   var procfs = open_machine()
   add_process(StatFile { id: 600, parent: 400 })
