@@ -159,6 +159,8 @@ type Event = start(Number, parent: Number) | end(Number) | sample
 // The test's own record of a process. One that's orphaned before a sample has seen it may be lost.
 data Kin { parent: Int, started: Int, is_ours: Bool, is_seen: Bool = false }
 
+const main_started = StatFile { id: 500 }.started
+
 fn is_traceable(family: Map<Int, Kin>, pid: Int) -> Bool {
   family.get(pid) is some(kin) and (kin.is_seen or is_traceable(family, kin.parent))
 }
@@ -174,7 +176,14 @@ fn end_process(edit family: Map<Int, Kin>, ended: Int) {
 }
 
 fn check_sample(edit procfs: Procfs, edit family: Map<Int, Kin>) {
-  sampled = sampled_tids(edit procfs)
+  var sampled = List<Int>()
+  for process in procfs.read_members() {
+    for thread in process.threads {
+      sampled.push(thread.id.tid)
+      expect process.is_main == (thread.id.started == main_started)
+    }
+  }
+
   expect sampled.all(pid => family.get(pid)?.is_ours == true)
   for pid, edit kin in family {
     expect sampled.has(pid) or not kin.is_seen
@@ -187,7 +196,7 @@ test "however processes come and go, descendants are found and strangers aren't"
 ) {
   var procfs = open_machine()
   var family =
-    Map.of_pairs([(500, Kin { parent: 400, started: 4555, is_ours: true, is_seen: true })])
+    Map.of_pairs([(500, Kin { parent: 400, started: main_started, is_ours: true, is_seen: true })])
   for index, event in events {
     match event {
       :sample => check_sample(edit procfs, edit family)
