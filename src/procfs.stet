@@ -14,7 +14,6 @@ const max_reads = 100
 pub type Procfs {
   tool: Credentials,
   is_in_user_namespace: Bool,
-  main: Pid,
   own_pid: Int,
 
   // A process stays a member after its parent exits.
@@ -25,7 +24,7 @@ pub type Procfs {
   samples: Size = 0,
 }
 
-data Member { started: Size, tids: List<Pid> = [] }
+data Member { started: Size, is_main: Bool = false, tids: List<Pid> = [] }
 
 pub table Unwatchable | message: Str {
   no_such_process     | "there's no such process"
@@ -45,9 +44,8 @@ pub fn Procfs.open(main: Pid, own_pid: Int) -> Procfs {
   Procfs {
     tool,
     is_in_user_namespace: uid_map is some(map) and not proc_files.maps_every_user(map),
-    main,
     own_pid,
-    members: Map.of_pairs([(main, Member { started: stat.started })]),
+    members: Map.of_pairs([(main, Member { started: stat.started, is_main: true })]),
   }
 }
 
@@ -77,7 +75,7 @@ fn Procfs.read_members(edit self) -> List<Process> {
     edit member = @members.get(pid) else panic("its key was just listed")
     threads = running_threads(pid, member.tids)
     member.tids = threads.map(thread => thread.id.tid)
-    processes.push(@describe(pid, threads))
+    processes.push(@describe(pid, member.is_main, threads))
   }
 
   processes
@@ -110,8 +108,7 @@ fn Procfs.admit_descendants(edit self) {
 
 // The details come from a running thread's files, since the first thread's are emptied if it exits
 // before the others.
-fn Procfs.describe(self, pid: Pid, take threads: List<Thread>) -> Process {
-  is_main = pid == @main
+fn Procfs.describe(self, pid: Pid, is_main: Bool, take threads: List<Thread>) -> Process {
   for thread in threads {
     folder: Path = "/proc/{pid}/task/{thread.id.tid}"
     command = read_if_present("{folder}/cmdline") else continue
