@@ -47,3 +47,13 @@ with Puppet(UNPRIVILEGED) as puppet:
 with Puppet() as puppet:
     with Tool("watch", "rule all -> idle", puppet, "--interval=1ms", "--samples=5", prefix=UNPRIVILEGED) as tool:
         assert tool.wait() == 1 and tool.findings(puppet.pid, "denied") and "failed" not in tool.output()
+
+# Each thread has its own capabilities, so one that has given that up can be.
+for is_first_dropping in True, False:
+    with Puppet() as puppet:
+        worker = puppet("start()")
+        puppet("drop_sys_nice()" if is_first_dropping else f"on({worker}, drop_sys_nice)")
+        plain, capable = (puppet.pid, worker) if is_first_dropping else (worker, puppet.pid)
+        with Tool("watch", "rule all -> idle", puppet, "--interval=1ms", "--samples=5", prefix=UNPRIVILEGED) as tool:
+            assert tool.wait() == 1 and "failed" not in tool.output()
+            assert priority(plain) == "idle" and tool.findings(capable, "denied")

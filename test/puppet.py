@@ -1,4 +1,5 @@
 """A program to watch. It runs each line of its input as Python, and prints the result as JSON."""
+import ctypes
 import json
 import os
 import queue
@@ -46,6 +47,16 @@ def spin(tid):
             pass
 
     inboxes[tid].put((work, queue.Queue()))
+
+
+def drop_sys_nice():
+    """Gives up CAP_SYS_NICE, in the calling thread alone."""
+    libc = ctypes.CDLL(None)
+    header, sets = (ctypes.c_uint32 * 2)(0x20080522, 0), (ctypes.c_uint32 * 6)()
+    assert libc.capget(header, sets) == 0
+    for effective_or_permitted in 0, 1:
+        sets[effective_or_permitted] &= ~(1 << 23)
+    assert libc.capset(header, sets) == 0
 
 
 def is_allowed(action):
