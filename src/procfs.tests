@@ -1,7 +1,9 @@
 import sim
 import system { FakeDisk }
 import tasks
+import ./rules { Rules }
 import ./samples { StatFile, limits_file, status_file }
+import ./census { Census }
 import ./priority
 
 with Fs, Disk, FileInfo, FileControl = FakeDisk.new()
@@ -111,6 +113,25 @@ test "CAP_SYS_NICE only counts outside a user namespace" {
   Fs.files["/proc/self/uid_map"] = concat(["0 1000 1\n"])
   var inside = open_machine("800000")
   expect inside.read_members()[0].rights is :limited(_)
+}
+
+table Owner    | user: Int | capabilities: Str {
+  same_user    | 1000      | "0"
+  other_user   | 1001      | "0"
+  more_capable | 1000      | "800000"
+}
+
+test "a thread may be lowered just when its own credentials allow" (owners: [Owner; 3]) {
+  var procfs = open_machine(), census = Census.new(1s)
+  for at, owner in owners {
+    tid = 500 + at
+    add_thread(500, StatFile { id: tid })
+    Fs.files["/proc/500/task/{tid}/status"] = concat([status_file(owner.user, owner.capabilities)])
+  }
+
+  with Program = edit procfs { expect census.update(Rules {}) }
+  expect census.tracks.map((_, track) => track.can_move(:idle))
+    == owners.map(owner => owner == :same_user)
 }
 
 test "what can't be watched is refused" {
