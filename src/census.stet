@@ -48,7 +48,7 @@ pub fn Census.update(edit self, rules: Rules) -> Bool {
 
       // A thread that was listed twice would otherwise lose its record.
       if @tracks.has(thread.id) { continue }
-      sighting = Sighting { thread, roles, rights: process.rights, at }
+      sighting = Sighting { thread, roles, at }
       @tracks[thread.id] = match previous.swap_remove(thread.id) {
         some(known) => {
           var track = known
@@ -88,7 +88,6 @@ spec fn is_carrying(earlier: Tracks, waiting: Tracks, done: Tracks) -> Bool {
 
 spec fn is_from(sighting: Sighting, rules: Rules, process: Process) -> Bool {
   process.threads.has(sighting.thread)
-    and sighting.rights == process.rights
     and sighting.roles == rules.roles_of(process.command, process.is_main)
 }
 

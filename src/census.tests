@@ -19,9 +19,7 @@ fn steady_counts(census: Census) -> List<Int> {
 test "a thread that's listed twice keeps its record, and is counted once" {
   var census = settled()
   threads = [thread(101, "a"), thread(101, "a")]
-  Program.sample.answer_next(:ok([
-    Process { is_main: true, command: [], rights: :unlimited, threads },
-  ]))
+  Program.sample.answer_next(:ok([Process { is_main: true, command: [], threads }]))
   expect census.update(Rules {}) and steady_counts(census) == [3]
 }
 

@@ -53,19 +53,27 @@ pub FakeLinux is Kernel {
   }
 }
 
+fn FakeLinux.show(self, thread: Thread) -> Thread { Thread { ..thread, rights: @rights } }
+
 pub FakeLinux is Program {
   fn sample(self) -> Program.sample {
     var processes = List<Process>()
-    for pid, threads in @threads.values().group_by(thread => thread.id.pid) {
+    for pid, threads in @threads
+        .map((_, thread) => @show(thread))
+        .group_by(thread => thread.id.pid) {
       is_main = pid != child_pid
       command = if is_main { copy "hmd".bytes } else { copy @child_command.bytes }
-      processes.push(Process { is_main, command, rights: @rights, threads })
+      processes.push(Process { is_main, command, threads })
     }
 
     :ok(processes)
   }
 
   fn read_thread(self, id: ThreadId) -> Program.read_thread {
-    if @threads.get(id.tid) is some(thread) and thread.id == id { :ok(thread) } else { :gone }
+    if @threads.get(id.tid) is some(thread) and thread.id == id {
+      :ok(@show(thread))
+    } else {
+      :gone
+    }
   }
 }

@@ -92,7 +92,7 @@ const undo = "undoing an earlier change"
 table Obstacle | word: Str  | why: Str {
   deadline     | "denied"   | "it has a policy that the tool doesn't manage, such as deadline"
   protected    | "conflict" | "it's protected, so it isn't demoted"
-  stranger     | "denied"   | "the tool may not change this process"
+  stranger     | "denied"   | "the tool may not change this thread"
   refused      | "denied"   | "Linux refused that, so it isn't tried again"
   too_high     | "restart"  | "it needs a restart, since the tool may not raise it that far"
   too_soon     | "waiting"  | "that can't be undone, so its name has to stay the same for longer"

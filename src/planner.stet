@@ -133,7 +133,7 @@ fn undoing(track: Track, protects: Bool, by_rule: Goal?) -> Goal? {
 fn obstacle(rules: Rules, patience: Patience, track: Track, to: Priority) -> Obstacle? {
   if track.priority() == :unmanaged { return :unmanaged }
   if rules.protects(track.traits()) and is_demotion(track.priority(), to) { return :protected }
-  if track.latest.rights == :not_owner { return :not_owner }
+  if track.latest.thread.rights == :not_owner { return :not_owner }
   if not track.can_move(to) { return :needs_restart }
   if track.refused == to { return :refused }
   if not track.can_undo(to) and track.steady_samples < patience.irreversible {
@@ -146,7 +146,7 @@ fn obstacle(rules: Rules, patience: Patience, track: Track, to: Priority) -> Obs
 // All that has to be true of a thread before it's moved to a priority.
 pub spec fn may_change(rules: Rules, patience: Patience, track: Track, to: Priority) -> Bool {
   from = track.latest.thread.scheduling
-  rights = track.latest.rights
+  rights = track.latest.thread.rights
   moved = from.moved_to(to)
   is_reversible = rights.allow(moved, from.priority) and rights.allow(moved, :nice(from.nice))
 

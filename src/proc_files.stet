@@ -53,7 +53,13 @@ fn parse_scheduling(fields: [[u8]]) -> Scheduling? {
   Scheduling { priority, nice }
 }
 
-pub fn parse_status(bytes: [u8]) -> Credentials? {
+pub data Status { credentials: Credentials, sleeps: Int }
+
+pub fn parse_status(bytes: [u8]) -> Status? {
+  Status { credentials: try parse_credentials(bytes), sleeps: try parse_sleeps(bytes) }
+}
+
+fn parse_credentials(bytes: [u8]) -> Credentials? {
   [real, effective, ..] = try words_after(bytes, "Uid:") else return none
   Credentials {
     real_user: try real.to_int(),
@@ -63,7 +69,7 @@ pub fn parse_status(bytes: [u8]) -> Credentials? {
   }
 }
 
-pub fn parse_sleeps(status: [u8]) -> Int? {
+fn parse_sleeps(status: [u8]) -> Int? {
   [count] = try words_after(status, "voluntary_ctxt_switches:") else return none
   count.to_int()
 }

@@ -34,7 +34,7 @@ test "each policy is recognized" {
 
 expect parse_stat("12 (a) S 1") is none
 
-expect parse_status(status_file(1000, "000001fffeffffff")) == Credentials {
+expect parse_status(status_file(1000, "000001fffeffffff"))?.credentials == Credentials {
   real_user: 1000,
   effective_user: 1000,
   permitted: 0x1ff_feff_ffff,
@@ -45,7 +45,7 @@ expect parse_limits(limits_file("25", "unlimited"))
   == Limits { nice: 25, real_time: Int.max_value() }
 
 expect parse_limits(limits_file("18446744073709551614", "0")) == Limits { nice: Int.max_value() }
-expect parse_sleeps(status_file(0)) == 41
+expect parse_status(status_file(0))?.sleeps == 41
 expect parse_command("hmd\0--type\0gpu\0\0\0") == "hmd --type gpu"
 expect parse_command("") == ""
 expect maps_every_user("         0          0 4294967295\n")

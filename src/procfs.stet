@@ -3,7 +3,7 @@ import io
 import tasks
 import ./proc_files { Stat }
 import ./program { Pid, Process, Program, Thread, ThreadId }
-import ./rights { Credentials }
+import ./rights { Credentials, Limits }
 
 // How many samples pass before the processes outside the program are read again.
 const outsider_memory = 40
@@ -42,7 +42,7 @@ pub fn Procfs.open(main: Pid, own_pid: Int) -> Procfs {
   if main == own_pid or not list_ids("/proc").has(main) { fail Unwatchable.no_such_process }
   stat = running_process(main) else fail Unwatchable.no_such_process
   Procfs {
-    tool,
+    tool: tool.credentials,
     is_in_user_namespace: uid_map is some(map) and not proc_files.maps_every_user(map),
     own_pid,
     members: Map.of_pairs([(main, Member { started: stat.started, is_main: true })]),
@@ -55,12 +55,14 @@ pub Procfs is Program {
   }
 
   fn read_thread(self, id: ThreadId) -> Program.read_thread {
-    stat = thread_stat(id.pid, id.tid) catch e { return :failed(e) }
-    if stat is some(found) and found.started == id.started {
-      :ok(thread_of(id.pid, id.tid, found))
-    } else {
-      :gone
+    thread = {
+      limits = read_limits(id.pid, id.tid) else return :gone
+      @running_thread(id.pid, id.tid, limits)
+    } catch e {
+      return :failed(e)
     }
+
+    if thread is some(found) and found.id == id { :ok(found) } else { :gone }
   }
 }
 
@@ -72,10 +74,10 @@ fn Procfs.read_members(edit self) -> List<Process> {
   @admit_descendants()
   var processes = List<Process>()
   for pid in @members.keys().sorted() {
-    edit member = @members.get(pid) else panic("its key was just listed")
-    threads = running_threads(pid, member.tids)
-    member.tids = threads.map(thread => thread.id.tid)
-    processes.push(@describe(pid, member.is_main, threads))
+    member = @members.get(pid) else panic("its key was just listed")
+    process = @describe(pid, member)
+    @members[pid] = Member { ..member, tids: process.threads.map(thread => thread.id.tid) }
+    processes.push(process)
   }
 
   processes
@@ -106,54 +108,52 @@ fn Procfs.admit_descendants(edit self) {
   }
 }
 
-// The details come from a running thread's files, since the first thread's are emptied if it exits
-// before the others.
-fn Procfs.describe(self, pid: Pid, is_main: Bool, take threads: List<Thread>) -> Process {
-  for thread in threads {
-    folder: Path = "/proc/{pid}/task/{thread.id.tid}"
-    command = read_if_present("{folder}/cmdline") else continue
-    target = read_parsed("{folder}/status", proc_files.parse_status) else continue
-    limits = read_parsed("{folder}/limits", proc_files.parse_limits) else continue
-    return Process {
-      is_main,
-      command: proc_files.parse_command(command),
-      rights: rights.of(@tool, @is_in_user_namespace, target, limits),
-      threads,
-    }
+fn Procfs.describe(self, pid: Pid, member: Member) -> Process {
+  // A listing can skip a thread when another exits meanwhile, so the known ones are read
+  // regardless.
+  var tids = list_ids("/proc/{pid}/task") + member.tids
+  tids.sort()
+  tids.dedup()
+
+  // The details come from a running thread's files, since the first thread's are emptied if it
+  // exits before the others.
+  for source in tids {
+    command = read_command(pid, source) else continue
+    limits = read_limits(pid, source) else continue
+    if thread_stat(pid, source) is none { continue }
+    threads = tids.filter_map(tid => @running_thread(pid, tid, limits))
+    return Process { is_main: member.is_main, command, threads }
   }
 
   // Each of the listed threads has ended since, though it may have started others.
-  Process { is_main, command: [], rights: :not_owner, threads: [] }
+  Process { is_main: member.is_main, command: [], threads: [] }
 }
 
-// A listing can skip a thread when another exits meanwhile, so the known ones are read regardless.
-fn running_threads(pid: Pid, known: [Pid]) -> List<Thread> {
-  var tids = list_ids("/proc/{pid}/task") + known
-  tids.sort()
-  tids.dedup()
-  tids.filter_map(tid => {
-    stat = try thread_stat(pid, tid)
-    var thread = thread_of(pid, tid, stat)
-    if stat.is_runnable {
-      thread.sleeps = read_parsed("/proc/{pid}/task/{tid}/status", proc_files.parse_sleeps)
-    }
+fn read_command(pid: Pid, tid: Pid) -> List<u8>? {
+  proc_files.parse_command(try read_if_present("/proc/{pid}/task/{tid}/cmdline"))
+}
 
-    some(thread)
-  })
+fn read_limits(pid: Pid, tid: Pid) -> Limits? {
+  read_parsed("/proc/{pid}/task/{tid}/limits", proc_files.parse_limits)
+}
+
+// The limits are the process's, but each thread has credentials of its own.
+fn Procfs.running_thread(self, pid: Pid, tid: Pid, limits: Limits) -> Thread? {
+  stat = try thread_stat(pid, tid)
+  status = try read_parsed("/proc/{pid}/task/{tid}/status", proc_files.parse_status)
+  Thread {
+    id: ThreadId { pid, tid, started: stat.started },
+    name: stat.name,
+    scheduling: stat.scheduling,
+    rights: rights.of(@tool, @is_in_user_namespace, status.credentials, limits),
+    cpu_time: stat.cpu_time,
+    sleeps: if stat.is_runnable { status.sleeps } else { none },
+  }
 }
 
 fn thread_stat(pid: Pid, tid: Pid) -> Stat? {
   stat = try read_parsed("/proc/{pid}/task/{tid}/stat", proc_files.parse_stat)
   if stat.has_exited { none } else { stat }
-}
-
-fn thread_of(pid: Pid, tid: Pid, stat: Stat) -> Thread {
-  Thread {
-    id: ThreadId { pid, tid, started: stat.started },
-    name: stat.name,
-    scheduling: stat.scheduling,
-    cpu_time: stat.cpu_time,
-  }
 }
 
 // A read that meets an exec by a later thread shows the process as dead. That thread has taken over

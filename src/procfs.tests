@@ -103,16 +103,16 @@ test "a process whose first thread has exited is described by another" {
   add_thread(500, StatFile { id: 501 })
   [process] = procfs.read_members() else panic("expected one process")
   expect process.is_main and process.command == "hmd 501" and process.threads.size == 1
-  expect process.rights == :limited(rights.Limits { nice: 25 })
+  expect process.threads[0].rights == :limited(rights.Limits { nice: 25 })
 }
 
 test "CAP_SYS_NICE only counts outside a user namespace" {
   var outside = open_machine("800000")
-  expect outside.read_members()[0].rights == :unlimited
+  expect outside.read_members()[0].threads[0].rights == :unlimited
 
   Fs.files["/proc/self/uid_map"] = concat(["0 1000 1\n"])
   var inside = open_machine("800000")
-  expect inside.read_members()[0].rights is :limited(_)
+  expect inside.read_members()[0].threads[0].rights is :limited(_)
 }
 
 table Owner    | user: Int | capabilities: Str {

@@ -11,18 +11,19 @@ pub data Thread {
   id: ThreadId,
   name: List<u8>,  // whatever bytes the program chose
   scheduling: Scheduling,
+  rights: Rights,
   cpu_time: Duration,
 
   // How many times it has gone to sleep, if it's running or waiting for a core now.
   sleeps: Int? = none,
 }
 
-pub data Process { is_main: Bool, command: List<u8>, rights: Rights, threads: List<Thread> }
+pub data Process { is_main: Bool, command: List<u8>, threads: List<Thread> }
 
 pub port Program {
   // Returns every process that's still running, so the program has ended if there are none.
   sample() within forever -> ok(List<Process>) | failed(io.Error)
 
-  // A quick look at one thread, which leaves out `sleeps`.
+  // Another look at one thread, between two samples.
   read_thread(id: ThreadId) within forever -> ok(Thread) | gone | failed(io.Error)
 }

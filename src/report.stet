@@ -11,7 +11,7 @@ table wording(obstacle: Obstacle) -> (Str, Str) {
   :protected     => ("conflict", "it's protected, so it isn't demoted")
   :irreversible  => ("waiting", "that can't be undone, so its name has to stay the same for longer")
   :needs_restart => ("restart", "it needs a restart, since the tool may not raise it that far")
-  :not_owner     => ("denied", "the tool may not change this process")
+  :not_owner     => ("denied", "the tool may not change this thread")
   :unmanaged     => ("denied", "it has a policy that the tool doesn't manage, such as deadline")
   :refused       => ("denied", "Linux refused that, so it isn't tried again")
 }

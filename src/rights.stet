@@ -1,11 +1,11 @@
 // Which changes Linux lets this tool make, as sched(7) and setpriority(2) describe them.
 import ./priority { Nice, Priority, standing }
 
-// What the tool may do to one process's threads.
+// What the tool may do to one thread.
 pub type Rights =
   | unlimited        // The tool has CAP_SYS_NICE.
   | limited(Limits)  // It may lower a priority, but raise one only within the process's limits.
-  | not_owner        // The process is another user's, or has capabilities that the tool lacks.
+  | not_owner        // The thread is another user's, or has capabilities that the tool lacks.
 
 // The soft RLIMIT_NICE and RLIMIT_RTPRIO of the process that's changed, and not of the tool.
 pub data Limits { nice: Int = 0, real_time: Int = 0 }
@@ -65,7 +65,7 @@ pub fn Rights.can_undo(self, from: Scheduling, to: Priority) -> Bool {
   @allow(moved, from.priority) and @allow(moved, :nice(from.nice))
 }
 
-// Who a process runs as, from /proc/PID/status.
+// Who a thread runs as, from its status file in /proc.
 pub data Credentials { real_user: Int, effective_user: Int, permitted: u64, effective: u64 }
 
 const cap_sys_nice: u64 = 1 << 23

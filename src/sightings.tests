@@ -11,10 +11,15 @@ pub fn thread(tid: Int, name: Str, priority: Priority = :nice(0)) -> Thread {
     id: ThreadId { pid: 100, tid, started: 0 },
     name: copy name.bytes,
     scheduling: Scheduling { priority: :idle, nice: 0 }.moved_to(priority),
+    rights: :unlimited,
     cpu_time: 0s,
   }
 }
 
 pub fn sighting(name: Str, priority: Priority = :nice(0), rights: Rights = :unlimited) -> Sighting {
-  Sighting { thread: thread(101, name, priority), roles: ["main"], rights, at: Clock.monotonic() }
+  Sighting {
+    thread: Thread { ..thread(101, name, priority), rights },
+    roles: ["main"],
+    at: Clock.monotonic(),
+  }
 }

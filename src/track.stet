@@ -2,11 +2,10 @@
 import ./finding { Drift, Finding }
 import ./priority { Priority }
 import ./program { Thread }
-import ./rights { Rights }
 import ./rules { Percent, Traits }
 
 // One sample of one thread, with what's known about its process.
-pub data Sighting { thread: Thread, roles: List<Text>, rights: Rights, at: MonotonicTime }
+pub data Sighting { thread: Thread, roles: List<Text>, at: MonotonicTime }
 
 pub type Track {
   pub readonly latest: Sighting,
@@ -76,11 +75,11 @@ pub spec fn Track.follows(self, earlier: Track?) -> Bool {
 pub fn Track.priority(self) -> Priority { @latest.thread.scheduling.priority }
 
 pub fn Track.can_move(self, to: Priority) -> Bool {
-  @latest.rights.allow(@latest.thread.scheduling, to)
+  @latest.thread.rights.allow(@latest.thread.scheduling, to)
 }
 
 pub fn Track.can_undo(self, to: Priority) -> Bool {
-  @latest.rights.can_undo(@latest.thread.scheduling, to)
+  @latest.thread.rights.can_undo(@latest.thread.scheduling, to)
 }
 
 pub fn Track.traits(self) -> Traits {
@@ -131,7 +130,8 @@ pub fn Track.observe(edit self, sighting: Sighting, window: Duration) {
     measured
   }
 
-  if sighting.thread.scheduling != @latest.thread.scheduling or sighting.rights != @latest.rights {
+  if sighting.thread.scheduling != @latest.thread.scheduling
+      or sighting.thread.rights != @latest.thread.rights {
     @refused = none
   }
 
