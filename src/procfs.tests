@@ -1,7 +1,7 @@
 import sim
 import system { FakeDisk }
 import tasks
-import ./rules { Rules }
+import ./rules { Percent, Rules }
 import ./samples { StatFile, limits_file, status_file }
 import ./census { Census }
 import ./priority
@@ -343,4 +343,38 @@ test "whichever read meets an exec, no process is lost" {
   })
 
   expect processes.size == 4 and sampled_tids(edit procfs) == [500, 700, 701, 702]
+}
+
+// Takes a sample, and returns the activity of the watched process's last thread.
+fn measure_while(edit procfs: Procfs, edit census: Census, program_runs: fn()) -> Percent? {
+  sim.set_max_delay(0ms)
+  _ = tasks.all(
+    () => {
+      with Fs = SlowReads {}, Program = edit procfs { census.update(Rules {}) }
+    },
+    () => {
+      pause(read_time / 2)
+      program_runs()
+    },
+  )
+
+  census.tracks.values().last()?.traits().cpu
+}
+
+fn set_state(state: Str, sleeps: Int) {
+  add_thread(500, StatFile { id: 501, state })
+  Fs.files["/proc/500/task/501/status"] = concat([status_file(1000, sleeps: sleeps)])
+}
+
+test "a thread that falls asleep as it's read, and wakes a second later, isn't busy" {
+  var procfs = open_machine(), census = Census.new(1s)
+  set_state("R", 7)
+  _ = measure_while(edit procfs, edit census, () => {
+    pause(read_time * each(0..12))
+    set_state("S", 8)
+  })
+
+  pause(1s)
+  set_state("R", 8)
+  expect measure_while(edit procfs, edit census, () => {}) == 0
 }

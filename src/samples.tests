@@ -21,9 +21,9 @@ pub fn StatFile.bytes(self) -> List<u8> {
   ])
 }
 
-pub fn status_file(user: Int, capabilities: Str = "0000000000000000") -> Text {
+pub fn status_file(user: Int, capabilities: Str = "0000000000000000", sleeps: Int = 41) -> Text {
   "Name:\tUid: 9 9\nUid:\t{user}\t{user}\t0\t0\nCapPrm:\t{capabilities}\nCapEff:\t{capabilities}\n"
-    + "voluntary_ctxt_switches:\t41\nnonvoluntary_ctxt_switches:\t7\n"
+    + "voluntary_ctxt_switches:\t{sleeps}\nnonvoluntary_ctxt_switches:\t7\n"
 }
 
 pub fn limits_file(nice: Str, real_time: Str) -> Text {
