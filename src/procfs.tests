@@ -378,3 +378,33 @@ test "a thread that falls asleep as it's read, and wakes a second later, isn't b
   set_state("R", 8)
   expect measure_while(edit procfs, edit census, () => {}) == 0
 }
+
+// The thread starts awake, and at each turn it falls asleep or wakes.
+fn take_turn(turn: Int) {
+  set_state(if turn % 2 == 0 { "R" } else { "S" }, (turn + 1) / 2)
+}
+
+// Takes a turn after each pause, which is a number of reads.
+fn doze(turns_so_far: Int, pauses: [Pause]) {
+  for at, reads in pauses {
+    pause(read_time * reads)
+    take_turn(turns_so_far + at + 1)
+  }
+}
+
+type Pause = Int where 0 <= it <= 10
+type Pauses = List<Pause> where it.size <= 3
+
+test "a thread that gets no CPU is only busy if it's awake from one sample to the next" (
+  first: Pauses,
+  second: Pauses,
+) {
+  var procfs = open_machine(), census = Census.new(1s)
+  take_turn(0)
+  _ = measure_while(edit procfs, edit census, () => doze(0, first))
+  pause(1s)
+
+  cpu = measure_while(edit procfs, edit census, () => doze(first.size, second))
+  if first.size % 2 == 1 { expect cpu == 0 }
+  if first.is_empty() and second.is_empty() { expect cpu == 100 }
+}
