@@ -139,8 +139,10 @@ fn read_limits(pid: Pid, tid: Pid) -> Limits? {
 
 // The limits are the process's, but each thread has credentials of its own.
 fn Procfs.running_thread(self, pid: Pid, tid: Pid, limits: Limits) -> Thread? {
-  stat = try thread_stat(pid, tid)
+  // Sleeps are counted first, so that the count never includes one that began after the thread was
+  // seen to be runnable.
   status = try read_parsed("/proc/{pid}/task/{tid}/status", proc_files.parse_status)
+  stat = try thread_stat(pid, tid)
   Thread {
     id: ThreadId { pid, tid, started: stat.started },
     name: stat.name,
