@@ -239,12 +239,25 @@ test "however processes come and go, descendants are found and strangers aren't"
 // Each read takes this long, so that a program can act between any two of them.
 const read_time = 2ms
 
-type SlowReads {}
+// The tool stands still for a while, as it does after Ctrl-Z or on a crowded machine.
+data Stall { from: MonotonicTime, time: Duration, is_after_read: Bool = false }
+
+data SlowReads { stall: Stall? = none }
+
+fn SlowReads.stand_still(self, is_after_read: Bool) {
+  now = Clock.monotonic()
+  if @stall is some(stall) and stall.is_after_read == is_after_read and now >= stall.from {
+    _ = tasks.sleep(max(stall.from + stall.time - now, 0s))
+  }
+}
 
 SlowReads is Fs {
   fn read(self, at: system.At, max_bytes: Int) -> Fs.read {
     _ = tasks.sleep(read_time)
-    Fs.read(at, max_bytes)
+    @stand_still(is_after_read: false)
+    contents = Fs.read(at, max_bytes)
+    @stand_still(is_after_read: true)
+    contents
   }
 
   forward begin,
@@ -407,4 +420,37 @@ test "a thread that gets no CPU is only busy if it's awake from one sample to th
   cpu = measure_while(edit procfs, edit census, () => doze(first.size, second))
   if first.size % 2 == 1 { expect cpu == 0 }
   if first.is_empty() and second.is_empty() { expect cpu == 100 }
+}
+
+// Returns each measurement that's made of a thread whose load never changes.
+fn measure_steady_load(load: Percent, stall: Stall) -> List<Percent> {
+  sim.set_max_delay(0ms)
+  var procfs = open_machine()
+  (measured, _) = tasks.all(
+    () => {
+      with Fs = SlowReads { stall }, Program = edit procfs { measure_often() }
+    },
+    () => for tick in 0..700 {
+      add_thread(500, StatFile { id: 500, user_ticks: tick * load / 100 })
+      pause(10ms)
+    },
+  )
+
+  measured
+}
+
+fn measure_often() -> List<Percent> {
+  var census = Census.new(1s), measured = List<Percent>()
+  for _ in 0..12 {
+    expect census.update(Rules {})
+    measured += census.tracks.filter_map((_, track) => track.traits().cpu)
+    pause(250ms)
+  }
+
+  measured
+}
+
+test "a busy thread doesn't seem quiet after the tool has stood still" {
+  measured = measure_steady_load(80, Stall { from: Clock.monotonic(), time: 1s })
+  expect measured.min() is some(least) and least >= 50
 }
