@@ -454,3 +454,18 @@ test "a busy thread doesn't seem quiet after the tool has stood still" {
   measured = measure_steady_load(80, Stall { from: Clock.monotonic(), time: 1s })
   expect measured.min() is some(least) and least >= 50
 }
+
+type StallMs = Int where 0 <= it <= 3000
+
+test "wherever the tool stands still, a steady load is measured as what it is" (
+  load: Percent,
+  ms: StallMs,
+  reads: Pause,
+  is_after_read: Bool,
+) {
+  from = Clock.monotonic() + each(0s, 1400ms) + read_time * reads
+  measured = measure_steady_load(load, Stall { from, time: Duration.from_ms(ms), is_after_read })
+
+  // A reading and its date may each be out by a tick, and the percentage is rounded down.
+  expect measured.size >= 8 and measured.all(cpu => (cpu - load).abs() <= 3)
+}
