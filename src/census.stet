@@ -31,7 +31,6 @@ pub fn Census.update(edit self, rules: Rules) -> Bool {
       and result == (processes.size > 0)
   }
 
-  at = Clock.monotonic()
   processes = sample()
   var previous = replace(edit @tracks, Map())
   for index, process in processes {
@@ -48,7 +47,7 @@ pub fn Census.update(edit self, rules: Rules) -> Bool {
 
       // A thread that was listed twice would otherwise lose its record.
       if @tracks.has(thread.id) { continue }
-      sighting = Sighting { thread, roles, at }
+      sighting = Sighting { thread, roles }
       @tracks[thread.id] = match previous.swap_remove(thread.id) {
         some(known) => {
           var track = known

@@ -53,7 +53,9 @@ pub FakeLinux is Kernel {
   }
 }
 
-fn FakeLinux.show(self, thread: Thread) -> Thread { Thread { ..thread, rights: @rights } }
+fn FakeLinux.show(self, thread: Thread) -> Thread {
+  Thread { ..thread, rights: @rights, read_at: Clock.monotonic() }
+}
 
 pub FakeLinux is Program {
   fn sample(self) -> Program.sample {

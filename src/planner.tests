@@ -1,4 +1,5 @@
 import tasks
+import ./program { Thread }
 import ./rule_file
 import ./sightings { ordinary_user, sighting }
 import ./track { Sighting }
@@ -11,12 +12,16 @@ const headset = """
   protect mixing name=bg-mix cpu>=20
   """
 
+fn seen_now(seen: Sighting) -> Sighting {
+  Sighting { ..seen, thread: Thread { ..seen.thread, read_at: Clock.monotonic() } }
+}
+
 // The plan for a thread that has looked the same in some samples, a quarter of a second apart.
 fn plan_after(samples: Int, seen: Sighting) -> Plan {
-  var track = Track.new(Sighting { ..seen, at: Clock.monotonic() })
+  var track = Track.new(seen_now(seen))
   for _ in 1..samples {
     _ = tasks.sleep(250ms)
-    track.observe(Sighting { ..seen, at: Clock.monotonic() }, 1s)
+    track.observe(seen_now(seen), 1s)
   }
 
   decide(rule_file.parse(headset), Patience {}, track)

@@ -3,7 +3,7 @@ import ./priority { Nice, Priority, RealTimeLevel }
 import ./rights { Credentials, Limits, Scheduling }
 
 // USER_HZ is 100 on every processor that this program can be built for.
-const clock_tick = 10ms
+pub const clock_tick = 10ms
 
 pub data Stat {
   id: Int,

@@ -8,8 +8,11 @@ import ./rights { Credentials, Limits }
 // How many samples pass before the processes outside the program are read again.
 const outsider_memory = 40
 
-// How many times a file is read before the tool gives up on a better answer.
+// How many times a file is read before it's called invalid.
 const max_reads = 100
+
+// How many times a thread is read before a slow reading has to do.
+const max_slow_readings = 5
 
 pub type Procfs {
   tool: Credentials,
@@ -137,8 +140,20 @@ fn read_limits(pid: Pid, tid: Pid) -> Limits? {
   read_parsed("/proc/{pid}/task/{tid}/limits", proc_files.parse_limits)
 }
 
-// The limits are the process's, but each thread has credentials of its own.
+// If the tool is held up during a reading, there's no knowing when the CPU time was true.
 fn Procfs.running_thread(self, pid: Pid, tid: Pid, limits: Limits) -> Thread? {
+  for _ in 1..max_slow_readings {
+    thread = try @read_once(pid, tid, limits)
+    if Clock.monotonic() - thread.read_at <= proc_files.clock_tick { return thread }
+  }
+
+  @read_once(pid, tid, limits)
+}
+
+// The limits are the process's, but each thread has credentials of its own.
+fn Procfs.read_once(self, pid: Pid, tid: Pid, limits: Limits) -> Thread? {
+  read_at = Clock.monotonic()
+
   // Sleeps are counted first, so that the count never includes one that began after the thread was
   // seen to be runnable.
   status = try read_parsed("/proc/{pid}/task/{tid}/status", proc_files.parse_status)
@@ -149,6 +164,7 @@ fn Procfs.running_thread(self, pid: Pid, tid: Pid, limits: Limits) -> Thread? {
     scheduling: stat.scheduling,
     rights: rights.of(@tool, @is_in_user_namespace, status.credentials, limits),
     cpu_time: stat.cpu_time,
+    read_at,
     sleeps: if stat.is_runnable { status.sleeps } else { none },
   }
 }

@@ -13,6 +13,7 @@ pub data Thread {
   scheduling: Scheduling,
   rights: Rights,
   cpu_time: Duration,
+  read_at: MonotonicTime,
 
   // How many times it has gone to sleep, if it's running or waiting for a core now.
   sleeps: Int? = none,

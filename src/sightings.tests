@@ -13,13 +13,10 @@ pub fn thread(tid: Int, name: Str, priority: Priority = :nice(0)) -> Thread {
     scheduling: Scheduling { priority: :idle, nice: 0 }.moved_to(priority),
     rights: :unlimited,
     cpu_time: 0s,
+    read_at: Clock.monotonic(),
   }
 }
 
 pub fn sighting(name: Str, priority: Priority = :nice(0), rights: Rights = :unlimited) -> Sighting {
-  Sighting {
-    thread: Thread { ..thread(101, name, priority), rights },
-    roles: ["main"],
-    at: Clock.monotonic(),
-  }
+  Sighting { thread: Thread { ..thread(101, name, priority), rights }, roles: ["main"] }
 }

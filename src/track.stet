@@ -5,7 +5,7 @@ import ./program { Thread }
 import ./rules { Percent, Traits }
 
 // One sample of one thread, with what's known about its process.
-pub data Sighting { thread: Thread, roles: List<Text>, at: MonotonicTime }
+pub data Sighting { thread: Thread, roles: List<Text> }
 
 pub type Track {
   pub readonly latest: Sighting,
@@ -44,7 +44,7 @@ pub type Track {
 data Reading { at: MonotonicTime, cpu_time: Duration, sleeps: Int? }
 
 fn Sighting.reading(self) -> Reading {
-  Reading { at: @at, cpu_time: @thread.cpu_time, sleeps: @thread.sleeps }
+  Reading { at: @thread.read_at, cpu_time: @thread.cpu_time, sleeps: @thread.sleeps }
 }
 
 pub fn Track.new(take first: Sighting, usual: Priority? = none) -> Track {
