@@ -473,6 +473,36 @@ test "drift and inherited priorities are reported for protected threads above th
   expect outcome == :in_order
 }
 
+// The program acts while the tool is finishing the sample in which a child's thread settles.
+fn overtake_change(program_acts: fn()) -> Outcome {
+  rules = rule_file.parse("""
+    role gpu command=*--gpu
+    protect gpu role=gpu
+    rule default -> nice 10
+    """)
+  Program.sample_time = 1s
+  Program.start(200, "hmd")
+  watch_with(rules, 2, () => {
+    pause(1500ms)
+    program_acts()
+  })
+}
+
+test "a thread that has taken a protected role since the sample isn't demoted" {
+  _ = overtake_change(() => { Program.child_command = "hmd --gpu" })
+  expect Program.priority(200) == :nice(0)
+}
+
+test "a change that has become irreversible since the sample isn't made yet" {
+  _ = overtake_change(() => { Program.rights = ordinary_user })
+  expect Program.priority(200) == :nice(0)
+}
+
+test "a new command line with the same roles doesn't hold a change up" {
+  _ = overtake_change(() => { Program.child_command = "hmd: frame 7" })
+  expect Program.priority(200) == :nice(10)
+}
+
 // What a program may do between two samples, to one of two threads.
 table Name   | text: Str  | is_protected: Bool | wanted: Int? {
   background | "bg-1"     | false              | 10

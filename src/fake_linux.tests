@@ -1,4 +1,5 @@
 // A program whose threads a test can change, and a kernel that changes them for the tool.
+import sim
 import ./kernel { Answer, Kernel }
 import ./priority { Priority }
 import ./program { Pid, Process, Program, Thread, ThreadId }
@@ -16,6 +17,9 @@ pub shared type FakeLinux {
   pub threads: Map<Int, Thread> = Map(),
   pub child_command: Text = "hmd",
   pub reception: Reception = :accepted,
+
+  // How long a sample goes on for after it has read the threads.
+  pub sample_time: Duration = 0s,
 }
 
 pub fn FakeLinux.start(edit self, tid: Int, name: Str, priority: Priority = :nice(0)) {
@@ -68,6 +72,7 @@ pub FakeLinux is Program {
       processes.push(Process { is_main, command, threads })
     }
 
+    if @sample_time > 0s { Sim.delay(@sample_time.ms()) }
     :ok(processes)
   }
 
