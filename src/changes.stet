@@ -1,9 +1,9 @@
 // Makes a planned change, and checks it. This is the only code that changes a thread.
 import ./kernel { Kernel }
 import ./planner { Patience, may_change }
-import ./priority { Priority }
+import ./priority { Priority, costs_anything }
 import ./program { Program, Thread, ThreadId }
-import ./rules { Rules }
+import ./rules { Rules, Traits, is_protected }
 import ./track { Track }
 
 pub type Attempt =
@@ -26,6 +26,25 @@ pub fn attempt(rules: Rules, patience: Patience, track: Track, to: Priority) -> 
       and id == track.latest.thread.id
       and current.name == track.latest.thread.name
       and current.scheduling == track.latest.thread.scheduling
+      and current.rights == track.latest.thread.rights
+  }
+
+  claim before Kernel.set_priority(_, _) {
+    last Program.read_process(id) returned :ok(process)
+      and id == track.latest.thread.id
+      and rules.roles_of(process.command, process.is_main) == track.latest.roles
+  }
+
+  // Whatever the sample said, that last look doesn't show a protected thread about to be demoted.
+  claim before Kernel.set_priority(_, priority) {
+    last Program.read_process returned :ok(process)
+      and last Program.read_thread returned :ok(current)
+      and not (costs_anything(current.scheduling.priority, priority)
+        and is_protected(rules, Traits {
+          ..track.traits(),
+          name: current.name,
+          roles: rules.roles_of(process.command, process.is_main),
+        }))
   }
 
   // A change is verified by a second look, after Linux has accepted it.

@@ -61,15 +61,19 @@ fn FakeLinux.show(self, thread: Thread) -> Thread {
   Thread { ..thread, rights: @rights, read_at: Clock.monotonic() }
 }
 
+fn FakeLinux.process(self, pid: Pid, take threads: List<Thread>) -> Process {
+  is_main = pid != child_pid
+  command = if is_main { copy "hmd".bytes } else { copy @child_command.bytes }
+  Process { is_main, command, threads }
+}
+
 pub FakeLinux is Program {
   fn sample(self) -> Program.sample {
     var processes = List<Process>()
     for pid, threads in @threads
         .map((_, thread) => @show(thread))
         .group_by(thread => thread.id.pid) {
-      is_main = pid != child_pid
-      command = if is_main { copy "hmd".bytes } else { copy @child_command.bytes }
-      processes.push(Process { is_main, command, threads })
+      processes.push(@process(pid, threads))
     }
 
     if @sample_time > 0s { Sim.delay(@sample_time.ms()) }
@@ -82,5 +86,9 @@ pub FakeLinux is Program {
     } else {
       :gone
     }
+  }
+
+  fn read_process(self, id: ThreadId) -> Program.read_process {
+    if @threads.has(id.tid) { :ok(@process(id.pid, [])) } else { :gone }
   }
 }

@@ -67,6 +67,13 @@ pub Procfs is Program {
 
     if thread is some(found) and found.id == id { :ok(found) } else { :gone }
   }
+
+  fn read_process(self, id: ThreadId) -> Program.read_process {
+    member = @members.get(id.pid) else return :gone
+    found = read_command(id.pid, id.tid) catch e { return :failed(e) }
+    command = found else return :gone
+    :ok(Process { is_main: member.is_main, command, threads: [] })
+  }
 }
 
 fn Procfs.read_members(edit self) -> List<Process> {
