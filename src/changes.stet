@@ -2,7 +2,7 @@
 import ./kernel { Kernel }
 import ./planner { Patience, may_change }
 import ./priority { Priority, costs_anything }
-import ./program { Program, Thread, ThreadId }
+import ./program { Process, Program, Thread, ThreadId }
 import ./rules { Rules, Traits, is_protected }
 import ./track { Track }
 
@@ -10,8 +10,8 @@ pub type Attempt =
   | verified
   | overwritten(found: Priority)  // The call worked, but the thread was then at another priority.
   | refused(reason: Text)
-  | renamed   // It wasn't tried, since the thread has had a new name since the sample.
-  | outdated  // It wasn't tried, since the thread has had a new priority since the sample.
+  | renamed   // It wasn't tried, since the thread has a new name or new roles.
+  | outdated  // It wasn't tried, since the thread has a new priority, or the tool new rights.
   | gone
 
 pub fn attempt(rules: Rules, patience: Patience, track: Track, to: Priority) -> Attempt {
@@ -74,21 +74,28 @@ pub fn attempt(rules: Rules, patience: Patience, track: Track, to: Priority) -> 
   // The change is only called off for a thread that has ended or moved on.
   claim if succeeds and Kernel.set_priority never called {
     match result {
-      :gone => last Program.read_thread returned :gone
-      :renamed =>
-        last Program.read_thread returned :ok(current) and current.name != track.latest.thread.name
+      :gone => last Program.read_process returned :gone or last Program.read_thread returned :gone
+      :renamed => last Program.read_process returned :ok(process)
+        and last Program.read_thread returned :ok(current)
+        and (current.name != track.latest.thread.name
+          or rules.roles_of(process.command, process.is_main) != track.latest.roles)
       :outdated => last Program.read_thread returned :ok(current)
         and current.name == track.latest.thread.name
-        and current.scheduling != track.latest.thread.scheduling
+        and (current.scheduling != track.latest.thread.scheduling
+          or current.rights != track.latest.thread.rights)
       :verified | :overwritten(_) | :refused(_) => false
     }
   }
 
-  // A sample of a large program takes long enough for a thread to have moved on.
+  // A large program or blocked output leaves time for a thread to have moved on since the sample.
   planned = track.latest.thread
+  process = read_process(planned.id) else return :gone
+  roles = rules.roles_of(process.command, process.is_main)
   current = read_thread(planned.id) else return :gone
-  if current.name != planned.name { return :renamed }
-  if current.scheduling != planned.scheduling { return :outdated }
+  if current.name != planned.name or roles != track.latest.roles { return :renamed }
+  if current.scheduling != planned.scheduling or current.rights != planned.rights {
+    return :outdated
+  }
 
   match Kernel.set_priority(planned.id.tid, to) {
     :done => {}
@@ -107,6 +114,15 @@ pub fn attempt(rules: Rules, patience: Patience, track: Track, to: Priority) -> 
 fn read_thread(id: ThreadId) -> Thread? {
   match Program.read_thread(id) {
     :ok(thread) => thread
+    :gone => none
+    :failed(error) => fail error
+    :timed_out | :canceled | :malformed => fail NoAnswer {}
+  }
+}
+
+fn read_process(id: ThreadId) -> Process? {
+  match Program.read_process(id) {
+    :ok(process) => process
     :gone => none
     :failed(error) => fail error
     :timed_out | :canceled | :malformed => fail NoAnswer {}

@@ -106,6 +106,23 @@ test "a process whose first thread has exited is described by another" {
   expect process.threads[0].rights == :limited(rights.Limits { nice: 25 })
 }
 
+test "a look between two samples shows a new command line and new limits" {
+  var procfs = open_machine()
+  add_process(StatFile { id: 700, parent: 500 })
+  id = procfs.read_members()[each(0, 1)].threads[0].id
+  Fs.files["/proc/{id.pid}/task/{id.tid}/cmdline"] = concat(["hmd\0--gpu\0"])
+  Fs.files["/proc/{id.pid}/task/{id.tid}/limits"] = concat([limits_file("0", "0")])
+  with Program = edit procfs {
+    expect Program.read_process(id) is :ok(process)
+      and process.command == "hmd --gpu"
+      and process.is_main == (id.pid == 500)
+    expect Program.read_thread(id) is :ok(thread) and thread.rights == :limited(Limits {})
+
+    remove_process(id.pid)
+    expect Program.read_process(id) is :gone and Program.read_thread(id) is :gone
+  }
+}
+
 test "CAP_SYS_NICE only counts outside a user namespace" {
   var outside = open_machine("800000")
   expect outside.read_members()[0].threads[0].rights == :unlimited

@@ -154,7 +154,7 @@ pub fn Track.record_reversal(edit self) {
   @original = none
 }
 
-// For a thread that was seen with another name between two samples.
+// For a thread that was seen with another name or other roles between two samples.
 pub fn Track.unsettle(edit self) { @steady_samples = 0 }
 
 pub fn Track.record_change(edit self, to: Priority, is_undo: Bool) {
