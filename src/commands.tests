@@ -503,6 +503,10 @@ test "a new command line with the same roles doesn't hold a change up" {
   expect Program.priority(200) == :nice(10)
 }
 
+test "a thread that ends before its change isn't left out of order" {
+  expect overtake_change(() => Program.threads.clear()) == :in_order and Stdout.out == ""
+}
+
 // What a program may do between two samples, to one of two threads.
 table Name   | text: Str  | is_protected: Bool | wanted: Int? {
   background | "bg-1"     | false              | 10
