@@ -46,6 +46,11 @@ pub fn tend(rules: Rules, patience: Patience, edit track: Track) -> List<Finding
     }
   }
 
+  // A thread that's found to have ended doesn't count as off its priority.
+  claim if succeeds and changes.attempt returned :gone {
+    not planner.decide(rules, patience, track).is_out_of_order()
+  }
+
   // A change is reported as made just when it's been verified.
   claim if succeeds {
     (any finding in result { finding is :changed(_, _, _) }) == (changes.attempt returned :verified)
