@@ -20,12 +20,12 @@ pub fn tend(rules: Rules, patience: Patience, edit track: Track) -> List<Finding
   spec planned = planner.decide(rules, patience, old track)
   claim if planned is :change(goal) { changes.attempt(to: goal.priority) called }
 
-  // The next sample is compared with this one's name, unless another was seen in between.
+  // The next sample is compared with this one's name, unless the thread has moved on since.
   claim track.latest.thread.id == (old track).latest.thread.id
     and track.traits() == (old track).traits()
   claim if succeeds {
-    track.steady_samples
-      == if changes.attempt returned :renamed { 0 } else { old track.steady_samples }
+    has_moved_on = changes.attempt returned :renamed or changes.attempt returned :gone
+    track.steady_samples == if has_moved_on { 0 } else { old track.steady_samples }
   }
 
   // A change that's overwritten is a reversal. One that stands is remembered, with the priority
@@ -135,10 +135,10 @@ fn change(rules: Rules, patience: Patience, edit track: Track, goal: Goal) -> Fi
       track.record_refusal(goal.priority)
       :refused(goal, reason)
     }
-    :renamed => {
+    :renamed | :gone => {
       track.unsettle()
       none
     }
-    :outdated | :gone => none
+    :outdated => none
   }
 }

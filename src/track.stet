@@ -154,7 +154,8 @@ pub fn Track.record_reversal(edit self) {
   @original = none
 }
 
-// For a thread that was seen with another name or other roles between two samples.
+// For a thread that was seen to have ended, or to have another name or other roles, since the
+// latest sample. That sample is no longer a reason to judge it.
 pub fn Track.unsettle(edit self) { @steady_samples = 0 }
 
 pub fn Track.record_change(edit self, to: Priority, is_undo: Bool) {
