@@ -1,3 +1,4 @@
+import sim
 import system { FakeStdout }
 import tasks
 import ./fake_linux { FakeLinux }
@@ -68,6 +69,21 @@ test "a program that follows the rules is in order" {
 
 test "there's no plan for a program that has ended" {
   expect plan(headset(), Settings {}) fails ProgramEnded {}
+}
+
+fn time_plan(settings: Settings, sample_time: Duration) -> Duration {
+  sim.set_max_delay(0ms)
+  Program.sample_time = sample_time
+  Program.start(100, "hmd")
+  start = Clock.monotonic()
+
+  // Only a thread that has been measured is off this rule.
+  expect plan(rule_file.parse("rule resting cpu<10 -> idle"), settings) == :out_of_order
+  Clock.monotonic() - start
+}
+
+test "a short interval doesn't make the plan for a large program slow" {
+  expect time_plan(Settings { interval: 5ms }, 150ms) < 2s
 }
 
 // What `watch` has printed, without the times.
