@@ -86,6 +86,19 @@ test "a short interval doesn't make the plan for a large program slow" {
   expect time_plan(Settings { interval: 5ms }, 150ms) < 2s
 }
 
+type Ms = Int where 1 <= it <= 600
+
+test "a plan takes as long as it needs to judge a thread, and little more" (
+  interval: Ms,
+  sample: Ms,
+  extra: Ms,
+) {
+  window = 100ms + 3ms * extra
+  turn = 1ms * (interval + sample)
+  taken = time_plan(Settings { interval: 1ms * interval, window }, 1ms * sample)
+  expect Program.sample.calls.size >= 5 and taken <= max(turn * 5, window + turn * 3)
+}
+
 // What `watch` has printed, without the times.
 fn findings() -> List<Text> {
   Stdout.out.utf8_lossy()
