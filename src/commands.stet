@@ -34,7 +34,7 @@ pub fn plan(rules: Rules, settings: Settings) -> Outcome {
   }
 
   patience = settings.patience
-  var census = Census.new(settings.window), samples = 0, waited = 0s
+  var census = Census.new(settings.window), samples = 0, waited = 0s, start = Clock.monotonic()
   loop {
     if not census.update(rules) { fail ProgramEnded {} }
     samples += 1
@@ -42,8 +42,10 @@ pub fn plan(rules: Rules, settings: Settings) -> Outcome {
       break
     }
 
+    // A whole window has to lie between the end of the first sample and the start of the last.
+    if samples == 1 { start = Clock.monotonic() }
     if tasks.sleep(settings.interval) != :woke { fail NoAnswer {} }
-    waited += settings.interval
+    waited = Clock.monotonic() - start
   }
 
   io.write_stdout(report.plan_table(rules, patience, census.tracks.values()))
