@@ -39,3 +39,7 @@ expect 0 verified watch idle $sleeper --interval 1ms --settle 7 --samples 7
 code=0
 "$PROGRAM" plan /dev/null $$ --interval 10ms --window 100ms > /dev/full 2> out || code=$?
 test $code = 3
+
+code=0
+"$PROGRAM" check good > /dev/full 2> out || code=$?
+test $code = 3
