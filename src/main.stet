@@ -94,7 +94,7 @@ fn run(command: Command) -> u8 {
     :check(file) => {
       in_order = read_rules(file).in_order
       protected = in_order.count(rule => rule.is_protected)
-      Console.print("{in_order.size.with_noun("rule", "rules")}, {protected} protected")
+      io.write_stdout("{in_order.size.with_noun("rule", "rules")}, {protected} protected\n")
       0
     }
     :plan(file, pid, sampling) => {
