@@ -44,7 +44,7 @@ pub fn plan(rules: Rules, settings: Settings) -> Outcome {
 
     // A whole window has to lie between the end of the first sample and the start of the last.
     if samples == 1 { start = Clock.monotonic() }
-    if tasks.sleep(settings.interval) != :woke { fail NoAnswer {} }
+    if not sleep_through(settings.interval) { fail NoAnswer {} }
     waited = Clock.monotonic() - start
   }
 
@@ -71,6 +71,17 @@ pub fn watch(rules: Rules, settings: Settings, max_samples: Int? = none) -> Outc
     used == rules and patience == settings.patience
   }
 
+  // Samples that came with no pause between them wouldn't show that a name had settled.
+  claim before sample_and_tend(_, _, _) { sample_and_tend.calls.size <= sleep_through.calls.size }
+  claim before sleep_through(pause) { pause == settings.interval }
+
+  // It doesn't give up on a program that's still running, unless it was told to.
+  claim if succeeds {
+    last sample_and_tend returned false
+      or sample_and_tend.calls.size == max_samples
+      or last sleep_through returned false
+  }
+
   // The outcome is that of the last turn, and a program that has ended is in order.
   claim if succeeds {
     last sample_and_tend(_, _, final) returned runs
@@ -84,7 +95,7 @@ pub fn watch(rules: Rules, settings: Settings, max_samples: Int? = none) -> Outc
     is_running =
       tasks.uncanceled(forever, () => sample_and_tend(rules, settings.patience, edit census))
     samples += 1
-    if not is_running or samples == max_samples or tasks.sleep(settings.interval) != :woke { break }
+    if not is_running or samples == max_samples or not sleep_through(settings.interval) { break }
   }
 
   left = out_of_order(rules, settings.patience, census)
@@ -93,6 +104,9 @@ pub fn watch(rules: Rules, settings: Settings, max_samples: Int? = none) -> Outc
   as_cleanup(() => io.write_stdout("Still not as intended:\n{listing}"))
   :out_of_order
 }
+
+// Returns false if the task was canceled.
+fn sleep_through(interval: Interval) -> Bool { tasks.sleep(interval) == :woke }
 
 fn sample_and_tend(rules: Rules, patience: Patience, edit census: Census) -> Bool {
   // Only a thread in this turn's sample is changed.

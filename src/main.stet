@@ -82,6 +82,16 @@ fn run(command: Command) -> u8 {
       and settings.patience.reversals == watching.reversals
   }
 
+  // The rules and the process are the ones that the command names.
+  claim before commands.watch(used, _, max_samples) {
+    command is :watch(file, pid, _, watching)
+      and last read_rules(opened) returned loaded
+      and identical(opened, file)
+      and used == loaded
+      and Procfs.open(main: pid) returned _
+      and max_samples == watching.samples
+  }
+
   // The command is carried out, and its outcome is the exit code.
   claim if succeeds and command is :plan(_, _, _) { commands.plan returned _ }
   claim if succeeds and command is :watch(_, _, _, _) { commands.watch returned _ }
