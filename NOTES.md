@@ -6,6 +6,11 @@
 - **How many are "several" and "repeated"?** Five samples and three reversals. Options change them, but not to fewer than three and two.
 - **What is irreversible?** A change that the tool wouldn't have permission to undo. That includes the nice value that a real-time thread keeps, since it limits where the thread can go later. With CAP_SYS_NICE there are none.
 - **Is a protected thread that's been left alone in order, if only a default would demote it?** Taken to be no. The spec has the tool report repeated reversals, so it's listed like any thread that's left alone, wherever it is.
+- **Is every change after the tool's a reversal?** Taken to be yes, even if the program renames the thread and gives it just the priority that its new rule wants. So a pool thread that does that three times is left alone. The alternative is not to count a move to the intended priority.
+- **Is a change after an undo a reversal?** Taken to be no, since the tool has handed the thread back. So if no rule gives it a priority, the program can lower it again and nothing is reported. The alternative is to report and count that too.
+- **Should a thread that can't be judged fail the run?** Taken to be no. One whose name never settles is never changed, `watch` says nothing of it, and the exit code is 0, as it is with too few `--samples`. The alternative is to list such threads at the end, and exit with 1.
+- **Is a process still the program's if its parent ended before any sample saw it?** Taken to be no, since /proc no longer links the two. So watching a launcher that starts the program and exits at once ends with 0. The alternatives are to follow a cgroup, or to have the tool start the program.
+- **Does a time slice that the program chose have to survive a change of policy?** Taken to be no. It's kept when only the nice value changes, but `nice` to `batch` resets it, and an undo doesn't bring it back. Keeping it would take two calls, so a thread could be left half changed.
 
 ## Rules that must always hold
 1. A thread that matches a protected rule is never demoted, whatever else it matches.
@@ -24,6 +29,8 @@
 - Any change to a priority that the tool set for a rule is a reversal, whoever made it. A change after an undo isn't, unless it comes before the undo is read back. Reversals count for the thread's whole life, under any name, but not across runs of the tool.
 - A change of roles starts the wait for a steady name again, and either change starts the measurement of activity again.
 - A thread whose name never settles is never changed, and doesn't count as off its priority. Nor does one whose activity is still being measured.
+- Activity is an average since the latest sample that's at least a window old, so it covers any time for which the tool was stopped or its output was blocked.
+- The tool's rights are worked out for each thread, since threads of one process can have different users and capabilities.
 - A thread that didn't sleep during the window counts as 100% busy, however little of a core it got. One that the tool has changed only counts as quieter when a sample finds it asleep.
 - A rule with no conditions is a default, and overruling it isn't a conflict. Rules that disagree don't affect the exit code.
 - A protected thread is in order where it is if the rule that would give it its priority is a default, and would demote it. That includes a deadline thread, and a `protect` rule with no conditions. Drift and an inherited priority are still reported.

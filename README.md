@@ -42,7 +42,7 @@ A thread has to meet all of a rule's conditions. It gets the priority of the fir
 | restart | The thread has to go up further than the tool may raise it. Start the thread again from one at the right priority, or the program with a higher RLIMIT_NICE or RLIMIT_RTPRIO. A tool with CAP_SYS_NICE can correct it in place. |
 | denied, failed | The tool may not change the thread, or a change didn't take. |
 
-A sample costs about 10 microseconds of CPU for each thread, measured on a program with 10,000 of them.
+A sample costs about 30 microseconds of CPU for each thread, measured on a program with 10,000 of them.
 
 ## What's proved
 The proofs start from the parsed rules and the samples, and end at the call to the kernel, the printing of a finding, and exit codes 0 and 1.
@@ -53,28 +53,29 @@ The proofs start from the parsed rules and the samples, and end at the call to t
 - The thread's name has been the same for the set number of samples, and for the larger number if the change couldn't be undone. One that can be undone puts no priority out of the tool's reach.
 - The thread hasn't reached the limit of reversals.
 - The tool's model of Linux's permissions allows it.
-- The thread has just been read again, and still had the name and priority that the plan was made for. The change is reported as made just when a later read shows the new priority.
+- The thread has just been read again, and still had the name, roles and priority that the plan was made for, and the tool the same rights over it. Its activity isn't measured again. The change is reported as made just when a later read shows the new priority.
 
-When those conditions hold, the winning rule's change is planned, for a thread that the tool hasn't tried to change before, once any activity that the rule asks about has been measured. Any other thread gets that change or an undo once it's measured and its name has lasted the larger number of samples, unless Linux has refused a change to it. A planned change is only called off if the thread has ended, or has a new name or priority.
+When those conditions hold, the winning rule's change is planned, for a thread that the tool hasn't tried to change before, once any activity that the rule asks about has been measured. Any other thread gets that change or an undo once it's measured and its name has lasted the larger number of samples, unless Linux has refused a change to it. A planned change is only called off if the thread has ended, or its name, roles or priority or the tool's rights have changed.
 
-**Counting.** `watch` carries each thread's record from one sample to the next, and a new thread starts with none, even under an old number.
-- A sample adds one to the count for a steady name. Another name or other roles start it again, as does another name that's seen just before a change.
+**Counting.** `watch` carries each thread's record from one sample to the next, and a new thread starts with none, even under an old number. It asks for a pause of one interval for each sample after the first, and only stops if the program has ended, it has taken `--samples`, a pause is interrupted or something fails.
+- A sample adds one to the count for a steady name. Another name or other roles start it again, even if they're only seen just before a change.
 - When the tool has given a thread a rule's priority, the first sample to find it at another counts one reversal. So does a change that's already overwritten when it's read back. Nothing else changes that count.
 
 **Which priority.** A process has just the roles that [Rules](#rules) gives it, and the winning rule is the one described there. A thread's goal is that rule's priority, or an undo to the one from before the tool's changes. An undo is due if no rule gives the thread a priority, or if it's protected and its rule's priority would be a demotion from the earlier one, but never if it would itself demote a protected thread. It's only planned when it's due, and always is then, if the thread is measured, the conditions above hold and Linux hasn't refused it.
 
-**Reports.** Unless /proc or the output fails, `watch` prints a line for each verified change, each drift, each thread that it holds back from its goal, and each that a sample finds at the limit of reversals. It doesn't repeat a finding while that stands.
+**Reports.** Unless /proc or the output fails, `watch` prints a line for each verified change, each drift, each thread that it holds back from its goal, and each that a sample finds at the limit of reversals. It doesn't repeat either of the last two while it stands.
 
-**Exit code.** If `plan` or `watch` doesn't fail, it exits with 1 if a thread is off its priority at the end, and otherwise with 0.
-- A thread that's left alone is off its priority. No other is until its name has settled.
+**Exit code.** If `plan` or `watch` doesn't fail, it exits with 1 if a thread is off its priority, going by the last sample and the changes after it, and otherwise with 0.
+- A thread that's left alone is off its priority. No other is until its name has settled, and nor is one that a change finds to have ended.
 - One that's settled and measured is off it just when it's due an undo or its rule asks for another priority, unless that's a default that would demote a protected thread.
 - The plan only wants a protected thread lower if a rule with conditions asks for that priority.
 
 ## What's only tested
 - Reading the rules file, the command line and /proc, and exit codes 2 and 3.
-- That a sample holds the program's threads and no others. A test generates process trees whose numbers are reused.
+- That a sample holds the program's threads and no others, which process is `main`, and when the program has ended. Tests generate process trees whose numbers are reused, and have a thread switch its policy, call exec or fall asleep, or the tool stand still, between any two reads.
+- That `plan` samples for long enough to judge a steady thread.
 - Measuring activity, the words in each line and table, which obstacle a held thread is reported under, noting that a thread was at its intended priority before it drifted, and the reports of inherited priorities and rules that disagree. `watch` is compared with a plain model, src/model.tests, on generated rules, programs and rights. That covers every finding and priority after each sample, the threads in the last listing, and the outcome.
 - That the model of permissions, which also says what's irreversible, is Linux's. A script compares the two on 180 moves, with RLIMIT_NICE and RLIMIT_RTPRIO at 0. Higher limits, other users and user namespaces are only tested on made-up data.
 - src/kernel.c, which makes the system call. It runs in the tool's own process with no sandbox, so the proofs rely on it. That it's never asked for a policy that the tool doesn't manage is checked on every call.
 
-Linux can't check a thread and change it in one step. If a thread takes a protected name in the moment between the last look and the change, it's lowered until the tool undoes that, or reports that it needs a restart. If it raises its own priority in that moment, the change overwrites that.
+Linux can't check a thread and change it in one step. If a thread takes a protected name or role in the moment between the last look and the change, it's lowered until the tool undoes that, or reports that it needs a restart. If it raises its own priority in that moment, the change overwrites that.
