@@ -536,6 +536,89 @@ test "a thread that ends before its change isn't left out of order" {
   expect overtake_change(() => Program.threads.clear()) == :in_order and Stdout.out == ""
 }
 
+fn pool() -> Rules {
+  rule_file.parse("""
+    protect render name=Render* -> nice -5
+    rule background name=bg-* -> nice 10
+    rule default -> nice 0
+    """)
+}
+
+const lowered = "changed: nice 0 -> nice 10 (rule background), verified"
+
+// Each time that it has been lowered, a pool thread renders a frame at a priority of its own.
+fn render_frames(priorities: [priority.Nice]) -> Outcome {
+  start_beside_main("bg-1", :nice(0))
+  watch_with(pool(), 40, () => {
+    for nice in priorities {
+      pause(750ms)
+      expect Program.priority(101) == :nice(10)
+      Program.rename(101, "Render")
+      Program.move(101, :nice(nice))
+      pause(1s)
+      Program.rename(101, "bg-1")
+    }
+  })
+}
+
+fn count_findings(word: Str) -> Int { findings().count(line => line.contains("\" {word}: ")) }
+
+test "a pool thread that takes its new rule's priority isn't reversing the tool" {
+  expect render_frames([-5, -5, -5, -5]) == :in_order and Program.priority(101) == :nice(10)
+  again = `101 "bg-1" changed: nice -5 -> nice 10 (rule background), verified`
+  expect findings() == ["101 \"bg-1\" {lowered}", again, again, again, again]
+}
+
+test "one that takes another priority is left alone, even if it agrees with the rules in between" {
+  priorities: List<priority.Nice> = each([0, 0, 0], [0, -5, 0, -5, 0])
+  expect render_frames(priorities) == :out_of_order and count_findings("drift") == 3
+  expect findings().last()
+    == `101 "Render" conflict: the program has undone 3 changes, so the thread is left alone`
+  expect Stdout.out.contains("\n100  101  bg-1")
+}
+
+test "a move that's sampled before the rename is a reversal" {
+  start_beside_main("bg-1", :nice(0))
+  _ = watch_with(pool(), 8, () => {
+    pause(1s)
+    Program.move(101, :nice(-5))
+    pause(250ms)
+    Program.rename(101, "Render")
+  })
+
+  expect findings()[1]
+    == `101 "bg-1" drift: moved from nice 10 to nice -5, undoing the tool's change`
+}
+
+test "a move to the priority of a rule that awaits a measurement is a reversal" {
+  rules = rule_file.parse("""
+    protect render name=Render cpu<50 -> nice -5
+    rule background name=bg-* -> nice 10
+    """)
+  Program.start(101, "bg-1")
+  _ = watch_with(rules, 12, () => {
+    pause(2s)
+    Program.rename(101, "Render")
+    Program.move(101, :nice(-5))
+  })
+
+  expect findings()[1..]
+    == [`101 "Render" drift: moved from nice 10 to nice -5, undoing the tool's change`]
+}
+
+test "a change isn't undone once the thread has taken its rule's priority by itself" {
+  Program.start(101, "bg-1", :nice(-10))
+  outcome = watch_while(() => {
+    pause(1s)
+    Program.rename(101, "Render")
+    Program.move(101, :nice(0))
+    pause(1s)
+    Program.rename(101, "decoder")
+  })
+
+  expect outcome == :in_order and Program.priority(101) == :nice(0) and findings().size == 1
+}
+
 // What a program may do between two samples, to one of two threads.
 table Name   | text: Str  | is_protected: Bool | wanted: Int? {
   background | "bg-1"     | false              | 10
