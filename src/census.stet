@@ -21,7 +21,7 @@ pub fn Census.new(window: Window) -> Census { Census { window } }
 pub fn Census.update(edit self, rules: Rules) -> Bool {
   // Each thread's record is carried on by exactly one sample, and a new thread's starts afresh.
   claim if succeeds {
-    every id, track in @tracks { track.follows((old @tracks).get(id)) }
+    every id, track in @tracks { track.follows(rules, (old @tracks).get(id)) }
   }
 
   // The records are of the threads in a new sample, all of them and no others.
@@ -34,13 +34,13 @@ pub fn Census.update(edit self, rules: Rules) -> Bool {
   processes = sample()
   var previous = replace(edit @tracks, Map())
   for index, process in processes {
-    invariant is_carrying(old @tracks, previous, @tracks)
+    invariant is_carrying(rules, old @tracks, previous, @tracks)
     invariant are_from(@tracks, rules, processes)
     invariant every done in processes[..index] { has_each(@tracks, done.threads) }
 
     roles = rules.roles_of(process.command, process.is_main)
     for count, thread in process.threads {
-      invariant is_carrying(old @tracks, previous, @tracks)
+      invariant is_carrying(rules, old @tracks, previous, @tracks)
       invariant are_from(@tracks, rules, processes)
       invariant every done in processes[..index] { has_each(@tracks, done.threads) }
       invariant has_each(@tracks, process.threads[..count])
@@ -80,8 +80,8 @@ spec fn are_from(tracks: Tracks, rules: Rules, processes: [Process]) -> Bool {
 }
 
 // Partway through an update, each earlier record has either been carried on or is still waiting.
-spec fn is_carrying(earlier: Tracks, waiting: Tracks, done: Tracks) -> Bool {
-  (every id, track in done { track.follows(earlier.get(id)) })
+spec fn is_carrying(rules: Rules, earlier: Tracks, waiting: Tracks, done: Tracks) -> Bool {
+  (every id, track in done { track.follows(rules, earlier.get(id)) })
     and every id: ThreadId { done.has(id) or waiting.get(id) == earlier.get(id) }
 }
 

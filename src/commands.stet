@@ -120,7 +120,7 @@ fn sample_and_tend(rules: Rules, patience: Patience, edit census: Census) -> Boo
   claim before keeper.tend(used, limits, track) {
     used == rules
       and limits == patience
-      and track.follows((old census).tracks.get(track.latest.thread.id))
+      and track.follows(rules, (old census).tracks.get(track.latest.thread.id))
   }
 
   // No thread is passed over, and each record is kept as it was left.

@@ -646,7 +646,7 @@ fn check_sample(edit census: Census, edit diaries: List<Diary>) {
   for slot, edit diary in diaries {
     diary.samples += 1
     if diary.set_by_tool is some(nice) and nice != before[slot] {
-      diary.reversals += 1
+      if diary.name.wanted != before[slot] { diary.reversals += 1 }
       diary.set_by_tool = none
     }
 

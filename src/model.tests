@@ -52,12 +52,14 @@ pub type Wanted = Level where it != :deadline
 pub type Action = rule(Wanted) | protect(Wanted?)
 pub data Rule { conditions: Conditions, action: Action }
 
-fn Rule.priority(self) -> Priority? {
+pub fn Rule.level(self) -> Wanted? {
   match @action {
-    :rule(level) => level.priority
-    :protect(level) => level.map(it => it.priority)
+    :rule(level) => level
+    :protect(level) => level
   }
 }
+
+fn Rule.priority(self) -> Priority? { @level().map(level => level.priority) }
 
 // Each rule is named for its position.
 pub fn rules_file(rules: [Rule]) -> Text {
@@ -136,7 +138,7 @@ pub fn Diary.sample(
 ) -> List<Text> {
   @measure(identity, load)
   if scheduling != @scheduling or world.rights != @rights { @refused = none }
-  var lines = @drift(scheduling.priority)
+  var lines = @drift(world, scheduling.priority)
   @scheduling = scheduling
   @rights = world.rights
 
@@ -161,9 +163,14 @@ fn Diary.measure(edit self, identity: Identity, load: Load) {
   @cpu = if never_slept { 100 } else { max(used, floor) }
 }
 
-fn Diary.drift(edit self, now: Priority) -> List<Text> {
+fn Diary.drift(edit self, world: World, now: Priority) -> List<Text> {
   if now == @priority() { return [] }
   @usual = none
+  if winner_of(@matches(world)) is some(winner) and winner.is_sure and winner.priority == now {
+    @before_tool = none
+    return []
+  }
+
   line = "drift: moved from {@priority()} to {now}"
   if @before_tool.take() is none {
     return if @was_right { [line] } else { [] }

@@ -2,7 +2,7 @@
 import ./finding { Drift, Finding }
 import ./priority { Priority }
 import ./program { Thread }
-import ./rules { Percent, Traits }
+import ./rules { Percent, Rules, Traits }
 
 // One sample of one thread, with what's known about its process.
 pub data Sighting { thread: Thread, roles: List<Text> }
@@ -49,13 +49,13 @@ fn Sighting.reading(self) -> Reading {
 
 pub fn Track.new(take first: Sighting, usual: Priority? = none) -> Track {
   claim result.steady_samples == 1 and result.latest == old first
-  claim result.follows(none)
+  claim every rules: Rules { result.follows(rules, none) }
 
   Track { latest: first, usual }
 }
 
 // How a thread's record comes from the one before its latest sample. A new thread had none.
-pub spec fn Track.follows(self, earlier: Track?) -> Bool {
+pub spec fn Track.follows(self, rules: Rules, earlier: Track?) -> Bool {
   known = earlier
     else return @steady_samples == 1
       and @reversals == 0
@@ -64,12 +64,18 @@ pub spec fn Track.follows(self, earlier: Track?) -> Bool {
 
   is_same = @latest.thread.name == known.latest.thread.name and @latest.roles == known.latest.roles
   has_moved = @latest.thread.scheduling.priority != known.latest.thread.scheduling.priority
-  is_undone = has_moved and known.original is not none
+  is_undone = has_moved and known.original is not none and not @is_at_winning_priority(rules)
 
   @steady_samples == (if is_same { known.steady_samples + 1 } else { 1 })
     and @reversals == known.reversals + (if is_undone { 1 } else { 0 })
-    and @original == (if is_undone { none } else { known.original })
+    and @original == (if has_moved { none } else { known.original })
     and @reported == known.reported
+}
+
+spec fn Track.is_at_winning_priority(self, rules: Rules) -> Bool {
+  rules.winner(@traits()) is some(rule)
+    and rule.priority == @latest.thread.scheduling.priority
+    and not rule.awaits_measurement(@traits())
 }
 
 pub fn Track.priority(self) -> Priority { @latest.thread.scheduling.priority }

@@ -35,6 +35,7 @@ table Slot | tid: Int {
 type Move =
   | rename(Slot, Name)
   | set_priority(Slot, Level)
+  | switch_job(Slot, Name, Level)  // both of those at once
   | set_load(Slot, Load)
   | replace(Slot)  // A new thread gets the same number, and inherits the name and the priority.
   | exec_child
@@ -71,6 +72,10 @@ fn Stage.make(edit self, move: Move) {
       Program.rename(slot.tid, name.text)
     }
     :set_priority(slot, level) => Program.move(slot.tid, level.priority)
+    :switch_job(slot, name, level) => {
+      @make(:rename(slot, name))
+      @make(:set_priority(slot, level))
+    }
     :set_load(slot, load) => @actors[Int(slot)].load = load
     :replace(slot) => {
       edit thread = Program.threads.get(slot.tid) else panic("every slot has a thread")
@@ -177,13 +182,14 @@ test "watch agrees with the model on a thread that keeps changing jobs" (seed: u
   var rng = random.new(seed)
   slot = pick(edit rng, Slot.all)
   actor = Actor { name: pick(edit rng, Name.all), level: pick(edit rng, Level.all), load: :asleep }
+  rules = List.filled_by(4, _ => draw_rule(edit rng))
   var steps: [(Samples, Move); 16] = [(0, :exec_child); 16]
   for edit step in steps {
-    step = (pick<Samples>(edit rng, [1, 2, 3, 6]), draw_move(edit rng, slot))
+    step = (pick<Samples>(edit rng, [1, 2, 3, 6]), draw_move(edit rng, slot, rules))
   }
 
   check(Story {
-    rules: List.filled_by(4, _ => draw_rule(edit rng)),
+    rules,
     user: pick(edit rng, User.all),
     extra_patience: [0, 2, 1],
     actors: [actor; 3],
@@ -204,12 +210,14 @@ fn draw_rule(edit rng: random.Rng) -> Rule {
   }
 }
 
-fn draw_move(edit rng: random.Rng, slot: Slot) -> Move {
-  match rng.below(12) {
+fn draw_move(edit rng: random.Rng, slot: Slot, rules: [Rule]) -> Move {
+  match rng.below(16) {
     0 | 1 => :set_priority(slot, pick(edit rng, Level.all))
     2 => :set_load(slot, pick(edit rng, Load.all))
     3 => :set_reception(pick(edit rng, Reception.all))
     4 => :replace(slot)
+    5..=8 if pick(edit rng, rules.map(rule => rule.level())) is some(level) =>
+      :switch_job(slot, pick(edit rng, Name.all), level)
     else => :rename(slot, pick(edit rng, Name.all))
   }
 }
