@@ -6,7 +6,6 @@
 - **How many are "several" and "repeated"?** Five samples and three reversals. Options change them, but not to fewer than three and two.
 - **What is irreversible?** A change that the tool wouldn't have permission to undo. That includes the nice value that a real-time thread keeps, since it limits where the thread can go later. With CAP_SYS_NICE there are none.
 - **Is a protected thread that's been left alone in order, if only a default would demote it?** Taken to be no. The spec has the tool report repeated reversals, so it's listed like any thread that's left alone, wherever it is.
-- **Is every change after the tool's a reversal?** Taken to be yes, even if the program renames the thread and gives it just the priority that its new rule wants. So a pool thread that does that three times is left alone. The alternative is not to count a move to the intended priority.
 - **Is a change after an undo a reversal?** Taken to be no, since the tool has handed the thread back. So if no rule gives it a priority, the program can lower it again and nothing is reported. The alternative is to report and count that too.
 - **Should a thread that can't be judged fail the run?** Taken to be no. One whose name never settles is never changed, `watch` says nothing of it, and the exit code is 0, as it is with too few `--samples`. The alternative is to list such threads at the end, and exit with 1.
 - **Is a process still the program's if its parent ended before any sample saw it?** Taken to be no, since /proc no longer links the two. So watching a launcher that starts the program and exits at once ends with 0. The alternatives are to follow a cgroup, or to have the tool start the program.
@@ -20,13 +19,14 @@
 5. Only the watched program's threads are changed, and only if they're still as they were when the change was planned.
 6. Asking for a plan changes nothing.
 7. A protected thread is never called off its priority just because a default would demote it.
+8. A thread that a sample finds to have moved to its winning rule's priority is never charged a reversal for that move.
 
 ## Other rules that a user would notice
 - When no rule gives a thread a priority any longer, the tool undoes its own change, unless that would demote a protected thread.
 - A thread that the tool lowered, and that then matches a protected rule, gets its earlier priority back if the tool may raise it. So does one that still might once its activity is measured, but no restart is asked for until that's known.
 - If such a thread can't go all the way back, its rule still raises it, and it's then reported as needing a restart.
 - A move is a demotion if it costs the thread anything, so `nice` to `batch` always is, and so is `fifo` to `rr` at the same level.
-- Any change to a priority that the tool set for a rule is a reversal, whoever made it. A change after an undo isn't, unless it comes before the undo is read back. Reversals count for the thread's whole life, under any name, but not across runs of the tool.
+- Apart from a move to the winning rule's priority, any change to a priority that the tool set for a rule is a reversal, whoever made it. A change after an undo isn't, unless it comes before the undo is read back. Reversals count for the thread's whole life, under any name, but not across runs of the tool.
 - A change of roles starts the wait for a steady name again, and either change starts the measurement of activity again.
 - A thread whose name never settles is never changed, and doesn't count as off its priority. Nor does one whose activity is still being measured.
 - Activity is an average since the latest sample that's at least a window old, so it covers any time for which the tool was stopped or its output was blocked.

@@ -42,6 +42,8 @@ A thread has to meet all of a rule's conditions. It gets the priority of the fir
 | restart | The thread has to go up further than the tool may raise it. Start the thread again from one at the right priority, or the program with a higher RLIMIT_NICE or RLIMIT_RTPRIO. A tool with CAP_SYS_NICE can correct it in place. |
 | denied, failed | The tool may not change the thread, or a change didn't take. |
 
+A move isn't drift or a reversal if the sample that finds it has the thread at exactly its winning rule's priority, going by that sample's name, roles and activity, settled or not. So a pool thread may name itself `Render` and take that rule's priority. Nothing is printed, the tool's own change is never undone, and earlier reversals stay counted. This has limits. The move still counts if the winning rule depends on activity that isn't measured yet, as it never is just after a rename. It also counts if it's sampled before the rename, so have the thread rename itself first, or if it comes before the tool has read its own change back.
+
 A sample costs about 30 microseconds of CPU for each thread, measured on a program with 10,000 of them.
 
 ## What's proved
@@ -59,7 +61,7 @@ When those conditions hold, the winning rule's change is planned, for a thread t
 
 **Counting.** `watch` carries each thread's record from one sample to the next, and a new thread starts with none, even under an old number. It asks for a pause of one interval for each sample after the first, and only stops if the program has ended, it has taken `--samples`, a pause is interrupted or something fails.
 - A sample adds one to the count for a steady name. Another name or other roles start it again, even if they're only seen just before a change.
-- When the tool has given a thread a rule's priority, the first sample to find it at another counts one reversal. So does a change that's already overwritten when it's read back. Nothing else changes that count.
+- When the tool has given a thread a rule's priority, the first sample to find it at another counts one reversal, unless that's the priority of a winning rule that awaits no measurement. Such a move isn't drift either, and no move leaves anything to undo. A change that's already overwritten when it's read back counts one too. Nothing else changes that count.
 
 **Which priority.** A process has just the roles that [Rules](#rules) gives it, and the winning rule is the one described there. A thread's goal is that rule's priority, or an undo to the one from before the tool's changes. An undo is due if no rule gives the thread a priority, or if it's protected and its rule's priority would be a demotion from the earlier one, but never if it would itself demote a protected thread. It's only planned when it's due, and always is then, if the thread is measured, the conditions above hold and Linux hasn't refused it.
 

@@ -51,7 +51,7 @@ pub fn Census.update(edit self, rules: Rules) -> Bool {
       @tracks[thread.id] = match previous.swap_remove(thread.id) {
         some(known) => {
           var track = known
-          track.observe(sighting, @window)
+          track.observe(rules, sighting, @window)
           track
         }
         none => Track.new(sighting, @usual)

@@ -7,7 +7,7 @@ with Program, Kernel = FakeLinux {}
 fn lower_after(program_acts: fn()) -> Attempt {
   Program.start(101, "bg")
   var track = Track.new(sighting("bg"))
-  track.observe(sighting("bg"), 1s)
+  track.observe(Rules {}, sighting("bg"), 1s)
   program_acts()
   attempt(Rules {}, Patience {}, track, :nice(10))
 }

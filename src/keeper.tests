@@ -6,8 +6,9 @@ import ./sightings { sighting, thread }
 with Program, Kernel = FakeLinux {}
 
 fn sample_and_tend(edit track: Track) -> List<Finding> {
-  track.observe(sighting("bg"), 1s)
-  tend(rule_file.parse("rule background name=bg -> nice 10"), Patience {}, edit track)
+  rules = rule_file.parse("rule background name=bg -> nice 10")
+  track.observe(rules, sighting("bg"), 1s)
+  tend(rules, Patience {}, edit track)
 }
 
 test "another name that's seen between two samples starts the wait again" {

@@ -18,13 +18,14 @@ fn seen_now(seen: Sighting) -> Sighting {
 
 // The plan for a thread that has looked the same in some samples, a quarter of a second apart.
 fn plan_after(samples: Int, seen: Sighting) -> Plan {
+  rules = rule_file.parse(headset)
   var track = Track.new(seen_now(seen))
   for _ in 1..samples {
     _ = tasks.sleep(250ms)
-    track.observe(seen_now(seen), 1s)
+    track.observe(rules, seen_now(seen), 1s)
   }
 
-  decide(rule_file.parse(headset), Patience {}, track)
+  decide(rules, Patience {}, track)
 }
 
 const background = Goal { priority: :nice(10), rule: "background" }

@@ -137,6 +137,12 @@ pub fn Rules.winner(self, traits: Traits) -> Rule? {
   candidates.first_where(rule => rule.is_protected) else candidates.first()
 }
 
+// Whether the winning rule asks for this priority, and wins however the activity turns out.
+pub fn Rules.surely_gives(self, traits: Traits, priority: Priority) -> Bool {
+  winner = @winner(traits) else return false
+  winner.priority == priority and not winner.awaits_measurement(traits)
+}
+
 // The matching rules that ask for another priority than the winner does, apart from defaults.
 pub fn Rules.overruled(self, traits: Traits, winner: Rule) -> List<Rule> {
   claim every rule in result { @in_order.has(rule) }

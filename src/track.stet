@@ -27,8 +27,8 @@ pub type Track {
   // How many of the tool's changes the program has undone.
   pub readonly reversals: Size = 0,
 
-  // Whether it was at its intended priority when it was last tended, and if it has left that
-  // priority in the latest sample, how.
+  // Whether it was at its intended priority when it was last tended, and if it has drifted from
+  // that priority in the latest sample, how.
   pub is_as_intended: Bool = false,
   pub readonly drift: Drift? = none,
 
@@ -94,7 +94,7 @@ pub fn Track.traits(self) -> Traits {
   Traits { name: @latest.thread.name, roles: @latest.roles, cpu: @cpu }
 }
 
-pub fn Track.observe(edit self, sighting: Sighting, window: Duration) {
+pub fn Track.observe(edit self, rules: Rules, sighting: Sighting, window: Duration) {
   require window > 0s
   claim @latest == sighting
 
@@ -102,18 +102,19 @@ pub fn Track.observe(edit self, sighting: Sighting, window: Duration) {
     sighting.thread.name == old @latest.thread.name and sighting.roles == old @latest.roles
   claim @steady_samples == if is_same { old @steady_samples + 1 } else { 1 }
 
-  // Every change to a priority that the tool set is counted, and none is forgotten.
-  spec is_undone =
-    old @original is not none and sighting.thread.scheduling.priority != old @priority()
-  claim @reversals == old @reversals + (if is_undone { 1 } else { 0 })
-  claim @original == if is_undone { none } else { old @original }
+  // Every move from a priority that the tool set is counted, unless the rules agree with it.
+  spec has_moved = sighting.thread.scheduling.priority != old @priority()
+  spec was_set = old @original is not none
+  claim @original == if has_moved { none } else { old @original }
+  claim @reversals
+    == old @reversals
+      + (if has_moved and was_set and not @is_at_winning_priority(rules) { 1 } else { 0 })
 
-  // A thread has drifted just when it has left a priority that the tool set or intended.
-  claim match @drift {
-    some(drift) => drift == Drift { from: old @priority(), to: @priority(), is_reversal: is_undone }
-      and drift.from != drift.to
-      and (is_undone or old @is_as_intended)
-    none => @priority() == old @priority() or not (is_undone or old @is_as_intended)
+  // Drift is the same, but from any priority that the tool set or intended.
+  claim if has_moved and (was_set or old @is_as_intended) and not @is_at_winning_priority(rules) {
+    @drift == Drift { from: old @priority(), to: @priority(), is_reversal: was_set }
+  } else {
+    @drift is none
   }
 
   if sighting.thread.name == @latest.thread.name and sighting.roles == @latest.roles {
@@ -141,18 +142,26 @@ pub fn Track.observe(edit self, sighting: Sighting, window: Duration) {
     @refused = none
   }
 
-  @note_priority(sighting.thread.scheduling.priority)
+  from = @priority()
   @latest = sighting
+  @note_move(rules, from)
 }
 
-fn Track.note_priority(edit self, now: Priority) {
+fn Track.note_move(edit self, rules: Rules, from: Priority) {
   @drift = none
-  if now == @priority() { return }
+  to = @priority()
+  if to == from { return }
 
   @usual = none
+  if rules.surely_gives(@traits(), to) {
+    // The program agrees with the rules, and has left the tool nothing to undo.
+    @original = none
+    return
+  }
+
   is_reversal = @original is not none
   if is_reversal { @record_reversal() }
-  if is_reversal or @is_as_intended { @drift = Drift { from: @priority(), to: now, is_reversal } }
+  if is_reversal or @is_as_intended { @drift = Drift { from, to, is_reversal } }
 }
 
 pub fn Track.record_reversal(edit self) {

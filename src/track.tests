@@ -3,15 +3,15 @@ import ./sightings { sighting }
 
 test "a new name or new roles start the count again" {
   var track = Track.new(sighting("loader"))
-  track.observe(sighting("loader"), 1s)
-  track.observe(sighting("loader", :nice(5)), 1s)
+  track.observe(Rules {}, sighting("loader"), 1s)
+  track.observe(Rules {}, sighting("loader", :nice(5)), 1s)
   expect track.steady_samples == 3
 
-  track.observe(sighting("Render"), 1s)
-  track.observe(sighting("loader"), 1s)
+  track.observe(Rules {}, sighting("Render"), 1s)
+  track.observe(Rules {}, sighting("loader"), 1s)
   expect track.steady_samples == 1
 
-  track.observe(Sighting { ..sighting("loader"), roles: ["main", "gpu"] }, 1s)
+  track.observe(Rules {}, Sighting { ..sighting("loader"), roles: ["main", "gpu"] }, 1s)
   expect track.steady_samples == 1
 }
 
@@ -21,7 +21,7 @@ fn run_for(edit track: Track, used: Duration, name: Str = "a", sleeps: Int? = no
   var next = sighting(name)
   next.thread.cpu_time = track.latest.thread.cpu_time + used
   next.thread.sleeps = sleeps
-  track.observe(next, 1s)
+  track.observe(Rules {}, next, 1s)
   track.traits().cpu
 }
 
