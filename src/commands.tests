@@ -619,6 +619,98 @@ test "a change isn't undone once the thread has taken its rule's priority by its
   expect outcome == :in_order and Program.priority(101) == :nice(0) and findings().size == 1
 }
 
+const unsettled = "unsettled: its name or roles keep changing, so it isn't changed"
+
+// Thread 101 takes a new name every 50ms, starting with bg-2.
+fn run_jobs(time: Duration) {
+  for job in 0..time / 50ms {
+    Program.rename(101, "bg-{job + 2}")
+    pause(50ms)
+  }
+}
+
+fn watch_jobs(at: priority.Priority, samples: Int, time: Duration = 10s) -> Outcome {
+  sim.set_max_delay(0ms)
+  start_beside_main("bg-1", at)
+  watch_with(pool(), samples, () => run_jobs(time))
+}
+
+test "a thread whose name keeps changing is reported once, at the 20th sample, and listed" {
+  expect watch_jobs(:nice(0), each(20, 24)) == :out_of_order and Kernel.set_priority never called
+  expect findings() == ["101 \"bg-94\" {unsettled}"]
+  expect Stdout.out.contains("Still not as intended:\nPID")
+  expect Stdout.out.ends_with(
+    "nice 0  nice 10  background  hold: its name or roles keep changing\n"
+  )
+}
+
+test "it isn't reported or listed before that" {
+  expect watch_jobs(:nice(0), 19) == :in_order and Stdout.out == ""
+}
+
+test "it's reported, but in order, if it has the priority for its latest name" {
+  expect watch_jobs(:nice(10), 24) == :in_order and Stdout.out.utf8_lossy().lines().size == 1
+  expect count_findings("unsettled") == 1
+}
+
+test "it's changed if it settles in the end" {
+  expect watch_jobs(:nice(0), 32, 6s) == :in_order and not Stdout.out.contains("Still not")
+  expect findings() == ["101 \"bg-94\" {unsettled}", "101 \"bg-121\" {lowered}"]
+}
+
+test "settling starts the count of unsettled samples again" {
+  (time, reports) = each((4s, 0), (6s, 2))
+  start_beside_main("bg-1", :nice(10))
+  outcome = watch_with(
+    pool(),
+    60,
+    () => for _ in 0..2 {
+      run_jobs(time)
+      pause(500ms)
+    },
+  )
+
+  expect outcome == :in_order and findings().size == reports == count_findings("unsettled")
+}
+
+test "a name that never lasts until the change hasn't settled" {
+  sim.set_max_delay(0ms)
+  Program.sample_time = 250ms
+  start_beside_main("bg-1", :nice(0))
+
+  // Each name is in two samples, and is replaced while the tool is finishing the second.
+  outcome = watch_with(
+    pool(),
+    20,
+    () => for job in 2..=11 {
+      pause(500ms)
+      Program.rename(101, "bg-{job}")
+      pause(500ms)
+    },
+  )
+
+  expect Program.read_thread.calls.size == 10 and Kernel.set_priority never called
+  expect outcome == :out_of_order and findings() == ["101 \"bg-10\" {unsettled}"]
+}
+
+test "a thread that's left alone isn't reported as unsettled too" {
+  Program.reception = :overwritten
+  start_beside_main("bg-1", :nice(0))
+  outcome = watch_with(pool(), 40, () => {
+    pause(2s)
+    run_jobs(10s)
+  })
+
+  expect outcome == :out_of_order and Stdout.out.ends_with("the program keeps undoing changes\n")
+  expect count_findings("conflict") == 1 and count_findings("unsettled") == 0
+}
+
+test "a plan waits for a name to settle, however many samples it takes" {
+  start_beside_main("bg-1", :nice(0))
+  (outcome, _) = tasks.all(() => plan(pool(), Settings { window: 8s }), () => run_jobs(10s))
+  expect outcome == :in_order and Stdout.out.ends_with("wait for its name to settle\n")
+}
+
 // What a program may do between two samples, to one of two threads.
 table Name   | text: Str  | is_protected: Bool | wanted: Int? {
   background | "bg-1"     | false              | 10
