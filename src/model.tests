@@ -110,6 +110,7 @@ pub type Diary {
   identity: Identity,
   rights: Rights? = none,
   loads: List<Load> = [],  // one for each sample with this identity
+  unsettled_for: Int = 0,
   cpu: Int? = none,
   before_tool: Priority? = none,
   reversals: Int = 0,
@@ -124,8 +125,11 @@ pub fn Diary.new(identity: Identity, scheduling: Scheduling, usual: Priority?) -
 
 pub fn Diary.priority(self) -> Priority { @scheduling.priority }
 
+// A thread that has been unsettled for too long is judged as if its name had just settled.
 pub fn Diary.is_off(self, world: World) -> Bool {
-  @verdict(world) is :left_alone | :move(_) | :stay(_, _)
+  var judged = copy self
+  if @unsettled_for >= 10 * world.settle { judged.loads.grow_to(world.settle, :asleep) }
+  judged.verdict(world) is :left_alone | :move(_) | :stay(_, _)
 }
 
 // Returns what the tool should say after a sample.
@@ -144,6 +148,11 @@ pub fn Diary.sample(
 
   verdict = @verdict(world)
   @was_right = verdict == :right
+  @unsettled_for = if @loads.size < world.settle { @unsettled_for + 1 } else { 0 }
+  if @unsettled_for == 10 * world.settle and verdict != :left_alone {
+    lines.push("unsettled: its name or roles keep changing, so it isn't changed")
+  }
+
   if verdict == :unknown { return lines }
   standing = @standing(world, verdict)
   lines += standing.filter(line => not @said.has(line))

@@ -31,7 +31,7 @@ table Slot | tid: Int {
   in_child | child_pid
 }
 
-// What happens between two samples.
+// What happens between two samples. Only churning takes samples of its own, `pace` for each change.
 type Move =
   | rename(Slot, Name)
   | set_priority(Slot, Level)
@@ -39,10 +39,17 @@ type Move =
   | set_load(Slot, Load)
   | replace(Slot)  // A new thread gets the same number, and inherits the name and the priority.
   | exec_child
+  | churn(Slot, pace: Pace, times: Times)  // It keeps changing its name, or in the child its role.
   | set_user(User)
   | set_reception(Reception)
 
+fn Move.samples(self) -> Int {
+  if self is :churn(_, pace, times) { pace * times } else { 0 }
+}
+
 type Samples = Int where 0 <= it <= 6
+type Pace = Int where 1 <= it <= 3
+type Times = Int where 0 <= it <= 24
 type Extra = Int where 0 <= it <= 2
 type SomeRules = List<Rule> where it.size <= 5
 
@@ -85,6 +92,11 @@ fn Stage.make(edit self, move: Move) {
     :exec_child => {
       @is_child_loading = not @is_child_loading
       Program.child_command = if @is_child_loading { "hmd --loader" } else { "hmd" }
+    }
+    :churn(slot, pace, times) => for _ in 0..times {
+      for _ in 0..pace { expect @check_turn() == "" }
+      next = Name.all[(Int(@actors[Int(slot)].name) + 1) % Name.all.size]
+      @make(if slot == :in_child { :exec_child } else { :rename(slot, next) })
     }
     :set_user(user) => {
       @world.rights = user.rights
@@ -168,7 +180,7 @@ fn check(story: Story) {
     () => {
       expect tasks.sleep(interval / 2) == :woke
       rules = rule_file.parse(model.rules_file(story.rules))
-      commands.watch(rules, settings, story.steps.sum(step => Int(step.0)) + 1)
+      commands.watch(rules, settings, story.steps.sum(step => step.0 + step.1.samples()) + 1)
     },
   )
 
@@ -178,9 +190,25 @@ fn check(story: Story) {
 test "watch does and says just what the model does" (story: Story) { check(story) }
 
 // A generated story seldom has the tool change one thread twice, so these are drawn to do that.
-test "watch agrees with the model on a thread that keeps changing jobs" (seed: u64) {
+test "watch agrees with the model on a thread that keeps changing jobs" (seed: u64, slot: Slot) {
   var rng = random.new(seed)
-  slot = pick(edit rng, Slot.all)
+  check(draw_story(edit rng, slot))
+}
+
+// Nor does it often end with a thread that has been unsettled for long.
+test "watch agrees with the model on a thread that fails to settle" (seed: u64, slot: Slot) {
+  var rng = random.new(seed)
+  var story = draw_story(edit rng, slot)
+  story.extra_patience = [pick<Extra>(edit rng, [0, 1, 2]), pick<Extra>(edit rng, [0, 2]), 0]
+  for at in [7, 8, 13, 15] {
+    pace = pick<Pace>(edit rng, [1, story.extra_patience[0] + 1])
+    story.steps[at] = (0, :churn(slot, pace, pick<Times>(edit rng, [10, 19, 20, 24])))
+  }
+
+  check(story)
+}
+
+fn draw_story(edit rng: random.Rng, slot: Slot) -> Story {
   actor = Actor { name: pick(edit rng, Name.all), level: pick(edit rng, Level.all), load: :asleep }
   rules = List.filled_by(4, _ => draw_rule(edit rng))
   var steps: [(Samples, Move); 16] = [(0, :exec_child); 16]
@@ -188,13 +216,13 @@ test "watch agrees with the model on a thread that keeps changing jobs" (seed: u
     step = (pick<Samples>(edit rng, [1, 2, 3, 6]), draw_move(edit rng, slot, rules))
   }
 
-  check(Story {
+  Story {
     rules,
     user: pick(edit rng, User.all),
     extra_patience: [0, 2, 1],
     actors: [actor; 3],
     steps,
-  })
+  }
 }
 
 fn pick<T: Plain>(edit rng: random.Rng, choices: [T]) -> T {
