@@ -7,7 +7,8 @@
 - **What is irreversible?** A change that the tool wouldn't have permission to undo. That includes the nice value that a real-time thread keeps, since it limits where the thread can go later. With CAP_SYS_NICE there are none.
 - **Is a protected thread that's been left alone in order, if only a default would demote it?** Taken to be no. The spec has the tool report repeated reversals, so it's listed like any thread that's left alone, wherever it is.
 - **Is a change after an undo a reversal?** Taken to be no, since the tool has handed the thread back. So if no rule gives it a priority, the program can lower it again and nothing is reported. The alternative is to report and count that too.
-- **Should a thread that can't be judged fail the run?** Taken to be no. One whose name never settles is never changed, `watch` says nothing of it, and the exit code is 0, as it is with too few `--samples`. The alternative is to list such threads at the end, and exit with 1.
+- **Should a thread that never settles fail the run, if its priority depends on its activity?** Taken to be no. Each new name starts the measurement again, so had its latest name just settled it would still be unmeasured, and so not off its priority. It gets the `unsettled` line, but the exit code is 0. The alternative is to measure such a thread across its names.
+- **Has a name settled if it's gone again by the look just before the change?** Taken to be no, so that sample counts as unsettled. Otherwise a thread that did this every time would never be changed or reported.
 - **Is a process still the program's if its parent ended before any sample saw it?** Taken to be no, since /proc no longer links the two. So watching a launcher that starts the program and exits at once ends with 0. The alternatives are to follow a cgroup, or to have the tool start the program.
 - **Does a time slice that the program chose have to survive a change of policy?** Taken to be no. It's kept when only the nice value changes, but `nice` to `batch` resets it, and an undo doesn't bring it back. Keeping it would take two calls, so a thread could be left half changed.
 
@@ -20,6 +21,7 @@
 6. Asking for a plan changes nothing.
 7. A protected thread is never called off its priority just because a default would demote it.
 8. A thread that a sample finds to have moved to its winning rule's priority is never charged a reversal for that move.
+9. A thread that goes on failing to settle is always reported.
 
 ## Other rules that a user would notice
 - When no rule gives a thread a priority any longer, the tool undoes its own change, unless that would demote a protected thread.
@@ -28,7 +30,8 @@
 - A move is a demotion if it costs the thread anything, so `nice` to `batch` always is, and so is `fifo` to `rr` at the same level.
 - Apart from a move to the winning rule's priority, any change to a priority that the tool set for a rule is a reversal, whoever made it. A change after an undo isn't, unless it comes before the undo is read back. Reversals count for the thread's whole life, under any name, but not across runs of the tool.
 - A change of roles starts the wait for a steady name again, and either change starts the measurement of activity again.
-- A thread whose name never settles is never changed, and doesn't count as off its priority. Nor does one whose activity is still being measured.
+- A thread whose activity is still being measured doesn't count as off its priority.
+- A thread that's reported as unsettled, settles, and then fails to for as long again, is reported again.
 - Activity is an average since the latest sample that's at least a window old, so it covers any time for which the tool was stopped or its output was blocked.
 - The tool's rights are worked out for each thread, since threads of one process can have different users and capabilities.
 - A thread that didn't sleep during the window counts as 100% busy, however little of a core it got. One that the tool has changed only counts as quieter when a sample finds it asleep.

@@ -36,6 +36,7 @@ A thread has to meet all of a rule's conditions. It gets the priority of the fir
 |-|-|
 | changed | The priority was set and read back. A name has to be the same in 2 samples first, and samples are 250ms apart. |
 | waiting | The tool couldn't undo this change, so it waits for 5 samples with the same name. |
+| unsettled | The thread's name or roles have kept changing for ten times `--settle` samples in a row, which is 20, so it isn't changed. This is printed once, and not for a thread that's left alone. From then until it settles, it's off its priority if it would be had its latest name settled. |
 | inherited | A new thread started at another priority than the program did, and no rule asks for that one. |
 | drift | The thread left its intended priority. |
 | conflict | Two rules disagree, a rule with conditions would demote a protected thread, or the program has undone 3 changes and the thread is now left alone. |
@@ -61,14 +62,16 @@ When those conditions hold, the winning rule's change is planned, for a thread t
 
 **Counting.** `watch` carries each thread's record from one sample to the next, and a new thread starts with none, even under an old number. It asks for a pause of one interval for each sample after the first, and only stops if the program has ended, it has taken `--samples`, a pause is interrupted or something fails.
 - A sample adds one to the count for a steady name. Another name or other roles start it again, even if they're only seen just before a change.
+- A sample after which a thread is still unsettled adds one to another count, whatever its name. Settling starts that count again.
 - When the tool has given a thread a rule's priority, the first sample to find it at another counts one reversal, unless that's the priority of a winning rule that awaits no measurement. Such a move isn't drift either, and no move leaves anything to undo. A change that's already overwritten when it's read back counts one too. Nothing else changes that count.
 
 **Which priority.** A process has just the roles that [Rules](#rules) gives it, and the winning rule is the one described there. A thread's goal is that rule's priority, or an undo to the one from before the tool's changes. An undo is due if no rule gives the thread a priority, or if it's protected and its rule's priority would be a demotion from the earlier one, but never if it would itself demote a protected thread. It's only planned when it's due, and always is then, if the thread is measured, the conditions above hold and Linux hasn't refused it.
 
-**Reports.** Unless /proc or the output fails, `watch` prints a line for each verified change, each drift, each thread that it holds back from its goal, and each that a sample finds at the limit of reversals. It doesn't repeat either of the last two while it stands.
+**Reports.** Unless /proc or the output fails, `watch` prints a line for each verified change, each drift, each thread that it holds back from its goal, and each that a sample finds at the limit of reversals. It doesn't repeat either of the last two while it stands. It reports a thread as unsettled just when its count of unsettled samples reaches ten times `--settle`, unless it's left alone.
 
 **Exit code.** If `plan` or `watch` doesn't fail, it exits with 1 if a thread is off its priority, going by the last sample and the changes after it, and otherwise with 0.
-- A thread that's left alone is off its priority. No other is until its name has settled, and nor is one that a change finds to have ended.
+- A thread that's left alone is off its priority. No other is until its name has settled or it's reported as unsettled, and nor is one that a change finds to have ended.
+- From that report until it settles, a thread is off its priority just when it would be had its latest name just settled, and then has the same goal.
 - One that's settled and measured is off it just when it's due an undo or its rule asks for another priority, unless that's a default that would demote a protected thread.
 - The plan only wants a protected thread lower if a rule with conditions asks for that priority.
 

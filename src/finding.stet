@@ -14,3 +14,4 @@ pub type Finding =
   | rules_disagree(winner: Rule, overruled: Rule)
   | inherited(born_at: Priority, usual: Priority)
   | left_alone(reversals: Int)
+  | unsettled

@@ -28,6 +28,18 @@ pub fn tend(rules: Rules, patience: Patience, edit track: Track) -> List<Finding
     track.steady_samples == if has_moved_on { 0 } else { old track.steady_samples }
   }
 
+  // Each turn that leaves a running thread unsettled is counted, and one that doesn't starts again.
+  claim if succeeds and not (changes.attempt returned :gone) {
+    is_settled = track.steady_samples >= patience.settle
+    track.unsettled_samples == if is_settled { 0 } else { old track.unsettled_samples + 1 }
+  }
+
+  // It's reported just when that count reaches ten times the wait, unless it's left alone.
+  claim if succeeds {
+    result.has(:unsettled)
+      == (track.unsettled_samples == 10 * patience.settle and track.reversals < patience.reversals)
+  }
+
   // A change that's overwritten is a reversal. One that stands is remembered, with the priority
   // from before the tool's first change, so that a later sample can count it or undo it.
   claim if succeeds {
@@ -83,14 +95,20 @@ pub fn tend(rules: Rules, patience: Patience, edit track: Track) -> List<Finding
   track.is_as_intended = plan is :correct(_)
   var news = List<Finding>()
   if track.drift is some(drift) { news.push(:drifted(drift)) }
-  if plan is :settling | :measuring { return news }
-
-  standing = standing_findings(rules, track, plan)
-  news.append(standing.filter(finding => not track.reported.has(finding)))
-  track.reported = standing
+  if plan is not (:settling | :unsettled(_) | :measuring) {
+    standing = standing_findings(rules, track, plan)
+    news.append(standing.filter(finding => not track.reported.has(finding)))
+    track.reported = standing
+  }
 
   if plan is :change(goal) and change(rules, patience, edit track, goal) is some(finding) {
     news.push(finding)
+  }
+
+  // This comes last, since the look before a change may show that the name didn't settle after all.
+  track.end_turn(patience.settle)
+  if track.unsettled_samples == patience.unsettled_limit() and plan != :left_alone {
+    news.push(:unsettled)
   }
 
   news
@@ -135,8 +153,12 @@ fn change(rules: Rules, patience: Patience, edit track: Track, goal: Goal) -> Fi
       track.record_refusal(goal.priority)
       :refused(goal, reason)
     }
-    :renamed | :gone => {
+    :renamed => {
       track.unsettle()
+      none
+    }
+    :gone => {
+      track.record_end()
       none
     }
     :outdated => none

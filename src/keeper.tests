@@ -28,3 +28,16 @@ test "a thread that ends before it's read back isn't reported as changed" {
   var track = Track.new(sighting("bg"))
   expect sample_and_tend(edit track) == [] and Kernel.set_priority called
 }
+
+test "a thread that settles at last, and ends before its change, isn't out of order" {
+  rules = rule_file.parse("rule all -> nice 10")
+  var track = Track.new(sighting("bg"))
+  for job in 0..each(19, 25) {
+    track.observe(rules, sighting("bg-{job}"), 1s)
+    _ = tend(rules, Patience {}, edit track)
+  }
+
+  track.observe(rules, track.latest, 1s)
+  expect tend(rules, Patience {}, edit track) == [] and Program.read_process returned :gone
+  expect not planner.decide(rules, Patience {}, track).is_out_of_order()
+}

@@ -16,18 +16,22 @@ pub data Patience {
   reversals: Reversals = 3,
 }
 
+// A thread that stays unsettled for this many samples is reported, and judged by its latest name.
+pub fn Patience.unsettled_limit(self) -> i128 { 10 * i128(@settle) }
+
 // The priority that a thread should have, and the rule that says so. With no rule, the goal is to
 // undo an earlier change.
 pub data Goal { priority: Priority, rule: Text? }
 
 pub type Plan =
-  | settling    // Its name is too new to judge it by.
+  | settling    // Its name is too new to act on.
   | measuring   // A rule depends on its activity, which isn't known yet.
   | left_alone  // The program keeps undoing the tool's changes.
   | no_rule     // No rule gives it a priority, apart from a default that may not demote it.
   | correct(Goal)
   | change(Goal)
   | hold(Goal, Obstacle)
+  | unsettled(Goal)  // Its name keeps changing, and it's off the goal for the latest one.
 
 // Why a thread isn't moved to its goal.
 pub type Obstacle =
@@ -41,11 +45,13 @@ pub type Obstacle =
 pub fn Plan.goal(self) -> Goal? {
   match self {
     :settling | :measuring | :left_alone | :no_rule => none
-    :correct(goal) | :change(goal) | :hold(goal, _) => goal
+    :correct(goal) | :change(goal) | :hold(goal, _) | :unsettled(goal) => goal
   }
 }
 
-pub fn Plan.is_out_of_order(self) -> Bool { self is :left_alone | :change(_) | :hold(_, _) }
+pub fn Plan.is_out_of_order(self) -> Bool {
+  self is :left_alone | :change(_) | :hold(_, _) | :unsettled(_)
+}
 
 pub fn decide(rules: Rules, patience: Patience, track: Track) -> Plan {
   claim if result is :change(goal) { may_change(rules, patience, track, goal.priority) }
@@ -86,7 +92,15 @@ pub fn decide(rules: Rules, patience: Patience, track: Track) -> Plan {
   }
 
   if track.reversals >= patience.reversals { return :left_alone }
-  if track.steady_samples < patience.settle { return :settling }
+  if track.steady_samples >= patience.settle { return plan_once_settled(rules, patience, track) }
+  if track.unsettled_samples < patience.unsettled_limit() { return :settling }
+  match plan_once_settled(rules, patience, track) {
+    :change(goal) | :hold(goal, _) => :unsettled(goal)
+    else => :settling
+  }
+}
+
+fn plan_once_settled(rules: Rules, patience: Patience, track: Track) -> Plan {
   traits = track.traits()
   winner = rules.winner(traits)
   if winner is some(rule) and rule.awaits_measurement(traits) { return :measuring }
@@ -136,10 +150,10 @@ fn obstacle(rules: Rules, patience: Patience, track: Track, to: Priority) -> Obs
   if track.latest.thread.rights == :not_owner { return :not_owner }
   if not track.can_move(to) { return :needs_restart }
   if track.refused == to { return :refused }
-  if not track.can_undo(to) and track.steady_samples < patience.irreversible {
-    return :irreversible
-  }
 
+  // An unsettled thread is judged as if its name had just settled.
+  steady_samples = max(track.steady_samples, patience.settle)
+  if not track.can_undo(to) and steady_samples < patience.irreversible { return :irreversible }
   none
 }
 
@@ -224,12 +238,30 @@ pub proof fn out_of_order_means_off_its_rule(rules: Rules, patience: Patience, t
   }
 }
 
-// A thread that's left alone is out of order. Any other has to settle before it can be.
+// A thread that's left alone is out of order. Any other has to settle before it can be, or else
+// fail to for ten times as long.
 pub proof fn unjudged_threads(rules: Rules, patience: Patience, track: Track) {
   spec is_left_alone = track.reversals >= patience.reversals
-  claim if is_left_alone or track.steady_samples < patience.settle {
+  spec is_settling =
+    track.steady_samples < patience.settle and track.unsettled_samples < 10 * patience.settle
+  claim if is_left_alone or is_settling {
     decide(rules, patience, track).is_out_of_order() == is_left_alone
   }
+}
+
+// From then on, it's out of order just when a twin whose name had settled would be, and has the
+// same goal.
+pub proof fn judged_as_if_settled(rules: Rules, patience: Patience, track: Track, twin: Track) {
+  require track.steady_samples < patience.settle and track.unsettled_samples >= 10 * patience.settle
+  require twin.steady_samples == patience.settle
+  require twin.latest == track.latest and twin.traits() == track.traits()
+  require twin.original == track.original and twin.refused == track.refused
+  require twin.reversals == track.reversals
+
+  spec plan = decide(rules, patience, track)
+  spec settled = decide(rules, patience, twin)
+  claim plan.is_out_of_order() == settled.is_out_of_order()
+  claim if plan.is_out_of_order() { plan.goal() == settled.goal() }
 }
 
 spec fn is_due_an_undo(rules: Rules, track: Track, winner: Rule?) -> Bool {

@@ -31,6 +31,7 @@ fn describe(finding: Finding) -> Text {
     :inherited(born_at, usual) => "inherited: it started at {born_at}, and the program at {usual}"
     :left_alone(reversals) =>
       "conflict: the program has undone {reversals} changes, so the thread is left alone"
+    :unsettled => "unsettled: its name or roles keep changing, so it isn't changed"
     :changed(from, goal, is_reversible) => {
       warning = if is_reversible { "" } else { ", irreversible" }
       "changed: {from} -> {goal.priority} ({source(goal)}), verified{warning}"
@@ -86,6 +87,7 @@ pub fn plan_table(rules: Rules, patience: Patience, tracks: [Track]) -> Text {
 fn describe_plan(track: Track, plan: Plan) -> Text {
   match plan {
     :settling => "wait for its name to settle"
+    :unsettled(_) => "hold: its name or roles keep changing"
     :measuring => "wait for its activity to be measured"
     :left_alone => "leave alone: the program keeps undoing changes"
     :no_rule | :correct(_) => "keep"

@@ -13,6 +13,9 @@ pub type Track {
   // How many samples in a row have shown the latest name and roles.
   pub readonly steady_samples: Int = 1,
 
+  // How many of `watch`'s turns in a row have ended before its name and roles had settled.
+  pub readonly unsettled_samples: Size = 0,
+
   // The earlier readings of its CPU time, oldest first, and the activity that they show.
   readings: Deque<Reading> = Deque(),
   cpu: Percent? = none,
@@ -58,6 +61,7 @@ pub fn Track.new(take first: Sighting, usual: Priority? = none) -> Track {
 pub spec fn Track.follows(self, rules: Rules, earlier: Track?) -> Bool {
   known = earlier
     else return @steady_samples == 1
+      and @unsettled_samples == 0
       and @reversals == 0
       and @original is none
       and @reported.is_empty()
@@ -67,6 +71,7 @@ pub spec fn Track.follows(self, rules: Rules, earlier: Track?) -> Bool {
   is_undone = has_moved and known.original is not none and not @is_at_winning_priority(rules)
 
   @steady_samples == (if is_same { known.steady_samples + 1 } else { 1 })
+    and @unsettled_samples == known.unsettled_samples
     and @reversals == known.reversals + (if is_undone { 1 } else { 0 })
     and @original == (if has_moved { none } else { known.original })
     and @reported == known.reported
@@ -169,9 +174,18 @@ pub fn Track.record_reversal(edit self) {
   @original = none
 }
 
-// For a thread that was seen to have ended, or to have another name or other roles, since the
-// latest sample. That sample is no longer a reason to judge it.
+// For a thread that was seen to have another name or other roles since the latest sample.
 pub fn Track.unsettle(edit self) { @steady_samples = 0 }
+
+// A thread that has ended since the latest sample isn't judged, however long it took to settle.
+pub fn Track.record_end(edit self) {
+  @steady_samples = 0
+  @unsettled_samples = 0
+}
+
+pub fn Track.end_turn(edit self, settle: Int) {
+  @unsettled_samples = if @steady_samples < settle { @unsettled_samples + 1 } else { 0 }
+}
 
 pub fn Track.record_change(edit self, to: Priority, is_undo: Bool) {
   @usual = none
