@@ -27,13 +27,21 @@ expect 0 keep plan /dev/null $$ --interval 10ms --window 100ms
 expect 2 'no such process' plan good 2147483647
 expect 2 'at least 3' plan good $$ --settle-irreversible 2
 expect 2 'at least 2' plan good $$ --settle 1
-expect 2 'at least 2' watch /dev/null $$ --samples 1 --reversals 1
+expect 2 'at least 2' watch /dev/null $$ --samples 2 --reversals 1
 
 sleep 60 &
 sleeper=$!
 trap 'kill $sleeper' EXIT
-"$PROGRAM" watch idle $sleeper --interval 1ms --settle 7 --samples 6 > out
-test ! -s out
+printf 'rule resting cpu<50 -> batch 19\n' > resting
+expect 2 '2 samples are needed' watch idle $sleeper --samples 1
+expect 2 '2 samples are needed' watch idle $sleeper --samples 0
+expect 2 '7 samples are needed' watch idle $sleeper --interval 1ms --settle 7 --samples 6
+expect 2 '5 samples are needed' watch resting $sleeper --samples 4
+expect 2 '5 samples are needed' watch resting $sleeper --samples 1
+expect 2 '7 samples are needed' watch resting $sleeper --samples 1 --settle 7
+
+# There's still a change to make, so none of those made it.
+expect 0 'changed: nice' watch resting $sleeper --samples 5
 expect 0 verified watch idle $sleeper --interval 1ms --settle 7 --samples 7
 
 code=0
