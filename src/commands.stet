@@ -20,6 +20,17 @@ pub data Settings {
   window: Window = 1s,
 }
 
+// Whether a steady thread has settled after this many samples, and been measured if a rule asks.
+pub spec fn can_judge(rules: Rules, settings: Settings, samples: Int) -> Bool {
+  asks_about_activity = any rule in rules.in_order {
+    any condition in rule.conditions { condition is not (:name(_) | :role(_)) }
+  }
+
+  paused = (samples - 1) * settings.interval.micros()
+  samples >= settings.patience.settle
+    and (paused >= settings.window.micros() or not asks_about_activity)
+}
+
 // Whether any thread is known to be away from its intended priority.
 pub type Outcome = in_order | out_of_order
 

@@ -77,6 +77,8 @@ fn run(command: Command) -> u8 {
   // The options set the waits and the limit of reversals.
   claim before commands.watch(_, settings, _) {
     command is :watch(_, _, sampling, watching)
+      and settings.interval == sampling.interval
+      and settings.window == sampling.window
       and settings.patience.settle == sampling.settle
       and settings.patience.irreversible == sampling.settle_irreversible
       and settings.patience.reversals == watching.reversals
@@ -90,6 +92,11 @@ fn run(command: Command) -> u8 {
       and used == loaded
       and Procfs.open(main: pid) returned _
       and max_samples == watching.samples
+  }
+
+  // No program passes just because it wasn't watched for long enough.
+  claim before commands.watch(used, settings, max_samples) {
+    max_samples is not some(samples) or commands.can_judge(used, settings, samples)
   }
 
   // The command is carried out, and its outcome is the exit code.
