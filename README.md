@@ -8,7 +8,7 @@ Build it with `stet build`, which needs a C compiler. That writes tmp/main, whic
     tmp/main plan headset.rules $!                   # list each thread, and change nothing
     tmp/main watch headset.rules $! --samples 8      # without --samples, until it ends or Ctrl-C
 
-It exits with 0 if the threads are in order or the watched program has ended, 1 if any thread is still off its priority, 2 for a mistake in the command or the rules, and 3 if /proc or the output failed. `watch --help` lists the options. Changes stay in place when the tool stops.
+It exits with 0 if the threads are in order or the watched program has ended, 1 if any thread is still off its priority, 2 for a mistake in the command or the rules, and 3 if /proc or the output failed. `watch --help` lists the options. It refuses a `--samples` below `--settle`, or, if any rule asks about activity, one whose pauses add up to less than `--window`, and says how many are needed. Changes stay in place when the tool stops.
 
 ## Rules
 [headset.rules](headset.rules) is an example. Each line is one of these, and `#` starts a comment.
@@ -60,7 +60,7 @@ The proofs start from the parsed rules and the samples, and end at the call to t
 
 When those conditions hold, the winning rule's change is planned, for a thread that the tool hasn't tried to change before, once any activity that the rule asks about has been measured. Any other thread gets that change or an undo once it's measured and its name has lasted the larger number of samples, unless Linux has refused a change to it. A planned change is only called off if the thread has ended, or its name, roles or priority or the tool's rights have changed.
 
-**Counting.** `watch` carries each thread's record from one sample to the next, and a new thread starts with none, even under an old number. It asks for a pause of one interval for each sample after the first, and only stops if the program has ended, it has taken `--samples`, a pause is interrupted or something fails.
+**Counting.** `watch` carries each thread's record from one sample to the next, and a new thread starts with none, even under an old number. It asks for a pause of one interval for each sample after the first, and only stops if the program has ended, it has taken `--samples`, a pause is interrupted or something fails. It never starts with a `--samples` that's below `--settle`, or whose pauses add up to less than `--window` if a rule asks about activity.
 - A sample adds one to the count for a steady name. Another name or other roles start it again, even if they're only seen just before a change.
 - A sample after which a thread is still unsettled adds one to another count, whatever its name. Settling starts that count again.
 - When the tool has given a thread a rule's priority, the first sample to find it at another counts one reversal, unless that's the priority of a winning rule that awaits no measurement. Such a move isn't drift either, and no move leaves anything to undo. A change that's already overwritten when it's read back counts one too. Nothing else changes that count.
@@ -76,7 +76,7 @@ When those conditions hold, the winning rule's change is planned, for a thread t
 - The plan only wants a protected thread lower if a rule with conditions asks for that priority.
 
 ## What's only tested
-- Reading the rules file, the command line and /proc, and exit codes 2 and 3.
+- Reading the rules file, the command line and /proc, and exit codes 2 and 3. That includes accepting a `--samples` that's just enough.
 - That a sample holds the program's threads and no others, which process is `main`, and when the program has ended. Tests generate process trees whose numbers are reused, and have a thread switch its policy, call exec or fall asleep, or the tool stand still, between any two reads.
 - That `plan` samples for long enough to judge a steady thread.
 - Measuring activity, the words in each line and table, which obstacle a held thread is reported under, noting that a thread was at its intended priority before it drifted, and the reports of inherited priorities and rules that disagree. `watch` is compared with a plain model, src/model.tests, on generated rules, programs and rights. That covers every finding and priority after each sample, the threads in the last listing, and the outcome.

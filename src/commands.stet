@@ -31,6 +31,14 @@ pub spec fn can_judge(rules: Rules, settings: Settings, samples: Int) -> Bool {
     and (paused >= settings.window.micros() or not asks_about_activity)
 }
 
+pub fn samples_needed(rules: Rules, settings: Settings) -> Int {
+  claim every samples: Int { can_judge(rules, settings, samples) == (samples >= result) }
+
+  if not rules.in_order.any(rule => rule.asks_about_activity()) { return settings.patience.settle }
+  pauses = settings.window.micros().ceil_div(settings.interval.micros())
+  max(settings.patience.settle, pauses + 1)
+}
+
 // Whether any thread is known to be away from its intended priority.
 pub type Outcome = in_order | out_of_order
 

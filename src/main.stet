@@ -40,10 +40,8 @@ data Sampling {
 
 data Watching {
   reversals: Reversals = 3,  // leave a thread alone once the program has undone this many changes
-  samples: SampleCount?,     // stop after this many, and not only when the program ends
+  samples: Int?,             // stop after this many, and not only when the program ends
 }
-
-type SampleCount = Int where it >= 1, "has to be at least 1"
 
 Sampling is cli.Cli
 Watching is cli.Cli
@@ -54,6 +52,7 @@ fn Sampling.settings(self) -> Settings {
 }
 
 data BadRules { message: Text }
+data TooFewSamples { needed: Int }
 
 const bad_input: u8 = 2
 const system_failed: u8 = 3
@@ -124,6 +123,8 @@ fn run(command: Command) -> u8 {
       loaded = read_rules(file)
       var settings = sampling.settings()
       settings.patience.reversals = watching.reversals
+      needed = commands.samples_needed(loaded, settings)
+      if watching.samples is some(samples) and samples < needed { fail TooFewSamples { needed } }
       with Program = Procfs.open(pid, unix.Process.pid()) {
         (outcome, _) = sockets.until_signal([:int, :term], 5s, () => {
           commands.watch(loaded, settings, watching.samples)
@@ -144,6 +145,8 @@ fn main() -> u8 {
   run(command) catch e {
     match e {
       BadRules(bad) => complain(bad_input, bad.message)
+      TooFewSamples(few) =>
+        complain(bad_input, "--samples: at least {few.needed} samples are needed to judge a thread")
       Unwatchable(reason) => complain(bad_input, reason.message)
       ProgramEnded(_) => complain(bad_input, "the program ended before a plan could be made")
       io.Error(error) => complain(system_failed, error.unquoted())

@@ -59,6 +59,10 @@ fn Rule.could_match(self, traits: Traits) -> Bool {
 // A default is meant to be overruled, by another rule or by a protection.
 pub fn Rule.is_default(self) -> Bool { @conditions.is_empty() }
 
+pub fn Rule.asks_about_activity(self) -> Bool {
+  @conditions.any(condition => condition is :cpu_at_least(_) | :cpu_below(_))
+}
+
 pub fn Rule.awaits_measurement(self, traits: Traits) -> Bool {
   claim if result {
     traits.cpu is none and any condition in @conditions { condition is not (:name(_) | :role(_)) }
@@ -69,7 +73,7 @@ pub fn Rule.awaits_measurement(self, traits: Traits) -> Bool {
     every cpu: Percent { may_apply(self, Traits { ..traits, cpu }) }
   }
 
-  traits.cpu is none and @conditions.any(condition => condition is :cpu_at_least(_) | :cpu_below(_))
+  traits.cpu is none and @asks_about_activity()
 }
 
 pub fn Rules.protects(self, traits: Traits) -> Bool {
