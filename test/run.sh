@@ -51,3 +51,23 @@ test $code = 3
 code=0
 "$PROGRAM" check good > /dev/full 2> out || code=$?
 test $code = 3
+
+# Checks that every command refuses a file of one line, for a reason that starts with some text.
+refuses() {
+  echo "$1" > line
+  expect 2 "line:1: $2" check line
+  expect 2 "line:1: $2" plan line $sleeper
+  expect 2 "line:1: $2" watch line $sleeper --samples 5
+}
+
+accepts() {
+  echo "$1" > line
+  expect 0 '1 rule, 1 protected' check line
+}
+
+refuses 'protect a cpu<0' 'no thread can match, since no percentage'
+refuses 'protect a cpu>=50 cpu<50' 'no thread can match, since no percentage'
+refuses 'protect a role=main role=child' 'no thread can match, since no process'
+refuses 'protect a name=Render* name=audio*' \
+  'only one name= is allowed: all conditions have to match, and alternatives take a rule each'
+accepts 'protect a cpu>=49 cpu<50'
