@@ -1,3 +1,5 @@
+import ./rules { Traits }
+
 test "every kind of line is read, in order" {
   parsed = parse("""
     # A comment, and then a blank line.
@@ -60,6 +62,46 @@ test "a pattern has to fit in a thread's name" {
   expect problem_in("protect a name=CompositorThrea*") is none
   expect problem_in(`protect a name=CompositorThre\*`) is none
   expect problem_in(`protect a name=CompositorThrea\*`) == :long_pattern
+}
+
+table Term  | text: Str      | condition: Condition {
+  render    | "name=Render*" | :name("Render*")
+  any_name  | "name=*"       | :name("*")
+  main      | "role=main"    | :role("main")
+  child     | "role=child"   | :role("child")
+  gpu       | "role=gpu"     | :role("gpu")
+  from_0    | "cpu>=0"       | :cpu_at_least(0)
+  from_49   | "cpu>=49"      | :cpu_at_least(49)
+  from_50   | "cpu>=50"      | :cpu_at_least(50)
+  from_100  | "cpu>=100"     | :cpu_at_least(100)
+  below_0   | "cpu<0"        | :cpu_below(0)
+  below_1   | "cpu<1"        | :cpu_below(1)
+  below_50  | "cpu<50"       | :cpu_below(50)
+  below_100 | "cpu<100"      | :cpu_below(100)
+}
+
+// Looks for a thread named Render that the conditions would protect.
+fn protects_a_thread(take conditions: List<Condition>) -> Bool {
+  rule = Rule { name: "a", is_protected: true, conditions, priority: none }
+  alone = Rules { roles: [Role { name: "gpu", command: "*--gpu" }], in_order: [rule] }
+  for is_main in [true, false] {
+    roles = alone.roles_of("hmd --gpu", is_main)
+    for cpu in 0..=100 {
+      if alone.protects(Traits { name: copy "Render".bytes, roles, cpu }) { return true }
+    }
+  }
+
+  false
+}
+
+test "a rule is accepted just if a thread could match it, and it has one name at most" {
+  terms = [each(Term.all), each(Term.all), each(Term.all)]
+  conditions = terms.map(term => term.condition)
+  is_sound = conditions.count(it => it is :name(_)) <= 1 and protects_a_thread(conditions)
+  for keyword in ["protect", "rule"] {
+    line = "{keyword} a {terms.map(term => term.text).join(" ")} -> idle"
+    expect (problem_in("role gpu command=*--gpu\n{line}") is none) == is_sound
+  }
 }
 
 test "any text is read or refused" (start: u8, rest: Text) {
