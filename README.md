@@ -25,7 +25,9 @@ It exits with 0 if the threads are in order or the watched program has ended, 1 
 
 A pattern has `*`, `?` and `\` to escape them, and goes in double quotes if it has a space. A priority is `idle`, `batch N` or `nice N` (-20 to 19), or `rr N` or `fifo N` (1 to 99).
 
-A thread has to meet all of a rule's conditions. It gets the priority of the first protected rule that matches and has one, and otherwise of the first ordinary rule. A thread that matches any protected rule is never demoted, even by that rule. End with a default, which is a rule that has no conditions, and threads that you didn't name are corrected too. A default raises a protected thread, but one that it would demote is in order where it is.
+A thread has to meet all of a rule's conditions, so alternatives take a rule each. A rule is refused if it has more than one `name=`, both `role=main` and `role=child`, or activity conditions that no percentage meets together.
+
+A thread gets the priority of the first protected rule that matches and has one, and otherwise of the first ordinary rule. A thread that matches any protected rule is never demoted, even by that rule. End with a default, which is a rule that has no conditions, and threads that you didn't name are corrected too. A default raises a protected thread, but one that it would demote is in order where it is.
 
 ## What it reports
 `watch` prints a line for each finding, with the time, the process and thread numbers, and the name:

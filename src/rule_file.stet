@@ -4,7 +4,7 @@
 //     protect render  name=Render*                      -> nice -5
 //     rule busy       name="IO *" role=loader cpu>=50   -> batch 10
 import ./priority
-import ./rules { Condition, Percent, Role, Rule, Rules }
+import ./rules { Condition, Percent, Role, Rule, Rules, child_role, main_role }
 
 // Linux cuts a thread's name to this length.
 const max_name_bytes = 15
@@ -19,6 +19,9 @@ pub table Problem  | message: Str {
   bad_condition    | "expected name=PATTERN, role=ROLE, cpu>=PERCENT or cpu<PERCENT"
   bad_percent      | "a percentage is a whole number from 0 to 100"
   long_pattern     | "no thread can match, since Linux keeps only the first 15 bytes of a name"
+  no_percentage    | "no thread can match, since no percentage meets all of the cpu conditions"
+  main_and_child   | "no thread can match, since no process has both role=main and role=child"
+  several_names    | "only one name= is allowed: all conditions have to match, and alternatives take a rule each"
   missing_priority | "expected `->` and a priority"
   bad_priority     | "expected idle, nice or batch from -20 to 19, or rr or fifo from 1 to 99"
 }
@@ -62,6 +65,7 @@ fn is_name(word: Str) -> Bool {
 fn parse_rule(above: Rules, name: Str, is_protected: Bool, words: [Text]) -> Rule {
   arrow = words.find_where(word => word == "->")
   conditions = words[..arrow else words.size].map(word => parse_condition(above, word))
+  if contradiction(conditions) is some(problem) { fail problem }
   var rule = Rule { name, is_protected, conditions, priority: none }
   if arrow is some(at) {
     rule.priority = some(priority.parse(words[at + 1..]) else fail Problem.bad_priority)
@@ -88,6 +92,21 @@ fn parse_condition(above: Rules, word: Str) -> Condition {
   } else {
     fail Problem.bad_condition
   }
+}
+
+fn contradiction(conditions: [Condition]) -> Problem? {
+  if conditions.count(condition => condition is :name(_)) > 1 { return :several_names }
+  if conditions.has(:role(main_role)) and conditions.has(:role(child_role)) {
+    return :main_and_child
+  }
+
+  var lowest: Int = 0, highest: Int = 100
+  for condition in conditions {
+    if condition is :cpu_at_least(limit) { lowest = max(lowest, limit) }
+    if condition is :cpu_below(limit) { highest = min(highest, limit - 1) }
+  }
+
+  if lowest > highest { :no_percentage } else { none }
 }
 
 fn parse_percent(digits: Str) -> Percent {
