@@ -71,3 +71,14 @@ refuses 'protect a role=main role=child' 'no thread can match, since no process'
 refuses 'protect a name=Render* name=audio*' \
   'only one name= is allowed: all conditions have to match, and alternatives take a rule each'
 accepts 'protect a cpu>=49 cpu<50'
+
+refuses "protect a name='Render*'" "single quotes don't quote"
+refuses "role r command='*--gpu*'" "single quotes don't quote"
+refuses 'protect a name=Render*->idle' '`->` needs a space'
+accepts 'protect a name="Render *"'
+accepts 'protect a name="rx->tx"'
+accepts "protect a name=\"'x'\""
+
+# The reason is the mistake itself, and not the extra word or the long pattern that it leads to.
+refuses "role r command='* --gpu*'" "single quotes don't quote"
+refuses 'rule a name=Compositor*->nice 5' '`->` needs a space'
