@@ -104,6 +104,28 @@ test "a rule is accepted just if a thread could match it, and it has one name at
   }
 }
 
+const pattern_pieces: List<Text> = ["'", "-", ">", "é", `"'"`, `"-"`, `">"`, `"é"`]
+
+test "a pattern is read as it's written, unless it has a bare arrow or starts with a bare quote" {
+  written = each(pattern_pieces) + each(pattern_pieces) + each(pattern_pieces)
+  pattern = written.replace(`"`, "")
+  for start in ["protect a name=", `protect a "name"=`, "role r command="] {
+    if written.starts_with("'") or written.contains("->") {
+      expect problem_in(start + written) is not none
+    } else {
+      expect only_pattern(start + written) == pattern
+    }
+
+    expect only_pattern("{start}\"{pattern}\"") == pattern
+  }
+}
+
+fn only_pattern(line: Str) -> Text? {
+  parsed = parse(line)
+  if parsed.roles is [role] { return role.command }
+  if parsed.in_order is [rule] and rule.conditions is [:name(pattern)] { pattern } else { none }
+}
+
 test "any text is read or refused" (start: u8, rest: Text) {
   _ = problem_in(["", "rule a ", "role a ", "protect a name="][start % 4] + rest)
 }
