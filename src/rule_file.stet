@@ -19,6 +19,8 @@ pub table Problem  | message: Str {
   bad_condition    | "expected name=PATTERN, role=ROLE, cpu>=PERCENT or cpu<PERCENT"
   bad_percent      | "a percentage is a whole number from 0 to 100"
   long_pattern     | "no thread can match, since Linux keeps only the first 15 bytes of a name"
+  single_quote     | "single quotes don't quote a pattern, so use double quotes"
+  arrow_in_pattern | "`->` needs a space on each side, or double quotes if it's part of the pattern"
   no_percentage    | "no thread can match, since no percentage meets all of the cpu conditions"
   main_and_child   | "no thread can match, since no process has both role=main and role=child"
   several_names    | "only one name= is allowed: all conditions have to match, and alternatives take a rule each"
@@ -27,6 +29,9 @@ pub table Problem  | message: Str {
 }
 
 pub data InvalidLine { line_number: Int, problem: Problem }
+
+// `masked` is the text with a " in place of each character that was between double quotes.
+data Word { text: Text = "", masked: Text = "" }
 
 pub fn parse(text: Str) -> Rules {
   var parsed = Rules {}
@@ -42,14 +47,15 @@ pub fn parse(text: Str) -> Rules {
 fn add_line(edit parsed: Rules, line: Str) {
   words = split_words(line)
   if words.is_empty() { return }
-  [keyword, name, ..] = words else fail Problem.unknown_line
+  [keyword, name, ..] = words.map(word => word.text) else fail Problem.unknown_line
   if keyword is not ("rule" | "protect" | "role") { fail Problem.unknown_line }
   if not is_name(name) { fail Problem.bad_name }
 
   if keyword == "role" {
     if parsed.has_role(name) { fail Problem.repeated_name }
-    [_, _, condition] = words else fail Problem.bad_role
-    command = condition.strip_prefix("command=") else fail Problem.bad_role
+    [_, _, condition, ..] = words else fail Problem.bad_role
+    command = condition.pattern_after("command=") else fail Problem.bad_role
+    if words.size > 3 { fail Problem.bad_role }
     parsed.roles.push(Role { name, command })
   } else {
     if parsed.in_order.any(rule => rule.name == name) { fail Problem.repeated_name }
@@ -62,13 +68,14 @@ fn is_name(word: Str) -> Bool {
   not word.is_empty() and word.bytes.all(c => c.is_letter() or c.is_digit() or c is '-' | '_')
 }
 
-fn parse_rule(above: Rules, name: Str, is_protected: Bool, words: [Text]) -> Rule {
-  arrow = words.find_where(word => word == "->")
+fn parse_rule(above: Rules, name: Str, is_protected: Bool, words: [Word]) -> Rule {
+  arrow = words.find_where(word => word.text == "->")
   conditions = words[..arrow else words.size].map(word => parse_condition(above, word))
   if contradiction(conditions) is some(problem) { fail problem }
   var rule = Rule { name, is_protected, conditions, priority: none }
   if arrow is some(at) {
-    rule.priority = some(priority.parse(words[at + 1..]) else fail Problem.bad_priority)
+    wanted = words[at + 1..].map(word => word.text)
+    rule.priority = some(priority.parse(wanted) else fail Problem.bad_priority)
   } else if not is_protected {
     fail Problem.missing_priority
   }
@@ -78,20 +85,29 @@ fn parse_rule(above: Rules, name: Str, is_protected: Bool, words: [Text]) -> Rul
 
 // A condition that's misspelled or too long is refused, because a protected rule that silently
 // matched nothing would protect nothing.
-fn parse_condition(above: Rules, word: Str) -> Condition {
-  if word.strip_prefix("name=") is some(pattern) {
+fn parse_condition(above: Rules, word: Word) -> Condition {
+  if word.pattern_after("name=") is some(pattern) {
     if shortest_match(pattern) > max_name_bytes { fail Problem.long_pattern }
     :name(pattern)
-  } else if word.strip_prefix("role=") is some(role) {
+  } else if word.text.strip_prefix("role=") is some(role) {
     if not above.has_role(role) { fail Problem.unknown_role }
     :role(role)
-  } else if word.strip_prefix("cpu>=") is some(digits) {
+  } else if word.text.strip_prefix("cpu>=") is some(digits) {
     :cpu_at_least(parse_percent(digits))
-  } else if word.strip_prefix("cpu<") is some(digits) {
+  } else if word.text.strip_prefix("cpu<") is some(digits) {
     :cpu_below(parse_percent(digits))
   } else {
     fail Problem.bad_condition
   }
+}
+
+// Returns none if the word doesn't start with the key.
+fn Word.pattern_after(self, key: Str) -> Text? {
+  pattern = try @text.strip_prefix(key)
+  masked = @masked.bytes[key.size..]
+  if masked.starts_with("'") { fail Problem.single_quote }
+  if masked.contains("->") { fail Problem.arrow_in_pattern }
+  pattern
 }
 
 fn contradiction(conditions: [Condition]) -> Problem? {
@@ -127,23 +143,25 @@ fn shortest_match(pattern: Str) -> Int {
 
 // Splits a line at the spaces that aren't between double quotes. A # at the start of a word begins
 // a comment.
-fn split_words(line: Str) -> List<Text> {
-  var words = List<Text>(), word = "", is_quoted = false
+fn split_words(line: Str) -> List<Word> {
+  var words = List<Word>(), word = Word {}, is_quoted = false
   for char in line.chars {
     if char == '"' {
       is_quoted = not is_quoted
     } else if is_quoted {
-      word.push_char(char)
+      word.text.push_char(char)
+      word.masked.push('"')
     } else if char.is_space() {
-      if not word.is_empty() { words.push(replace(edit word, "")) }
-    } else if char == '#' and word.is_empty() {
+      if not word.text.is_empty() { words.push(replace(edit word, Word {})) }
+    } else if char == '#' and word.text.is_empty() {
       break
     } else {
-      word.push_char(char)
+      word.text.push_char(char)
+      word.masked.push_char(char)
     }
   }
 
   if is_quoted { fail Problem.open_quote }
-  if not word.is_empty() { words.push(word) }
+  if not word.text.is_empty() { words.push(word) }
   words
 }

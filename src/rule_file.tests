@@ -49,6 +49,7 @@ test "each mistake is named" {
   expect problem_in("protect name=Render") == :bad_name
   expect problem_in("role main command=x") == :repeated_name
   expect problem_in("role a name=x") == :bad_role
+  expect problem_in("role a command=x y") == :bad_role
   expect problem_in("protect a role=gpu") == :unknown_role
   expect problem_in("protect a name=Socket Thread") == :bad_condition
   expect problem_in("rule a cpu>=101 -> idle") == :bad_percent
