@@ -1,16 +1,8 @@
 # Notes
 
 ## Open questions about the spec
-- **What is a priority?** Taken to be a thread's scheduling policy with its level: `nice`, `batch`, `idle`, `rr` or `fifo`. Deadline threads, I/O priorities and cgroups are never touched.
-- **What is a process's role?** Taken to be `main` for the process that's named, `child` for its descendants, and any role whose pattern matches its command line.
-- **How many are "several" and "repeated"?** Five samples and three reversals. Options change them, but not to fewer than three and two.
-- **What is irreversible?** A change that the tool wouldn't have permission to undo. That includes the nice value that a real-time thread keeps, since it limits where the thread can go later. With CAP_SYS_NICE there are none.
-- **Is a protected thread that's been left alone in order, if only a default would demote it?** Taken to be no. The spec has the tool report repeated reversals, so it's listed like any thread that's left alone, wherever it is.
-- **Is a change after an undo a reversal?** Taken to be no, since the tool has handed the thread back. So if no rule gives it a priority, the program can lower it again and nothing is reported. The alternative is to report and count that too.
 - **Should a thread that never settles fail the run, if its priority depends on its activity?** Taken to be no. Each new name starts the measurement again, so had its latest name just settled it would still be unmeasured, and so not off its priority. It gets the `unsettled` line, but the exit code is 0. The alternative is to measure such a thread across its names.
 - **Has a name settled if it's gone again by the look just before the change?** Taken to be no, so that sample counts as unsettled. Otherwise a thread that did this every time would never be changed or reported.
-- **Is a process still the program's if its parent ended before any sample saw it?** Taken to be no, since /proc no longer links the two. So watching a launcher that starts the program and exits at once ends with 0. The alternatives are to follow a cgroup, or to have the tool start the program.
-- **Does a time slice that the program chose have to survive a change of policy?** Taken to be no. It's kept when only the nice value changes, but `nice` to `batch` resets it, and an undo doesn't bring it back. Keeping it would take two calls, so a thread could be left half changed.
 
 ## Rules that must always hold
 1. A thread that matches a protected rule is never demoted, whatever else it matches.
@@ -22,13 +14,14 @@
 7. A protected thread is never called off its priority just because a default would demote it.
 8. A thread that a sample finds to have moved to its winning rule's priority is never charged a reversal for that move.
 9. A thread that goes on failing to settle is always reported.
+10. The program is never frozen.
 
 ## Other rules that a user would notice
 - When no rule gives a thread a priority any longer, the tool undoes its own change, unless that would demote a protected thread.
 - A thread that the tool lowered, and that then matches a protected rule, gets its earlier priority back if the tool may raise it. So does one that still might once its activity is measured, but no restart is asked for until that's known.
 - If such a thread can't go all the way back, its rule still raises it, and it's then reported as needing a restart.
 - A move is a demotion if it costs the thread anything, so `nice` to `batch` always is, and so is `fifo` to `rr` at the same level.
-- Apart from a move to the winning rule's priority, any change to a priority that the tool set for a rule is a reversal, whoever made it. A change after an undo isn't, unless it comes before the undo is read back. Reversals count for the thread's whole life, under any name, but not across runs of the tool.
+- Apart from a sampled move to the winning rule's priority, any change to a priority that the tool set for a rule is a reversal, whoever made it. So is any move that comes before a change or an undo is read back. Reversals count for the thread's whole life, under any name, but not across runs of the tool.
 - A change of roles starts the wait for a steady name again, and either change starts the measurement of activity again.
 - A thread whose activity is still being measured doesn't count as off its priority.
 - A thread that's reported as unsettled, settles, and then fails to for as long again, is reported again.
@@ -39,5 +32,18 @@
 - A protected thread is in order where it is if the rule that would give it its priority is a default, and would demote it. That includes a deadline thread, and a `protect` rule with no conditions. Drift and an inherited priority are still reported.
 - A finding that still stands isn't printed again.
 - A change that Linux refuses isn't tried again until the thread's priority, its goal or the tool's rights change.
-- A descendant is followed after its parent exits, but one that's orphaned before a sample has seen it is missed. One that takes the number of an unrelated process that has only just ended may not be found for 40 samples. The tool never changes itself.
+- A descendant is followed after its parent exits. The tool never changes itself.
 - A name pattern that needs more than 15 bytes is refused, since it could never match.
+- A pattern's `->` is only refused if both of its characters are outside double quotes.
+
+### Settled by the owner
+- A priority is a thread's scheduling policy with its level: `nice`, `batch`, `idle`, `rr` or `fifo`. Deadline threads, I/O priorities and cgroups are never touched.
+- A process's roles are `main` if it's the one that's named, `child` if it's a descendant, and any whose pattern matches its command line.
+- "Several" is five samples, and "repeated" is three reversals. Options change them, but not to fewer than three and two.
+- A change is irreversible if the tool wouldn't have permission to undo it. That includes the nice value that a real-time thread keeps, since it limits where the thread can go later. With CAP_SYS_NICE there are none.
+- A protected thread that's left alone is listed, with exit code 1, even if only a default would demote it.
+- A change after an undo isn't a reversal. So if no rule gives the thread a priority, the program can lower it again and nothing is reported.
+- A process isn't the program's if its parent ended before any sample saw it. So watching a launcher that starts the program and exits at once ends with 0.
+- A time slice that the program chose is kept when only the nice value changes, but `nice` to `batch` resets it, and an undo doesn't bring it back.
+- A descendant that takes the number of an unrelated process that has only just ended may not be found for 40 samples.
+- A thread may take a protected name or role, or another priority, in the moment between the last look and the change, and is still changed.

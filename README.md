@@ -8,7 +8,7 @@ Build it with `stet build`, which needs a C compiler. That writes tmp/main, whic
     tmp/main plan headset.rules $!                   # list each thread, and change nothing
     tmp/main watch headset.rules $! --samples 8      # without --samples, until it ends or Ctrl-C
 
-It exits with 0 if the threads are in order or the watched program has ended, 1 if any thread is still off its priority, 2 for a mistake in the command or the rules, and 3 if /proc or the output failed. `watch --help` lists the options. It refuses a `--samples` below `--settle`, or, if any rule asks about activity, one whose pauses add up to less than `--window`, and says how many are needed. Changes stay in place when the tool stops.
+It exits with 0 if the threads are in order or the watched program has ended, 1 if any thread is still off its priority, 2 for a mistake in the command or the rules, and 3 if /proc or the output failed. `watch --help` lists the options. `watch` refuses a `--samples` below `--settle`, or, if any rule asks about activity, one whose pauses add up to less than `--window`, and says how many are needed. Changes stay in place when the tool stops.
 
 ## Rules
 [headset.rules](headset.rules) is an example. Each line is one of these, and `#` starts a comment.
@@ -40,12 +40,12 @@ A thread gets the priority of the first protected rule that matches and has one,
 | waiting | The tool couldn't undo this change, so it waits for 5 samples with the same name. |
 | unsettled | The thread's name or roles have kept changing for ten times `--settle` samples in a row, which is 20, so it isn't changed. This is printed once, and not for a thread that's left alone. From then until it settles, it's off its priority if it would be had its latest name settled. |
 | inherited | A new thread started at another priority than the program did, and no rule asks for that one. |
-| drift | The thread left its intended priority. |
+| drift | The thread left its intended priority, for one that its winning rule doesn't give it. |
 | conflict | Two rules disagree, a rule with conditions would demote a protected thread, or the program has undone 3 changes and the thread is now left alone. |
 | restart | The thread has to go up further than the tool may raise it. Start the thread again from one at the right priority, or the program with a higher RLIMIT_NICE or RLIMIT_RTPRIO. A tool with CAP_SYS_NICE can correct it in place. |
 | denied, failed | The tool may not change the thread, or a change didn't take. |
 
-A move isn't drift or a reversal if the sample that finds it has the thread at exactly its winning rule's priority, going by that sample's name, roles and activity, settled or not. So a pool thread may name itself `Render` and take that rule's priority. Nothing is printed, the tool's own change is never undone, and earlier reversals stay counted. This has limits. The move still counts if the winning rule depends on activity that isn't measured yet, as it never is just after a rename. It also counts if it's sampled before the rename, so have the thread rename itself first, or if it comes before the tool has read its own change back.
+A move isn't drift or a reversal if the sample that finds it has the thread at exactly its winning rule's priority, going by that sample's name, roles and activity, settled or not. So a pool thread may name itself `Render` and take that rule's priority. Nothing is printed, the tool's own change is never undone, and earlier reversals stay counted. This has limits. The move still counts if the winning rule depends on activity that isn't measured yet, and a rename starts that measurement again. It also counts if it's sampled before the rename, so have the thread rename itself first, or if it comes before the tool has read its own change back.
 
 A sample costs about 30 microseconds of CPU for each thread, measured on a program with 10,000 of them.
 
@@ -78,9 +78,9 @@ When those conditions hold, the winning rule's change is planned, for a thread t
 - The plan only wants a protected thread lower if a rule with conditions asks for that priority.
 
 ## What's only tested
-- Reading the rules file, the command line and /proc, and exit codes 2 and 3. That includes accepting a `--samples` that's just enough.
+- Reading the rules file and refusing its mistakes, reading the command line and /proc, and exit codes 2 and 3. That includes accepting a `--samples` that's just enough.
 - That a sample holds the program's threads and no others, which process is `main`, and when the program has ended. Tests generate process trees whose numbers are reused, and have a thread switch its policy, call exec or fall asleep, or the tool stand still, between any two reads.
-- That `plan` samples for long enough to judge a steady thread.
+- That `plan` samples for long enough to judge a steady thread, and never judges an unsettled one.
 - Measuring activity, the words in each line and table, which obstacle a held thread is reported under, noting that a thread was at its intended priority before it drifted, and the reports of inherited priorities and rules that disagree. `watch` is compared with a plain model, src/model.tests, on generated rules, programs and rights. That covers every finding and priority after each sample, the threads in the last listing, and the outcome.
 - That the model of permissions, which also says what's irreversible, is Linux's. A script compares the two on 180 moves, with RLIMIT_NICE and RLIMIT_RTPRIO at 0. Higher limits, other users and user namespaces are only tested on made-up data.
 - src/kernel.c, which makes the system call. It runs in the tool's own process with no sandbox, so the proofs rely on it. That it's never asked for a policy that the tool doesn't manage is checked on every call.
