@@ -47,7 +47,12 @@ pub table Condition | text: Str {
   quiet             | "cpu<60"
 }
 
-pub type Conditions = List<Condition> where it.size <= 2
+// A rule is refused if it has two names, or both `main` and `child`.
+pub type Conditions = List<Condition>
+  where it.size <= 2
+    and it.count(condition => condition is :background | :audio) <= 1
+    and not (it.has(:main) and it.has(:child))
+
 pub type Wanted = Level where it != :deadline
 pub type Action = rule(Wanted) | protect(Wanted?)
 pub data Rule { conditions: Conditions, action: Action }
