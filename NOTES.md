@@ -1,8 +1,8 @@
 # Notes
 
 ## Open questions about the spec
-- **Should a thread that never settles fail the run, if its priority depends on its activity?** Taken to be no. Each new name starts the measurement again, so had its latest name just settled it would still be unmeasured, and so not off its priority. It gets the `unsettled` line, but the exit code is 0. The alternative is to measure such a thread across its names.
-- **Has a name settled if it's gone again by the look just before the change?** Taken to be no, so that sample counts as unsettled. Otherwise a thread that did this every time would never be changed or reported.
+- **Should a process that's orphaned just as a signal is passed on get it too?** Taken to be yes. One that was started a moment before its parent was signalled would otherwise be missed, and keep `run` waiting. But the tool can't tell it from one that a signal handler starts in the background and leaves at once, so that's signalled too.
+- **Should `run` start the program if /proc can't be used from the outset?** Taken to be no, with exit code 3, since it couldn't follow the program or find its processes to signal them.
 
 ## Rules that must always hold
 1. A thread that matches a protected rule is never demoted, whatever else it matches.
@@ -15,6 +15,9 @@
 8. A thread that a sample finds to have moved to its winning rule's priority is never charged a reversal for that move.
 9. A thread that goes on failing to settle is always reported.
 10. The program is never frozen.
+11. `run` follows every process that descends from its command, and changes or signals no other.
+12. A run in which a thread ended badly never exits with 0.
+13. A failure of the tool never ends or freezes the program.
 
 ## Other rules that a user would notice
 - When no rule gives a thread a priority any longer, the tool undoes its own change, unless that would demote a protected thread.
@@ -35,6 +38,10 @@
 - A descendant is followed after its parent exits. The tool never changes itself.
 - A name pattern that needs more than 15 bytes is refused, since it could never match.
 - A pattern's `->` is only refused if both of its characters are outside double quotes.
+- `run` refuses a command line that doesn't have `--` between the rules and the command, since it could take the command's options for its own.
+- Threads end at the same time if the same sample is the last to see them. After a failure no more samples are taken, so the threads that are left are judged as they were then.
+- A thread that's reported as `unsettled` wasn't only waiting, even if its change would be irreversible. One that's found to have ended by the look before its change didn't end badly.
+- If the tool is started with SCHED_RESET_ON_FORK, the program starts at the priority that Linux resets it to.
 
 ### Settled by the owner
 - A priority is a thread's scheduling policy with its level: `nice`, `batch`, `idle`, `rr` or `fifo`. Deadline threads, I/O priorities and cgroups are never touched.
@@ -43,7 +50,9 @@
 - A change is irreversible if the tool wouldn't have permission to undo it. That includes the nice value that a real-time thread keeps, since it limits where the thread can go later. With CAP_SYS_NICE there are none.
 - A protected thread that's left alone is listed, with exit code 1, even if only a default would demote it.
 - A change after an undo isn't a reversal. So if no rule gives the thread a priority, the program can lower it again and nothing is reported.
-- A process isn't the program's if its parent ended before any sample saw it. So watching a launcher that starts the program and exits at once ends with 0.
+- For `plan` and `watch`, a process isn't the program's if its parent ended before any sample saw it. So watching a launcher that starts the program and exits at once ends with 0.
 - A time slice that the program chose is kept when only the nice value changes, but `nice` to `batch` resets it, and an undo doesn't bring it back.
-- A descendant that takes the number of an unrelated process that has only just ended may not be found for 40 samples.
+- For `plan` and `watch`, a descendant that takes the number of an unrelated process that has only just ended may not be found for 40 samples.
 - A thread may take a protected name or role, or another priority, in the moment between the last look and the change, and is still changed.
+- A thread that never settles, and whose priority depends on its activity, gets the `unsettled` line but isn't off its priority, since each new name starts the measurement again.
+- A name that's gone again by the look just before the change hasn't settled, so that sample counts as unsettled.
