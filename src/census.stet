@@ -11,11 +11,18 @@ pub type Census {
   window: Window,
   pub tracks: Tracks = Map(),
 
-  // The priority of the program's first thread in the first sample.
+  // The priority that the program was started at. If the tool didn't start it, that's taken to be
+  // its first thread's in the first sample.
   usual: Priority? = none,
+  is_from_start: Bool = false,
 }
 
 pub fn Census.new(window: Window) -> Census { Census { window } }
+
+// For a program that has only just been started, so that every thread but its first is new.
+pub fn Census.from_start(window: Window, started_at: Priority) -> Census {
+  Census { window, usual: started_at, is_from_start: true }
+}
 
 // Takes a sample, and returns false if the program has ended.
 pub fn Census.update(edit self, rules: Rules) -> Bool {
@@ -54,7 +61,10 @@ pub fn Census.update(edit self, rules: Rules) -> Bool {
           track.observe(rules, sighting, @window)
           track
         }
-        none => Track.new(sighting, @usual)
+        none => {
+          is_first = process.is_main and thread.id.tid == thread.id.pid
+          Track.new(sighting, if @is_from_start and is_first { none } else { @usual })
+        }
       }
     }
   }

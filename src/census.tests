@@ -29,3 +29,10 @@ test "a sample that fails isn't taken for the program's end" {
   expect census.update(Rules {}) fails io.Error { reason: :denied, .. }
   expect steady_counts(census) == [2]
 }
+
+test "in a program that was just started, every thread but the first is new" {
+  for tid in [100, 101, 200] { Program.start(tid, "a", :nice(10)) }
+  var census = Census.from_start(1s, :nice(3))
+  expect census.update(Rules {})
+  expect census.tracks.map((_, track) => track.usual) == [none, some(:nice(3)), some(:nice(3))]
+}
