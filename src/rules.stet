@@ -56,6 +56,16 @@ fn Rule.could_match(self, traits: Traits) -> Bool {
   })
 }
 
+// Whether the thread meets all of the rule's conditions. Activity that isn't measured meets none.
+pub fn Rule.surely_matches(self, traits: Traits) -> Bool {
+  claim result == every condition in @conditions {
+    is_known = traits.cpu is not none or condition is :name(_) | :role(_)
+    is_known and not rules_out(condition, traits)
+  }
+
+  @could_match(traits) and not @awaits_measurement(traits)
+}
+
 // A default is meant to be overruled, by another rule or by a protection.
 pub fn Rule.is_default(self) -> Bool { @conditions.is_empty() }
 
