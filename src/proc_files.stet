@@ -5,10 +5,13 @@ import ./rights { Credentials, Limits, Scheduling }
 // USER_HZ is 100 on every processor that this program can be built for.
 pub const clock_tick = 10ms
 
+const pf_exiting = 4
+
 pub data Stat {
   id: Int,
   name: List<u8>,
   has_exited: Bool,
+  is_exiting: Bool = false,
   is_runnable: Bool,
   parent: Int,
   cpu_time: Duration,
@@ -26,6 +29,7 @@ pub fn parse_stat(bytes: [u8]) -> Stat? {
     id: try id.trim().to_int(),
     name: copy name,
     has_exited: (try fields.first()) is ['Z'] | ['X'],
+    is_exiting: ((try number(fields, 9)) & pf_exiting) != 0,
     is_runnable: (try fields.first()) is ['R'],
     parent: try number(fields, 4),
     cpu_time: clock_tick * (try number(fields, 14)) + clock_tick * (try number(fields, 15)),

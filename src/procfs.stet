@@ -19,8 +19,14 @@ pub type Procfs {
   is_in_user_namespace: Bool,
   own_pid: Int,
 
+  // Whether the tool's children are the program's processes.
+  is_parent: Bool = false,
+
+  // The number of `main`, until the first sample. After that another process may have it.
+  just_started: Pid? = none,
+
   // A process stays a member after its parent exits.
-  members: Map<Pid, Member>,
+  members: Map<Pid, Member> = Map(),
 
   // A process that isn't a descendant never becomes one, so it needn't be read in every sample.
   outsiders: Set<Int> = Set(),
@@ -34,23 +40,36 @@ pub table Unwatchable | message: Str {
   other_namespace     | "/proc belongs to another PID namespace, so its numbers mean other threads"
 }
 
-pub fn Procfs.open(main: Pid, own_pid: Int) -> Procfs {
+fn Procfs.new(own_pid: Int) -> Procfs {
   own_stat = read_parsed("/proc/self/stat", proc_files.parse_stat)
   if own_stat?.id != own_pid { fail Unwatchable.other_namespace }
   tool =
     read_parsed("/proc/self/status", proc_files.parse_status) else fail Unwatchable.other_namespace
   uid_map = read_if_present("/proc/self/uid_map")
-
-  // A thread's number can be opened in /proc too, but only a process's is listed.
-  if main == own_pid or not list_ids("/proc").has(main) { fail Unwatchable.no_such_process }
-  stat = running_process(main) else fail Unwatchable.no_such_process
   Procfs {
     tool: tool.credentials,
     is_in_user_namespace: uid_map is some(map) and not proc_files.maps_every_user(map),
     own_pid,
-    members: Map.of_pairs([(main, Member { started: stat.started, is_main: true })]),
   }
 }
+
+pub fn Procfs.open(main: Pid, own_pid: Int) -> Procfs {
+  procfs = Procfs.new(own_pid)
+
+  // A thread's number can be opened in /proc too, but only a process's is listed.
+  if main == own_pid or not list_ids("/proc").has(main) { fail Unwatchable.no_such_process }
+  stat = running_process(main) else fail Unwatchable.no_such_process
+  members = Map.of_pairs([(main, Member { started: stat.started, is_main: true })])
+  Procfs { ..procfs, members }
+}
+
+// Follows all of the tool's own descendants, for a program that it starts and whose orphans it
+// adopts.
+pub fn Procfs.as_parent(own_pid: Int) -> Procfs {
+  Procfs { ..Procfs.new(own_pid), is_parent: true }
+}
+
+pub fn Procfs.note_start(edit self, main: Pid) { @just_started = main }
 
 pub Procfs is Program {
   fn sample(edit self) -> Program.sample {
@@ -95,7 +114,8 @@ fn Procfs.read_members(edit self) -> List<Process> {
 
 fn Procfs.admit_descendants(edit self) {
   // A descendant can take an outsider's number between two samples, and no listing shows that.
-  if @samples % outsider_memory == 0 { @outsiders = Set.of([@own_pid]) }
+  // A program that the tool started has to be followed in full, so then none is remembered.
+  if @is_parent or @samples % outsider_memory == 0 { @outsiders = Set.of([@own_pid]) }
   @samples += 1
 
   listed = Set.of(list_ids("/proc"))
@@ -107,11 +127,16 @@ fn Procfs.admit_descendants(edit self) {
     if visible_process(pid) is some(stat) { strangers.push((pid, stat)) }
   }
 
+  // An empty /proc would otherwise pass for a program that has nothing wrong with it.
+  if @is_parent and read_if_present("/proc/self/stat") is none { fail io.error("/proc", :missing) }
+
   // Parents come first. A child that's placed before its parent is admitted by the next sample.
   strangers.sort_by(((pid, stat)) => (stat.started, pid))
+  main = @just_started.take()
   for (pid, stat) in strangers {
-    if Pid.of(stat.parent) is some(parent) and @members.has(parent) {
-      @members[pid] = Member { started: stat.started }
+    is_own_child = @is_parent and stat.parent == @own_pid
+    if is_own_child or (Pid.of(stat.parent) is some(parent) and @members.has(parent)) {
+      @members[pid] = Member { started: stat.started, is_main: pid == main }
     } else if stat.parent == 0 or @outsiders.has(stat.parent) {
       @outsiders.add(pid)
     }
@@ -130,7 +155,7 @@ fn Procfs.describe(self, pid: Pid, member: Member) -> Process {
   for source in tids {
     command = read_command(pid, source) else continue
     limits = read_limits(pid, source) else continue
-    if thread_stat(pid, source) is none { continue }
+    if @thread_stat(pid, source) is none { continue }
     threads = tids.filter_map(tid => @running_thread(pid, tid, limits))
     return Process { is_main: member.is_main, command, threads }
   }
@@ -164,7 +189,7 @@ fn Procfs.read_once(self, pid: Pid, tid: Pid, limits: Limits) -> Thread? {
   // Sleeps are counted first, so that the count never includes one that began after the thread was
   // seen to be runnable.
   status = try read_parsed("/proc/{pid}/task/{tid}/status", proc_files.parse_status)
-  stat = try thread_stat(pid, tid)
+  stat = try @thread_stat(pid, tid)
   Thread {
     id: ThreadId { pid, tid, started: stat.started },
     name: stat.name,
@@ -176,9 +201,11 @@ fn Procfs.read_once(self, pid: Pid, tid: Pid, limits: Limits) -> Thread? {
   }
 }
 
-fn thread_stat(pid: Pid, tid: Pid) -> Stat? {
+// A thread loses its command line as it exits. If that passed for a change of roles, a thread that
+// `run` had found off its priority would end unjudged.
+fn Procfs.thread_stat(self, pid: Pid, tid: Pid) -> Stat? {
   stat = try read_parsed("/proc/{pid}/task/{tid}/stat", proc_files.parse_stat)
-  if stat.has_exited { none } else { stat }
+  if stat.has_exited or (@is_parent and stat.is_exiting) { none } else { stat }
 }
 
 // A read that meets an exec by a later thread shows the process as dead. That thread has taken over

@@ -253,6 +253,74 @@ test "however processes come and go, descendants are found and strangers aren't"
   for pid, kin in family { expect kin.is_seen == is_traceable(family, pid) }
 }
 
+// The tool has started process 500, and process 400 has nothing to do with either.
+fn start_program() -> Procfs {
+  _ = open_machine()
+  add_process(StatFile { id: own_pid, parent: 400 })
+  add_process(StatFile { id: 500, parent: own_pid })
+  var procfs = Procfs.as_parent(own_pid)
+  procfs.note_start(500)
+  procfs
+}
+
+// A process whose parent has ended goes to the tool if it's the program's.
+fn end_and_adopt(edit family: Map<Int, Kin>, ended: Int) {
+  end_process(edit family, ended)
+  for pid, edit kin in family {
+    if not (kin.is_ours and kin.parent == 400) { continue }
+    kin.parent = own_pid
+    add_process(StatFile { id: pid, parent: own_pid, started: kin.started })
+  }
+}
+
+test "every sample of a started program has all of its processes and no others" (
+  events: List<Event>,
+) {
+  var procfs = start_program()
+  var family = Map.of_pairs([(500, Kin { parent: own_pid, started: main_started, is_ours: true })])
+  expect sampled_tids(edit procfs) == [500]
+  for index, event in events + [:sample] {
+    match event {
+      :sample => {
+        check_sample(edit procfs, edit family)
+        expect family.all((_, kin) => kin.is_seen == kin.is_ours)
+      }
+      :end(pid) => end_and_adopt(edit family, pid)
+      :start(pid, by) => {
+        end_and_adopt(edit family, pid)
+        parent = if family.has(by) { Int(by) } else { 400 }
+        started = 5000 + index
+        family[pid] = Kin { parent, started, is_ours: family.get(parent)?.is_ours == true }
+        add_process(StatFile { id: pid, parent, started })
+      }
+    }
+  }
+}
+
+test "a launcher that ends before the first sample leaves only children" {
+  var procfs = start_program()
+  remove_process(500)
+  add_process(StatFile { id: 700, parent: own_pid })
+  expect sampled_tids(edit procfs) == [700]
+
+  add_process(StatFile { id: 500, parent: own_pid, started: 9000 })
+  expect procfs.read_members().map(process => process.is_main) == [false, false]
+}
+
+test "a started program's thread isn't sampled once it has begun to exit" {
+  var procfs = start_program()
+  add_thread(500, StatFile { id: 501 })
+  add_thread(500, StatFile { id: 500, flags: 0x400004 })
+  Fs.files["/proc/500/task/500/cmdline"] = []
+  expect procfs.read_members()[0].command == "hmd 501" and sampled_tids(edit procfs) == [501]
+}
+
+test "a /proc that has gone isn't taken for the end of a started program" {
+  var procfs = start_program()
+  Fs.files.clear()
+  expect procfs.read_members() fails io.Error { reason: :missing, .. }
+}
+
 // Each read takes this long, so that a program can act between any two of them.
 const read_time = 2ms
 

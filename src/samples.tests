@@ -5,6 +5,7 @@ pub data StatFile {
   name: List<u8> = ['a'],
   state: Text = "S",
   parent: Int = 1,
+  flags: Int = 0x400000,
   user_ticks: Int = 12,
   nice: Int = 0,
   thread_count: Int = 1,
@@ -17,7 +18,7 @@ pub fn StatFile.bytes(self) -> List<u8> {
   concat([
     "{@id} (",
     @name,
-    ") {@state} {@parent} 1900 1419 0 -1 4194304 99 0 0 0 {@user_ticks} 3 70 80 ",
+    ") {@state} {@parent} 1900 1419 0 -1 {@flags} 99 0 0 0 {@user_ticks} 3 70 80 ",
     "20 {@nice} {@thread_count} 0 ",
     "{@started} 3133440 409 18446744073709551615 1 1 1 0 0 0 0 0 0 0 0 0 17 2 {@level} {@policy} 0\n",
   ])
