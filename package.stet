@@ -4,5 +4,7 @@ stet 55 sha384:26ddffcae810c9e652173bd82c143449b901fbec22662ef3d37be99e9c436ea6b
 limits src/main.stet
   may read $1, /proc
 
-// A sandboxed library can't make scheduling calls, so this one runs in the tool's own process.
+// A sandboxed library can't make scheduling calls or wait for the tool's children, so these run
+// in the tool's own process.
 foreign src/kernel trusted
+foreign src/processes trusted

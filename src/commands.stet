@@ -125,9 +125,9 @@ pub fn watch(rules: Rules, settings: Settings, max_samples: Int? = none) -> Outc
 }
 
 // Returns false if the task was canceled.
-fn sleep_through(interval: Interval) -> Bool { tasks.sleep(interval) == :woke }
+pub fn sleep_through(interval: Interval) -> Bool { tasks.sleep(interval) == :woke }
 
-fn sample_and_tend(rules: Rules, patience: Patience, edit census: Census) -> Bool {
+pub fn sample_and_tend(rules: Rules, patience: Patience, edit census: Census) -> Bool {
   // Only a thread in this turn's sample is changed.
   claim before Kernel.set_priority(tid, _) {
     last Program.sample returned :ok(processes) and any process in processes {

@@ -1,0 +1,13 @@
+// The C side of processes.stet.
+// cc:
+#include "stet.h"
+#include <sys/wait.h>
+
+static Reaped processes_reap(void) {
+  int status;
+  pid_t pid = waitpid(-1, &status, WNOHANG | __WALL);
+  if (pid == 0) return (Reaped){.kind = Reaped_all_running};
+  if (pid < 0) return (Reaped){.kind = Reaped_no_children};
+  int code = WIFEXITED(status) ? WEXITSTATUS(status) : 128 + WTERMSIG(status);
+  return (Reaped){.kind = Reaped_ended, .ended = {pid, code}};
+}

@@ -1,0 +1,12 @@
+// What `run` has to know of its processes even when /proc fails. processes.c answers this port.
+import ./program { Pid }
+
+pub type Reaped =
+  | ended(pid: Pid, code: u8)  // The code is 128 plus the signal, for one that was killed.
+  | all_running
+  | no_children
+
+pub port Processes {
+  // Collects one of the tool's children that has ended, and doesn't wait for one.
+  reap() -> Reaped
+}

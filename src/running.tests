@@ -1,0 +1,166 @@
+import sim
+import sockets { FakeSignals }
+import system { FakeStdout }
+import ./fake_linux { FakeLinux, child_pid }
+import ./fake_processes { FakeProcesses, PromptSignals }
+import ./kernel { Kernel }
+import ./processes { Processes }
+import ./program { Program }
+import ./rule_file
+import ./sightings { ordinary_user }
+
+with Program, Kernel = FakeLinux {}, Stdout, Console = FakeStdout.new()
+with Processes = FakeProcesses {}, Signals = FakeSignals.new()
+
+const headset = """
+  protect render   name=Render*  -> nice -5
+  rule background  name=bg-*     -> nice 10
+  rule default                   -> nice 0
+  """
+
+fn pause(time: Duration) { expect tasks.sleep(time) == :woke }
+
+fn end(pid: Pid, code: u8 = 0) {
+  Program.threads.retain((_, thread) => thread.id.pid != pid)
+  Processes.end(pid, code)
+  Signals.after(0s, :chld)
+}
+
+// Process 100 is `main`, and the program acts between two samples.
+fn run_with(settings: Settings, program_runs: concurrent fn()) -> u8 {
+  sim.set_max_delay(0ms)
+  Program.start(100, "hmd")
+  rules = rule_file.parse(headset)
+  sockets.receive_signals([:chld, :term, :int], signals => {
+    (code, _) = tasks.all(
+      () => with Signals = PromptSignals {} {
+        run(rules, settings, Started { main: 100, priority: :nice(0) }, signals)
+      },
+      () => {
+        pause(125ms)
+        program_runs()
+      },
+    )
+
+    code
+  })
+}
+
+fn run_for(time: Duration, code: u8 = 0, settings: Settings = Settings {}) -> u8 {
+  run_with(settings, () => {
+    pause(time)
+    end(100, code)
+  })
+}
+
+// The lines, without the time and the numbers that a finding starts with.
+fn printed() -> List<Text> {
+  Stdout.out.utf8_lossy().lines().map(line => copy line[(line.find('"') else 0)..])
+}
+
+test "a program's threads are changed, and a run in which all went well says no more" {
+  Program.start(101, "Render")
+  Program.start(102, "bg-1")
+  expect run_for(2s) == 0
+  expect printed() == [
+    `"Render" changed: nice 0 -> nice -5 (rule render), verified`,
+    `"bg-1" changed: nice 0 -> nice 10 (rule background), verified`,
+  ]
+}
+
+test "a priority that was inherited before the first sample is reported" {
+  Program.start(101, "bg-1", :nice(10))
+  Program.start(102, "decode", :nice(10))
+  expect run_for(2s) == 0
+  expect printed() == [
+    `"decode" inherited: it started at nice 10, and the program at nice 0`,
+    `"decode" changed: nice 10 -> nice 0 (rule default), verified`,
+    "no thread matched rule render",
+  ]
+}
+
+test "a thread that ended badly fails the run, unless the program itself failed" {
+  Program.rights = ordinary_user
+  Program.start(101, "bg-1")
+  (own_code, expected) = each((0, 1), (7, 7), (143, 143))
+  code = run_with(Settings {}, () => {
+    pause(1s)
+    Program.start(102, "Render", Program.priority(101) else panic("it's running"))
+    pause(2s)
+    _ = Program.threads.swap_remove(102)
+    pause(1s)
+    end(100, u8(own_code))
+  })
+
+  expect code == expected
+  expect printed()[..4].map(line => copy line.cut(':').0)
+    == [`"bg-1" waiting`, `"bg-1" changed`, `"Render" inherited`, `"Render" restart`]
+  expect printed()[4..] == [
+    "Ended while not as intended:",
+    "PID  TID  NAME    ROLES  CPU  NOW      WANTED   RULE    PLAN",
+    "100  102  Render  main   0%   nice 10  nice -5  render  hold: it needs a restart, since the tool may not raise it that far",
+  ]
+}
+
+test "a thread that was only waiting didn't end badly" {
+  Program.rights = ordinary_user
+  Program.start(101, "bg-1")
+  expect run_for(2s, settings: Settings { patience: Patience { irreversible: 40 } }) == 0
+  expect printed() is [waiting, "no thread matched rule render"] and waiting.contains("waiting")
+}
+
+test "threads that last until the program's end are judged too" {
+  Program.rights = ordinary_user
+  for at in 1..=25 { Program.start(100 + at, "Render{at}") }
+  expect run_for(2s) == 1
+  expect printed()[..25].all(line => line.contains("restart: "))
+  expect printed()[47..] == ["and 5 more", "no thread matched rule background"]
+}
+
+test "the run lasts until the last process ends, and only the first one's code counts" {
+  Processes.children.push(child_pid)
+  start = Clock.monotonic()
+  code = run_with(Settings { interval: 1m }, () => {
+    end(100)
+    pause(90s)
+    expect Processes.zombies.is_empty()
+
+    // This one has the number that `main` had.
+    Processes.children.push(100)
+    end(100, 9)
+    end(child_pid, 7)
+  })
+
+  expect code == 0 and Clock.monotonic() - start < 91s
+}
+
+test "a sample with no processes isn't taken for the end" {
+  Program.start(101, "bg-1")
+  Program.sample.answer_next(:ok([]))
+  expect run_for(2s) == 0 and Program.priority(101) is none and Kernel.set_priority called
+}
+
+test "after /proc or the output fails, nothing is changed and the program is waited for" {
+  Program.start(101, "bg-1")
+  (own_code, expected) = each((0, 3), (7, 7))
+  code = run_with(Settings {}, () => {
+    if each(true, false) {
+      Program.sample.answer_next(:failed(io.error("/proc", :denied)))
+    } else {
+      Stdout.write_unbuffered.answer_next(:failed(:full))
+    }
+
+    pause(1s)
+    Program.start(102, "Render")
+    pause(1m)
+    expect Program.priority(102) == :nice(0) and printed()[0].ends_with("no more changes are made")
+    end(100, u8(own_code))
+  })
+
+  expect code == expected and Processes.zombies.is_empty()
+}
+
+test "a verdict that can't be printed is a failure" {
+  Stdout.write_unbuffered.answer_next(:failed(:closed))
+  expect run_for(1s) == 3
+}
