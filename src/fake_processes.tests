@@ -15,6 +15,8 @@ pub FakeProcesses is Processes {
     if @zombies.pop() is some((pid, code)) { return :ended(pid, code) }
     if @children.is_empty() { :no_children } else { :all_running }
   }
+
+  fn resets_on_fork(self) -> Bool { false }
 }
 
 // FakeSignals doesn't notice a signal that's sent during a wait, so this keeps asking it.

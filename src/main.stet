@@ -9,11 +9,14 @@ import ./commands { Interval, Outcome, ProgramEnded, Settings }
 import ./changes
 import ./keeper
 import ./kernel { Kernel }
+import ./launch { CantStart }
 import ./planner { Patience, Reversals, SettleSamples, SeveralSamples }
 import ./procfs { Procfs, Unwatchable }
 import ./program { Pid, Program }
 import ./rule_file
 import ./rules { Rules }
+import ./running { Started }
+import ./standard_error { StandardError }
 
 // No code can change a thread without meeting the conditions that `attempt` sets.
 claim never uses Kernel except [changes.attempt]
@@ -28,8 +31,12 @@ type Command =
   | check(rules: cli.File)                                // look for mistakes in a rules file
   | plan(rules: cli.File, pid: Pid, Sampling)             // list what would be done to each thread
   | watch(rules: cli.File, pid: Pid, Sampling, Watching)  // keep the threads at their priorities
+  // start the command after --, and watch it
+  | run(rules: cli.File, command: Words, Sampling, Running)
 
 Command is cli.Cli
+
+type Words = List<cli.Setting> where it.size > 0, "a command is needed after --"
 
 data Sampling {
   interval: Interval = 250ms,               // the pause between samples
@@ -43,8 +50,13 @@ data Watching {
   samples: Int?,             // stop after this many, and not only when the program ends
 }
 
+data Running {
+  reversals: Reversals = 3,  // leave a thread alone once the program has undone this many changes
+}
+
 Sampling is cli.Cli
 Watching is cli.Cli
+Running is cli.Cli
 
 fn Sampling.settings(self) -> Settings {
   patience = Patience { settle: @settle, irreversible: @settle_irreversible }
@@ -53,6 +65,7 @@ fn Sampling.settings(self) -> Settings {
 
 data BadRules { message: Text }
 data TooFewSamples { needed: Int }
+data MisplacedCommand {}
 
 const bad_input: u8 = 2
 const system_failed: u8 = 3
@@ -71,7 +84,7 @@ table exit_code(outcome: Outcome) -> u8 {
 }
 
 fn run(command: Command) -> u8 {
-  claim if command is not :watch(_, _, _, _) { Kernel.set_priority never called }
+  claim if command is :check(_) | :plan(_, _, _) { Kernel.set_priority never called }
 
   // The options set the waits and the limit of reversals.
   claim before commands.watch(_, settings, _) {
@@ -101,7 +114,7 @@ fn run(command: Command) -> u8 {
   // The command is carried out, and its outcome is the exit code.
   claim if succeeds and command is :plan(_, _, _) { commands.plan returned _ }
   claim if succeeds and command is :watch(_, _, _, _) { commands.watch returned _ }
-  claim if succeeds {
+  claim if succeeds and command is not :run(_, _, _, _) {
     is_off = commands.plan returned :out_of_order or commands.watch returned :out_of_order
     result == if is_off { 1 } else { 0 }
   }
@@ -133,7 +146,34 @@ fn run(command: Command) -> u8 {
         exit_code(outcome)
       }
     }
+    :run(file, words, sampling, options) => {
+      if not is_after_dashes(words) { fail MisplacedCommand {} }
+      var settings = sampling.settings()
+      settings.patience.reversals = options.reversals
+      start_and_keep(read_rules(file), settings, words)
+    }
   }
+}
+
+// Otherwise some of the command's arguments may have been read as the tool's.
+fn is_after_dashes(words: Words) -> Bool {
+  arguments = Env.args()
+  arguments.find_where(argument => argument == "--") == arguments.size - words.size - 1
+}
+
+fn start_and_keep(loaded: Rules, settings: Settings, words: Words) -> u8 {
+  var processes = Procfs.as_parent(unix.Process.pid()) catch Unwatchable(reason) {
+    return complain(system_failed, reason.message)
+  }
+
+  priority = launch.inherited_priority(processes.own_priority)
+  sockets.receive_signals([:chld], signals => {
+    main = launch.start(words[0].setting(), words[1..].map(word => copy word.text()))
+    processes.note_start(main)
+    with Program = edit processes, Stdout = StandardError.open() {
+      running.run(loaded, settings, Started { main, priority }, signals)
+    }
+  })
 }
 
 fn complain(code: u8, message: Str) -> u8 {
@@ -147,6 +187,9 @@ fn main() -> u8 {
       BadRules(bad) => complain(bad_input, bad.message)
       TooFewSamples(few) =>
         complain(bad_input, "--samples: at least {few.needed} samples are needed to judge a thread")
+      MisplacedCommand(_) =>
+        complain(bad_input, "usage: run [options] RULES -- COMMAND [ARGUMENT...]")
+      CantStart(cause) => complain(bad_input, "the command can't be started: {cause.reason}")
       Unwatchable(reason) => complain(bad_input, reason.message)
       ProgramEnded(_) => complain(bad_input, "the program ended before a plan could be made")
       io.Error(error) => complain(system_failed, error.unquoted())

@@ -1,6 +1,7 @@
 // The C side of processes.stet.
 // cc:
 #include "stet.h"
+#include <sched.h>
 #include <sys/wait.h>
 
 static Reaped processes_reap(void) {
@@ -10,4 +11,9 @@ static Reaped processes_reap(void) {
   if (pid < 0) return (Reaped){.kind = Reaped_no_children};
   int code = WIFEXITED(status) ? WEXITSTATUS(status) : 128 + WTERMSIG(status);
   return (Reaped){.kind = Reaped_ended, .ended = {pid, code}};
+}
+
+static bool processes_resets_on_fork(void) {
+  int policy = sched_getscheduler(0);
+  return policy >= 0 && (policy & SCHED_RESET_ON_FORK);
 }

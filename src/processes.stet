@@ -1,4 +1,4 @@
-// What `run` has to know of its processes even when /proc fails. processes.c answers this port.
+// What `run` can't learn from /proc, or needs even if /proc fails. processes.c answers this port.
 import ./program { Pid }
 
 pub type Reaped =
@@ -9,4 +9,7 @@ pub type Reaped =
 pub port Processes {
   // Collects one of the tool's children that has ended, and doesn't wait for one.
   reap() -> Reaped
+
+  // Whether the tool has SCHED_RESET_ON_FORK, which /proc doesn't show.
+  resets_on_fork() -> Bool
 }

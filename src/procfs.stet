@@ -1,6 +1,7 @@
 // Follows a process and its descendants through /proc. Any of them may end between two reads.
 import io
 import tasks
+import ./priority { Priority }
 import ./proc_files { Stat }
 import ./program { Pid, Process, Program, Thread, ThreadId }
 import ./rights { Credentials, Limits }
@@ -18,6 +19,7 @@ pub type Procfs {
   tool: Credentials,
   is_in_user_namespace: Bool,
   own_pid: Int,
+  pub readonly own_priority: Priority,
 
   // Whether the tool's children are the program's processes.
   is_parent: Bool = false,
@@ -41,8 +43,9 @@ pub table Unwatchable | message: Str {
 }
 
 fn Procfs.new(own_pid: Int) -> Procfs {
-  own_stat = read_parsed("/proc/self/stat", proc_files.parse_stat)
-  if own_stat?.id != own_pid { fail Unwatchable.other_namespace }
+  own_stat =
+    read_parsed("/proc/self/stat", proc_files.parse_stat) else fail Unwatchable.other_namespace
+  if own_stat.id != own_pid { fail Unwatchable.other_namespace }
   tool =
     read_parsed("/proc/self/status", proc_files.parse_status) else fail Unwatchable.other_namespace
   uid_map = read_if_present("/proc/self/uid_map")
@@ -50,6 +53,7 @@ fn Procfs.new(own_pid: Int) -> Procfs {
     tool: tool.credentials,
     is_in_user_namespace: uid_map is some(map) and not proc_files.maps_every_user(map),
     own_pid,
+    own_priority: own_stat.scheduling.priority,
   }
 }
 

@@ -95,3 +95,25 @@ class Tool:
         self.process.wait()
         if failure:
             print(self.output()[-4000:])
+
+
+class Run(Tool):
+    """The tool's `run`, whose command is a puppet unless another is given."""
+
+    def __init__(self, rules, *command, options=(), prefix=(), **streams):
+        with open("rules", "w") as file:
+            file.write(rules)
+        arguments = [*prefix, PROGRAM, "run", *options, "rules", "--", *(command or [sys.executable, PUPPET])]
+        with open("out", "w") as out:
+            streams = {"stdin": subprocess.PIPE, "stdout": subprocess.PIPE, "stderr": out, **streams}
+            self.process = subprocess.Popen(arguments, text=True, errors="surrogateescape", **streams)
+
+    __call__ = Puppet.__call__
+
+    def lines(self):
+        """What the tool has printed, without the time and the numbers that a finding starts with."""
+        return [line[max(line.find('"'), 0):] for line in self.output().splitlines()]
+
+    def finish(self):
+        self.process.stdin.close()
+        return self.wait()

@@ -82,3 +82,16 @@ accepts "protect a name=\"'x'\""
 # The reason is the mistake itself, and not the extra word or the long pattern that it leads to.
 refuses "role r command='* --gpu*'" "single quotes don't quote"
 refuses 'rule a name=Compositor*->nice 5' '`->` needs a space'
+
+# A mistake starts nothing.
+echo 'protect a cpu<0' > impossible
+expect 2 'no thread can match' run impossible -- touch started
+expect 2 'unknown option --samples' run --samples 8 good -- touch started
+expect 2 'at least 2' run --reversals 1 good -- touch started
+expect 2 'RULES -- COMMAND' run good touch started
+expect 2 'RULES -- COMMAND' run good touch -- started
+test ! -e started
+expect 2 "can't be started" run good -- no-such-program
+expect 2 "can't be started" run good -- ./good
+expect 2 'a command is needed' run good --
+expect 2 'a command is needed' run good
