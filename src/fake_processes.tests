@@ -1,9 +1,17 @@
-// The tool's children, which a test can end.
+// The started program's processes, which a test can start and end.
 import sockets
+import unix { SignalKind }
+import ./family { Family, Relative }
 import ./processes { Processes, Reaped }
 import ./program { Pid }
 
-pub shared type FakeProcesses { pub children: List<Pid> = [100], pub zombies: List<(Pid, u8)> = [] }
+pub shared type FakeProcesses {
+  pub children: List<Pid> = [100],
+  pub grandchildren: List<Pid> = [],
+  pub outside_group: List<Pid> = [],
+  pub zombies: List<(Pid, u8)> = [],
+  pub sent: List<(Pid, SignalKind)> = [],
+}
 
 pub fn FakeProcesses.end(edit self, pid: Pid, code: u8) {
   @children.retain(child => child != pid)
@@ -17,6 +25,22 @@ pub FakeProcesses is Processes {
   }
 
   fn resets_on_fork(self) -> Bool { false }
+  fn is_child(self, pid: Pid) -> Bool { @children.has(pid) }
+  fn is_in_own_group(self, pid: Pid) -> Bool { not @outside_group.has(pid) }
+}
+
+fn FakeProcesses.describe(self, pid: Pid) -> Relative {
+  is_in_own_group = not @outside_group.has(pid)
+  Relative { pid, started: 0, is_own_child: @children.has(pid), is_in_own_group }
+}
+
+pub FakeProcesses is Family {
+  fn list(self) -> Family.list { :ok((@children + @grandchildren).map(pid => @describe(pid))) }
+
+  fn signal(edit self, relative: Relative, signal: SignalKind) -> Family.signal {
+    @sent.push((relative.pid, signal))
+    :done
+  }
 }
 
 // FakeSignals doesn't notice a signal that's sent during a wait, so this keeps asking it.

@@ -12,4 +12,7 @@ pub port Processes {
 
   // Whether the tool has SCHED_RESET_ON_FORK, which /proc doesn't show.
   resets_on_fork() -> Bool
+
+  is_child(pid: Pid) -> Bool
+  is_in_own_group(pid: Pid) -> Bool
 }

@@ -75,6 +75,15 @@ pub fn Procfs.as_parent(own_pid: Int) -> Procfs {
 
 pub fn Procfs.note_start(edit self, main: Pid) { @just_started = main }
 
+// Each process's number and starting time, with parents before their children.
+pub fn Procfs.list_descendants(self) -> List<(Pid, Size)> {
+  var procfs = copy self
+
+  // One pass can miss a process, if its parent ends meanwhile or is placed after it.
+  for _ in 0..2 { procfs.admit_descendants() }
+  procfs.members.map((pid, member) => (pid, member.started))
+}
+
 pub Procfs is Program {
   fn sample(edit self) -> Program.sample {
     :ok(@read_members() catch e { return :failed(e) })

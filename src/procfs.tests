@@ -307,6 +307,13 @@ test "a launcher that ends before the first sample leaves only children" {
   expect procfs.read_members().map(process => process.is_main) == [false, false]
 }
 
+test "a list of descendants has a child whose number comes before its parent's" {
+  procfs = start_program()
+  add_process(StatFile { id: 300, parent: 500 })
+  add_process(StatFile { id: 600, parent: 400 })
+  expect procfs.list_descendants() == [(500, main_started), (300, main_started)]
+}
+
 test "a started program's thread isn't sampled once it has begun to exit" {
   var procfs = start_program()
   add_thread(500, StatFile { id: 501 })

@@ -3,6 +3,7 @@ import sockets { FakeSignals }
 import system { FakeStdout }
 import ./fake_linux { FakeLinux, child_pid }
 import ./fake_processes { FakeProcesses, PromptSignals }
+import ./family { Family }
 import ./kernel { Kernel }
 import ./processes { Processes }
 import ./program { Program }
@@ -10,7 +11,7 @@ import ./rule_file
 import ./sightings { ordinary_user }
 
 with Program, Kernel = FakeLinux {}, Stdout, Console = FakeStdout.new()
-with Processes = FakeProcesses {}, Signals = FakeSignals.new()
+with Processes, Family = FakeProcesses {}, Signals = FakeSignals.new()
 
 const headset = """
   protect render   name=Render*  -> nice -5
@@ -163,4 +164,42 @@ test "after /proc or the output fails, nothing is changed and the program is wai
 test "a verdict that can't be printed is a failure" {
   Stdout.write_unbuffered.answer_next(:failed(:closed))
   expect run_for(1s) == 3
+}
+
+test "SIGTERM is passed on to every process, and SIGINT to those outside the tool's group" {
+  Processes.children = [100, 200]
+  Processes.grandchildren = [300, 400]
+  Processes.outside_group = [200, 400]
+  code = run_with(Settings {}, () => {
+    Signals.after(0s, :int)
+    pause(1s)
+    expect Processes.sent == [(200, :int), (400, :int)]
+
+    Processes.sent.clear()
+    Signals.after(0s, :term)
+    pause(1s)
+    expect Processes.sent == [(100, :term), (200, :term), (300, :term), (400, :term)]
+
+    Program.start(101, "bg-1")
+    pause(1s)
+    expect Program.priority(101) == :nice(10)
+    for pid in [100, 200] { end(Pid(pid), 143) }
+  })
+
+  expect code == 143
+}
+
+test "an orphan that a signal just missed gets it, but not a survivor's child or a late orphan" {
+  _ = run_with(Settings {}, () => {
+    Signals.after(0s, :term)
+    pause(50ms)
+    Processes.children.push(200)
+    Processes.grandchildren.push(300)
+    pause(1s)
+    Processes.children.push(400)
+    pause(1s)
+    for pid in [100, 200, 400] { end(Pid(pid)) }
+  })
+
+  expect Processes.sent == [(100, :term), (200, :term)]
 }

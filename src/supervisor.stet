@@ -1,7 +1,17 @@
-// Waits for a program that the tool started. Nothing here prints, so blocked output can't stall it.
+// Waits for a program that the tool started, and passes signals on to it. Nothing here prints, so
+// blocked output can't stall it.
 import sockets { SignalQueue }
+import tasks
+import unix { SignalKind }
+import ./family { Family, Relative }
 import ./processes { Processes }
 import ./program { Pid }
+
+// A process may have started another between being listed and being signalled. If it dies of the
+// signal, the tool adopts that one, so it looks again. It only does so a few times, since a program
+// that survives may go on leaving orphans that the signal wasn't meant for.
+const max_later_looks = 4
+const time_to_die = 100ms
 
 // Returns `main`'s exit code, once the tool has no children left. It adopts the program's orphans,
 // so the whole program has ended by then.
@@ -11,8 +21,37 @@ pub fn wait_for_end(main: Pid, signals: SignalQueue) -> u8 {
     match Processes.reap() {
       // A later process may have the same number.
       :ended(pid, code) => if pid == main and main_code is none { main_code = code }
-      :all_running => _ = signals.next()
+      :all_running => if signals.next() is some(signal) and signal is :term | :int {
+        pass_on(signal)
+      }
       :no_children => return main_code else panic("`main` was one of the children")
     }
   }
+}
+
+fn pass_on(signal: SignalKind) {
+  var reached = Set<Pid>()
+  send_each(list(), signal, edit reached)
+  for _ in 0..max_later_looks {
+    _ = tasks.sleep(time_to_die)
+
+    // What a survivor has started since is left alone, as it may be cleaning up.
+    missed = list().filter(relative => relative.is_own_child and not reached.has(relative.pid))
+    if missed.is_empty() { return }
+    send_each(missed, signal, edit reached)
+  }
+}
+
+fn send_each(relatives: [Relative], signal: SignalKind, edit reached: Set<Pid>) {
+  for relative in relatives {
+    reached.add(relative.pid)
+
+    // Ctrl-C has already reached the tool's own group.
+    if signal == :int and relative.is_in_own_group { continue }
+    _ = Family.signal(relative, signal)
+  }
+}
+
+fn list() -> List<Relative> {
+  if Family.list() is :ok(relatives) { relatives } else { [] }
 }
