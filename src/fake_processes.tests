@@ -1,9 +1,10 @@
 // The started program's processes, which a test can start and end.
+import io
 import sockets
 import unix { SignalKind }
 import ./family { Family, Relative }
-import ./processes { Processes, Reaped }
-import ./program { Pid }
+import ./processes { Reaped }
+import ./program { Pid, ThreadId }
 
 pub shared type FakeProcesses {
   pub children: List<Pid> = [100],
@@ -18,29 +19,25 @@ pub fn FakeProcesses.end(edit self, pid: Pid, code: u8) {
   @zombies.insert(0, (pid, code))
 }
 
-pub FakeProcesses is Processes {
-  fn reap(edit self) -> Reaped {
-    if @zombies.pop() is some((pid, code)) { return :ended(pid, code) }
-    if @children.is_empty() { :no_children } else { :all_running }
-  }
-
-  fn resets_on_fork(self) -> Bool { false }
-  fn is_child(self, pid: Pid) -> Bool { @children.has(pid) }
-  fn is_in_own_group(self, pid: Pid) -> Bool { not @outside_group.has(pid) }
-}
-
 fn FakeProcesses.describe(self, pid: Pid) -> Relative {
   is_in_own_group = not @outside_group.has(pid)
   Relative { pid, started: 0, is_own_child: @children.has(pid), is_in_own_group }
 }
 
 pub FakeProcesses is Family {
+  fn reap(edit self) -> Reaped {
+    if @zombies.pop() is some((pid, code)) { return :ended(pid, code) }
+    if @children.is_empty() { :no_children } else { :all_running }
+  }
+
   fn list(self) -> Family.list { :ok((@children + @grandchildren).map(pid => @describe(pid))) }
 
-  fn signal(edit self, relative: Relative, signal: SignalKind) -> Family.signal {
+  fn signal(edit self, relative: Relative, signal: SignalKind) {
     @sent.push((relative.pid, signal))
-    :done
   }
+
+  fn remember(self, _threads: [ThreadId]) -> Family.remember { :ok }
+  fn failure(self) -> io.Error? { none }
 }
 
 // FakeSignals doesn't notice a signal that's sent during a wait, so this keeps asking it.

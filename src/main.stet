@@ -7,7 +7,7 @@ import unix
 import ./census { Window }
 import ./commands { Interval, Outcome, ProgramEnded, Settings }
 import ./changes
-import ./family { Descendants, Family }
+import ./family { Descendants, Fallback, Family, Handles }
 import ./keeper
 import ./kernel { Kernel }
 import ./launch { CantStart }
@@ -168,12 +168,14 @@ fn start_and_keep(loaded: Rules, settings: Settings, words: Words) -> u8 {
   }
 
   priority = launch.inherited_priority(processes.own_priority)
-  descendants = Descendants { blank: processes }
+  descendants = Descendants { blank: processes, max_pid: procfs.max_pid() }
   sockets.receive_signals([:chld, :term, :int], signals => {
     main = launch.start(words[0].setting(), words[1..].map(word => copy word.text()))
     processes.note_start(main)
-    with Program = edit processes, Family = descendants, Stdout = StandardError.open() {
-      running.run(loaded, settings, Started { main, priority }, signals)
+    with Fallback = Handles.new(), Stdout = StandardError.open() {
+      with Program = edit processes, Family = descendants {
+        running.run(loaded, settings, Started { main, priority }, signals)
+      }
     }
   })
 }

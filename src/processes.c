@@ -2,6 +2,8 @@
 // cc:
 #include "stet.h"
 #include <sched.h>
+#include <stdlib.h>
+#include <sys/syscall.h>
 #include <sys/wait.h>
 #include <unistd.h>
 
@@ -25,3 +27,24 @@ static bool processes_is_child(int64_t pid) {
 }
 
 static bool processes_is_in_own_group(int64_t pid) { return getpgid(pid) == getpgrp(); }
+
+struct Handle { int fd; };
+
+static Handle *processes_Handle_open(int64_t pid) {
+  int fd = syscall(SYS_pidfd_open, pid, 0);
+  if (fd < 0) return NULL;
+
+  // Handles mustn't use up the descriptors that it takes to read /proc.
+  Handle *handle = fd < sysconf(_SC_OPEN_MAX) / 2 ? malloc(sizeof *handle) : NULL;
+  if (handle) handle->fd = fd; else close(fd);
+  return handle;
+}
+
+static bool processes_Handle_signal(Handle *self, int64_t number) {
+  return syscall(SYS_pidfd_send_signal, self->fd, number, NULL, 0) == 0;
+}
+
+static void processes_free_Handle(Handle *self) {
+  close(self->fd);
+  free(self);
+}

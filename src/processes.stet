@@ -6,6 +6,9 @@ pub type Reaped =
   | all_running
   | no_children
 
+// Stands for one process, even after another has taken its number.
+pub foreign type Handle
+
 pub port Processes {
   // Collects one of the tool's children that has ended, and doesn't wait for one.
   reap() -> Reaped
@@ -15,4 +18,9 @@ pub port Processes {
 
   is_child(pid: Pid) -> Bool
   is_in_own_group(pid: Pid) -> Bool
+
+  Handle.open(pid: Pid) -> Handle?
+
+  // Returns whether it could be sent. Signal 0 only asks that.
+  Handle.signal(self, number: Int) -> Bool
 }

@@ -84,6 +84,15 @@ pub fn Procfs.list_descendants(self) -> List<(Pid, Size)> {
   procfs.members.map((pid, member) => (pid, member.started))
 }
 
+pub fn Procfs.has_thread(self, id: ThreadId) -> Bool {
+  @thread_stat(id.pid, id.tid)?.started == id.started
+}
+
+// Where /proc has no sys folder, this is the highest that Linux can be set to.
+pub fn max_pid() -> Pid {
+  read_parsed("/proc/sys/kernel/pid_max", text => Pid.of(try text.trim().to_int())) else 0x40_0000
+}
+
 pub Procfs is Program {
   fn sample(edit self) -> Program.sample {
     :ok(@read_members() catch e { return :failed(e) })

@@ -4,6 +4,7 @@ import sockets { SignalQueue }
 import tasks
 import ./census { Census }
 import ./commands { Settings }
+import ./family { Family }
 import ./planner { Patience }
 import ./priority { Priority }
 import ./program { Pid }
@@ -46,13 +47,14 @@ fn keep(rules: Rules, settings: Settings, started_at: Priority, edit verdict: Ve
       return false
     }
 
-    if not commands.sleep_through(settings.interval) { return true }
+    if not commands.sleep_through(settings.interval) { return Family.failure() is none }
   }
 }
 
 // Returns what failed, if anything did. An empty sample isn't the end, since a process can hand
 // over to another while /proc is being read.
 fn take_turn(rules: Rules, patience: Patience, edit census: Census) -> Text? {
+  if Family.failure() is some(error) { return error.unquoted() }
   _ = commands.sample_and_tend(rules, patience, edit census) catch e {
     return match e {
       io.Error(error) => error.unquoted()
@@ -60,6 +62,7 @@ fn take_turn(rules: Rules, patience: Patience, edit census: Census) -> Text? {
     }
   }
 
+  _ = Family.remember(census.tracks.keys())
   none
 }
 

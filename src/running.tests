@@ -5,13 +5,12 @@ import ./fake_linux { FakeLinux, child_pid }
 import ./fake_processes { FakeProcesses, PromptSignals }
 import ./family { Family }
 import ./kernel { Kernel }
-import ./processes { Processes }
 import ./program { Program }
 import ./rule_file
 import ./sightings { ordinary_user }
 
 with Program, Kernel = FakeLinux {}, Stdout, Console = FakeStdout.new()
-with Processes, Family = FakeProcesses {}, Signals = FakeSignals.new()
+with Family = FakeProcesses {}, Signals = FakeSignals.new()
 
 const headset = """
   protect render   name=Render*  -> nice -5
@@ -23,7 +22,7 @@ fn pause(time: Duration) { expect tasks.sleep(time) == :woke }
 
 fn end(pid: Pid, code: u8 = 0) {
   Program.threads.retain((_, thread) => thread.id.pid != pid)
-  Processes.end(pid, code)
+  Family.end(pid, code)
   Signals.after(0s, :chld)
 }
 
@@ -119,15 +118,15 @@ test "threads that last until the program's end are judged too" {
 }
 
 test "the run lasts until the last process ends, and only the first one's code counts" {
-  Processes.children.push(child_pid)
+  Family.children.push(child_pid)
   start = Clock.monotonic()
   code = run_with(Settings { interval: 1m }, () => {
     end(100)
     pause(90s)
-    expect Processes.zombies.is_empty()
+    expect Family.zombies.is_empty()
 
     // This one has the number that `main` had.
-    Processes.children.push(100)
+    Family.children.push(100)
     end(100, 9)
     end(child_pid, 7)
   })
@@ -145,10 +144,10 @@ test "after /proc or the output fails, nothing is changed and the program is wai
   Program.start(101, "bg-1")
   (own_code, expected) = each((0, 3), (7, 7))
   code = run_with(Settings {}, () => {
-    if each(true, false) {
-      Program.sample.answer_next(:failed(io.error("/proc", :denied)))
-    } else {
-      Stdout.write_unbuffered.answer_next(:failed(:full))
+    match each("sample", "signal", "output") {
+      "sample" => Program.sample.answer_next(:failed(io.error("/proc", :denied)))
+      "signal" => Family.failure.answer_next(io.error("/proc", :denied))
+      else => Stdout.write_unbuffered.answer_next(:failed(:full))
     }
 
     pause(1s)
@@ -158,7 +157,7 @@ test "after /proc or the output fails, nothing is changed and the program is wai
     end(100, u8(own_code))
   })
 
-  expect code == expected and Processes.zombies.is_empty()
+  expect code == expected and Family.zombies.is_empty()
 }
 
 test "a verdict that can't be printed is a failure" {
@@ -167,18 +166,18 @@ test "a verdict that can't be printed is a failure" {
 }
 
 test "SIGTERM is passed on to every process, and SIGINT to those outside the tool's group" {
-  Processes.children = [100, 200]
-  Processes.grandchildren = [300, 400]
-  Processes.outside_group = [200, 400]
+  Family.children = [100, 200]
+  Family.grandchildren = [300, 400]
+  Family.outside_group = [200, 400]
   code = run_with(Settings {}, () => {
     Signals.after(0s, :int)
     pause(1s)
-    expect Processes.sent == [(200, :int), (400, :int)]
+    expect Family.sent == [(200, :int), (400, :int)]
 
-    Processes.sent.clear()
+    Family.sent.clear()
     Signals.after(0s, :term)
     pause(1s)
-    expect Processes.sent == [(100, :term), (200, :term), (300, :term), (400, :term)]
+    expect Family.sent == [(100, :term), (200, :term), (300, :term), (400, :term)]
 
     Program.start(101, "bg-1")
     pause(1s)
@@ -193,13 +192,13 @@ test "an orphan that a signal just missed gets it, but not a survivor's child or
   _ = run_with(Settings {}, () => {
     Signals.after(0s, :term)
     pause(50ms)
-    Processes.children.push(200)
-    Processes.grandchildren.push(300)
+    Family.children.push(200)
+    Family.grandchildren.push(300)
     pause(1s)
-    Processes.children.push(400)
+    Family.children.push(400)
     pause(1s)
     for pid in [100, 200, 400] { end(Pid(pid)) }
   })
 
-  expect Processes.sent == [(100, :term), (200, :term)]
+  expect Family.sent == [(100, :term), (200, :term)]
 }

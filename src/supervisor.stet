@@ -4,7 +4,6 @@ import sockets { SignalQueue }
 import tasks
 import unix { SignalKind }
 import ./family { Family, Relative }
-import ./processes { Processes }
 import ./program { Pid }
 
 // A process may have started another between being listed and being signalled. If it dies of the
@@ -18,7 +17,7 @@ const time_to_die = 100ms
 pub fn wait_for_end(main: Pid, signals: SignalQueue) -> u8 {
   var main_code: u8? = none
   loop {
-    match Processes.reap() {
+    match Family.reap() {
       // A later process may have the same number.
       :ended(pid, code) => if pid == main and main_code is none { main_code = code }
       :all_running => if signals.next() is some(signal) and signal is :term | :int {
@@ -48,7 +47,7 @@ fn send_each(relatives: [Relative], signal: SignalKind, edit reached: Set<Pid>) 
 
     // Ctrl-C has already reached the tool's own group.
     if signal == :int and relative.is_in_own_group { continue }
-    _ = Family.signal(relative, signal)
+    Family.signal(relative, signal)
   }
 }
 

@@ -1,6 +1,7 @@
 #!/usr/bin/env python3
 """What becomes of a program when `run` is signalled, is killed or fails."""
 import os
+import resource
 import signal
 import subprocess
 import time
@@ -8,7 +9,7 @@ import time
 from harness import Run, wait_until
 
 RULES = "rule all -> nice 19"
-SLEEP = "os.posix_spawnp('sleep', ['sleep', '60'], os.environ, setsid={})"
+SLEEP = "os.posix_spawnp('sleep', ['sleep', '200'], os.environ, setsid={})"
 
 # A script's background jobs ignore SIGINT, and the program would inherit that.
 signal.signal(signal.SIGINT, signal.default_int_handler)
@@ -59,6 +60,32 @@ with Run(RULES, stderr=subprocess.PIPE) as run:
     wait_until(lambda: not os.path.exists(f"/proc/{pid}"))
     run.process.stderr.read()
     assert run.wait() == 143
+
+
+def break_proc(run):
+    """Leaves the tool unable to open a file, once the program has started."""
+    assert run("True")
+    resource.prlimit(run.process.pid, resource.RLIMIT_NOFILE, (0, 0))
+    wait_until(lambda: "no more changes are made" in run.output())
+
+
+with Run(RULES) as run:
+    break_proc(run)
+    late = run("start()")
+    time.sleep(1)
+    assert run.process.poll() is None and not run.findings(late, "changed")
+    assert run.finish() == 3
+
+# Without /proc, a signal reaches the processes that were seen before, and the rest once adopted.
+with Run(RULES) as run, subprocess.Popen(["cat"], stdin=subprocess.PIPE) as beside:
+    seen = run(SLEEP.format(True))
+    run.wait_for(seen, "changed")
+    break_proc(run)
+    unseen = run(SLEEP.format(False))
+    run.process.send_signal(signal.SIGINT)
+    wait_until(lambda: not is_running(seen))
+    assert run("True") and is_running(unseen)
+    assert run.stop() == 143 and beside.poll() is None
 
 LATE = ["sh", "-c", "sleep 2; touch done"]
 for fatal in signal.SIGKILL, signal.SIGUSR2:
