@@ -14,6 +14,7 @@ import ./launch { CantStart }
 import ./planner { Patience, Reversals, SettleSamples, SeveralSamples }
 import ./procfs { Procfs, Unwatchable }
 import ./program { Pid, Program }
+import ./relay
 import ./rule_file
 import ./rules { Rules }
 import ./running { Started }
@@ -149,6 +150,7 @@ fn run(command: Command) -> u8 {
     }
     :run(file, words, sampling, options) => {
       if not is_after_dashes(words) { fail MisplacedCommand {} }
+      if relay.is_needed() { return relay.run_copy() }
       var settings = sampling.settings()
       settings.patience.reversals = options.reversals
       start_and_keep(read_rules(file), settings, words)
@@ -169,12 +171,13 @@ fn start_and_keep(loaded: Rules, settings: Settings, words: Words) -> u8 {
 
   priority = launch.inherited_priority(processes.own_priority)
   descendants = Descendants { blank: processes, max_pid: procfs.max_pid() }
-  sockets.receive_signals([:chld, :term, :int], signals => {
+  interrupt = relay.take_over()
+  sockets.receive_signals([:chld, :term, :int, interrupt], signals => {
     main = launch.start(words[0].setting(), words[1..].map(word => copy word.text()))
     processes.note_start(main)
     with Fallback = Handles.new(), Stdout = StandardError.open() {
       with Program = edit processes, Family = descendants {
-        running.run(loaded, settings, Started { main, priority }, signals)
+        running.run(loaded, settings, Started { main, priority }, signals, interrupt)
       }
     }
   })

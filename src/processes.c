@@ -2,7 +2,11 @@
 // cc:
 #include "stet.h"
 #include <sched.h>
+#include <signal.h>
+#include <spawn.h>
 #include <stdlib.h>
+#include <string.h>
+#include <sys/prctl.h>
 #include <sys/syscall.h>
 #include <sys/wait.h>
 #include <unistd.h>
@@ -27,6 +31,34 @@ static bool processes_is_child(int64_t pid) {
 }
 
 static bool processes_is_in_own_group(int64_t pid) { return getpgid(pid) == getpgrp(); }
+
+static StetOutcome processes_start_copy(BytesList arguments, StetOutcome ok(int64_t result)) {
+  char **words = calloc(arguments.size + 1, sizeof *words);
+  if (!words) abort();
+  for (size_t at = 0; at < arguments.size; at++) {
+    words[at] = strndup((const char *)arguments.data[at].data, arguments.data[at].size);
+    if (!words[at]) abort();
+  }
+
+  // If SIGCHLD was ignored when the tool started, Linux would discard the copy's exit code.
+  signal(SIGCHLD, SIG_DFL);
+
+  sigset_t none;
+  sigemptyset(&none);
+  posix_spawnattr_t attributes;
+  posix_spawnattr_init(&attributes);
+  posix_spawnattr_setsigmask(&attributes, &none);
+  posix_spawnattr_setflags(&attributes, POSIX_SPAWN_SETSIGMASK);
+
+  pid_t pid;
+  int error = posix_spawn(&pid, "/proc/self/exe", NULL, &attributes, words, environ);
+  posix_spawnattr_destroy(&attributes);
+  for (char **word = words; *word; word++) free(*word);
+  free(words);
+  return error ? stet_fail("%s", strerror(error)) : ok(pid);
+}
+
+static void processes_end_with_parent(void) { prctl(PR_SET_PDEATHSIG, SIGKILL); }
 
 struct Handle { int fd; };
 

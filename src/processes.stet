@@ -1,4 +1,5 @@
-// What `run` can't learn from /proc, or needs even if /proc fails. processes.c answers this port.
+// The calls that `run` needs and std lacks, or only makes through /proc. processes.c answers them.
+import glue
 import ./program { Pid }
 
 pub type Reaped =
@@ -18,6 +19,10 @@ pub port Processes {
 
   is_child(pid: Pid) -> Bool
   is_in_own_group(pid: Pid) -> Bool
+
+  // Starts the tool's own program. Unlike std/exec, this keeps an ambient CAP_SYS_NICE.
+  start_copy(arguments: [List<u8>]) -> Pid fails glue.LibraryError
+  end_with_parent()
 
   Handle.open(pid: Pid) -> Handle?
 

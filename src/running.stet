@@ -2,6 +2,7 @@
 import io
 import sockets { SignalQueue }
 import tasks
+import unix { SignalKind }
 import ./census { Census }
 import ./commands { Settings }
 import ./family { Family }
@@ -15,13 +16,22 @@ import ./verdict { Verdict }
 pub data Started { main: Pid, priority: Priority }
 
 // Returns the exit code, once the program has ended.
-pub fn run(rules: Rules, settings: Settings, started: Started, signals: SignalQueue) -> u8 {
+pub fn run(
+  rules: Rules,
+  settings: Settings,
+  started: Started,
+  signals: SignalQueue,
+  interrupt: SignalKind = :int,
+) -> u8 {
   var verdict = Verdict.new(rules)
 
   // If `keep` gives up first, the wait goes on.
   (was_kept, program_code) = tasks.race(
     () => keep(rules, settings, started.priority, edit verdict),
-    () => tasks.uncanceled(forever, () => supervisor.wait_for_end(started.main, signals)),
+    () => tasks.uncanceled(
+      forever,
+      () => supervisor.wait_for_end(started.main, signals, interrupt),
+    ),
   )
 
   verdict.record(rules, settings.patience, Map())

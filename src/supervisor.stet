@@ -13,15 +13,16 @@ const max_later_looks = 4
 const time_to_die = 100ms
 
 // Returns `main`'s exit code, once the tool has no children left. It adopts the program's orphans,
-// so the whole program has ended by then.
-pub fn wait_for_end(main: Pid, signals: SignalQueue) -> u8 {
+// so the whole program has ended by then. `interrupt` is the signal that stands for SIGINT.
+pub fn wait_for_end(main: Pid, signals: SignalQueue, interrupt: SignalKind) -> u8 {
   var main_code: u8? = none
   loop {
     match Family.reap() {
       // A later process may have the same number.
       :ended(pid, code) => if pid == main and main_code is none { main_code = code }
-      :all_running => if signals.next() is some(signal) and signal is :term | :int {
-        pass_on(signal)
+      :all_running => {
+        received = signals.next()
+        if received == :term { pass_on(:term) } else if received == interrupt { pass_on(:int) }
       }
       :no_children => return main_code else panic("`main` was one of the children")
     }

@@ -41,6 +41,14 @@ def priority(tid):
     return "idle" if policy == "idle" else f"{policy} {os.getpriority(os.PRIO_PROCESS, tid)}"
 
 
+def is_running(pid):
+    try:
+        with open(f"/proc/{pid}/stat") as stat:
+            return stat.read().split()[2] != "Z"
+    except (FileNotFoundError, ProcessLookupError):
+        return False
+
+
 class Puppet:
     """The watched program."""
 

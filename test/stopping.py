@@ -6,22 +6,13 @@ import signal
 import subprocess
 import time
 
-from harness import Run, wait_until
+from harness import Run, is_running, wait_until
 
 RULES = "rule all -> nice 19"
 SLEEP = "os.posix_spawnp('sleep', ['sleep', '200'], os.environ, setsid={})"
 
 # A script's background jobs ignore SIGINT, and the program would inherit that.
 signal.signal(signal.SIGINT, signal.default_int_handler)
-
-
-def is_running(pid):
-    try:
-        with open(f"/proc/{pid}/stat") as stat:
-            return stat.read().split()[2] != "Z"
-    except (FileNotFoundError, ProcessLookupError):
-        return False
-
 
 with Run(RULES, "sleep", "30") as run:
     wait_until(run.lines)
