@@ -6,9 +6,13 @@ import signal
 import subprocess
 import time
 
-from harness import Run, is_running, wait_until
+from harness import Run, is_running, priority, wait_until
 
 RULES = "rule all -> nice 19"
+
+# These leave the first thread alone, so that the others don't inherit the priority that they need.
+BY_NAME = "rule background name=bg -> nice 19\nrule sleeper name=sleep -> nice 19"
+
 SLEEP = "os.posix_spawnp('sleep', ['sleep', '200'], os.environ, setsid={})"
 
 # A script's background jobs ignore SIGINT, and the program would inherit that.
@@ -43,9 +47,9 @@ with Run(RULES) as run:
     assert run.stop() == 143
 
 # Signals get through while nobody reads the tool's output.
-with Run(RULES, stderr=subprocess.PIPE) as run:
+with Run(BY_NAME, stderr=subprocess.PIPE) as run:
     pid = run("os.getpid()")
-    run("[start() for _ in range(1500)]")
+    run("[start('bg') for _ in range(1500)]")
     time.sleep(2)
     run.process.terminate()
     wait_until(lambda: not os.path.exists(f"/proc/{pid}"))
@@ -60,15 +64,15 @@ def break_proc(run):
     wait_until(lambda: "no more changes are made" in run.output())
 
 
-with Run(RULES) as run:
+with Run(BY_NAME) as run:
     break_proc(run)
-    late = run("start()")
+    late = run("start('bg')")
     time.sleep(1)
-    assert run.process.poll() is None and not run.findings(late, "changed")
+    assert run.process.poll() is None and priority(late) == priority(0)
     assert run.finish() == 3
 
 # Without /proc, a signal reaches the processes that were seen before, and the rest once adopted.
-with Run(RULES) as run, subprocess.Popen(["cat"], stdin=subprocess.PIPE) as beside:
+with Run(BY_NAME) as run, subprocess.Popen(["cat"], stdin=subprocess.PIPE) as beside:
     seen = run(SLEEP.format(True))
     run.wait_for(seen, "changed")
     break_proc(run)
