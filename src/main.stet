@@ -19,6 +19,7 @@ import ./rule_file
 import ./rules { Rules }
 import ./running { Started }
 import ./standard_error { StandardError }
+import ./supervisor
 
 // No code can change a thread without meeting the conditions that `attempt` sets.
 claim never uses Kernel except [changes.attempt]
@@ -27,6 +28,9 @@ claim never uses Kernel except [changes.attempt]
 claim never uses changes.attempt except [keeper.tend]
 claim never uses keeper.tend except [commands.tend_and_print]
 claim never uses commands.tend_and_print except [commands.sample_and_tend]
+
+// Nor can it signal the program, except to pass on a signal that the tool got.
+claim never uses Family.signal except [supervisor.wait_for_end]
 
 // Keeps a program's threads at their intended priorities.
 type Command =
@@ -108,6 +112,19 @@ fn run(command: Command) -> u8 {
       and max_samples == watching.samples
   }
 
+  // The same goes for `run`, which starts nothing unless its rules have been read.
+  claim before start_and_keep(used, settings, _) {
+    command is :run(file, _, sampling, options)
+      and last read_rules(opened) returned loaded
+      and identical(opened, file)
+      and used == loaded
+      and settings.interval == sampling.interval
+      and settings.window == sampling.window
+      and settings.patience.settle == sampling.settle
+      and settings.patience.irreversible == sampling.settle_irreversible
+      and settings.patience.reversals == options.reversals
+  }
+
   // No program passes just because it wasn't watched for long enough.
   claim before commands.watch(used, settings, max_samples) {
     max_samples is not some(samples) or commands.can_judge(used, settings, samples)
@@ -119,6 +136,11 @@ fn run(command: Command) -> u8 {
   claim if succeeds and command is not :run(_, _, _, _) {
     is_off = commands.plan returned :out_of_order or commands.watch returned :out_of_order
     result == if is_off { 1 } else { 0 }
+  }
+
+  claim if succeeds and command is :run(_, _, _, _) {
+    (last start_and_keep returned code and result == code)
+      or (last relay.run_copy returned code_of_copy and result == code_of_copy)
   }
 
   match command {
@@ -165,6 +187,14 @@ fn is_after_dashes(words: Words) -> Bool {
 }
 
 fn start_and_keep(loaded: Rules, settings: Settings, words: Words) -> u8 {
+  claim before running.run(used, chosen, _, _, _) { used == loaded and chosen == settings }
+
+  // Once the program has started, nothing but its end ends the run.
+  claim if fails { (launch.start never returned _) }
+  claim if succeeds {
+    after launch.start(_, _) returned _ { last running.run returned code and result == code }
+  }
+
   var processes = Procfs.as_parent(unix.Process.pid()) catch Unwatchable(reason) {
     return complain(system_failed, reason.message)
   }

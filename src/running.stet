@@ -23,6 +23,30 @@ pub fn run(
   signals: SignalQueue,
   interrupt: SignalKind = :int,
 ) -> u8 {
+  claim before keep(used, chosen, started_at, _) {
+    used == rules and chosen == settings and started_at == started.priority
+  }
+
+  // The program is always waited for. Its own failure comes first, and then the tool's.
+  claim last supervisor.wait_for_end returned code
+    and last keep(_, _, _, kept) returned was_kept
+    and last print returned was_printed
+    and result
+      == if code != 0 {
+        code
+      } else if not (was_kept and was_printed) {
+        3
+      } else if kept.ended_badly + kept.at_risk.size > 0 {
+        1
+      } else {
+        0
+      }
+
+  // No run passes if the tool failed, or if a thread had ended badly or was about to.
+  claim if result == 0 {
+    last keep(_, _, _, kept) returned true and kept.ended_badly == 0 and kept.at_risk.is_empty()
+  }
+
   var verdict = Verdict.new(rules)
 
   // If `keep` gives up first, the wait goes on.
@@ -47,6 +71,30 @@ fn exit_code(program_code: u8, has_failed: Bool, has_any_ended_badly: Bool) -> u
 
 // Takes turns until the task is canceled. Returns false if /proc or the output failed first.
 fn keep(rules: Rules, settings: Settings, started_at: Priority, edit verdict: Verdict) -> Bool {
+  // Each turn starts from the records that the last one left, with the same rules and limits.
+  claim before take_turn(used, patience, given) {
+    used == rules
+      and patience == settings.patience
+      and ((take_turn never called and given.tracks.size == 0)
+        or (last take_turn(_, _, kept) returned none and identical(kept, given)))
+  }
+
+  // Samples that came with no pause between them wouldn't show that a name had settled.
+  claim before take_turn(_, _, _) { take_turn.calls.size <= commands.sleep_through.calls.size }
+  claim before commands.sleep_through(pause) { pause == settings.interval }
+
+  // Every turn goes into the verdict, even one that failed.
+  claim before take_turn(_, _, _) { Verdict.record.calls.size == take_turn.calls.size }
+  claim Verdict.record.calls.size == take_turn.calls.size
+  claim before Verdict.record(_, used, patience, tracks) {
+    used == rules
+      and patience == settings.patience
+      and last take_turn(_, _, left) returned _
+      and identical(left.tracks, tracks)
+  }
+
+  claim if result { last take_turn returned none }
+
   var census = Census.from_start(settings.window, started_at)
   loop {
     // The program's end mustn't come between a change and its report.
@@ -64,6 +112,9 @@ fn keep(rules: Rules, settings: Settings, started_at: Priority, edit verdict: Ve
 // Returns what failed, if anything did. An empty sample isn't the end, since a process can hand
 // over to another while /proc is being read.
 fn take_turn(rules: Rules, patience: Patience, edit census: Census) -> Text? {
+  claim commands.sample_and_tend.calls.size <= 1
+  claim if result is none { commands.sample_and_tend returned _ }
+
   if Family.failure() is some(error) { return error.unquoted() }
   _ = commands.sample_and_tend(rules, patience, edit census) catch e {
     return match e {

@@ -15,6 +15,14 @@ const time_to_die = 100ms
 // Returns `main`'s exit code, once the tool has no children left. It adopts the program's orphans,
 // so the whole program has ended by then. `interrupt` is the signal that stands for SIGINT.
 pub fn wait_for_end(main: Pid, signals: SignalQueue, interrupt: SignalKind) -> u8 {
+  // The program is never sent a signal that the tool wasn't, and so is never stopped or killed.
+  claim before pass_on(signal) {
+    last SignalQueue.next returned some(received)
+      and ((signal == :term and received == :term) or (signal == :int and received == interrupt))
+  }
+
+  claim last Family.reap returned :no_children
+
   var main_code: u8? = none
   loop {
     match Family.reap() {
@@ -30,6 +38,14 @@ pub fn wait_for_end(main: Pid, signals: SignalQueue, interrupt: SignalKind) -> u
 }
 
 fn pass_on(signal: SignalKind) {
+  // Only a process that has just been listed as the program's is signalled.
+  claim before Family.signal(relative, sent) {
+    sent == signal
+      and not (sent == :int and relative.is_in_own_group)
+      and last Family.list returned :ok(relatives)
+      and relatives.has(relative)
+  }
+
   var reached = Set<Pid>()
   send_each(list(), signal, edit reached)
   for _ in 0..max_later_looks {
@@ -43,6 +59,10 @@ fn pass_on(signal: SignalKind) {
 }
 
 fn send_each(relatives: [Relative], signal: SignalKind, edit reached: Set<Pid>) {
+  claim every relative in relatives {
+    (signal == :int and relative.is_in_own_group) or Family.signal(relative, signal) called
+  }
+
   for relative in relatives {
     reached.add(relative.pid)
 
