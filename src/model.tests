@@ -137,6 +137,15 @@ pub fn Diary.is_off(self, world: World) -> Bool {
   judged.verdict(world) is :left_alone | :move(_) | :stay(_, _)
 }
 
+// If the latest sample was the last to see the thread.
+pub fn Diary.ends_badly(self, world: World) -> Bool {
+  @is_off(world) and @verdict(world) is not :stay(_, :too_soon)
+}
+
+pub fn Diary.rules_met(self, world: World) -> List<Text> {
+  @matches(world).filter(it => it.is_sure).map(it => it.name)
+}
+
 // Returns what the tool should say after a sample.
 pub fn Diary.sample(
   edit self,

@@ -1,9 +1,13 @@
-// Runs `watch` beside a generated program, and compares all that it does and says with the model.
+// Runs `watch` or `run` beside a generated program, and compares all that it does and says with the
+// model.
 import random
+import sockets { FakeSignals }
 import system { FakeStdout }
 import tasks
 import ./commands { Settings }
 import ./fake_linux { FakeLinux, Reception, child_pid }
+import ./fake_processes { FakeProcesses }
+import ./family { Family }
 import ./kernel { Kernel }
 import ./model { Action, Condition, Diary, Identity, Level, Load, Name, Rule, World }
 import ./planner { Patience }
@@ -11,8 +15,10 @@ import ./priority { Priority }
 import ./program { Program }
 import ./rights { Limits, Rights }
 import ./rule_file
+import ./running { Started }
 
 with Program, Kernel = FakeLinux {}, Stdout, Console = FakeStdout.new()
+with Family = FakeProcesses {}, Signals = FakeSignals.new()
 
 // This is long, so that the time taken to print doesn't affect the measurement of activity.
 const interval = 1m
@@ -70,6 +76,12 @@ type Stage {
   sleeps: [Int; 3] = [0; 3],
   is_child_loading: Bool = false,
   usual: Priority? = none,
+
+  // For `run`.
+  is_started: Bool = false,
+  at_risk: List<Slot> = [],
+  ended_badly: List<Slot> = [],
+  rules_met: Set<Text> = Set(),
 }
 
 fn Stage.make(edit self, move: Move) {
@@ -120,14 +132,18 @@ fn Stage.predict(edit self, slot: Slot) -> List<Text> {
 
   is_child = slot == :in_child
   identity = Identity { name: actor.name, is_child, is_loader: is_child and @is_child_loading }
-  edit diary = @diaries.get_or_insert(slot, Diary.new(identity, thread.scheduling, @usual))
+  usual = if @is_started and slot == :first { none } else { @usual }
+  edit diary = @diaries.get_or_insert(slot, Diary.new(identity, thread.scheduling, usual))
   diary.sample(@world, identity, actor.load, thread.scheduling)
     .map(line => "{thread.id.pid}/{slot.tid} \"{actor.name.text}\" {line}")
 }
 
 // Waits for the tool's next turn, checks it, and returns any listing that was printed after it.
 fn Stage.check_turn(edit self) -> Text {
+  @ended_badly += @at_risk.filter(slot => not @diaries.has(slot))
   expected = Slot.all.flat_map(slot => @predict(slot))
+  @at_risk = Slot.all.filter(slot => @diaries.get(slot)?.ends_badly(@world) == true)
+  for _, diary in @diaries { @rules_met.extend(diary.rules_met(@world)) }
   @usual = @usual else Program.priority(Slot.first.tid)
   Stdout.out.clear()
   expect tasks.sleep(interval) == :woke
@@ -139,20 +155,23 @@ fn Stage.check_turn(edit self) -> Text {
   listing else ""
 }
 
-// Returns whether the model has any thread off its priority at the end.
-fn Stage.play(edit self, steps: [(Samples, Move)]) -> Bool {
+// Returns any listing that was printed after the last turn.
+fn Stage.play(edit self, steps: [(Samples, Move)]) -> Text {
   for (samples, move) in steps {
     for _ in 0..samples { expect @check_turn() == "" }
     @make(move)
   }
 
-  listed = @check_turn().lines().filter_map(row => (try row.words().get(1)).to_int())
-  off = Slot.all.filter(slot => @diaries.get(slot) is some(diary) and diary.is_off(@world))
-  expect listed == off.map(slot => slot.tid)
-  not off.is_empty()
+  @check_turn()
 }
 
-fn check(story: Story) {
+fn listed_tids(listing: Str) -> List<Int> {
+  listing.lines().filter_map(row => (try row.words().get(1)).to_int())
+}
+
+fn Story.samples(self) -> Int { @steps.sum(step => step.0 + step.1.samples()) + 1 }
+
+fn set_up(story: Story) -> (Stage, Settings) {
   [settle, irreversible, reversals] = story.extra_patience
   patience = Patience {
     settle: 2 + settle,
@@ -174,20 +193,69 @@ fn check(story: Story) {
     Program.start(Slot.all[at].tid, actor.name.text, actor.level.priority)
   }
 
-  var stage = Stage { world, actors: story.actors }
-  (is_any_off, outcome) = tasks.all(
+  (Stage { world, actors: story.actors }, settings)
+}
+
+fn check(story: Story) {
+  (blank, settings) = set_up(story)
+  var stage = blank
+  (listing, outcome) = tasks.all(
     () => stage.play(story.steps),
     () => {
       expect tasks.sleep(interval / 2) == :woke
-      rules = rule_file.parse(model.rules_file(story.rules))
-      commands.watch(rules, settings, story.steps.sum(step => step.0 + step.1.samples()) + 1)
+      commands.watch(rule_file.parse(model.rules_file(story.rules)), settings, story.samples())
     },
   )
 
-  expect (outcome == :out_of_order) == is_any_off
+  off = Slot.all.filter(slot => stage.diaries.get(slot)?.is_off(stage.world) == true)
+  expect listed_tids(listing) == off.map(slot => slot.tid)
+  expect (outcome == :out_of_order) == (off.size > 0)
+}
+
+fn check_run(story: Story, started_at: Level) {
+  (blank, settings) = set_up(story)
+  var stage = Stage { ..blank, is_started: true, usual: started_at.priority }
+  Signals.after(interval * story.samples() + interval / 4, :chld)
+  (_, code) = sockets.receive_signals(
+    [:chld],
+    signals => tasks.all(
+      () => {
+        expect stage.play(story.steps) == ""
+        Stdout.out.clear()
+        Family.end(100, 0)
+      },
+      () => {
+        expect tasks.sleep(interval / 2) == :woke
+        rules = rule_file.parse(model.rules_file(story.rules))
+        running.run(rules, settings, Started { main: 100, priority: started_at.priority }, signals)
+      },
+    ),
+  )
+
+  verdict = Stdout.out.utf8_lossy()
+  bad = stage.ended_badly + stage.at_risk
+  expect listed_tids(verdict) == bad.map(slot => slot.tid)
+  expect code == if bad.is_empty() { 0 } else { 1 }
+
+  names = List.filled_by(story.rules.size, at => "rule r{at}")
+  unmatched = verdict.lines().filter_map(line => line.strip_prefix("no thread matched "))
+  expect unmatched.join(",") == names.filter(name => not stage.rules_met.has(name)).join(",")
 }
 
 test "watch does and says just what the model does" (story: Story) { check(story) }
+
+test "run does and says just what the model does" (story: Story, started_at: Level) {
+  check_run(story, started_at)
+}
+
+test "run agrees with the model on a thread that's often replaced" (seed: u64, slot: Slot) {
+  var rng = random.new(seed)
+  var story = draw_story(edit rng, slot)
+  for at in [3, 7] { story.steps[at].1 = :replace(slot) }
+  story.steps[10] = (0, :churn(slot, 1, pick<Times>(edit rng, [0, 24])))
+  story.steps[11] = (0, :replace(slot))
+  check_run(story, :nice_0)
+}
 
 // A generated story seldom has the tool change one thread twice, so these are drawn to do that.
 test "watch agrees with the model on a thread that keeps changing jobs" (seed: u64, slot: Slot) {
