@@ -5,13 +5,16 @@ import ./priority { Priority }
 import ./processes { Processes }
 import ./program { Pid }
 
-pub data CantStart { reason: Text }
+pub data CantStart { program: Text, reason: Text }
 
 // The program shares all that the tool has, and outlives it if the tool is killed. Its orphans
 // become the tool's children.
 pub fn start(program: Setting, arguments: [Text]) -> Pid {
   if Exec.adopt_orphans() is :failed(reason) {
-    fail CantStart { reason: "its processes couldn't be followed: {reason}" }
+    fail CantStart {
+      program: copy Str(program),
+      reason: "its processes couldn't be followed: {reason}",
+    }
   }
 
   options = exec.Start {
@@ -25,8 +28,8 @@ pub fn start(program: Setting, arguments: [Text]) -> Pid {
 
   match exec.start_detached(exec.any_program(program, arguments), options) {
     :started(child) => Pid(Exec.pid(child))
-    :not_runnable => fail CantStart { reason: "it isn't a program" }
-    :failed(reason) => fail CantStart { reason: "{reason}" }
+    :not_runnable => fail CantStart { program: copy Str(program), reason: "it isn't a program" }
+    :failed(reason) => fail CantStart { program: copy Str(program), reason: "{reason}" }
   }
 }
 

@@ -226,7 +226,7 @@ fn main() -> u8 {
         complain(bad_input, "--samples: at least {few.needed} samples are needed to judge a thread")
       MisplacedCommand(_) =>
         complain(bad_input, "usage: run [options] RULES -- COMMAND [ARGUMENT...]")
-      CantStart(cause) => complain(bad_input, "the command can't be started: {cause.reason}")
+      CantStart(cause) => complain(bad_input, "can't start {cause.program}: {cause.reason}")
       Unwatchable(reason) => complain(bad_input, reason.message)
       ProgramEnded(_) => complain(bad_input, "the program ended before a plan could be made")
       io.Error(error) => complain(system_failed, error.unquoted())

@@ -19,7 +19,10 @@ pub fn is_needed() -> Bool { unix.Process.pid() == 1 or Processes.reap() != :no_
 pub fn run_copy() -> u8 {
   arguments = [concat([name_of_copy])] + Env.args().map(word => system.raw_name_bytes(word))
   sockets.receive_signals([:chld, :term, :int], signals => {
-    copy_pid = Processes.start_copy(arguments) catch e { fail CantStart { reason: e.message } }
+    copy_pid = Processes.start_copy(arguments) catch e {
+      fail CantStart { program: name_of_copy, reason: e.message }
+    }
+
     loop {
       match Processes.reap() {
         :ended(pid, code) => if pid == copy_pid { return code }

@@ -91,7 +91,7 @@ expect 2 'at least 2' run --reversals 1 good -- touch started
 expect 2 'RULES -- COMMAND' run good touch started
 expect 2 'RULES -- COMMAND' run good touch -- started
 test ! -e started
-expect 2 "can't be started" run good -- no-such-program
-expect 2 "can't be started" run good -- ./good
+expect 2 "can't start no-such-program: no such file" run good -- no-such-program
+expect 2 "can't start ./good" run good -- ./good
 expect 2 'a command is needed' run good --
 expect 2 'a command is needed' run good
