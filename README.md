@@ -7,8 +7,32 @@ Build it with `stet build`, which needs a C compiler. That writes tmp/main, whic
     sleep 20 &                                       # stands in for your program
     tmp/main plan headset.rules $!                   # list each thread, and change nothing
     tmp/main watch headset.rules $! --samples 8      # without --samples, until it ends or Ctrl-C
+    tmp/main run headset.rules -- sleep 2            # start a program, and judge its whole run
 
-It exits with 0 if the threads are in order or the watched program has ended, 1 if any thread is still off its priority, 2 for a mistake in the command or the rules, and 3 if /proc or the output failed. `watch --help` lists the options. `watch` refuses a `--samples` below `--settle`, or, if any rule asks about activity, one whose pauses add up to less than `--window`, and says how many are needed. Changes stay in place when the tool stops.
+`plan` and `watch` exit with 0 if the threads are in order or the watched program has ended, 1 if any thread is still off its priority, 2 for a mistake in the command or the rules, and 3 if /proc or the output failed. `watch --help` lists the options. `watch` refuses a `--samples` below `--settle`, or, if any rule asks about activity, one whose pauses add up to less than `--window`, and says how many are needed. Changes stay in place when the tool stops.
+
+## Starting the program
+    run [options] RULES -- COMMAND [ARGUMENT...]
+
+`run` starts the command and keeps its threads as `watch` does, with the same options except `--samples`. The command is looked up in PATH and gets its arguments exactly, with no shell. It has the tool's standard streams, terminal, folder, environment and priority, but not its ambient capabilities. All that `run` prints goes to standard error.
+
+The started process is `main`. Every descendant is `child`, even an orphan or one with a session of its own, and the run lasts until all of them have ended. Every thread but `main`'s first counts as new, so it's `inherited` if it starts at another priority than the program did, and no rule asks for that one.
+
+A thread *ended badly* if it was off its priority after the last sample that saw it, and any change that followed, unless it was only `waiting`. When the program has ended, `run` lists the first 20 such threads under `Ended while not as intended:`, and counts the others. It then prints `no thread matched rule NAME` for each rule whose conditions no sampled thread met, which doesn't affect the exit code.
+
+| Exit code | The first that applies |
+|-|-|
+| 2 | The options or the rules have a mistake, or the command can't be started. Nothing was run. |
+| the program's | The started process didn't exit with 0. If a signal killed it, this is 128 plus the signal. **Its descendants' codes don't count,** so a launcher that exits at once hides the code of the program that it starts. |
+| 3 | /proc or the output failed. |
+| 1 | A thread ended badly. |
+| 0 | None of those. |
+
+SIGTERM is passed on to every process of the program, and SIGINT to those outside the tool's process group, since Ctrl-C reaches the others. The tool then carries on until the program ends. If the tool is killed, the program runs on.
+
+If /proc or the output fails, the tool makes no more changes, but still passes signals on and waits. Without /proc, a signal reaches the tool's own children, the processes that a sample had seen (from Linux 5.3, and up to half the limit on open files), and any that these leave as orphans when they die of it. The tool can't tell any other from a stranger. Finding its children then takes up to two seconds, depending on `pid_max`.
+
+If the tool already has children, as after `helper & exec threadprio run …`, or is process 1, it hands the job to a copy of itself named `threadprio-run`, so that those children and their orphans are left alone. The program's soft limit on open files is then its hard limit.
 
 ## Rules
 [headset.rules](headset.rules) is an example. Each line is one of these, and `#` starts a comment.
@@ -20,7 +44,7 @@ It exits with 0 if the threads are in order or the watched program has ended, 1 
 | Condition | Matches a thread |
 |-|-|
 | `name=PATTERN` | by its whole name, of which Linux keeps 15 bytes |
-| `role=ROLE` | in the process that you named (`main`), in a descendant (`child`), or in one whose command line matches a role declared above |
+| `role=ROLE` | in the process that you named or started (`main`), in a descendant (`child`), or in one whose command line matches a role declared above |
 | `cpu>=N`, `cpu<N` | by the percentage of one core that it used in the last second |
 
 A pattern has `*`, `?` and `\` to escape them, and goes in double quotes if it has a space. One that starts with a single quote, or contains `->`, is refused unless that's inside double quotes, where both are ordinary text. A priority is `idle`, `batch N` or `nice N` (-20 to 19), or `rr N` or `fifo N` (1 to 99).
@@ -30,7 +54,7 @@ A thread has to meet all of a rule's conditions, so alternatives take a rule eac
 A thread gets the priority of the first protected rule that matches and has one, and otherwise of the first ordinary rule. A thread that matches any protected rule is never demoted, even by that rule. End with a default, which is a rule that has no conditions, and threads that you didn't name are corrected too. A default raises a protected thread, but one that it would demote is in order where it is.
 
 ## What it reports
-`watch` prints a line for each finding, with the time, the process and thread numbers, and the name:
+`watch` and `run` print a line for each finding, with the time, the process and thread numbers, and the name:
 
     2027-01-08T09:30:01.250Z 4100/4107 "bg-loader" changed: nice 0 -> nice 10 (rule background), verified
 
@@ -47,12 +71,12 @@ A thread gets the priority of the first protected rule that matches and has one,
 
 A move isn't drift or a reversal if the sample that finds it has the thread at exactly its winning rule's priority, going by that sample's name, roles and activity, settled or not. So a pool thread may name itself `Render` and take that rule's priority. Nothing is printed, the tool's own change is never undone, and earlier reversals stay counted. This has limits. The move still counts if the winning rule depends on activity that isn't measured yet, and a rename starts that measurement again. It also counts if it's sampled before the rename, so have the thread rename itself first, or if it comes before the tool has read its own change back.
 
-A sample costs about 30 microseconds of CPU for each thread, measured on a program with 10,000 of them.
+A sample costs about 30 microseconds of CPU for each thread, measured on a program with 10,000 of them. For `run`, add about 15 for each process on the machine.
 
 ## What's proved
-The proofs start from the parsed rules and the samples, and end at the call to the kernel, the printing of a finding, and exit codes 0 and 1.
+The proofs start from the parsed rules and the samples, and end at the call to the kernel, the printing of a finding, `run`'s exit code, and the other commands' exit codes 0 and 1.
 
-**Changes.** Every change goes through one function, and only `watch` reaches it. Going by the latest sample, these hold of every change:
+**Changes.** Every change goes through one function, and only `watch` and `run` reach it. Going by the latest sample, these hold of every change:
 - The thread is in that sample.
 - It never demotes a thread that matches a protected rule, or that still might once its activity is measured. A demotion is a move to a lower level or class, from `nice` to `batch`, or from `fifo` to `rr` at the same level.
 - The thread's name has been the same for the set number of samples, and for the larger number if the change couldn't be undone. One that can be undone puts no priority out of the tool's reach.
@@ -77,12 +101,20 @@ When those conditions hold, the winning rule's change is planned, for a thread t
 - One that's settled and measured is off it just when it's due an undo or its rule asks for another priority, unless that's a default that would demote a protected thread.
 - The plan only wants a protected thread lower if a rule with conditions asks for that priority.
 
+**A whole run.** `run` uses the rules and options that it was given, and starts nothing until the rules have been read. It takes `watch`'s turns, carrying each thread's record from one to the next, with a pause of one interval between them. So what's proved above of a change, a thread's counts and its reports holds for `run` too.
+- Once the program has started, `run` doesn't return until Linux says that the tool has no children left. It takes no turn after one that failed.
+- Every turn goes into the verdict. A thread is counted as having ended badly just when its last turn left it off its priority, and not waiting. At most 20 are kept once they've ended.
+- The exit code follows the table above, given the started process's code and whether anything failed. So it's never 0 if a thread ended badly.
+- A rule is struck off the unmatched ones just when a sampled thread meets all its conditions, which takes a measurement if it asks about activity.
+- The program is only sent SIGTERM or SIGINT, after the tool has had that signal, and only a process that has just been listed as the program's gets it. SIGINT isn't sent to one that's listed as in the tool's group.
+
 ## What's only tested
-- Reading the rules file and refusing its mistakes, reading the command line and /proc, and exit codes 2 and 3. That includes accepting a `--samples` that's just enough.
+- Reading the rules file and refusing its mistakes, reading the command line and /proc, exit code 2, and exit code 3 for `check`, `plan` and `watch`. That includes accepting a `--samples` that's just enough.
 - That a sample holds the program's threads and no others, which process is `main`, and when the program has ended. Tests generate process trees whose numbers are reused, and have a thread switch its policy, call exec or fall asleep, or the tool stand still, between any two reads.
 - That `plan` samples for long enough to judge a steady thread, and never judges an unsettled one.
-- Measuring activity, the words in each line and table, which obstacle a held thread is reported under, noting that a thread was at its intended priority before it drifted, and the reports of inherited priorities and rules that disagree. `watch` is compared with a plain model, src/model.tests, on generated rules, programs and rights. That covers every finding and priority after each sample, the threads in the last listing, and the outcome.
+- Measuring activity, the words in each line and table, which obstacle a held thread is reported under, noting that a thread was at its intended priority before it drifted, and the reports of inherited priorities and rules that disagree. `watch` and `run` are compared with a plain model, src/model.tests, on generated rules, programs and rights. That covers every finding and priority after each sample, the threads in the last listing, the unmatched rules, and the outcome.
+- For `run`: what the command is started with, which threads are new, reading the started process's exit code, the order and wording of the verdict, that the list for a signal has all of the program's processes and no others, that each of them gets it, and that the program outlives the tool. Scripts try those on real processes, with output that's full, closed or unread, and with a tool that can't open any file. Handing the job to a copy is tested for a tool that has children, but not for process 1.
 - That the model of permissions, which also says what's irreversible, is Linux's. A script compares the two on 180 moves, with RLIMIT_NICE and RLIMIT_RTPRIO at 0. Higher limits, other users and user namespaces are only tested on made-up data.
-- src/kernel.c, which makes the system call. It runs in the tool's own process with no sandbox, so the proofs rely on it. That it's never asked for a policy that the tool doesn't manage is checked on every call.
+- src/kernel.c and src/processes.c, which make the system calls. They run in the tool's own process with no sandbox, so the proofs rely on them. That the first is never asked for a policy that the tool doesn't manage is checked on every call.
 
 Linux can't check a thread and change it in one step. If a thread takes a protected name or role in the moment between the last look and the change, it's lowered until the tool undoes that, or reports that it needs a restart. If it raises its own priority in that moment, the change overwrites that.
