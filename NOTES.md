@@ -1,7 +1,7 @@
 # Notes
 
 ## Open questions about the spec
-- **Should a process that's orphaned just as a signal is passed on get it too?** Taken to be yes. One that was started a moment before its parent was signalled would otherwise be missed, and keep `run` waiting. But the tool can't tell it from one that a signal handler starts in the background and leaves at once, so that's signalled too.
+- **Should a process that's orphaned just as a signal is passed on get it too?** Taken to be yes. One that was started a moment before its parent was signalled would otherwise be missed, and keep `run` waiting. But the tool can't tell it from one that a signal handler starts in the background and leaves at once, so that's signalled too. The tool looks for such orphans every 100ms, until it finds none or has looked four times.
 - **Should `run` start the program if /proc can't be used from the outset?** Taken to be no, with exit code 3, since it couldn't follow the program or find its processes to signal them.
 
 ## Rules that must always hold

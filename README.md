@@ -113,7 +113,7 @@ When those conditions hold, the winning rule's change is planned, for a thread t
 - That a sample holds the program's threads and no others, which process is `main`, and when the program has ended. Tests generate process trees whose numbers are reused, and have a thread switch its policy, call exec or fall asleep, or the tool stand still, between any two reads.
 - That `plan` samples for long enough to judge a steady thread, and never judges an unsettled one.
 - Measuring activity, the words in each line and table, which obstacle a held thread is reported under, noting that a thread was at its intended priority before it drifted, and the reports of inherited priorities and rules that disagree. `watch` and `run` are compared with a plain model, src/model.tests, on generated rules, programs and rights. That covers every finding and priority after each sample, the threads in the last listing, the unmatched rules, and the outcome.
-- For `run`: what the command is started with, which threads are new, reading the started process's exit code, the order and wording of the verdict, that the list for a signal has all of the program's processes and no others, that each of them gets it, and that the program outlives the tool. Scripts try those on real processes, with output that's full, closed or unread, and with a tool that can't open any file. Handing the job to a copy is tested for a tool that has children, but not for process 1.
+- For `run`: what the command is started with, which threads are new, reading the started process's exit code, that its lines go to standard error, the order and wording of the verdict, that the list for a signal has all of the program's processes and no others, that the signal then reaches each of them and no other, and that the program outlives the tool. Scripts try those on real processes, with output that's full, closed or unread, and with a tool that can't open any file. Handing the job to a copy is tested for a tool that has children, but not for process 1.
 - That the model of permissions, which also says what's irreversible, is Linux's. A script compares the two on 180 moves, with RLIMIT_NICE and RLIMIT_RTPRIO at 0. Higher limits, other users and user namespaces are only tested on made-up data.
 - src/kernel.c and src/processes.c, which make the system calls. They run in the tool's own process with no sandbox, so the proofs rely on them. That the first is never asked for a policy that the tool doesn't manage is checked on every call.
 
