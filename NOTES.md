@@ -1,8 +1,9 @@
 # Notes
 
 ## Open questions about the spec
-- **Should a process that's orphaned just as a signal is passed on get it too?** Taken to be yes. One that was started a moment before its parent was signalled would otherwise be missed, and keep `run` waiting. But the tool can't tell it from one that a signal handler starts in the background and leaves at once, so that's signalled too. The tool looks for such orphans every 100ms, until it finds none or has looked four times.
-- **Should `run` start the program if /proc can't be used from the outset?** Taken to be no, with exit code 3, since it couldn't follow the program or find its processes to signal them.
+- **Should `--restore` put a thread back even if that breaks rule 1 or 2?** Taken to be no, since the ticket doesn't name them. So a protected thread that the tool raised is `kept`, and so is a thread whose name hasn't settled when the tool stops. The tool doesn't wait for it to.
+- **Does a thread get a line if the rules have already led it back to its earlier priority,** as from nice 0 to nice 10 and then, by a default, to nice 0? Taken to be no, as after an undo, since nothing of the tool's changes is left.
+- **Should other signals, such as SIGHUP, put the threads back too?** Taken to be no, since the ticket names only SIGINT and SIGTERM. They kill the tool as they do without `--restore`, and rule 14 doesn't cover that.
 
 ## Rules that must always hold
 1. A thread that matches a protected rule is never demoted, whatever else it matches.
@@ -18,6 +19,8 @@
 11. `run` follows every process that descends from its command, and changes or signals no other.
 12. A run in which a thread ended badly never exits with 0.
 13. A failure of the tool never ends or freezes the program.
+14. Unless /proc or the output fails, no change outlasts `watch --restore` without a `kept` line.
+15. Restoring moves a thread only to the priority that it had before the tool changed it.
 
 ## Other rules that a user would notice
 - When no rule gives a thread a priority any longer, the tool undoes its own change, unless that would demote a protected thread.
@@ -42,6 +45,9 @@
 - Threads end at the same time if the same sample is the last to see them. After a failure no more samples are taken, so the threads that are left are judged as they were then.
 - A thread that's reported as `unsettled` wasn't only waiting, even if its change would be irreversible. One that's found to have ended by the look before its change didn't end badly.
 - If the tool is started with SCHED_RESET_ON_FORK, the program starts at the priority that Linux resets it to.
+- `--restore` judges each thread by a new look at it, and not by the last sample. That look measures its activity, but doesn't count toward a steady name.
+- A thread that's put back, but is at another priority when it's read back, is `kept` at that one.
+- A thread that's put back at `idle`, `rr` or `fifo` keeps any nice value that the tool gave it meanwhile, which has no effect under those policies.
 
 ### Settled by the owner
 - A priority is a thread's scheduling policy with its level: `nice`, `batch`, `idle`, `rr` or `fifo`. Deadline threads, I/O priorities and cgroups are never touched.
@@ -56,3 +62,5 @@
 - A thread may take a protected name or role, or another priority, in the moment between the last look and the change, and is still changed.
 - A thread that never settles, and whose priority depends on its activity, gets the `unsettled` line but isn't off its priority, since each new name starts the measurement again.
 - A name that's gone again by the look just before the change hasn't settled, so that sample counts as unsettled.
+- A process that's orphaned just as `run` passes a signal on gets it too, even one that a signal handler starts in the background and leaves at once. The tool looks for such orphans every 100ms, until it finds none or has looked four times.
+- If /proc can't be used from the outset, `run` starts nothing, and exits with 3.

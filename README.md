@@ -28,7 +28,7 @@ A thread *ended badly* if it was off its priority after the last sample that saw
 | 1 | A thread ended badly. |
 | 0 | None of those. |
 
-SIGTERM is passed on to every process of the program, and SIGINT to those outside the tool's process group, since Ctrl-C reaches the others. The tool then carries on until the program ends. If the tool is killed, the program runs on.
+SIGTERM is passed on to every process of the program, and SIGINT to those outside the tool's process group, since Ctrl-C reaches the others. **A cleanup that a signal handler leaves in the background may get the signal too,** as in `cleanup & exit`, so have the handler wait for it. The tool carries on until the program ends. If the tool is killed, the program runs on.
 
 If /proc or the output fails, the tool makes no more changes, but still passes signals on and waits. Without /proc, a signal reaches the tool's own children, the processes that a sample had seen (from Linux 5.3, and up to half the limit on open files), and any that these leave as orphans when they die of it. The tool can't tell any other from a stranger. Finding its children then takes up to two seconds, depending on `pid_max`.
 
