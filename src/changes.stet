@@ -4,7 +4,7 @@ import ./planner { Patience, may_change }
 import ./priority { Priority, costs_anything }
 import ./program { Process, Program, Thread, ThreadId }
 import ./rules { Rules, Traits, is_protected }
-import ./track { Track }
+import ./track { Sighting, Track }
 
 pub type Attempt =
   | verified
@@ -89,9 +89,7 @@ pub fn attempt(rules: Rules, patience: Patience, track: Track, to: Priority) -> 
 
   // A large program or blocked output leaves time for a thread to have moved on since the sample.
   planned = track.latest.thread
-  process = read_process(planned.id) else return :gone
-  roles = rules.roles_of(process.command, process.is_main)
-  current = read_thread(planned.id) else return :gone
+  Sighting { thread: current, roles } = look(rules, planned.id) else return :gone
   if current.name != planned.name or roles != track.latest.roles { return :renamed }
   if current.scheduling != planned.scheduling or current.rights != planned.rights {
     return :outdated
@@ -109,6 +107,13 @@ pub fn attempt(rules: Rules, patience: Patience, track: Track, to: Priority) -> 
   } else {
     :overwritten(changed.scheduling.priority)
   }
+}
+
+// Returns none if the thread has ended.
+pub fn look(rules: Rules, id: ThreadId) -> Sighting? {
+  process = try read_process(id)
+  roles = rules.roles_of(process.command, process.is_main)
+  Sighting { thread: try read_thread(id), roles }
 }
 
 fn read_thread(id: ThreadId) -> Thread? {

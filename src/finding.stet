@@ -15,3 +15,14 @@ pub type Finding =
   | inherited(born_at: Priority, usual: Priority)
   | left_alone(reversals: Int)
   | unsettled
+  | restored(from: Priority, to: Priority)
+  | kept(at: Priority, original: Priority, reason: KeptReason)
+
+// Why a thread isn't put back at its earlier priority.
+pub type KeptReason =
+  | held(Obstacle)
+  | unsettled
+  | left_alone
+  | refused(reason: Text)
+  | overwritten  // It was put back, but was then at another priority.
+  | restless     // It was never the same in two looks in a row.

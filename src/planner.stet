@@ -144,7 +144,7 @@ fn undoing(track: Track, protects: Bool, by_rule: Goal?) -> Goal? {
   Goal { priority: original, rule: none }
 }
 
-fn obstacle(rules: Rules, patience: Patience, track: Track, to: Priority) -> Obstacle? {
+pub fn obstacle(rules: Rules, patience: Patience, track: Track, to: Priority) -> Obstacle? {
   if track.priority() == :unmanaged { return :unmanaged }
   if rules.protects(track.traits()) and is_demotion(track.priority(), to) { return :protected }
   if track.latest.thread.rights == :not_owner { return :not_owner }

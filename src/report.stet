@@ -1,7 +1,7 @@
 // Puts the tool's findings into words.
 import printf
 import unicode
-import ./finding { Finding }
+import ./finding { Finding, KeptReason }
 import ./planner { Goal, Obstacle, Patience, Plan }
 import ./rules { Rule, Rules }
 import ./track { Track }
@@ -42,6 +42,19 @@ fn describe(finding: Finding) -> Text {
       (kind, explanation) = wording(obstacle)
       "{kind}: at {at}, and should be at {goal.priority} ({source(goal)}), but {explanation}"
     }
+    :restored(from, to) => "restored: {from} -> {to}, verified"
+    :kept(at, original, reason) => "kept: at {at}, and was at {original}, but {explain(reason)}"
+  }
+}
+
+fn explain(reason: KeptReason) -> Text {
+  match reason {
+    :held(obstacle) => wording(obstacle).1
+    :unsettled => "its name or roles haven't settled"
+    :left_alone => "the program keeps undoing changes, so the thread is left alone"
+    :refused(message) => "Linux refused to put it back: {message}"
+    :overwritten => "it was moved again as soon as it was put back"
+    :restless => "it kept changing while the tool looked at it"
   }
 }
 

@@ -152,6 +152,20 @@ pub fn Track.observe(edit self, rules: Rules, sighting: Sighting, window: Durati
   @note_move(rules, from)
 }
 
+// For a look that may come straight after a sample, and so can't show that a name has lasted.
+pub fn Track.refresh(edit self, rules: Rules, sighting: Sighting, window: Duration) {
+  require window > 0s
+
+  steady_samples = @steady_samples
+  @observe(rules, sighting, window)
+  @steady_samples = min(@steady_samples, steady_samples)
+}
+
+// Where the thread would be without the tool's changes, if they stand and that's somewhere else.
+pub fn Track.displaced_from(self) -> Priority? {
+  if @original == @priority() { none } else { @original }
+}
+
 fn Track.note_move(edit self, rules: Rules, from: Priority) {
   @drift = none
   to = @priority()
