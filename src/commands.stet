@@ -9,6 +9,7 @@ import ./kernel { Kernel }
 import ./planner { Patience }
 import ./program { Program }
 import ./report
+import ./restorer
 import ./rules { Rules }
 import ./track { Track }
 
@@ -44,6 +45,9 @@ pub type Outcome = in_order | out_of_order
 
 pub data ProgramEnded {}
 
+// This is told apart from a failure of /proc, since threads can still be put back after it.
+pub data LostOutput { cause: io.Error }
+
 // Samples the program for long enough to judge a steady thread, and prints what `watch` would do.
 pub fn plan(rules: Rules, settings: Settings) -> Outcome {
   claim never uses Kernel
@@ -78,8 +82,13 @@ pub fn plan(rules: Rules, settings: Settings) -> Outcome {
 }
 
 // Keeps the threads at their priorities until the program ends, the task is canceled or
-// `max_samples` have been taken.
-pub fn watch(rules: Rules, settings: Settings, max_samples: Int? = none) -> Outcome {
+// `max_samples` have been taken. If it `restores`, it then puts back the ones that it changed.
+pub fn watch(
+  rules: Rules,
+  settings: Settings,
+  max_samples: Int? = none,
+  restores: Bool = false,
+) -> Outcome {
   // Each turn starts from the records that the last one left, with the same rules and limits.
   claim before sample_and_tend(_, _, given) {
     (sample_and_tend never called and given.tracks.size == 0)
@@ -108,7 +117,23 @@ pub fn watch(rules: Rules, settings: Settings, max_samples: Int? = none) -> Outc
       and (runs or result == :in_order)
   }
 
-  var census = Census.new(settings.window), samples = 0
+  var census = Census.new(settings.window)
+  outcome = keep_and_judge(rules, settings, max_samples, edit census) catch LostOutput(lost) {
+    if restores { _ = restore_and_print(rules, settings, census) }
+    fail lost
+  }
+
+  is_any_kept = restores and restore_and_print(rules, settings, census)
+  if is_any_kept { :out_of_order } else { outcome }
+}
+
+fn keep_and_judge(
+  rules: Rules,
+  settings: Settings,
+  max_samples: Int?,
+  edit census: Census,
+) -> Outcome {
+  var samples = 0
   loop {
     // A signal mustn't come between a change and its report.
     is_running =
@@ -120,8 +145,41 @@ pub fn watch(rules: Rules, settings: Settings, max_samples: Int? = none) -> Outc
   left = out_of_order(rules, settings.patience, census)
   if left.is_empty() { return :in_order }
   listing = report.plan_table(rules, settings.patience, left)
-  as_cleanup(() => io.write_stdout("Still not as intended:\n{listing}"))
+  tasks.uncanceled(forever, () => print("Still not as intended:\n{listing}"))
   :out_of_order
+}
+
+// Returns whether any thread was kept. The lines come last, so that the output can't hold a thread
+// back.
+fn restore_and_print(rules: Rules, settings: Settings, census: Census) -> Bool {
+  var findings = List<(Track, Finding)>()
+  tasks.uncanceled(forever, () => restore_each(rules, settings, census, edit findings)) catch e {
+    print_each(findings)
+    fail e
+  }
+
+  print_each(findings)
+  findings.any(((_, finding)) => finding is :kept(_, _, _))
+}
+
+fn restore_each(
+  rules: Rules,
+  settings: Settings,
+  census: Census,
+  edit findings: List<(Track, Finding)>,
+) {
+  var tracks = census.tracks.values()
+  tracks.sort_by(track => (track.latest.thread.id.pid, track.latest.thread.id.tid))
+  for edit track in tracks {
+    finding = restorer.restore(rules, settings.patience, settings.window, edit track) else continue
+    findings.push((track, finding))
+  }
+}
+
+fn print_each(findings: [(Track, Finding)]) {
+  for (track, finding) in findings {
+    tasks.uncanceled(forever, () => print_finding(track, finding))
+  }
 }
 
 // Returns false if the task was canceled.
@@ -178,7 +236,11 @@ fn print_finding(track: Track, finding: Finding) {
     any io.write_stdout(text) returned _ { text.ends_with(report.line(track, finding)) }
   }
 
-  io.write_stdout("{time.format_ms(Clock.now())} {report.line(track, finding)}")
+  print("{time.format_ms(Clock.now())} {report.line(track, finding)}")
+}
+
+fn print(text: Str) {
+  io.write_stdout(text) catch cause { fail LostOutput { cause } }
 }
 
 fn out_of_order(rules: Rules, patience: Patience, census: Census) -> List<Track> {

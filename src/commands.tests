@@ -2,6 +2,7 @@ import sim
 import system { FakeStdout }
 import tasks
 import ./fake_linux { FakeLinux }
+import ./fake_pipe { FakePipe }
 import ./priority
 import ./program { Program }
 import ./rights { Limits }
@@ -784,4 +785,140 @@ test "whatever the program does, the rules hold" (moves: List<Move>, is_privileg
 
     check_sample(edit census, edit diaries)
   }
+}
+
+fn trial_rules() -> Rules {
+  rule_file.parse("""
+    rule background name=bg-* -> nice 10
+    rule loading name=load* -> batch 5
+    rule mixing name=mix* -> fifo 2
+    protect audio name=*audio
+    """)
+}
+
+// Takes 16 samples and restores. The program acts half a second after the first changes.
+fn restore_after(program_acts: fn()) -> Outcome {
+  (outcome, _) = tasks.all(
+    () => watch(trial_rules(), Settings {}, 16, restores: true),
+    () => {
+      pause(875ms)
+      program_acts()
+    },
+  )
+
+  outcome
+}
+
+const restored = "restored: nice 10 -> nice 0, verified"
+
+test "the threads that were changed are put back, if that's asked for" {
+  Program.start(101, "bg-1")
+  Program.start(102, "load", :nice(3))
+  Program.start(103, "mix")
+  Program.start(104, "other", :nice(7))
+  began = copy Program.threads
+  restores = each(true, false)
+  expect watch(trial_rules(), Settings {}, 16, restores) == :in_order
+  expect count_findings("changed") == 3
+  if restores {
+    expect Program.threads == began
+    expect findings()[3..] == [
+      "101 \"bg-1\" {restored}",
+      `102 "load" restored: batch 5 -> nice 3, verified`,
+      `103 "mix" restored: fifo 2 -> nice 0, verified`,
+    ]
+  } else {
+    expect findings().size == 3 and Kernel.set_priority.calls.size == 3
+  }
+}
+
+test "a thread goes back to where it was before the first of several changes" {
+  Program.start(101, "bg-1", :nice(2))
+  expect restore_after(() => Program.rename(101, "load")) == :in_order
+  expect findings()[2..] == [`101 "load" restored: batch 5 -> nice 2, verified`]
+}
+
+test "a change that has been undone isn't restored" {
+  Program.start(101, "bg-1", :nice(2))
+  expect restore_after(() => Program.rename(101, "other")) == :in_order
+  expect findings()[1..]
+    == [`101 "other" changed: nice 10 -> nice 2 (undoing an earlier change), verified`]
+}
+
+test "a thread goes back to where the program last put it" {
+  Program.start(101, "bg-1")
+  expect restore_after(() => Program.move(101, :nice(4))) == :in_order
+  expect count_findings("changed") == 2 and count_findings("drift") == 1
+  expect findings()[3..] == [`101 "bg-1" restored: nice 10 -> nice 4, verified`]
+}
+
+test "a thread that's kept isn't listed, but puts the outcome out of order" {
+  Program.rights = ordinary_user
+  Program.start(101, "bg-1")
+  expect restore_after(() => {}) == :out_of_order and Program.priority(101) == :nice(10)
+  expect count_findings("waiting") == 1 and not Stdout.out.contains("Still not")
+  expect findings()[2..] == [
+    `101 "bg-1" kept: at nice 10, and was at nice 0, `
+      + "but it needs a restart, since the tool may not raise it that far",
+  ]
+}
+
+test "an inherited priority isn't put back" {
+  start_beside_main("bg-1", :nice(0))
+  outcome = restore_after(() => {
+    Program.start(102, "decode", :nice(10))
+    _ = Program.threads.swap_remove(101)
+  })
+
+  expect outcome == :in_order and Program.priority(102) == :nice(10)
+  expect findings() == [
+    "101 \"bg-1\" {lowered}",
+    `102 "decode" inherited: it started at nice 10, and the program at nice 0`,
+  ]
+}
+
+test "there's nothing to restore in a program that has ended" {
+  Program.start(101, "bg-1")
+  expect restore_after(() => Program.threads.clear()) == :in_order
+  expect findings() == ["101 \"bg-1\" {lowered}"]
+}
+
+test "restoring is reported after the closing list, by process and then thread" {
+  for tid in [200, 103, 102] { Program.start(tid, "bg-1") }
+  Program.threads[300] = sightings.thread(300, "bg-1")
+  Program.start(104, "bg-audio")
+  expect restore_after(() => {}) == :out_of_order
+
+  lines = Stdout.out.utf8_lossy().lines()
+  expect lines[5] == "Still not as intended:" and lines[7].starts_with("100  104")
+  expect lines[8..].map(line => copy (line.cut(' ').1 else line))
+    == ["100/102", "100/103", "100/300", "200/200"].map(id => "{id} \"bg-1\" {restored}")
+}
+
+test "the threads are put back whichever line is the first to be lost" with Stdout = FakePipe {} {
+  for tid in [101, 102] { Program.start(tid, "bg-1") }
+  Program.start(103, "bg-audio")
+  Stdout.writes_left = each(0..6)
+  expect watch(trial_rules(), Settings {}, 16, restores: true) fails LostOutput { .. }
+  expect Kernel.set_priority called
+  expect Program.priority(101) == :nice(0) and Program.priority(102) == :nice(0)
+}
+
+test "nothing is put back once a sample has failed" {
+  Program.start(101, "bg-1")
+  broken = io.error("/proc", :other)
+  expect restore_after(() => Program.sample.answer_next(:failed(broken))) fails io.Error { .. }
+  expect Program.priority(101) == :nice(10) and findings().size == 1
+}
+
+test "if /proc fails partway through restoring, the threads that were put back are reported" {
+  for tid in [101, 102, 103] { Program.start(tid, "bg-1") }
+  process = program.Process { is_main: true, command: [], threads: [] }
+  expect restore_after(() => {
+    for _ in 0..2 { Program.read_process.answer_next(:ok(process)) }
+    Program.read_process.answer_next(:failed(io.error("/proc", :other)))
+  }) fails io.Error { .. }
+
+  expect findings()[3..] == ["101 \"bg-1\" {restored}"]
+  expect Program.priority(102) == :nice(10) and Program.priority(103) == :nice(10)
 }

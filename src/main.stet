@@ -5,7 +5,7 @@ import sockets
 import system
 import unix
 import ./census { Window }
-import ./commands { Interval, Outcome, ProgramEnded, Settings }
+import ./commands { Interval, LostOutput, Outcome, ProgramEnded, Settings }
 import ./changes
 import ./family { Descendants, Fallback, Family, Handles }
 import ./keeper
@@ -20,14 +20,17 @@ import ./rules { Rules }
 import ./running { Started }
 import ./standard_error { StandardError }
 import ./supervisor
+import ./restorer
 
 // No code can change a thread without meeting the conditions that `attempt` sets.
 claim never uses Kernel except [changes.attempt]
 
 // Nor can it make up a thread's record, or go round the code that counts and reports changes.
-claim never uses changes.attempt except [keeper.tend]
+claim never uses changes.attempt except [keeper.tend, restorer.restore]
 claim never uses keeper.tend except [commands.tend_and_print]
 claim never uses commands.tend_and_print except [commands.sample_and_tend]
+claim never uses restorer.restore except [commands.restore_and_print]
+claim never uses commands.restore_and_print except [commands.watch]
 
 // Nor can it signal the program, except to pass on a signal that the tool got.
 claim never uses Family.signal except [supervisor.wait_for_end]
@@ -230,6 +233,7 @@ fn main() -> u8 {
       Unwatchable(reason) => complain(bad_input, reason.message)
       ProgramEnded(_) => complain(bad_input, "the program ended before a plan could be made")
       io.Error(error) => complain(system_failed, error.unquoted())
+      LostOutput(lost) => complain(system_failed, lost.cause.unquoted())
       NoAnswer(_) => complain(system_failed, "reading /proc was interrupted")
     }
   }

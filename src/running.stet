@@ -4,7 +4,7 @@ import sockets { SignalQueue }
 import tasks
 import unix { SignalKind }
 import ./census { Census }
-import ./commands { Settings }
+import ./commands { LostOutput, Settings }
 import ./family { Family }
 import ./planner { Patience }
 import ./priority { Priority }
@@ -119,6 +119,7 @@ fn take_turn(rules: Rules, patience: Patience, edit census: Census) -> Text? {
   _ = commands.sample_and_tend(rules, patience, edit census) catch e {
     return match e {
       io.Error(error) => error.unquoted()
+      LostOutput(lost) => lost.cause.unquoted()
       NoAnswer(_) => "reading /proc was interrupted"
     }
   }
