@@ -20,6 +20,7 @@ import ./rules { Rules }
 import ./running { Started }
 import ./standard_error { StandardError }
 import ./supervisor
+import ./trial
 import ./restorer
 
 // No code can change a thread without meeting the conditions that `attempt` sets.
@@ -56,7 +57,8 @@ data Sampling {
 
 data Watching {
   reversals: Reversals = 3,  // leave a thread alone once the program has undone this many changes
-  samples: Int?,             // stop after this many, and not only when the program ends
+  samples: Int?,  // stop after this many, and not only when the program ends
+  restore: Bool = false,  // on stopping, put the changed threads back at their earlier priorities
 }
 
 data Running {
@@ -166,6 +168,10 @@ fn run(command: Command) -> u8 {
       needed = commands.samples_needed(loaded, settings)
       if watching.samples is some(samples) and samples < needed { fail TooFewSamples { needed } }
       with Program = Procfs.open(pid, unix.Process.pid()) {
+        if watching.restore {
+          return exit_code(trial.watch(loaded, settings, watching.samples))
+        }
+
         (outcome, _) = sockets.until_signal([:int, :term], 5s, () => {
           commands.watch(loaded, settings, watching.samples)
         })

@@ -25,6 +25,8 @@ printf 'rule all -> idle\n' > idle
 expect 1 change plan idle $$ --interval 10ms --window 100ms
 expect 0 keep plan /dev/null $$ --interval 10ms --window 100ms
 expect 2 'no such process' plan good 2147483647
+expect 2 'unknown option --restore' plan good $$ --restore
+expect 2 'unknown option --restore' check good --restore
 expect 2 'at least 3' plan good $$ --settle-irreversible 2
 expect 2 'at least 2' plan good $$ --settle 1
 expect 2 'at least 2' watch /dev/null $$ --samples 2 --reversals 1
@@ -87,6 +89,7 @@ refuses 'rule a name=Compositor*->nice 5' '`->` needs a space'
 echo 'protect a cpu<0' > impossible
 expect 2 'no thread can match' run impossible -- touch started
 expect 2 'unknown option --samples' run --samples 8 good -- touch started
+expect 2 'unknown option --restore' run --restore good -- touch started
 expect 2 'at least 2' run --reversals 1 good -- touch started
 expect 2 'RULES -- COMMAND' run good touch started
 expect 2 'RULES -- COMMAND' run good touch -- started
