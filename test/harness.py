@@ -70,12 +70,12 @@ class Puppet:
 
 
 class Tool:
-    def __init__(self, command, rules, puppet, *options, prefix=()):
+    def __init__(self, command, rules, puppet, *options, prefix=(), **streams):
         with open("rules", "w") as file:
             file.write(rules)
         with open("out", "w") as out:
             arguments = [*prefix, PROGRAM, command, "rules", str(puppet.pid), *options]
-            self.process = subprocess.Popen(arguments, stdout=out)
+            self.process = subprocess.Popen(arguments, **{"stdout": out, **streams})
 
     def output(self):
         with open("out") as out:
