@@ -175,6 +175,31 @@ pub fn Diary.sample(
   lines
 }
 
+// Returns what `--restore` should say, if the thread is still as the last turn left it.
+pub fn Diary.restore(edit self, world: World) -> Text? {
+  back = try @before_tool
+  from = @priority()
+  if back == from { return none }
+
+  kept = "kept: at {from}, and was at {back}, but"
+  is_forbidden = @matches(world).any(it => it.protects) and is_lower(from, back)
+  var settled = copy self
+  settled.loads.grow_to(world.settle, :asleep)
+  if settled.obstacle(world, back, is_forbidden) is some(obstacle) {
+    return "{kept} {obstacle.why}"
+  }
+
+  if @loads.size < world.settle { return "{kept} its name or roles haven't settled" }
+  match world.reception {
+    :refused => "{kept} Linux refused to put it back: Operation not permitted"
+    :overwritten => "{kept} it was moved again as soon as it was put back"
+    :accepted => {
+      @scheduling = @scheduling.moved_to(back)
+      "restored: {from} -> {back}, verified"
+    }
+  }
+}
+
 fn Diary.measure(edit self, identity: Identity, load: Load) {
   if identity != @identity { (@identity, @loads, @cpu) = (identity, [], none) }
   @loads.push(load)

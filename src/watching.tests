@@ -77,6 +77,11 @@ type Stage {
   is_child_loading: Bool = false,
   usual: Priority? = none,
 
+  // For `--restore`.
+  turns_until_restore: Int? = none,
+  off_before_restore: List<Slot> = [],
+  restore_lines: List<Text> = [],
+
   // For `run`.
   is_started: Bool = false,
   at_risk: List<Slot> = [],
@@ -134,8 +139,24 @@ fn Stage.predict(edit self, slot: Slot) -> List<Text> {
   identity = Identity { name: actor.name, is_child, is_loader: is_child and @is_child_loading }
   usual = if @is_started and slot == :first { none } else { @usual }
   edit diary = @diaries.get_or_insert(slot, Diary.new(identity, thread.scheduling, usual))
-  diary.sample(@world, identity, actor.load, thread.scheduling)
-    .map(line => "{thread.id.pid}/{slot.tid} \"{actor.name.text}\" {line}")
+  diary.sample(@world, identity, actor.load, thread.scheduling).map(line => @line_about(slot, line))
+}
+
+fn Stage.line_about(self, slot: Slot, finding: Str) -> Text {
+  thread = Program.threads.get(slot.tid) else panic("every slot has a thread")
+  "{thread.id.pid}/{slot.tid} \"{@actors[Int(slot)].name.text}\" {finding}"
+}
+
+fn Stage.off(self) -> List<Slot> {
+  Slot.all.filter(slot => @diaries.get(slot)?.is_off(@world) == true)
+}
+
+fn Stage.predict_restoring(edit self) {
+  @off_before_restore = @off()
+  for slot in Slot.all {
+    edit diary = @diaries.get(slot) else panic("every slot has just been sampled")
+    if diary.restore(@world) is some(finding) { @restore_lines.push(@line_about(slot, finding)) }
+  }
 }
 
 // Waits for the tool's next turn, checks it, and returns any listing that was printed after it.
@@ -145,15 +166,21 @@ fn Stage.check_turn(edit self) -> Text {
   @at_risk = Slot.all.filter(slot => @diaries.get(slot)?.ends_badly(@world) == true)
   for _, diary in @diaries { @rules_met.extend(diary.rules_met(@world)) }
   @usual = @usual else Program.priority(Slot.first.tid)
+  @turns_until_restore = @turns_until_restore.map(turns => turns - 1)
+  if @turns_until_restore == 0 { @predict_restoring() }
   Stdout.out.clear()
   expect tasks.sleep(interval) == :woke
 
-  printed = Stdout.out.utf8_lossy()
+  lines = Stdout.out.utf8_lossy().lines()
+  expect lines.last_items(@restore_lines.size).map(without_time) == @restore_lines
+  printed = lines[..lines.size - @restore_lines.size].join("\n")
   (findings, listing) = printed.cut_text("Still not as intended:\n")
-  expect findings.lines().map(line => copy (line.cut(' ').1 else line)) == expected
+  expect findings.lines().map(without_time) == expected
   for slot, diary in @diaries { expect Program.priority(slot.tid) == diary.priority() }
   listing else ""
 }
+
+fn without_time(line: Str) -> Text { line.cut(' ').1 else line }
 
 // Returns any listing that was printed after the last turn.
 fn Stage.play(edit self, steps: [(Samples, Move)]) -> Text {
@@ -197,19 +224,23 @@ fn set_up(story: Story) -> (Stage, Settings) {
 }
 
 fn check(story: Story) {
+  restores = each(false, true)
   (blank, settings) = set_up(story)
   var stage = blank
+  if restores { stage.turns_until_restore = story.samples() }
   (listing, outcome) = tasks.all(
     () => stage.play(story.steps),
     () => {
       expect tasks.sleep(interval / 2) == :woke
-      commands.watch(rule_file.parse(model.rules_file(story.rules)), settings, story.samples())
+      rules = rule_file.parse(model.rules_file(story.rules))
+      commands.watch(rules, settings, story.samples(), restores)
     },
   )
 
-  off = Slot.all.filter(slot => stage.diaries.get(slot)?.is_off(stage.world) == true)
+  off = if restores { stage.off_before_restore } else { stage.off() }
+  is_any_kept = stage.restore_lines.any(line => line.contains(" kept: "))
   expect listed_tids(listing) == off.map(slot => slot.tid)
-  expect (outcome == :out_of_order) == (off.size > 0)
+  expect (outcome == :out_of_order) == (off.size > 0 or is_any_kept)
 }
 
 fn check_run(story: Story, started_at: Level) {
