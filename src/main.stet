@@ -98,8 +98,9 @@ fn run(command: Command) -> u8 {
   claim if command is :check(_) | :plan(_, _, _) { Kernel.set_priority never called }
 
   // The options set the waits and the limit of reversals.
-  claim before commands.watch(_, settings, _) {
+  claim before commands.watch(_, settings, _, restores) {
     command is :watch(_, _, sampling, watching)
+      and restores == watching.restore
       and settings.interval == sampling.interval
       and settings.window == sampling.window
       and settings.patience.settle == sampling.settle

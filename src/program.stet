@@ -27,6 +27,7 @@ pub port Program {
 
   // Another look at one thread, between two samples.
   read_thread(id: ThreadId) within forever -> ok(Thread) | gone | failed(io.Error)
+    claim if result is :ok(thread) { thread.id == id }
 
   // The same for the thread's process, without its threads.
   read_process(id: ThreadId) within forever -> ok(Process) | gone | failed(io.Error)

@@ -3,8 +3,10 @@
 import ./census { Window }
 import ./changes
 import ./finding { Finding, KeptReason }
-import ./planner { Patience }
+import ./kernel { Kernel }
+import ./planner { Patience, may_change }
 import ./priority { Priority }
+import ./program { Program }
 import ./rules { Rules }
 import ./track { Track }
 
@@ -13,6 +15,42 @@ const max_looks = 5
 
 // Returns none if the thread has ended, or has no change that still stands.
 pub fn restore(rules: Rules, patience: Patience, window: Window, edit track: Track) -> Finding? {
+  // The thread is only moved to its earlier priority, and only from where the tool left it.
+  claim Kernel.set_priority.calls.size <= 1
+  claim before Kernel.set_priority(tid, to) {
+    tid == (old track).latest.thread.id.tid
+      and to == (old track).original
+      and last Program.read_thread returned :ok(current)
+      and current.scheduling.priority == (old track).priority()
+  }
+
+  // Only a sample makes a name steadier.
+  claim before changes.attempt(used, limits, judged, _) {
+    used == rules
+      and limits == patience
+      and judged.steady_samples <= (old track).steady_samples
+      and judged.latest.thread.name == (old track).latest.thread.name
+      and judged.latest.roles == (old track).latest.roles
+  }
+
+  // No change is left in place without a word.
+  claim if succeeds and result is none and (old track).original is some(earlier) {
+    earlier == (old track).priority()
+      or last Program.read_process returned :gone
+      or last Program.read_thread returned :gone
+      or Kernel.set_priority returned :gone
+      or (last Program.read_thread returned :ok(current)
+        and current.scheduling.priority != (old track).priority())
+  }
+
+  // That word is `kept`, unless the thread has been read back at its earlier priority.
+  claim if succeeds and result is some(finding) {
+    finding is :kept(_, _, _)
+      or (finding is :restored(_, _)
+        and last Program.read_thread returned :ok(current)
+        and current.scheduling.priority == (old track).original)
+  }
+
   original = try track.displaced_from()
   at = track.priority()
   for _ in 0..max_looks {
@@ -37,6 +75,8 @@ pub fn restore(rules: Rules, patience: Patience, window: Window, edit track: Tra
 }
 
 fn reason_to_keep(rules: Rules, patience: Patience, track: Track, to: Priority) -> KeptReason? {
+  claim (result is none) == (may_change(rules, patience, track, to) and track.refused != to)
+
   if planner.obstacle(rules, patience, track, to) is some(obstacle) { return :held(obstacle) }
   if track.steady_samples < patience.settle { return :unsettled }
   if track.reversals >= patience.reversals { return :left_alone }
