@@ -9,7 +9,23 @@ Build it with `stet build`, which needs a C compiler. That writes tmp/main, whic
     tmp/main watch headset.rules $! --samples 8      # without --samples, until it ends or Ctrl-C
     tmp/main run headset.rules -- sleep 2            # start a program, and judge its whole run
 
-`plan` and `watch` exit with 0 if the threads are in order or the watched program has ended, 1 if any thread is still off its priority, 2 for a mistake in the command or the rules, and 3 if /proc or the output failed. `watch --help` lists the options. `watch` refuses a `--samples` below `--settle`, or, if any rule asks about activity, one whose pauses add up to less than `--window`, and says how many are needed. Changes stay in place when the tool stops.
+`plan` and `watch` exit with 0 if the threads are in order or the watched program has ended, 1 if any thread is still off its priority, 2 for a mistake in the command or the rules, and 3 if /proc or the output failed. `watch --help` lists the options. `watch` refuses a `--samples` below `--settle`, or, if any rule asks about activity, one whose pauses add up to less than `--window`, and says how many are needed. Changes stay in place when the tool stops, unless `watch` has `--restore`.
+
+## Trying rules out
+    watch --restore [options] RULES PID
+
+When this stops, after `--samples` or on SIGINT or SIGTERM, it puts the threads that it changed back at their earlier priorities. After several changes in a row, that's the priority before the first. If the program moved the thread in between, it's where the program last put it.
+
+A thread is left as it is, with no line, if the tool never changed it, the change no longer stands, it's already back, or it has ended. **So an inherited priority isn't put back:** a thread that a lowered one started stays low. Every other thread gets one line, after all the other output, by process and then thread number:
+
+    2027-01-08T09:30:05.000Z 4100/4107 "bg-loader" restored: nice 10 -> nice 0, verified
+    2027-01-08T09:30:05.000Z 4100/4108 "Render" kept: at nice -5, and was at nice 0, but it's protected, so it isn't demoted
+
+Putting a thread back is a change like any other. So a thread is `kept` if that would demote it and it's protected, if its name or roles haven't lasted long enough, if the tool may not move it, or if the move doesn't take. Without CAP_SYS_NICE or a high enough RLIMIT_NICE, a thread whose nice value was raised can't go back.
+
+The closing list and the exit code are judged before anything is put back, except that a `kept` line turns 0 into 1. If the output fails, the threads are still put back. If /proc fails, nothing more is changed. Either gives exit code 3.
+
+A second SIGINT or SIGTERM doesn't cut restoring short. If the output's reader has stalled, a signal still has the threads put back, and the tool then waits for the reader. Other signals, such as SIGHUP and SIGKILL, end the tool with its changes in place.
 
 ## Starting the program
     run [options] RULES -- COMMAND [ARGUMENT...]
@@ -68,6 +84,7 @@ A thread gets the priority of the first protected rule that matches and has one,
 | conflict | Two rules disagree, a rule with conditions would demote a protected thread, or the program has undone 3 changes and the thread is now left alone. |
 | restart | The thread has to go up further than the tool may raise it. Start the thread again from one at the right priority, or the program with a higher RLIMIT_NICE or RLIMIT_RTPRIO. A tool with CAP_SYS_NICE can correct it in place. |
 | denied, failed | The tool may not change the thread, or a change didn't take. |
+| restored, kept | [`watch --restore`](#trying-rules-out) put the thread back, or didn't, and why. |
 
 A move isn't drift or a reversal if the sample that finds it has the thread at exactly its winning rule's priority, going by that sample's name, roles and activity, settled or not. So a pool thread may name itself `Render` and take that rule's priority. Nothing is printed, the tool's own change is never undone, and earlier reversals stay counted. This has limits. The move still counts if the winning rule depends on activity that isn't measured yet, and a rename starts that measurement again. It also counts if it's sampled before the rename, so have the thread rename itself first, or if it comes before the tool has read its own change back.
 
@@ -76,8 +93,8 @@ A sample costs about 30 microseconds of CPU for each thread, measured on a progr
 ## What's proved
 The proofs start from the parsed rules and the samples, and end at the call to the kernel, the printing of a finding, `run`'s exit code, and the other commands' exit codes 0 and 1.
 
-**Changes.** Every change goes through one function, and only `watch` and `run` reach it. Going by the latest sample, these hold of every change:
-- The thread is in that sample.
+**Changes.** Every change goes through one function, and only `watch` and `run` reach it. Going by the latest sample, or for restoring by a new look at the thread, these hold of every change:
+- The thread is in that sample or look.
 - It never demotes a thread that matches a protected rule, or that still might once its activity is measured. A demotion is a move to a lower level or class, from `nice` to `batch`, or from `fifo` to `rr` at the same level.
 - The thread's name has been the same for the set number of samples, and for the larger number if the change couldn't be undone. One that can be undone puts no priority out of the tool's reach.
 - The thread hasn't reached the limit of reversals.
@@ -95,11 +112,15 @@ When those conditions hold, the winning rule's change is planned, for a thread t
 
 **Reports.** Unless /proc or the output fails, `watch` prints a line for each verified change, each drift, each thread that it holds back from its goal, and each that a sample finds at the limit of reversals. It doesn't repeat either of the last two while it stands. It reports a thread as unsettled just when its count of unsettled samples reaches ten times `--settle`, unless it's left alone.
 
-**Exit code.** If `plan` or `watch` doesn't fail, it exits with 1 if a thread is off its priority, going by the last sample and the changes after it, and otherwise with 0.
+**Exit code.** If `plan` or `watch` doesn't fail, it exits with 1 if a thread is off its priority, going by the last sample and the changes after it, or if `--restore` keeps one, and otherwise with 0.
 - A thread that's left alone is off its priority. No other is until its name has settled or it's reported as unsettled, and nor is one that a change finds to have ended.
 - From that report until it settles, a thread is off its priority just when it would be had its latest name just settled, and then has the same goal.
 - One that's settled and measured is off it just when it's due an undo or its rule asks for another priority, unless that's a default that would demote a protected thread.
 - The plan only wants a protected thread lower if a rule with conditions asks for that priority.
+
+**Restoring.** Only `watch --restore` restores, after its last turn or after lost output, and never after a turn in which /proc failed. It always starts to after lost output.
+- A thread is only moved to the priority from before the tool's changes, and only if it has just been seen where the tool left it, with the last sample's name and roles. Looking at it again doesn't make its name any steadier.
+- Unless /proc or the output fails, each thread whose change stood after the last turn has a `kept` line, or was read back at its earlier priority, or was there already, or was seen to have moved or ended.
 
 **A whole run.** `run` uses the rules and options that it was given, and starts nothing until the rules have been read. It takes `watch`'s turns, carrying each thread's record from one to the next, with a pause of one interval between them. So what's proved above of a change, a thread's counts and its reports holds for `run` too.
 - Once the program has started, `run` doesn't return until Linux says that the tool has no children left. It takes no turn after one that failed.
@@ -114,6 +135,7 @@ When those conditions hold, the winning rule's change is planned, for a thread t
 - That `plan` samples for long enough to judge a steady thread, and never judges an unsettled one.
 - Measuring activity, the words in each line and table, which obstacle a held thread is reported under, noting that a thread was at its intended priority before it drifted, and the reports of inherited priorities and rules that disagree. `watch` and `run` are compared with a plain model, src/model.tests, on generated rules, programs and rights. That covers every finding and priority after each sample, the threads in the last listing, the unmatched rules, and the outcome.
 - For `run`: what the command is started with, which threads are new, reading the started process's exit code, that its lines go to standard error, the order and wording of the verdict, that the list for a signal has all of the program's processes and no others, that the signal then reaches each of them and no other, and that the program outlives the tool. Scripts try those on real processes, with output that's full, closed or unread, and with a tool that can't open any file. Handing the job to a copy is tested for a tool that has children, but not for process 1.
+- For `--restore`: that a signal leads to restoring, that a thread which may go back isn't kept, that restoring is complete after lost output and stops when /proc fails partway, the order of the lines and their reasons, and that a printed line reaches the output, or else gives exit code 3. It's compared with the model too, and a script tries it on real threads, with closed and unread pipes.
 - That the model of permissions, which also says what's irreversible, is Linux's. A script compares the two on 180 moves, with RLIMIT_NICE and RLIMIT_RTPRIO at 0. Higher limits, other users and user namespaces are only tested on made-up data.
 - src/kernel.c and src/processes.c, which make the system calls. They run in the tool's own process with no sandbox, so the proofs rely on them. That the first is never asked for a policy that the tool doesn't manage is checked on every call.
 
