@@ -99,7 +99,7 @@ pub fn watch(
     restores
       and used == rules
       and chosen == settings
-      and (keep_and_judge failed LostOutput(_)
+      and ((any keep_and_judge(_, _, _, left) failed LostOutput(_) { identical(left, given) })
         or (last keep_and_judge(_, _, _, final) returned _ and identical(final, given)))
   }
 
@@ -157,6 +157,9 @@ fn keep_and_judge(
       and result == verdict(rules, settings.patience, final)
       and (runs or result == :in_order)
   }
+
+  // Neither kind of failure passes for the other.
+  claim (fails LostOutput) == (io.write_stdout failed)
 
   var samples = 0
   loop {
@@ -285,6 +288,7 @@ pub fn sample_and_tend(rules: Rules, patience: Patience, edit census: Census) ->
   }
 
   claim if succeeds and not result { census.tracks.size == 0 }
+  claim (fails LostOutput) == (io.write_stdout failed)
 
   is_running = census.update(rules)
   for _, edit track in census.tracks {
@@ -299,6 +303,7 @@ pub fn sample_and_tend(rules: Rules, patience: Patience, edit census: Census) ->
 }
 
 fn tend_and_print(rules: Rules, patience: Patience, edit track: Track) {
+  claim (fails LostOutput) == (io.write_stdout failed)
   claim if succeeds {
     last keeper.tend(_, _, tended) returned findings
       and tended == track
