@@ -223,8 +223,7 @@ fn set_up(story: Story) -> (Stage, Settings) {
   (Stage { world, actors: story.actors }, settings)
 }
 
-fn check(story: Story) {
-  restores = each(false, true)
+fn check(story: Story, restores: Bool = false) {
   (blank, settings) = set_up(story)
   var stage = blank
   if restores { stage.turns_until_restore = story.samples() }
@@ -275,6 +274,8 @@ fn check_run(story: Story, started_at: Level) {
 
 test "watch does and says just what the model does" (story: Story) { check(story) }
 
+test "watch restores just what the model does" (story: Story) { check(story, restores: true) }
+
 test "run does and says just what the model does" (story: Story, started_at: Level) {
   check_run(story, started_at)
 }
@@ -292,6 +293,11 @@ test "run agrees with the model on a thread that's often replaced" (seed: u64, s
 test "watch agrees with the model on a thread that keeps changing jobs" (seed: u64, slot: Slot) {
   var rng = random.new(seed)
   check(draw_story(edit rng, slot))
+}
+
+test "restoring agrees with the model on such a thread" (seed: u64, slot: Slot) {
+  var rng = random.new(seed)
+  check(draw_story(edit rng, slot), restores: true)
 }
 
 // Nor does it often end with a thread that has been unsettled for long.
