@@ -93,24 +93,33 @@ A sample costs about 30 microseconds of CPU for each thread, measured on a progr
 ## What's proved
 The proofs start from the parsed rules and the samples, and end at the call to the kernel, the printing of a finding, `run`'s exit code, and the other commands' exit codes 0 and 1.
 
+They go by the tool's record of each thread, which holds its counts and its *earlier priority*. That's the one that the thread had before the tool's changes, or the one that the program was last seen to move it to. The record can mislead in two ways:
+- A policy and its level count as one priority. If the program sets only one of them, the other stays as the tool set it, and becomes part of the earlier priority.
+- A thread is known by its number and starting time. One that calls exec takes those of its process's first thread, and so gets that thread's record in place of its own.
+
 **Changes.** Every change goes through one function, and only `watch` and `run` reach it. Going by the latest sample, or for restoring by a new look at the thread, these hold of every change:
 - The thread is in that sample or look.
 - It never demotes a thread that matches a protected rule, or that still might once its activity is measured. A demotion is a move to a lower level or class, from `nice` to `batch`, or from `fifo` to `rr` at the same level.
-- The thread's name has been the same for the set number of samples, and for the larger number if the change couldn't be undone. One that can be undone puts no priority out of the tool's reach.
+- The thread's name has been the same for `--settle` samples, and for `--settle-irreversible` if the change couldn't be undone. A change that can be undone puts no priority out of the tool's reach.
 - The thread hasn't reached the limit of reversals.
 - The tool's model of Linux's permissions allows it.
-- The thread has just been read again, and still had the name, roles and priority that the plan was made for, and the tool the same rights over it. Its activity isn't measured again. The change is reported as made just when a later read shows the new priority.
+- The thread has just been read again, and still had the name, roles and priority that the plan was made for, and the tool the same rights over it. Its activity isn't measured again.
 
-When those conditions hold, the winning rule's change is planned, for a thread that the tool hasn't tried to change before, once any activity that the rule asks about has been measured. Any other thread gets that change or an undo once it's measured and its name has lasted the larger number of samples, unless Linux has refused a change to it. A planned change is only called off if the thread has ended, or its name, roles or priority or the tool's rights have changed.
+When those conditions allow the winning rule's change, the tool acts:
+- If it hasn't tried to change the thread before, it plans that change as soon as any activity that the rule asks about has been measured.
+- If it has, it plans that change or an undo once the thread is measured and its name has lasted for `--settle-irreversible` samples, unless Linux has refused a change to it.
+- A planned change is only called off if the thread has ended, or its name, roles or priority or the tool's rights have changed.
 
 **Counting.** `watch` carries each thread's record from one sample to the next, and a new thread starts with none, even under an old number. It asks for a pause of one interval for each sample after the first, and only stops if the program has ended, it has taken `--samples`, a pause is interrupted or something fails. It never starts with a `--samples` that's below `--settle`, or whose pauses add up to less than `--window` if a rule asks about activity.
 - A sample adds one to the count for a steady name. Another name or other roles start it again, even if they're only seen just before a change.
-- A sample after which a thread is still unsettled adds one to another count, whatever its name. Settling starts that count again.
-- When the tool has given a thread a rule's priority, the first sample to find it at another counts one reversal, unless that's the priority of a winning rule that awaits no measurement. Such a move isn't drift either, and no move leaves anything to undo. A change that's already overwritten when it's read back counts one too. Nothing else changes that count.
+- A sample that leaves a thread unsettled adds one to its count of unsettled samples, whatever its name. Settling starts that count again.
+- When the tool has given a thread a rule's priority, the first sample to find it at another counts one reversal. So does a change that's already overwritten when it's read back. Nothing else changes that count.
+- But a sample that finds the thread at its winning rule's priority counts neither a reversal nor drift, unless that rule awaits a measurement.
+- Once the program is seen to have moved a thread, the tool has no change left to undo.
 
-**Which priority.** A process has just the roles that [Rules](#rules) gives it, and the winning rule is the one described there. A thread's goal is that rule's priority, or an undo to the one from before the tool's changes. An undo is due if no rule gives the thread a priority, or if it's protected and its rule's priority would be a demotion from the earlier one, but never if it would itself demote a protected thread. It's only planned when it's due, and always is then, if the thread is measured, the conditions above hold and Linux hasn't refused it.
+**Which priority.** A process has just the roles that [Rules](#rules) gives it, and the winning rule is the one described there. A thread's goal is that rule's priority, or an undo to its earlier priority. An undo is due if no rule gives the thread a priority, or if it's protected and its rule's priority would be a demotion from the earlier one, but never if it would itself demote a protected thread. An undo is only planned when it's due. It's always planned then, if the thread is measured, the conditions for a change hold and Linux hasn't refused it.
 
-**Reports.** Unless /proc or the output fails, `watch` prints a line for each verified change, each drift, each thread that it holds back from its goal, and each that a sample finds at the limit of reversals. It doesn't repeat either of the last two while it stands. It reports a thread as unsettled just when its count of unsettled samples reaches ten times `--settle`, unless it's left alone.
+**Reports.** Unless /proc or the output fails, `watch` prints `changed` just when it has set a thread's goal and read that back. It also prints a line for each drift, each thread that it holds back from its goal, and each that a sample finds at the limit of reversals. It doesn't repeat either of the last two while it stands. It reports a thread as unsettled just when its count of unsettled samples reaches ten times `--settle`, unless it's left alone.
 
 **Exit code.** If `plan` or `watch` doesn't fail, it exits with 1 if a thread is off its priority, going by the last sample and the changes after it, or if `--restore` keeps one, and otherwise with 0.
 - A thread that's left alone is off its priority. No other is until its name has settled or it's reported as unsettled, and nor is one that a change finds to have ended.
@@ -118,11 +127,12 @@ When those conditions hold, the winning rule's change is planned, for a thread t
 - One that's settled and measured is off it just when it's due an undo or its rule asks for another priority, unless that's a default that would demote a protected thread.
 - The plan only wants a protected thread lower if a rule with conditions asks for that priority.
 
-**Restoring.** Only `watch --restore` restores, after its last turn or after lost output, and never after a turn in which /proc failed. It always starts to after lost output.
-- A thread is only moved to the priority from before the tool's changes, and only if it has just been seen where the tool left it, with the last sample's name and roles. Looking at it again doesn't make its name any steadier.
-- Unless /proc or the output fails, each thread whose change stood after the last turn has a `kept` line, or was read back at its earlier priority, or was there already, or was seen to have moved or ended.
+**Restoring.** Only `watch --restore` puts threads back, and only once it has stopped watching. If the output fails while it's watching, it always starts to put them back.
+- A thread is only moved to its earlier priority, and only if it has just been seen where the tool left it, with the last sample's name and roles. Looking at it again doesn't make its name any steadier.
+- Unless /proc or the output fails, each thread whose record shows a change has a `kept` line, or was read back at its earlier priority, or was there already, or was seen to have moved or ended.
+- A thread is only called `restored` after it's read back at its earlier priority. That it then gets this line is only tested.
 
-**A whole run.** `run` uses the rules and options that it was given, and starts nothing until the rules have been read. It takes `watch`'s turns, carrying each thread's record from one to the next, with a pause of one interval between them. So what's proved above of a change, a thread's counts and its reports holds for `run` too.
+**A whole run.** `run` starts nothing until the rules have been read. It takes the same turns as `watch`, each of which is a sample and the changes after it, and asks for a pause of one interval between them. So what's proved above of a change, a thread's counts and its reports holds for `run` too, provided that each turn gets your rules and options and the last turn's records. That it does is only tested.
 - Once the program has started, `run` doesn't return until Linux says that the tool has no children left. It takes no turn after one that failed.
 - Every turn goes into the verdict. A thread is counted as having ended badly just when its last turn left it off its priority, and not waiting. At most 20 are kept once they've ended.
 - The exit code follows the table above, given the started process's code and whether anything failed. So it's never 0 if a thread ended badly.
@@ -132,10 +142,11 @@ When those conditions hold, the winning rule's change is planned, for a thread t
 ## What's only tested
 - Reading the rules file and refusing its mistakes, reading the command line and /proc, exit code 2, and exit code 3 for `check`, `plan` and `watch`. That includes accepting a `--samples` that's just enough.
 - That a sample holds the program's threads and no others, which process is `main`, and when the program has ended. Tests generate process trees whose numbers are reused, and have a thread switch its policy, call exec or fall asleep, or the tool stand still, between any two reads.
-- That `plan` samples for long enough to judge a steady thread, and never judges an unsettled one.
+- That a failure of /proc stops all further changes, including restoring.
+- That `plan` uses the rules and options that it was given, samples for long enough to judge a steady thread, and never judges an unsettled one.
 - Measuring activity, the words in each line and table, which obstacle a held thread is reported under, noting that a thread was at its intended priority before it drifted, and the reports of inherited priorities and rules that disagree. `watch` and `run` are compared with a plain model, src/model.tests, on generated rules, programs and rights. That covers every finding and priority after each sample, the threads in the last listing, the unmatched rules, and the outcome.
 - For `run`: what the command is started with, which threads are new, reading the started process's exit code, that its lines go to standard error, the order and wording of the verdict, that the list for a signal has all of the program's processes and no others, that the signal then reaches each of them and no other, and that the program outlives the tool. Scripts try those on real processes, with output that's full, closed or unread, and with a tool that can't open any file. Handing the job to a copy is tested for a tool that has children, but not for process 1.
-- For `--restore`: that a signal leads to restoring, that a thread which may go back isn't kept, that restoring is complete after lost output and stops when /proc fails partway, the order of the lines and their reasons, and that a printed line reaches the output, or else gives exit code 3. It's compared with the model too, and a script tries it on real threads, with closed and unread pipes.
+- For `--restore`: that a signal leads to restoring, that a thread which may go back isn't kept, that restoring is complete after lost output, the order of the lines and their reasons, and that a printed line reaches the output, or else gives exit code 3. It's compared with the model too, and a script tries it on real threads, with closed and unread pipes.
 - That the model of permissions, which also says what's irreversible, is Linux's. A script compares the two on 180 moves, with RLIMIT_NICE and RLIMIT_RTPRIO at 0. Higher limits, other users and user namespaces are only tested on made-up data.
 - src/kernel.c and src/processes.c, which make the system calls. They run in the tool's own process with no sandbox, so the proofs rely on them. That the first is never asked for a policy that the tool doesn't manage is checked on every call.
 
