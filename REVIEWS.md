@@ -42,3 +42,48 @@ Each of these fits the ticket, README.md or NOTES.md, but could hurt a user. I s
 - **A real-time thread keeps the tool's nice value.** `bg-1` at fifo 5 is lowered, and restored to fifo 5. When the program later calls `sched_setscheduler(SCHED_OTHER)`, it lands at nice 10, and not at nice 0.
 - **A nice value that the program sets under the tool's `fifo` or `idle` is lost.** `mix`, at fifo 2, calls `setpriority` for 4. There's no `drift` line, and it's restored to nice 0.
 - **`protect a name=Worker #1 -> nice -5` is accepted,** as `protect a name=Worker` and a comment. So a default demotes the thread `Worker #1`. The same slip in a `rule` is refused.
+
+## 2027-01-08, at fe79a38
+The last review was mostly of `--restore`, so this one is of `run`, roles and activity. I tried the built program on real processes. Apart from what's listed below, it did as it says.
+- `run` on a terminal, with Ctrl-C, Ctrl-Z and typed input. What the command inherits, directly and through the copy: signals, limits, descriptors and CPUs. Also the tool's priority, odd PATHs, and the tool reached through a link.
+- Standard error as a shared file, a pipe, a socket and a terminal, a reader that stalls for 70 seconds, and a program that outlives SIGTERM by 45.
+- 3,000 children, a chain of 1,000, 500 with only 64 open files, and 1,000 rules on 3,000 threads. All were changed within seconds.
+- 33,000 changes at `--interval 1ms`, while processes forked, called exec and ended. /proc never failed, and nothing panicked.
+- Command lines of 1.5 MB with newlines or invalid UTF-8, threads that are 10%, 45% and 80% busy, a deadline thread, and extreme options.
+
+I didn't try RLIMIT_NICE or RLIMIT_RTPRIO above 0, other users or namespaces.
+
+### Bugs
+Unless it says otherwise, each has CAP_SYS_NICE, the default options, and a program that starts at nice 0.
+
+**1. `watch` demotes a process that's protected by its role, while it exits.**
+- Input: `watch` with these rules, on `big --compositor`, which fills 8 GB of ordinary pages, sleeps for a second and returns from `main`. Linux takes about 0.7 seconds to free that.
+
+      role comp  command=*--compositor*
+      protect c  role=comp
+      rule rest  -> nice 10
+
+- Right: no line and no change, by rule 1. The program never changed its command line, and `run` leaves the same program alone.
+- Seen, 6 times of 6: `changed: nice 0 -> nice 10 (rule rest), verified`. With `--interval 50ms`, 2 GB is enough. So is 4 GB on a core that's shared with a busy process, and the exit then took 2.0 seconds, against 0.6 with no tool.
+- It gives a false alarm too. Without CAP_SYS_NICE, such a process that's rightly at `batch 5` for its role gets `restart: at batch 5, and should be at nice 0`, for the default, as it exits.
+
+**2. With a rule about activity, a thread that's renamed for each job keeps an inherited priority, and is never reported.**
+- Input: `run` with `rule busy cpu>=50 -> batch 5` and `rule d -> nice 0`. A thread at nice 10 starts `job0`, which is idle and is renamed `job1`, `job2` and so on, every 750ms for nine seconds.
+- Right: at least `inherited: it started at nice 10, and the program at nice 0`. README.md promises that for a new thread if no rule asks for its priority, and neither rule does, however busy it is.
+- Seen: no line about it, not even `unsettled`. It stays at nice 10, and the exit code is 0.
+- Likewise, a spinning thread that's renamed at that pace never gets `batch 5`, and `watch --samples 60` prints nothing and exits with 0. NOTES.md allows that exit code, but a thread that's renamed faster does get a line.
+
+**3. Drift just after a rename isn't reported (minor).**
+- Input: `watch --samples 14` with headset.rules. `bg-1` is at nice 10 from the start. After a second it's renamed `bg-2`, and 250ms later it's moved to nice 0.
+- Right: `drift`, and then `changed`. Both names ask for nice 10, so in README.md's words it left its intended priority for one that its winning rule doesn't give it.
+- Seen, 5 times of 5: only `changed`. The `drift` line does come if the move follows the rename at once, or after 750ms.
+
+### For the owner to decide
+Each of these fits the tickets, README.md or NOTES.md, but could hurt a user. I saw them all.
+- **Ctrl-Z and `fg` can demote a busy protected thread for good.** Without CAP_SYS_NICE, `run` a spinning program with `protect hot cpu>=50` and `rule rest -> nice 10`, and suspend it for three seconds. The stop counts as idle time, so on resuming it gets `changed: nice 0 -> nice 10 (rule rest), verified, irreversible`, and `restart` a second later.
+- **A rename just before the end turns `run`'s 1 into 0.** With headset.rules and no CAP_SYS_NICE, `Render` gets `restart` and is never corrected. If it's renamed `pool` 300ms before the program ends, there's no table, and the exit code is 0.
+- **A stalled reader turns it into 0 too.** While a line waits on a full pipe, `run` takes no samples, and it doesn't say so afterwards. A `Render` that lived for four seconds at the wrong priority meanwhile gave `no thread matched rule render`, and exit 0.
+- **A protected thread can inherit the tool's demotion in silence.** With `protect audio name=audio` and `rule rest -> nice 10`, the lowered first thread starts `audio`. That stays at nice 10, with no line and exit 0, since the default asks for nice 10. Had it started first, it would be at nice 0.
+- **A backslash before an ordinary character is dropped.** `role hmd command=*C:\Games\hmd.exe*` is accepted, but doesn't match that command line, so a process that it was meant to protect is demoted. `check` also passes `name=“Render*”`, `name=Render[0-9]`, `name=Render*,audio*` and an empty `name=`.
+- **`run` doesn't hand on an ignored SIGPIPE.** After `trap '' PIPE`, a program that writes to a closed pipe exits with 0 alone, and is killed under `run`, with 141. An ignored SIGHUP or SIGINT is handed on.
+- **SIGTERM to the tool's whole group reaches the program twice,** as under `timeout`. Some programs take a second one as an order to skip their cleanup.
