@@ -1,9 +1,7 @@
 # Notes
 
 ## Open questions about the spec
-- **Should `--restore` put a thread back even if that breaks rule 1 or 2?** Taken to be no, since the ticket doesn't name them. So a protected thread that the tool raised is `kept`, and so is a thread whose name hasn't settled when the tool stops. The tool doesn't wait for it to.
-- **Does a thread get a line if the rules have already led it back to its earlier priority,** as from nice 0 to nice 10 and then, by a default, to nice 0? Taken to be no, as after an undo, since nothing of the tool's changes is left.
-- **Should other signals, such as SIGHUP, put the threads back too?** Taken to be no, since the ticket names only SIGINT and SIGTERM. They kill the tool as they do without `--restore`, and rule 14 doesn't cover that.
+None.
 
 ## Rules that must always hold
 1. A thread that matches a protected rule is never demoted, whatever else it matches.
@@ -64,3 +62,7 @@
 - A name that's gone again by the look just before the change hasn't settled, so that sample counts as unsettled.
 - A process that's orphaned just as `run` passes a signal on gets it too, even one that a signal handler starts in the background and leaves at once. The tool looks for such orphans every 100ms, until it finds none or has looked four times.
 - If /proc can't be used from the outset, `run` starts nothing, and exits with 3.
+- `--restore` never breaks rule 1 or 2. So a protected thread that the tool raised is `kept`, and so is a thread whose name hasn't settled when the tool stops. The tool doesn't wait for it to.
+- A thread gets no line from `--restore` if the rules have already led it back to its earlier priority, as from nice 0 to nice 10 and then, by a default, to nice 0.
+- Only SIGINT and SIGTERM put the threads back. Other signals, such as SIGHUP, kill the tool as they do without `--restore`, and rule 14 doesn't cover that.
+- A thread other than its process's first that calls exec loses its record, and takes over the first thread's. So the tool's change to it may stay with no line, or it may be put back at the first thread's earlier priority. Rules 14 and 15 don't cover that.
