@@ -72,6 +72,12 @@ test "there's no plan for a program that has ended" {
   expect plan(headset(), Settings {}) fails ProgramEnded {}
 }
 
+test "nor for one whose threads have all ended, while Linux is still freeing its memory" {
+  remains = program.Process { is_main: true, command: [], threads: [] }
+  for _ in 0..5 { Program.sample.answer_next(:ok([remains])) }
+  expect plan(headset(), Settings {}) fails ProgramEnded {}
+}
+
 fn time_plan(settings: Settings, sample_time: Duration) -> Duration {
   sim.set_max_delay(0ms)
   Program.sample_time = sample_time
