@@ -4,7 +4,9 @@ import tasks
 import ./rules { Percent, Rules }
 import ./samples { StatFile, limits_file, status_file }
 import ./census { Census }
+import ./changes
 import ./priority
+import ./rule_file
 
 with Fs, Disk, FileInfo, FileControl = FakeDisk.new()
 
@@ -448,6 +450,48 @@ test "whichever read meets an exec, no process is lost" {
   })
 
   expect processes.size == 4 and sampled_tids(edit procfs) == [500, 700, 701, 702]
+}
+
+// Linux marks a thread as exiting, and then takes its command line away.
+fn begin_exit(tid: Int, gap: Duration) {
+  Fs.files["/proc/500/task/{tid}/stat"] = StatFile { id: tid, flags: 0x400004 }.bytes()
+  pause(gap)
+  Fs.files["/proc/500/task/{tid}/cmdline"] = []
+}
+
+// Returns each thread's number and roles, as a sample and then another look show them.
+fn sample_and_look(rules: Rules) -> List<(Int, List<Text>)> {
+  var census = Census.new(1s), seen = List<(Int, List<Text>)>()
+  expect census.update(rules)
+  for id, track in census.tracks {
+    seen.push((id.tid, track.latest.roles))
+    if changes.look(rules, id) is some(again) { seen.push((id.tid, again.roles)) }
+  }
+
+  seen
+}
+
+test "whenever a thread exits, each thread is seen with its true roles, or has ended" {
+  sim.set_max_delay(0ms)
+  var procfs = if each(true, false) { open_machine() } else { start_program() }
+  add_thread(500, StatFile { id: 501 })
+  rules = rule_file.parse("role hmd command=hmd*")
+  exiting: List<Int> = each([500], [501], [500, 501], [501, 500])
+  (reads, gap) = (each(0..32), each(0ms, read_time * 2))
+  (seen, _) = tasks.all(
+    () => {
+      with Fs = SlowReads {}, Program = edit procfs { sample_and_look(rules) }
+    },
+    () => {
+      pause(read_time * reads + read_time / 2)
+      for tid in exiting { begin_exit(tid, gap) }
+    },
+  )
+
+  others = [500, 501].filter(tid => not exiting.has(tid))
+  expect seen.all(((_, roles)) => roles == ["main", "hmd"])
+  expect others.all(other => seen.count(((tid, _)) => tid == other) == 2)
+  expect sampled_tids(edit procfs) == others
 }
 
 // Takes a sample, and returns the activity of the watched process's last thread.
