@@ -4,7 +4,7 @@
 None.
 
 ## Rules that must always hold
-1. A thread that matches a protected rule is never demoted, whatever else it matches.
+1. A thread that matches a protected rule is never demoted, whatever else it matches, even while it exits.
 2. No thread is changed before its name has settled, and an irreversible change waits until the name has been the same for several samples.
 3. Once the program has undone the tool's changes to a thread repeatedly, the tool leaves that thread alone, and says so.
 4. The tool only tries changes that it has permission to make, and only calls one done after reading it back.

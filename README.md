@@ -88,6 +88,8 @@ A thread gets the priority of the first protected rule that matches and has one,
 
 A move isn't drift or a reversal if the sample that finds it has the thread at exactly its winning rule's priority, going by that sample's name, roles and activity, settled or not. So a pool thread may name itself `Render` and take that rule's priority. Nothing is printed, the tool's own change is never undone, and earlier reversals stay counted. This has limits. The move still counts if the winning rule depends on activity that isn't measured yet, and a rename starts that measurement again. It also counts if it's sampled before the rename, so have the thread rename itself first, or if it comes before the tool has read its own change back.
 
+In every command, a thread that has begun to exit counts as ended. Its process's other threads are still watched.
+
 A sample costs about 30 microseconds of CPU for each thread, measured on a program with 10,000 of them. For `run`, add about 15 for each process on the machine.
 
 ## What's proved
@@ -141,7 +143,7 @@ When those conditions allow the winning rule's change, the tool acts:
 
 ## What's only tested
 - Reading the rules file and refusing its mistakes, reading the command line and /proc, exit code 2, and exit code 3 for `check`, `plan` and `watch`. That includes accepting a `--samples` that's just enough.
-- That a sample holds the program's threads and no others, which process is `main`, and when the program has ended. Tests generate process trees whose numbers are reused, and have a thread switch its policy, call exec or fall asleep, or the tool stand still, between any two reads.
+- That a sample holds the program's threads and no others, which process is `main`, and when the program has ended. Tests generate process trees whose numbers are reused, and have a thread switch its policy, call exec, fall asleep or begin to exit, or the tool stand still, between any two reads.
 - That a failure of /proc stops all further changes, including restoring.
 - That `plan` uses the rules and options that it was given, samples for long enough to judge a steady thread, and never judges an unsettled one.
 - Measuring activity, the words in each line and table, which obstacle a held thread is reported under, noting that a thread was at its intended priority before it drifted, and the reports of inherited priorities and rules that disagree. `watch` and `run` are compared with a plain model, src/model.tests, on generated rules, programs and rights. That covers every finding and priority after each sample, the threads in the last listing, the unmatched rules, and the outcome.

@@ -71,6 +71,8 @@ pub fn plan(rules: Rules, settings: Settings) -> Outcome {
     waited = Clock.monotonic() - start
   }
 
+  // A process outlasts its threads while Linux frees its memory.
+  if census.tracks.is_empty() { fail ProgramEnded {} }
   io.write_stdout(report.plan_table(rules, patience, census.tracks.values()))
   for _, track in census.tracks {
     for finding in keeper.disagreements(rules, track) {

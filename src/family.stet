@@ -63,7 +63,7 @@ pub Descendants is Family {
       handle = Handle.open(id.pid) else continue
 
       // The number may have passed to a stranger since the sample.
-      is_same = @blank.has_thread(id) catch e {
+      is_same = procfs.has_thread(id) catch e {
         Fallback.note_failure(e)
         break
       }

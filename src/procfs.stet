@@ -84,9 +84,7 @@ pub fn Procfs.list_descendants(self) -> List<(Pid, Size)> {
   procfs.members.map((pid, member) => (pid, member.started))
 }
 
-pub fn Procfs.has_thread(self, id: ThreadId) -> Bool {
-  @thread_stat(id.pid, id.tid)?.started == id.started
-}
+pub fn has_thread(id: ThreadId) -> Bool { thread_stat(id.pid, id.tid)?.started == id.started }
 
 // Where /proc has no sys folder, this is the highest that Linux can be set to.
 pub fn max_pid() -> Pid {
@@ -177,7 +175,7 @@ fn Procfs.describe(self, pid: Pid, member: Member) -> Process {
   for source in tids {
     command = read_command(pid, source) else continue
     limits = read_limits(pid, source) else continue
-    if @thread_stat(pid, source) is none { continue }
+    if thread_stat(pid, source) is none { continue }
     threads = tids.filter_map(tid => @running_thread(pid, tid, limits))
     return Process { is_main: member.is_main, command, threads }
   }
@@ -211,7 +209,7 @@ fn Procfs.read_once(self, pid: Pid, tid: Pid, limits: Limits) -> Thread? {
   // Sleeps are counted first, so that the count never includes one that began after the thread was
   // seen to be runnable.
   status = try read_parsed("/proc/{pid}/task/{tid}/status", proc_files.parse_status)
-  stat = try @thread_stat(pid, tid)
+  stat = try thread_stat(pid, tid)
   Thread {
     id: ThreadId { pid, tid, started: stat.started },
     name: stat.name,
@@ -223,11 +221,11 @@ fn Procfs.read_once(self, pid: Pid, tid: Pid, limits: Limits) -> Thread? {
   }
 }
 
-// A thread loses its command line as it exits. If that passed for a change of roles, a thread that
-// `run` had found off its priority would end unjudged.
-fn Procfs.thread_stat(self, pid: Pid, tid: Pid) -> Stat? {
+// A thread that's exiting counts as ended. It loses its command line, which would pass for a change
+// of roles, and may then take seconds to free its process's memory.
+fn thread_stat(pid: Pid, tid: Pid) -> Stat? {
   stat = try read_parsed("/proc/{pid}/task/{tid}/stat", proc_files.parse_stat)
-  if stat.has_exited or (@is_parent and stat.is_exiting) { none } else { stat }
+  if stat.has_exited or stat.is_exiting { none } else { stat }
 }
 
 // A read that meets an exec by a later thread shows the process as dead. That thread has taken over
