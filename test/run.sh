@@ -81,6 +81,15 @@ accepts 'protect a name="Render *"'
 accepts 'protect a name="rx->tx"'
 accepts "protect a name=\"'x'\""
 
+for line in 'protect a name=Render*#keep' 'protect a name=Worker #1 -> nice -5' 'role r command=*hmd*#note'; do
+  refuses "$line" 'that `#` could be text or a comment, so quote the pattern or put spaces around the `#`'
+done
+accepts 'protect a name="Worker #1" -> nice -5'
+accepts 'protect a name=Render* #keep'
+accepts 'protect a name=Render* # 1 of 2'
+accepts '#1 comes first
+protect a name=Render*'
+
 # The reason is the mistake itself, and not the extra word or the long pattern that it leads to.
 refuses "role r command='* --gpu*'" "single quotes don't quote"
 refuses 'rule a name=Compositor*->nice 5' '`->` needs a space'
