@@ -127,6 +127,22 @@ fn only_pattern(line: Str) -> Text? {
   if parsed.in_order is [rule] and rule.conditions is [:name(pattern)] { pattern } else { none }
 }
 
+test "a # is only text between double quotes, and is otherwise a comment or a mistake" {
+  start = each("protect a name=", `protect a "name"=`, "role r command=")
+  (written, pattern) = each(("x", "x"), ("x*", "x*"), (`x\`, `x\`), (`"x #1"`, "x #1"), ("", ""))
+  gap = each("", " ", "\t")
+  rest = each("", "keep", "1", "90 -> idle", " 1", " see #1", "#", "-1")
+  line = "{start}{written}{gap}#{rest}"
+  if gap == "" or rest is "1" | "90 -> idle" {
+    expect parse("\n{line}") fails InvalidLine { line_number: 2, .. }
+  } else {
+    expect only_pattern(line) == pattern
+  }
+
+  expect only_pattern("{start}\"x{gap}#{rest}\"") == "x{gap}#{rest}"
+  expect parse("{gap}#{rest}") == Rules {}
+}
+
 test "any text is read or refused" (start: u8, rest: Text) {
   _ = problem_in(["", "rule a ", "role a ", "protect a name="][start % 4] + rest)
 }
