@@ -63,7 +63,7 @@ If the tool already has children, as after `helper & exec threadprio run …`, o
 | `role=ROLE` | in the process that you named or started (`main`), in a descendant (`child`), or in one whose command line matches a role declared above |
 | `cpu>=N`, `cpu<N` | by the percentage of one core that it used in the last second |
 
-A pattern has `*`, `?` and `\` to escape them, and goes in double quotes if it has a space. One that starts with a single quote, or contains `->`, is refused unless that's inside double quotes, where both are ordinary text. A priority is `idle`, `batch N` or `nice N` (-20 to 19), or `rr N` or `fifo N` (1 to 99).
+A pattern has `*`, `?` and `\` to escape them, and goes in double quotes if it has a space. One that starts with a single quote, or contains `->`, is refused unless that's inside double quotes, where both are ordinary text. So is a `#` that touches a pattern, as in `name=Render*#keep`, or that has a digit straight after it, as in `name=Worker #1`, unless it begins the line or is inside a comment. Quote the pattern, or put spaces around the `#`. A priority is `idle`, `batch N` or `nice N` (-20 to 19), or `rr N` or `fifo N` (1 to 99).
 
 A thread has to meet all of a rule's conditions, so alternatives take a rule each. A rule is refused if it has more than one `name=`, both `role=main` and `role=child`, or activity conditions that no percentage meets together.
 

@@ -21,6 +21,7 @@ pub table Problem  | message: Str {
   long_pattern     | "no thread can match, since Linux keeps only the first 15 bytes of a name"
   single_quote     | "single quotes don't quote a pattern, so use double quotes"
   arrow_in_pattern | "`->` needs a space on each side, or double quotes if it's part of the pattern"
+  unclear_hash     | "that `#` could be text or a comment, so quote the pattern or put spaces around the `#`"
   no_percentage    | "no thread can match, since no percentage meets all of the cpu conditions"
   main_and_child   | "no thread can match, since no process has both role=main and role=child"
   several_names    | "only one name= is allowed: all conditions have to match, and alternatives take a rule each"
@@ -106,6 +107,7 @@ fn Word.pattern_after(self, key: Str) -> Text? {
   pattern = try @text.strip_prefix(key)
   masked = @masked.bytes[key.size..]
   if masked.starts_with("'") { fail Problem.single_quote }
+  if masked.has('#') { fail Problem.unclear_hash }
   if masked.contains("->") { fail Problem.arrow_in_pattern }
   pattern
 }
@@ -142,10 +144,11 @@ fn shortest_match(pattern: Str) -> Int {
 }
 
 // Splits a line at the spaces that aren't between double quotes. A # at the start of a word begins
-// a comment.
+// a comment, but one as in `Worker #1` is more likely the rest of a pattern.
 fn split_words(line: Str) -> List<Word> {
   var words = List<Word>(), word = Word {}, is_quoted = false
-  for char in line.chars {
+  chars = line.char_list()
+  for at, char in chars {
     if char == '"' {
       is_quoted = not is_quoted
     } else if is_quoted {
@@ -153,6 +156,8 @@ fn split_words(line: Str) -> List<Word> {
       word.masked.push('"')
     } else if char.is_space() {
       if not word.text.is_empty() { words.push(replace(edit word, Word {})) }
+    } else if char == '#' and chars.get(at + 1) is some('0'..='9') and not words.is_empty() {
+      fail Problem.unclear_hash
     } else if char == '#' and word.text.is_empty() {
       break
     } else {

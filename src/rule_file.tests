@@ -5,7 +5,7 @@ test "every kind of line is read, in order" {
     # A comment, and then a blank line.
 
     role loader command="* --loader*"
-    protect audio name=Audio#1   # A # inside a word is part of it.
+    protect audio name="Audio#1"   # A # inside double quotes is text.
     protect render name=Render* role=main -> fifo 10
     rule busy name="IO *" role=loader cpu>=50% cpu<90 -> batch 10
     rule rest -> nice 0
@@ -53,6 +53,9 @@ test "each mistake is named" {
   expect problem_in("protect a role=gpu") == :unknown_role
   expect problem_in("protect a name=Socket Thread") == :bad_condition
   expect problem_in("rule a cpu>=101 -> idle") == :bad_percent
+  expect problem_in("protect a name=Audio#1") == :unclear_hash
+  expect problem_in("protect a name=Compositor*#keep it up") == :unclear_hash
+  expect problem_in("rule a -> nice 5 #2") == :unclear_hash
   expect problem_in("rule a name=x") == :missing_priority
   expect problem_in("protect a ->") == :bad_priority
   expect problem_in("rule a -> nice 20") == :bad_priority
