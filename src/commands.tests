@@ -680,6 +680,20 @@ test "settling starts the count of unsettled samples again" {
   expect outcome == :in_order and findings().size == reports == count_findings("unsettled")
 }
 
+test "a long wait for a measurement doesn't make a thread unsettled" {
+  rules = rule_file.parse("rule busy cpu>=50 -> batch 5\nrule d -> nice 0")
+  start_beside_main("job0", :nice(0))
+  (outcome, _) = tasks.all(
+    () => watch(rules, Settings { window: 8s }, 40),
+    () => {
+      pause(1s)
+      Program.rename(101, "job1")
+    },
+  )
+
+  expect outcome == :in_order and Stdout.out == ""
+}
+
 test "a name that never lasts until the change hasn't settled" {
   sim.set_max_delay(0ms)
   Program.sample_time = 250ms

@@ -28,9 +28,12 @@ fn end(pid: Pid, code: u8 = 0) {
 
 // Process 100 is `main`, and the program acts between two samples.
 fn run_with(settings: Settings, program_runs: concurrent fn()) -> u8 {
+  run_under(rule_file.parse(headset), settings, program_runs)
+}
+
+fn run_under(rules: Rules, settings: Settings, program_runs: concurrent fn()) -> u8 {
   sim.set_max_delay(0ms)
   Program.start(100, "hmd")
-  rules = rule_file.parse(headset)
   sockets.receive_signals([:chld, :term, :int], signals => {
     (code, _) = tasks.all(
       () => with Signals = PromptSignals {} {
@@ -77,6 +80,28 @@ test "a priority that was inherited before the first sample is reported" {
     `"decode" changed: nice 10 -> nice 0 (rule default), verified`,
     "no thread matched rule render",
   ]
+}
+
+test "a thread that's renamed too often to be measured is reported, and doesn't end badly" {
+  rules = rule_file.parse("rule busy cpu>=50 -> batch 5\nrule d -> nice 0")
+  inherited = `"job0" inherited: it started at nice 10, and the program at nice 0`
+  unsettled = `"job19" unsettled: its name or roles keep changing, so it isn't changed`
+  is_spinning = each(false, true)
+  code = run_under(rules, Settings {}, () => {
+    Program.start(101, "job0", if is_spinning { :nice(0) } else { :nice(10) })
+    for job in 1..=27 {
+      pause(750ms)
+      Program.rename(101, "job{job}")
+      edit thread = Program.threads.get(101) else panic("it's running")
+      if is_spinning { thread.cpu_time += 750ms }
+    }
+
+    end(100)
+  })
+
+  expect code == 0 and Kernel.set_priority never called
+  first: List<Text> = if is_spinning { [] } else { [inherited] }
+  expect printed() == first + [unsettled, "no thread matched rule busy"]
 }
 
 test "a thread that ended badly fails the run, unless the program itself failed" {
