@@ -210,6 +210,16 @@ pub proof fn no_restart_on_a_guess(rules: Rules, patience: Patience, track: Trac
   }
 }
 
+// A settled thread only passes before it's measured if no measurement could put it out of order.
+pub proof fn no_pass_on_a_guess(rules: Rules, patience: Patience, track: Track, measured: Track) {
+  require track.traits().cpu is none and measured.traits().cpu is not none
+  require measured.latest == track.latest and measured.original == track.original
+  require measured.reversals == track.reversals
+  claim if decide(rules, patience, track) is :no_rule | :correct(_) {
+    not decide(rules, patience, measured).is_out_of_order()
+  }
+}
+
 // Whatever the tool did to it before, a steady thread isn't left where it is if it may be moved to
 // its rule's priority.
 pub proof fn no_thread_is_stranded(rules: Rules, patience: Patience, track: Track, to: Priority) {
