@@ -12,7 +12,7 @@ None.
 6. Asking for a plan changes nothing.
 7. A protected thread is never called off its priority just because a default would demote it.
 8. A thread that a sample finds to have moved to its winning rule's priority is never charged a reversal for that move.
-9. A thread that goes on failing to settle is always reported.
+9. A thread that's never judged because its name keeps changing is always reported, even if each name settles.
 10. The program is never frozen.
 11. `run` follows every process that descends from its command, and changes or signals no other.
 12. A run in which a thread ended badly never exits with 0.
@@ -27,8 +27,8 @@ None.
 - A move is a demotion if it costs the thread anything, so `nice` to `batch` always is, and so is `fifo` to `rr` at the same level.
 - Apart from a sampled move to the winning rule's priority, any change to a priority that the tool set for a rule is a reversal, whoever made it. So is any move that comes before a change or an undo is read back. Reversals count for the thread's whole life, under any name, but not across runs of the tool.
 - A change of roles starts the wait for a steady name again, and either change starts the measurement of activity again.
-- A thread whose activity is still being measured doesn't count as off its priority.
-- A thread that's reported as unsettled, settles, and then fails to for as long again, is reported again.
+- A thread whose priority awaits a measurement doesn't count as off its priority. That includes one whose change or undo is held back by a protection that may not apply, and a protected one that its rule would demote.
+- A thread that's reported as unsettled, is then judged, and fails to settle for as long again, is reported again.
 - Activity is an average since the latest sample that's at least a window old, so it covers any time for which the tool was stopped or its output was blocked.
 - The tool's rights are worked out for each thread, since threads of one process can have different users and capabilities.
 - A thread that didn't sleep during the window counts as 100% busy, however little of a core it got. One that the tool has changed only counts as quieter when a sample finds it asleep.

@@ -78,8 +78,8 @@ A thread gets the priority of the first protected rule that matches and has one,
 |-|-|
 | changed | The priority was set and read back. A name has to be the same in 2 samples first, and samples are 250ms apart. |
 | waiting | The tool couldn't undo this change, so it waits for 5 samples with the same name. |
-| unsettled | The thread's name or roles have kept changing for ten times `--settle` samples in a row, which is 20, so it isn't changed. This is printed once, and not for a thread that's left alone. From then until it settles, it's off its priority if it would be had its latest name settled. |
-| inherited | A new thread started at another priority than the program did, and no rule asks for that one. |
+| unsettled | The thread's name or roles have been unsettled in ten times `--settle` samples, which is 20, so it isn't changed. Settling starts that count again, but not while the thread's priority awaits a measurement, which each new name starts afresh. This is printed once, and not for a thread that's left alone. Until the count starts again, the thread is off its priority if it would be had its latest name settled. |
+| inherited | A new thread started at another priority than the program did, and no rule asks for that one. This waits for its name to settle, but for a measurement only if a rule that might match asks for that priority. |
 | drift | The thread left its intended priority, for one that its winning rule doesn't give it. |
 | conflict | Two rules disagree, a rule with conditions would demote a protected thread, or the program has undone 3 changes and the thread is now left alone. |
 | restart | The thread has to go up further than the tool may raise it. Start the thread again from one at the right priority, or the program with a higher RLIMIT_NICE or RLIMIT_RTPRIO. A tool with CAP_SYS_NICE can correct it in place. |
@@ -114,7 +114,7 @@ When those conditions allow the winning rule's change, the tool acts:
 
 **Counting.** `watch` carries each thread's record from one sample to the next, and a new thread starts with none, even under an old number. It asks for a pause of one interval for each sample after the first, and only stops if the program has ended, it has taken `--samples`, a pause is interrupted or something fails. It never starts with a `--samples` that's below `--settle`, or whose pauses add up to less than `--window` if a rule asks about activity.
 - A sample adds one to the count for a steady name. Another name or other roles start it again, even if they're only seen just before a change.
-- A sample that leaves a thread unsettled adds one to its count of unsettled samples, whatever its name. Settling starts that count again.
+- A sample that leaves a thread unsettled adds one to its count of unsettled samples, whatever its name. Settling starts that count again, unless the thread's priority awaits a measurement, when the count stays as it is.
 - When the tool has given a thread a rule's priority, the first sample to find it at another counts one reversal. So does a change that's already overwritten when it's read back. Nothing else changes that count.
 - But a sample that finds the thread at its winning rule's priority counts neither a reversal nor drift, unless that rule awaits a measurement.
 - Once the program is seen to have moved a thread, the tool has no change left to undo.
@@ -125,8 +125,9 @@ When those conditions allow the winning rule's change, the tool acts:
 
 **Exit code.** If `plan` or `watch` doesn't fail, it exits with 1 if a thread is off its priority, going by the last sample and the changes after it, or if `--restore` keeps one, and otherwise with 0.
 - A thread that's left alone is off its priority. No other is until its name has settled or it's reported as unsettled, and nor is one that a change finds to have ended.
-- From that report until it settles, a thread is off its priority just when it would be had its latest name just settled, and then has the same goal.
+- From that report until the count starts again, an unsettled thread is off its priority just when it would be had its latest name just settled, and then has the same goal.
 - One that's settled and measured is off it just when it's due an undo or its rule asks for another priority, unless that's a default that would demote a protected thread.
+- One that's settled but not measured either awaits the measurement, is off its priority already, or is in order whatever the measurement shows.
 - The plan only wants a protected thread lower if a rule with conditions asks for that priority.
 
 **Restoring.** Only `watch --restore` puts threads back, and only once it has stopped watching. If the output fails while it's watching, it always starts to put them back.
@@ -146,7 +147,7 @@ When those conditions allow the winning rule's change, the tool acts:
 - That a sample holds the program's threads and no others, which process is `main`, and when the program has ended. Tests generate process trees whose numbers are reused, and have a thread switch its policy, call exec, fall asleep or begin to exit, or the tool stand still, between any two reads.
 - That a failure of /proc stops all further changes, including restoring.
 - That `plan` uses the rules and options that it was given, samples for long enough to judge a steady thread, and never judges an unsettled one.
-- Measuring activity, the words in each line and table, which obstacle a held thread is reported under, noting that a thread was at its intended priority before it drifted, and the reports of inherited priorities and rules that disagree. `watch` and `run` are compared with a plain model, src/model.tests, on generated rules, programs and rights. That covers every finding and priority after each sample, the threads in the last listing, the unmatched rules, and the outcome.
+- Measuring activity, the words in each line and table, which obstacle a held thread is reported under, noting that a thread was at its intended priority before it drifted, and the reports of inherited priorities and rules that disagree. `watch` and `run` are compared with a plain model, src/model.tests, on generated rules, programs and rights. That covers every finding and priority after each sample, the threads in the last listing, the unmatched rules, and the outcome. A thread that keeps being renamed is also compared with a twin that isn't.
 - For `run`: what the command is started with, which threads are new, reading the started process's exit code, that its lines go to standard error, the order and wording of the verdict, that the list for a signal has all of the program's processes and no others, that the signal then reaches each of them and no other, and that the program outlives the tool. Scripts try those on real processes, with output that's full, closed or unread, and with a tool that can't open any file. Handing the job to a copy is tested for a tool that has children, but not for process 1.
 - For `--restore`: that a signal leads to restoring, that a thread which may go back isn't kept, that restoring is complete after lost output, the order of the lines and their reasons, and that a printed line reaches the output, or else gives exit code 3. It's compared with the model too, and a script tries it on real threads, with closed and unread pipes.
 - That the model of permissions, which also says what's irreversible, is Linux's. A script compares the two on 180 moves, with RLIMIT_NICE and RLIMIT_RTPRIO at 0. Higher limits, other users and user namespaces are only tested on made-up data.

@@ -28,16 +28,24 @@ pub fn tend(rules: Rules, patience: Patience, edit track: Track) -> List<Finding
     track.steady_samples == if has_moved_on { 0 } else { old track.steady_samples }
   }
 
-  // Each turn that leaves a running thread unsettled is counted, and one that doesn't starts again.
+  // Each turn that leaves a running thread unsettled is counted. One that doesn't starts again,
+  // unless the thread's priority awaits a measurement.
   claim if succeeds and not (changes.attempt returned :gone) {
-    is_settled = track.steady_samples >= patience.settle
-    track.unsettled_samples == if is_settled { 0 } else { old track.unsettled_samples + 1 }
+    track.unsettled_samples
+      == if track.steady_samples < patience.settle {
+        old track.unsettled_samples + 1
+      } else if planned == :measuring {
+        old track.unsettled_samples
+      } else {
+        0
+      }
   }
 
   // It's reported just when that count reaches ten times the wait, unless it's left alone.
   claim if succeeds {
-    result.has(:unsettled)
-      == (track.unsettled_samples == 10 * patience.settle and track.reversals < patience.reversals)
+    has_grown = track.unsettled_samples > old track.unsettled_samples
+    is_reached = has_grown and track.unsettled_samples == 10 * patience.settle
+    result.has(:unsettled) == (is_reached and track.reversals < patience.reversals)
   }
 
   // A change that's overwritten is a reversal. One that stands is remembered, with the priority
@@ -95,7 +103,7 @@ pub fn tend(rules: Rules, patience: Patience, edit track: Track) -> List<Finding
   track.is_as_intended = plan is :correct(_)
   var news = List<Finding>()
   if track.drift is some(drift) { news.push(:drifted(drift)) }
-  if plan is not (:settling | :unsettled(_) | :measuring) {
+  if plan is not (:settling | :unsettled(_)) {
     standing = standing_findings(rules, track, plan)
     news.append(standing.filter(finding => not track.reported.has(finding)))
     track.reported = standing
@@ -106,10 +114,9 @@ pub fn tend(rules: Rules, patience: Patience, edit track: Track) -> List<Finding
   }
 
   // This comes last, since the look before a change may show that the name didn't settle after all.
-  track.end_turn(patience.settle)
-  if track.unsettled_samples == patience.unsettled_limit() and plan != :left_alone {
-    news.push(:unsettled)
-  }
+  track.end_turn(patience.settle, is_measuring: plan == :measuring)
+  is_at_limit = track.unsettled_samples == patience.unsettled_limit()
+  if is_at_limit and plan is not (:measuring | :left_alone) { news.push(:unsettled) }
 
   news
 }
@@ -118,11 +125,15 @@ pub fn tend(rules: Rules, patience: Patience, edit track: Track) -> List<Finding
 fn standing_findings(rules: Rules, track: Track, plan: Plan) -> List<Finding> {
   if plan is :left_alone { return [:left_alone(track.reversals)] }
 
-  var findings = List<Finding>()
-  if track.usual is some(usual) and usual != track.priority() and plan is not :correct(_) {
-    findings.push(:inherited(track.priority(), usual))
+  // Until a thread is measured, what was reported is taken to stand.
+  var findings = if plan is :measuring { copy track.reported } else { List<Finding>() }
+  if track.usual is some(usual) and usual != track.priority() {
+    may_be_right = plan is :correct(_)
+      or (plan is :measuring and rules.might_give(track.traits(), track.priority()))
+    if not may_be_right { findings.push_unique(:inherited(track.priority(), usual)) }
   }
 
+  if plan is :measuring { return findings }
   findings.append(disagreements(rules, track))
   if plan is :hold(goal, obstacle) { findings.push(:held(track.priority(), goal, obstacle)) }
   findings

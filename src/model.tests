@@ -105,7 +105,7 @@ table Obstacle | word: Str  | why: Str {
   too_soon     | "waiting"  | "that can't be undone, so its name has to stay the same for longer"
 }
 
-type Verdict = unknown | left_alone | free | right | move(Aim) | stay(Aim, Obstacle)
+type Verdict = too_new | unmeasured | left_alone | free | right | move(Aim) | stay(Aim, Obstacle)
 
 pub type Diary {
   // The program's own priority, for a thread that started later and hasn't moved since.
@@ -162,12 +162,26 @@ pub fn Diary.sample(
 
   verdict = @verdict(world)
   @was_right = verdict == :right
-  @unsettled_for = if @loads.size < world.settle { @unsettled_for + 1 } else { 0 }
-  if @unsettled_for == 10 * world.settle and verdict != :left_alone {
-    lines.push("unsettled: its name or roles keep changing, so it isn't changed")
+  if verdict == :too_new {
+    @unsettled_for += 1
+    if @unsettled_for == 10 * world.settle {
+      lines.push("unsettled: its name or roles keep changing, so it isn't changed")
+    }
+
+    return lines
   }
 
-  if verdict == :unknown { return lines }
+  if verdict == :unmeasured {
+    is_asked_for = @matches(world).any(it => it.priority == @priority())
+    if @inherited() is some(line) and not is_asked_for and not @said.has(line) {
+      @said.push(line)
+      lines.push(line)
+    }
+
+    return lines
+  }
+
+  @unsettled_for = 0
   standing = @standing(world, verdict)
   lines += standing.filter(line => not @said.has(line))
   @said = standing
@@ -266,18 +280,25 @@ fn Diary.verdict(self, world: World) -> Verdict {
   if @reversals >= world.reversals { return :left_alone }
   matches = @matches(world)
   winner = winner_of(matches)
-  if @loads.size < world.settle or winner?.is_sure == false { return :unknown }
+  if @loads.size < world.settle { return :too_new }
+  if winner?.is_sure == false { return :unmeasured }
 
   is_protected = matches.any(it => it.protects)
-  aim = @aim(world, winner, is_protected) else return :free
+  is_guess = is_protected and not matches.any(it => it.protects and it.is_sure)
+  free: Verdict = if is_guess and @aim(world, winner, false) is not none {
+    :unmeasured
+  } else {
+    :free
+  }
+
+  aim = @aim(world, winner, is_protected) else return free
   if aim.priority == @priority() { return :right }
   is_forbidden = is_protected and is_lower(@priority(), aim.priority)
   obstacle = @obstacle(world, aim.priority, is_forbidden) else return :move(aim)
 
-  is_guess = not matches.any(it => it.protects and it.is_sure)
-  if obstacle == :protected and @cpu is none { return :unknown }
-  if aim.source == undo and winner is not none and is_guess { return :unknown }
-  if is_forbidden and winner?.is_default == true { :free } else { :stay(aim, obstacle) }
+  if obstacle == :protected and @cpu is none { return :unmeasured }
+  if aim.source == undo and winner is not none and is_guess { return :unmeasured }
+  if is_forbidden and winner?.is_default == true { free } else { :stay(aim, obstacle) }
 }
 
 fn Diary.aim(self, world: World, winner: Match?, is_protected: Bool) -> Aim? {
@@ -316,15 +337,19 @@ fn Diary.is_irreversible(self, rights: Rights, to: Priority) -> Bool {
   })
 }
 
+fn Diary.inherited(self) -> Text? {
+  usual = try @usual
+  if usual == @priority() { return none }
+  "inherited: it started at {@priority()}, and the program at {usual}"
+}
+
 fn Diary.standing(self, world: World, verdict: Verdict) -> List<Text> {
   if verdict == :left_alone {
     return ["conflict: the program has undone {@reversals} changes, so the thread is left alone"]
   }
 
   var lines = List<Text>()
-  if @usual is some(usual) and usual != @priority() and verdict != :right {
-    lines.push("inherited: it started at {@priority()}, and the program at {usual}")
-  }
+  if @inherited() is some(line) and verdict != :right { lines.push(line) }
 
   matches = @matches(world)
   if winner_of(matches) is some(winner) and winner.priority is some(wanted) {

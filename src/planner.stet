@@ -25,7 +25,7 @@ pub data Goal { priority: Priority, rule: Text? }
 
 pub type Plan =
   | settling    // Its name is too new to act on.
-  | measuring   // A rule depends on its activity, which isn't known yet.
+  | measuring   // Its priority depends on its activity, which isn't known yet.
   | left_alone  // The program keeps undoing the tool's changes.
   | no_rule     // No rule gives it a priority, apart from a default that may not demote it.
   | correct(Goal)
@@ -109,19 +109,22 @@ fn plan_once_settled(rules: Rules, patience: Patience, track: Track) -> Plan {
   })
 
   protects = rules.protects(traits)
-  goal = (undoing(track, protects, by_rule) else by_rule) else return :no_rule
+
+  // The protection may be one that depends on activity, and so not apply after all.
+  is_guess = protects and not rules.surely_protects(traits)
+  goal = (undoing(track, protects, by_rule) else by_rule)
+    else return if is_guess and track.displaced_from() is not none { :measuring } else { :no_rule }
   if goal.priority == track.priority() { return :correct(goal) }
-  is_default = winner is some(rule) and rule.is_default()
   is_undo_for_protection = goal.rule is none and by_rule is not none
+
+  // A default gives way to a protection, even if there's another obstacle too.
+  is_default = winner is some(rule) and rule.is_default()
+  gives_way = is_default and protects and is_demotion(track.priority(), goal.priority)
   match obstacle(rules, patience, track, goal.priority) {
     none => :change(goal)
-
-    // The protection may be one that depends on activity, and so not apply after all.
     some(:protected) if traits.cpu is none => :measuring
-    some(_) if is_undo_for_protection and not rules.surely_protects(traits) => :measuring
-
-    // A default gives way to a protection, even if there's another obstacle too.
-    some(_) if is_default and protects and is_demotion(track.priority(), goal.priority) => :no_rule
+    some(_) if is_guess and (is_undo_for_protection or gives_way) => :measuring
+    some(_) if gives_way => :no_rule
     some(reason) => :hold(goal, reason)
   }
 }

@@ -157,6 +157,11 @@ pub fn Rules.surely_gives(self, traits: Traits, priority: Priority) -> Bool {
   winner.priority == priority and not winner.awaits_measurement(traits)
 }
 
+// Whether any rule that matches, or still might, asks for this priority.
+pub fn Rules.might_give(self, traits: Traits, priority: Priority) -> Bool {
+  @in_order.any(rule => rule.priority == priority and rule.could_match(traits))
+}
+
 // The matching rules that ask for another priority than the winner does, apart from defaults.
 pub fn Rules.overruled(self, traits: Traits, winner: Rule) -> List<Rule> {
   claim every rule in result { @in_order.has(rule) }

@@ -13,7 +13,8 @@ pub type Track {
   // How many samples in a row have shown the latest name and roles.
   pub readonly steady_samples: Int = 1,
 
-  // How many of `watch`'s turns in a row have ended before its name and roles had settled.
+  // How many of `watch`'s turns have ended before its name and roles had settled, since the last
+  // that could judge it.
   pub readonly unsettled_samples: Size = 0,
 
   // The earlier readings of its CPU time, oldest first, and the activity that they show.
@@ -197,8 +198,13 @@ pub fn Track.record_end(edit self) {
   @unsettled_samples = 0
 }
 
-pub fn Track.end_turn(edit self, settle: Int) {
-  @unsettled_samples = if @steady_samples < settle { @unsettled_samples + 1 } else { 0 }
+// A name that settles, but never lasts until it's measured, doesn't get the thread judged either.
+pub fn Track.end_turn(edit self, settle: Int, is_measuring: Bool) {
+  if @steady_samples < settle {
+    @unsettled_samples += 1
+  } else if not is_measuring {
+    @unsettled_samples = 0
+  }
 }
 
 pub fn Track.record_change(edit self, to: Priority, is_undo: Bool) {

@@ -313,6 +313,19 @@ test "watch agrees with the model on a thread that fails to settle" (seed: u64, 
   check(story)
 }
 
+test "watch agrees with the model on a thread that fails to be measured" (seed: u64, slot: Slot) {
+  var rng = random.new(seed)
+  var story = draw_story(edit rng, slot)
+  story.rules[0].conditions = [pick<Condition>(edit rng, [:busy, :quiet])]
+  story.steps[6] = (1, :replace(slot))
+  for at in [7, 8, 15] {
+    story.steps[at] =
+      (0, :churn(slot, pick<Pace>(edit rng, [2, 3]), pick<Times>(edit rng, [10, 20, 24])))
+  }
+
+  check(story)
+}
+
 fn draw_story(edit rng: random.Rng, slot: Slot) -> Story {
   actor = Actor { name: pick(edit rng, Name.all), level: pick(edit rng, Level.all), load: :asleep }
   rules = List.filled_by(4, _ => draw_rule(edit rng))
