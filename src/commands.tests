@@ -872,6 +872,50 @@ test "a thread goes back to where the program last put it" {
   expect findings()[3..] == [`101 "bg-1" restored: nice 10 -> nice 4, verified`]
 }
 
+test "the part of a change that the program didn't overwrite is restored" {
+  (name, moved_to, line) = each<(Text, priority.Priority, Text)>(
+    ("load", :batch(4), "restored: batch 5 -> nice 4, verified"),
+    ("load", :batch(0), "restored: batch 5 -> nice 0, verified"),
+    ("bg-1", :batch(10), "restored: nice 10 -> batch 0, verified"),
+  )
+
+  Program.start(101, name)
+  expect restore_after(() => Program.move(101, moved_to)) == :in_order
+  expect count_findings("changed") == 2 and count_findings("drift") == 1
+  expect findings()[3..] == ["101 \"{name}\" {line}"]
+}
+
+test "it's undone when its rule no longer matches" {
+  Program.start(101, "load")
+  outcome = watch_with(trial_rules(), 16, () => {
+    pause(750ms)
+    Program.move(101, :batch(4))
+    pause(1s)
+    Program.rename(101, "other")
+  })
+
+  expect outcome == :in_order
+  expect findings()[3..]
+    == [`101 "other" changed: batch 5 -> nice 4 (undoing an earlier change), verified`]
+}
+
+test "it's kept if the thread is left alone" {
+  Program.start(101, "load")
+  outcome = restore_after(
+    () => for _ in 0..3 {
+      Program.move(101, :batch(4))
+      pause(500ms)
+    }
+  )
+
+  expect outcome == :out_of_order and Program.priority(101) == :batch(4)
+  expect findings()[6..] == [
+    `101 "load" conflict: the program has undone 3 changes, so the thread is left alone`,
+    `101 "load" kept: at batch 4, and was at nice 4, `
+      + "but the program keeps undoing changes, so the thread is left alone",
+  ]
+}
+
 test "a thread that's kept isn't listed, but puts the outcome out of order" {
   Program.rights = ordinary_user
   Program.start(101, "bg-1")

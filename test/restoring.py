@@ -52,6 +52,8 @@ for action, before, after in [
     ("rename({}, 'load')", ["changed"] * 2, ["restored: batch 5 -> nice 2, verified"]),
     ("rename({}, 'other')", ["changed"] * 2, []),
     ("os.setpriority(0, {}, 4)", ["changed", "drift", "changed"], ["restored: nice 10 -> nice 4, verified"]),
+    ("os.sched_setscheduler({}, os.SCHED_BATCH, os.sched_param(0))",
+     ["changed", "drift", "changed"], ["restored: nice 10 -> batch 2, verified"]),
 ]:
     with Puppet(["nice", "-n2"]) as puppet, trial(puppet) as tool:
         tid = puppet("start('bg-1')")
@@ -60,6 +62,14 @@ for action, before, after in [
         tool.wait_for(tid, "changed", 2)
         assert tool.stop() == 0
         assert words(tool)[:len(before)] == before and lines(tool)[len(before):] == after
+
+with Puppet() as puppet, trial(puppet) as tool:
+    tid = puppet("start('load')")
+    tool.wait_for(tid, "changed")
+    puppet(f"os.setpriority(0, {tid}, 4)")
+    tool.wait_for(tid, "changed", 2)
+    assert tool.stop() == 0 and lines(tool)[3:] == ["restored: batch 5 -> nice 4, verified"]
+    assert priority(tid) == "nice 4"
 
 with Puppet(UNPRIVILEGED) as puppet:
     tid = puppet("start('bg-1')")
