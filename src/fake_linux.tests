@@ -1,13 +1,19 @@
 // A program whose threads a test can change, and a kernel that changes them for the tool.
 import sim
 import ./kernel { Answer, Kernel }
-import ./priority { Priority }
+import ./priority { Nice, Priority }
 import ./program { Pid, Process, Program, Thread, ThreadId }
 import ./rights { Rights }
 import ./sightings
 
 // What becomes of a change that the tool may make.
-pub type Reception = accepted | refused | overwritten
+pub type Reception =
+  | accepted
+  | refused
+  | overwritten  // The program moves the thread straight back.
+  | reniced      // The program sets `quick_nice` at once, unless that would be hidden.
+
+pub const quick_nice: Nice = -5
 
 // Threads from this number up are in a child process.
 pub const child_pid = 200
@@ -40,6 +46,12 @@ pub fn FakeLinux.move(edit self, tid: Int, to: Priority) {
 
 pub fn FakeLinux.priority(self, tid: Int) -> Priority? { @threads.get(tid)?.scheduling.priority }
 
+pub table reniced(priority: Priority) -> Priority {
+  :nice(_)  => :nice(quick_nice)
+  :batch(_) => :batch(quick_nice)
+  else      => priority
+}
+
 pub FakeLinux is Kernel {
   fn set_priority(edit self, tid: Pid, to: Priority) -> Answer {
     thread = @threads.get(tid) else return :gone
@@ -51,6 +63,7 @@ pub FakeLinux is Kernel {
       :accepted => @move(tid, to)
       :refused => return :refused("Operation not permitted")
       :overwritten => {}
+      :reniced => @move(tid, reniced(to))
     }
 
     :done

@@ -1,7 +1,7 @@
 // A plain version of what README.md and NOTES.md say about one thread, in a small world. Of the
 // tool's logic it uses only `Rights.allow`, which stands for Linux here.
 import ./fake_linux { Reception }
-import ./priority { Priority }
+import ./priority { Nice, Priority }
 import ./rights { Rights, Scheduling }
 
 // From the lowest to the highest.
@@ -11,6 +11,7 @@ pub table Level | priority: Priority {
   nice_10       | :nice(10)
   batch_0       | :batch(0)
   nice_0        | :nice(0)
+  batch_minus_5 | :batch(-5)
   nice_minus_5  | :nice(-5)
   rr_5          | :rr(5)
   fifo_5        | :fifo(5)
@@ -22,6 +23,17 @@ fn is_lower(from: Priority, to: Priority) -> Bool {
   ladder = Level.all.map(level => level.priority)
   rung = ladder.find(from) else panic("every priority here is a Level's")
   ladder[..rung].has(to) or (from is :nice(_) and to is :batch(_))
+}
+
+// A policy, with any real-time level, is written as the priority that it has at nice 0.
+fn at_nice(priority: Priority, nice: Nice) -> Priority {
+  if priority is :nice(_) {
+    :nice(nice)
+  } else if priority is :batch(_) {
+    :batch(nice)
+  } else {
+    priority
+  }
 }
 
 pub table Name | text: Str {
@@ -117,7 +129,12 @@ pub type Diary {
   loads: List<Load> = [],  // one for each sample with this identity
   unsettled_for: Int = 0,
   cpu: Int? = none,
-  before_tool: Priority? = none,
+
+  // The parts that the program gave it, and whether it's just where a rule's change put it.
+  own_policy: Priority,
+  own_nice: Nice,
+  is_changed: Bool = false,
+
   reversals: Int = 0,
   refused: Priority? = none,
   was_right: Bool = false,
@@ -125,7 +142,27 @@ pub type Diary {
 }
 
 pub fn Diary.new(identity: Identity, scheduling: Scheduling, usual: Priority?) -> Diary {
-  Diary { identity, scheduling, usual }
+  Diary {
+    identity,
+    scheduling,
+    usual,
+    own_policy: at_nice(scheduling.priority, 0),
+    own_nice: scheduling.nice,
+  }
+}
+
+fn Diary.before_tool(self) -> Priority { at_nice(@own_policy, @own_nice) }
+
+// The program has moved the thread, and each part that's different is now its own.
+fn Diary.take_over(edit self, now: Scheduling) {
+  if at_nice(now.priority, 0) != at_nice(@priority(), 0) { @own_policy = at_nice(now.priority, 0) }
+  if now.nice != @scheduling.nice { @own_nice = now.nice }
+  (@scheduling, @is_changed) = (now, false)
+}
+
+// Nothing is left of the tool's changes.
+fn Diary.start_afresh(edit self) {
+  (@own_policy, @own_nice, @is_changed) = (at_nice(@priority(), 0), @scheduling.nice, false)
 }
 
 pub fn Diary.priority(self) -> Priority { @scheduling.priority }
@@ -156,8 +193,7 @@ pub fn Diary.sample(
 ) -> List<Text> {
   @measure(identity, load)
   if scheduling != @scheduling or world.rights != @rights { @refused = none }
-  var lines = @drift(world, scheduling.priority)
-  @scheduling = scheduling
+  var lines = @drift(world, scheduling)
   @rights = world.rights
 
   verdict = @verdict(world)
@@ -191,7 +227,7 @@ pub fn Diary.sample(
 
 // Returns what `--restore` should say, if the thread is still as the last turn left it.
 pub fn Diary.restore(edit self, world: World) -> Text? {
-  back = try @before_tool
+  back = @before_tool()
   from = @priority()
   if back == from { return none }
 
@@ -204,14 +240,19 @@ pub fn Diary.restore(edit self, world: World) -> Text? {
   }
 
   if @loads.size < world.settle { return "{kept} its name or roles haven't settled" }
-  match world.reception {
-    :refused => "{kept} Linux refused to put it back: Operation not permitted"
-    :overwritten => "{kept} it was moved again as soon as it was put back"
-    :accepted => {
-      @scheduling = @scheduling.moved_to(back)
-      "restored: {from} -> {back}, verified"
-    }
+  if world.reception == :refused {
+    return "{kept} Linux refused to put it back: Operation not permitted"
   }
+
+  @scheduling = @read_back(world, back)
+  if @priority() == back { return "restored: {from} -> {back}, verified" }
+  "kept: at {@priority()}, and was at {back}, but it was moved again as soon as it was put back"
+}
+
+// Where a change that Linux accepts leaves the thread.
+fn Diary.read_back(self, world: World, to: Priority) -> Scheduling {
+  if world.reception == :overwritten { return @scheduling }
+  @scheduling.moved_to(if world.reception == :reniced { fake_linux.reniced(to) } else { to })
 }
 
 fn Diary.measure(edit self, identity: Identity, load: Load) {
@@ -221,20 +262,23 @@ fn Diary.measure(edit self, identity: Identity, load: Load) {
 
   never_slept = @loads.last_items(window + 1).all(it => it == :starved)
   used = @loads.last_items(window).count(it => it == :working) * 100 / window
-  floor = if @before_tool is not none and load == :starved { @cpu else 0 } else { 0 }
+  floor = if @is_changed and load == :starved { @cpu else 0 } else { 0 }
   @cpu = if never_slept { 100 } else { max(used, floor) }
 }
 
-fn Diary.drift(edit self, world: World, now: Priority) -> List<Text> {
+fn Diary.drift(edit self, world: World, scheduling: Scheduling) -> List<Text> {
+  now = scheduling.priority
   if now == @priority() { return [] }
+  line = "drift: moved from {@priority()} to {now}"
+  was_changed = @is_changed
   @usual = none
+  @take_over(scheduling)
   if winner_of(@matches(world)) is some(winner) and winner.is_sure and winner.priority == now {
-    @before_tool = none
+    @start_afresh()
     return []
   }
 
-  line = "drift: moved from {@priority()} to {now}"
-  if @before_tool.take() is none {
+  if not was_changed {
     return if @was_right { [line] } else { [] }
   }
 
@@ -303,7 +347,8 @@ fn Diary.verdict(self, world: World) -> Verdict {
 
 fn Diary.aim(self, world: World, winner: Match?, is_protected: Bool) -> Aim? {
   var aims = List<Aim>()
-  if @before_tool is some(back) and back != @priority() {
+  back = @before_tool()
+  if back != @priority() {
     has_reason = winner?.priority is not some(wanted) or (is_protected and is_lower(back, wanted))
     if has_reason and not (is_protected and is_lower(@priority(), back)) {
       aims.push(Aim { priority: back, source: undo })
@@ -370,22 +415,21 @@ fn Diary.standing(self, world: World, verdict: Verdict) -> List<Text> {
 
 fn Diary.move(edit self, world: World, aim: Aim) -> Text {
   from = @priority()
-  match world.reception {
-    :refused => {
-      @refused = aim.priority
-      "failed: couldn't set {aim.priority}: Operation not permitted"
-    }
-    :overwritten => {
-      @reversals += 1
-      @before_tool = none
-      "failed: set to {aim.priority}, but then found at {from}"
-    }
-    :accepted => {
-      warning = if @is_irreversible(world.rights, aim.priority) { ", irreversible" } else { "" }
-      @before_tool = if aim.source == undo { none } else { @before_tool else from }
-      @scheduling = @scheduling.moved_to(aim.priority)
-      @usual = none
-      "changed: {from} -> {aim.priority} ({aim.source}), verified{warning}"
-    }
+  if world.reception == :refused {
+    @refused = aim.priority
+    return "failed: couldn't set {aim.priority}: Operation not permitted"
   }
+
+  warning = if @is_irreversible(world.rights, aim.priority) { ", irreversible" } else { "" }
+  found = @read_back(world, aim.priority)
+  (@usual, @refused) = (none, none)
+  (@scheduling, @is_changed) = (@scheduling.moved_to(aim.priority), true)
+  if aim.source == undo { @start_afresh() }
+  if found.priority == aim.priority {
+    return "changed: {from} -> {aim.priority} ({aim.source}), verified{warning}"
+  }
+
+  @take_over(found)
+  @reversals += 1
+  "failed: set to {aim.priority}, but then found at {found.priority}"
 }
