@@ -17,8 +17,8 @@ None.
 11. `run` follows every process that descends from its command, and changes or signals no other.
 12. A run in which a thread ended badly never exits with 0.
 13. A failure of the tool never ends or freezes the program.
-14. Unless /proc or the output fails, no change outlasts `watch --restore` without a `kept` line.
-15. Restoring moves a thread only to the priority that it had before the tool changed it.
+14. Unless /proc or the output fails, no change, and no part of one, outlasts `watch --restore` without a `kept` line, within the limits that README.md gives.
+15. Restoring moves a thread only to the priority that it had before the tool changed it, with any part that the program has set since.
 
 ## Other rules that a user would notice
 - When no rule gives a thread a priority any longer, the tool undoes its own change, unless that would demote a protected thread.
@@ -45,7 +45,8 @@ None.
 - If the tool is started with SCHED_RESET_ON_FORK, the program starts at the priority that Linux resets it to.
 - `--restore` judges each thread by a new look at it, and not by the last sample. That look measures its activity, but doesn't count toward a steady name.
 - A thread that's put back, but is at another priority when it's read back, is `kept` at that one.
-- A thread that's put back at `idle`, `rr` or `fifo` keeps any nice value that the tool gave it meanwhile, which has no effect under those policies.
+- Only the first move after a change is a reversal, even if part of the change is left.
+- If the program hides the tool's nice value under `idle`, `rr` or `fifo`, it's still the tool's change when it shows again.
 
 ### Settled by the owner
 - A priority is a thread's scheduling policy with its level: `nice`, `batch`, `idle`, `rr` or `fifo`. Deadline threads, I/O priorities and cgroups are never touched.

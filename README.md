@@ -14,9 +14,14 @@ Build it with `stet build`, which needs a C compiler. That writes tmp/main, whic
 ## Trying rules out
     watch --restore [options] RULES PID
 
-When this stops, after `--samples` or on SIGINT or SIGTERM, it puts the threads that it changed back at their earlier priorities. After several changes in a row, that's the priority before the first. If the program moved the thread in between, it's where the program last put it.
+When this stops, after `--samples` or on SIGINT or SIGTERM, it puts the threads that it changed back at their earlier priorities. After several changes in a row, that's the priority before the first.
 
-A thread is left as it is, with no line, if the tool never changed it, the change no longer stands, it's already back, or it has ended. **So an inherited priority isn't put back:** a thread that a lowered one started stays low. Every other thread gets one line, after all the other output, by process and then thread number:
+If the program moves a changed thread, the policy, with any real-time level, and the nice value are taken separately. A part that now differs from what the tool set is the program's. The other is still the tool's change, to be undone, restored or `kept`. So a thread that the tool moved from nice 0 to batch 5, and that then sets its nice value to 4, goes back to nice 4. This has limits:
+- **A part that the program sets to just what the tool had set can't be seen,** so it's put back too.
+- A move to the [winning rule's priority](#what-it-reports) makes both parts the program's.
+- A nice value that's hidden under `idle`, `rr` or `fifo` isn't put back. If the tool gave it, a thread that's put back at one of those keeps it, and it counts as the program's from then on. If the program sets one there, it's lost unless the program moves the thread again.
+
+A thread is left as it is, with no line, if the tool never changed it, nothing is left of the change, it's already back, or it has ended. **So an inherited priority isn't put back:** a thread that a lowered one started stays low. Every other thread gets one line, after all the other output, by process and then thread number:
 
     2027-01-08T09:30:05.000Z 4100/4107 "bg-loader" restored: nice 10 -> nice 0, verified
     2027-01-08T09:30:05.000Z 4100/4108 "Render" kept: at nice -5, and was at nice 0, but it's protected, so it isn't demoted
@@ -95,9 +100,7 @@ A sample costs about 30 microseconds of CPU for each thread, measured on a progr
 ## What's proved
 The proofs start from the parsed rules and the samples, and end at the call to the kernel, the printing of a finding, `run`'s exit code, and the other commands' exit codes 0 and 1.
 
-They go by the tool's record of each thread, which holds its counts and its *earlier priority*. That's the one that the thread had before the tool's changes, or the one that the program was last seen to move it to. The record can mislead in two ways:
-- A policy and its level count as one priority. If the program sets only one of them, the other stays as the tool set it, and becomes part of the earlier priority.
-- A thread is known by its number and starting time. One that calls exec takes those of its process's first thread, and so gets that thread's record in place of its own.
+They go by the tool's record of each thread, which holds its counts and its *earlier priority*. That's the one that the thread had before the tool's changes, with any part that the program has since been seen to set. The record can mislead within the limits under [Trying rules out](#trying-rules-out), and in one more way. A thread is known by its number and starting time, so one that calls exec takes those of its process's first thread, and so gets that thread's record in place of its own.
 
 **Changes.** Every change goes through one function, and only `watch` and `run` reach it. Going by the latest sample, or for restoring by a new look at the thread, these hold of every change:
 - The thread is in that sample or look.
@@ -108,8 +111,8 @@ They go by the tool's record of each thread, which holds its counts and its *ear
 - The thread has just been read again, and still had the name, roles and priority that the plan was made for, and the tool the same rights over it. Its activity isn't measured again.
 
 When those conditions allow the winning rule's change, the tool acts:
-- If it hasn't tried to change the thread before, it plans that change as soon as any activity that the rule asks about has been measured.
-- If it has, it plans that change or an undo once the thread is measured and its name has lasted for `--settle-irreversible` samples, unless Linux has refused a change to it.
+- If the thread is at its earlier priority, and Linux hasn't refused a change to it, it plans that change as soon as any activity that the rule asks about has been measured.
+- Otherwise, it plans that change or an undo once the thread is measured and its name has lasted for `--settle-irreversible` samples, unless Linux has refused a change to it.
 - A planned change is only called off if the thread has ended, or its name, roles or priority or the tool's rights have changed.
 
 **Counting.** `watch` carries each thread's record from one sample to the next, and a new thread starts with none, even under an old number. It asks for a pause of one interval for each sample after the first, and only stops if the program has ended, it has taken `--samples`, a pause is interrupted or something fails. It never starts with a `--samples` that's below `--settle`, or whose pauses add up to less than `--window` if a rule asks about activity.
@@ -117,7 +120,7 @@ When those conditions allow the winning rule's change, the tool acts:
 - A sample that leaves a thread unsettled adds one to its count of unsettled samples, whatever its name. Settling starts that count again, unless the thread's priority awaits a measurement, when the count stays as it is.
 - When the tool has given a thread a rule's priority, the first sample to find it at another counts one reversal. So does a change that's already overwritten when it's read back. Nothing else changes that count.
 - But a sample that finds the thread at its winning rule's priority counts neither a reversal nor drift, unless that rule awaits a measurement.
-- Once the program is seen to have moved a thread, the tool has no change left to undo.
+- A move by the program, even before a change is read back, replaces just those parts of the earlier priority that it alters. One that a sample finds to be to the winning rule's priority replaces both. The tool's own changes leave the earlier priority as it is.
 
 **Which priority.** A process has just the roles that [Rules](#rules) gives it, and the winning rule is the one described there. A thread's goal is that rule's priority, or an undo to its earlier priority. An undo is due if no rule gives the thread a priority, or if it's protected and its rule's priority would be a demotion from the earlier one, but never if it would itself demote a protected thread. An undo is only planned when it's due. It's always planned then, if the thread is measured, the conditions for a change hold and Linux hasn't refused it.
 
@@ -131,8 +134,8 @@ When those conditions allow the winning rule's change, the tool acts:
 - The plan only wants a protected thread lower if a rule with conditions asks for that priority.
 
 **Restoring.** Only `watch --restore` puts threads back, and only once it has stopped watching. If the output fails while it's watching, it always starts to put them back.
-- A thread is only moved to its earlier priority, and only if it has just been seen where the tool left it, with the last sample's name and roles. Looking at it again doesn't make its name any steadier.
-- Unless /proc or the output fails, each thread whose record shows a change has a `kept` line, or was read back at its earlier priority, or was there already, or was seen to have moved or ended.
+- A thread is only moved to its earlier priority, and only if it has just been seen with the last sample's name and roles. That's the one from the last turn's record, unless the program is seen to have moved it since. Looking at it again doesn't make its name any steadier.
+- Unless /proc or the output fails, each thread whose record shows a change has a `kept` line, or was read back at its earlier priority, or was there already, or was seen to have ended, or to have moved and left nothing of the change.
 - A thread is only called `restored` after it's read back at its earlier priority. That it then gets this line is only tested.
 
 **A whole run.** `run` starts nothing until the rules have been read. It takes the same turns as `watch`, each of which is a sample and the changes after it, and asks for a pause of one interval between them. So what's proved above of a change, a thread's counts and its reports holds for `run` too, provided that each turn gets your rules and options and the last turn's records. That it does is only tested.
@@ -149,7 +152,7 @@ When those conditions allow the winning rule's change, the tool acts:
 - That `plan` uses the rules and options that it was given, samples for long enough to judge a steady thread, and never judges an unsettled one.
 - Measuring activity, the words in each line and table, which obstacle a held thread is reported under, noting that a thread was at its intended priority before it drifted, and the reports of inherited priorities and rules that disagree. `watch` and `run` are compared with a plain model, src/model.tests, on generated rules, programs and rights. That covers every finding and priority after each sample, the threads in the last listing, the unmatched rules, and the outcome. A thread that keeps being renamed is also compared with a twin that isn't.
 - For `run`: what the command is started with, which threads are new, reading the started process's exit code, that its lines go to standard error, the order and wording of the verdict, that the list for a signal has all of the program's processes and no others, that the signal then reaches each of them and no other, and that the program outlives the tool. Scripts try those on real processes, with output that's full, closed or unread, and with a tool that can't open any file. Handing the job to a copy is tested for a tool that has children, but not for process 1.
-- For `--restore`: that a signal leads to restoring, that a thread which may go back isn't kept, that restoring is complete after lost output, the order of the lines and their reasons, and that a printed line reaches the output, or else gives exit code 3. It's compared with the model too, and a script tries it on real threads, with closed and unread pipes.
+- For `--restore`: that a signal leads to restoring, that a thread which may go back isn't kept, where it goes if it has moved since the last sample, that restoring is complete after lost output, the order of the lines and their reasons, and that a printed line reaches the output, or else gives exit code 3. It's compared with the model too, and with the same program run without the tool, and a script tries it on real threads, with closed and unread pipes.
 - That the model of permissions, which also says what's irreversible, is Linux's. A script compares the two on 180 moves, with RLIMIT_NICE and RLIMIT_RTPRIO at 0. Higher limits, other users and user namespaces are only tested on made-up data.
 - src/kernel.c and src/processes.c, which make the system calls. They run in the tool's own process with no sandbox, so the proofs rely on them. That the first is never asked for a policy that the tool doesn't manage is checked on every call.
 

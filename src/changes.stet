@@ -3,12 +3,13 @@ import ./kernel { Kernel }
 import ./planner { Patience, may_change }
 import ./priority { Priority, costs_anything }
 import ./program { Process, Program, Thread, ThreadId }
+import ./rights { Scheduling }
 import ./rules { Rules, Traits, is_protected }
 import ./track { Sighting, Track }
 
 pub type Attempt =
   | verified
-  | overwritten(found: Priority)  // The call worked, but the thread was then at another priority.
+  | overwritten(found: Scheduling)  // The call worked, but the thread was then at another priority.
   | refused(reason: Text)
   | renamed   // It wasn't tried, since the thread has a new name or new roles.
   | outdated  // It wasn't tried, since the thread has a new priority, or the tool new rights.
@@ -62,9 +63,9 @@ pub fn attempt(rules: Rules, patience: Patience, track: Track, to: Priority) -> 
     after Kernel.set_priority(_, _) returned :done {
       match result {
         :verified => true
-        :overwritten(found) => found != to
+        :overwritten(found) => found.priority != to
           and last Program.read_thread returned :ok(changed)
-          and changed.scheduling.priority == found
+          and changed.scheduling == found
         :gone => last Program.read_thread returned :gone
         :refused(_) | :renamed | :outdated => false
       }
@@ -102,11 +103,7 @@ pub fn attempt(rules: Rules, patience: Patience, track: Track, to: Priority) -> 
   }
 
   changed = read_thread(planned.id) else return :gone
-  if changed.scheduling.priority == to {
-    :verified
-  } else {
-    :overwritten(changed.scheduling.priority)
-  }
+  if changed.scheduling.priority == to { :verified } else { :overwritten(changed.scheduling) }
 }
 
 // Returns none if the thread has ended.

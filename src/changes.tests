@@ -24,7 +24,8 @@ test "a thread that has moved on since the sample isn't touched" {
 }
 
 test "a change that didn't take isn't verified" {
-  expect lower_after(() => Kernel.set_priority.answer_next(:done)) == :overwritten(:nice(0))
+  expect lower_after(() => Kernel.set_priority.answer_next(:done))
+    == :overwritten(Scheduling { priority: :nice(0), nice: 0 })
   expect lower_after(() => Kernel.set_priority.answer_next(:refused("no"))) == :refused("no")
   expect lower_after(() => Kernel.set_priority.answer_next(:gone)) == :gone
 }

@@ -4,7 +4,7 @@ import ./finding { Finding }
 import ./kernel { Kernel }
 import ./planner { Goal, Patience, Plan }
 import ./rules { Rules }
-import ./track { Track }
+import ./track { Earlier, Track }
 
 // Returns what's new since the last sample.
 pub fn tend(rules: Rules, patience: Patience, edit track: Track) -> List<Finding> {
@@ -16,9 +16,13 @@ pub fn tend(rules: Rules, patience: Patience, edit track: Track) -> List<Finding
     tid == (old track).latest.thread.id.tid and planner.may_change(rules, patience, old track, to)
   }
 
-  // A change that's planned is tried.
+  // A change is tried just when it's planned.
   spec planned = planner.decide(rules, patience, old track)
-  claim if planned is :change(goal) { changes.attempt(to: goal.priority) called }
+  claim if planned is :change(goal) {
+    changes.attempt(to: goal.priority) called
+  } else {
+    changes.attempt never called
+  }
 
   // The next sample is compared with this one's name, unless the thread has moved on since.
   claim track.latest.thread.id == (old track).latest.thread.id
@@ -48,20 +52,28 @@ pub fn tend(rules: Rules, patience: Patience, edit track: Track) -> List<Finding
     result.has(:unsettled) == (is_reached and track.reversals < patience.reversals)
   }
 
-  // A change that's overwritten is a reversal. One that stands is remembered, with the priority
-  // from before the tool's first change, so that a later sample can count it or undo it.
+  // A change that's overwritten is a reversal, and a move like any other. One that stands is
+  // remembered, so that a later sample can count it. Only an undo forgets the earlier priority.
   claim if succeeds {
-    if changes.attempt returned :overwritten(_) {
-      track.reversals == old track.reversals + 1 and track.original is none
-    } else if changes.attempt returned :verified {
-      first = (old track).original else (old track).priority()
-      track.reversals == old track.reversals
-        and planned is :change(goal)
-        and track.priority() == goal.priority
-        and track.original == if goal.rule is none { none } else { first }
+    if planned is :change(goal)
+        and (changes.attempt returned :verified or changes.attempt returned :overwritten(_)) {
+      set = (old track).latest.thread.scheduling.moved_to(goal.priority)
+      earlier = if goal.rule is none { Earlier.at(set) } else { old track.earlier }
+      if last changes.attempt returned :overwritten(found) {
+        track.reversals == old track.reversals + 1
+          and not track.is_set
+          and track.latest.thread.scheduling == found
+          and track.earlier == earlier.after_move(set, found)
+      } else {
+        track.reversals == old track.reversals
+          and track.is_set == (goal.rule is not none)
+          and track.latest.thread.scheduling == set
+          and track.earlier == earlier
+      }
     } else {
       track.reversals == old track.reversals
-        and track.original == old track.original
+        and track.is_set == old track.is_set
+        and track.earlier == old track.earlier
         and track.latest == old track.latest
     }
   }
@@ -157,8 +169,9 @@ fn change(rules: Rules, patience: Patience, edit track: Track, goal: Goal) -> Fi
     }
     :overwritten(found) => {
       // The program undid it at once, which is a reversal like any other.
-      track.record_reversal()
-      :unverified(goal, found)
+      track.record_change(goal.priority, is_undo: goal.rule is none)
+      track.record_reversal(found)
+      :unverified(goal, found.priority)
     }
     :refused(reason) => {
       track.record_refusal(goal.priority)

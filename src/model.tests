@@ -240,6 +240,10 @@ pub fn Diary.restore(edit self, world: World) -> Text? {
   }
 
   if @loads.size < world.settle { return "{kept} its name or roles haven't settled" }
+  if @reversals >= world.reversals {
+    return "{kept} the program keeps undoing changes, so the thread is left alone"
+  }
+
   if world.reception == :refused {
     return "{kept} Linux refused to put it back: Operation not permitted"
   }

@@ -60,7 +60,7 @@ pub fn decide(rules: Rules, patience: Patience, track: Track) -> Plan {
   // Nothing else holds a change back. A thread that the tool has changed before may be due an undo.
   claim if rules.winner(track.traits()) is some(rule) and rule.priority is some(to) {
     is_due = to != track.priority() and not rule.awaits_measurement(track.traits())
-    is_untried = track.original is none and track.refused is none
+    is_untried = track.earlier.priority == track.priority() and track.refused is none
     if is_due and is_untried and may_change(rules, patience, track, to) {
       result is :change(goal) and goal.priority == to
     }
@@ -81,7 +81,8 @@ pub fn decide(rules: Rules, patience: Patience, track: Track) -> Plan {
       and rules.winner(track.traits()) is some(rule)
       and rule.priority is some(to) {
     is_known = track.steady_samples >= patience.settle and track.traits().cpu is not none
-    is_undo = result.goal() is some(goal) and goal.rule is none and goal.priority == track.original
+    is_undo =
+      result.goal() is some(goal) and goal.rule is none and goal.priority == track.earlier.priority
     if costs_anything(track.priority(), to) and not is_undo and result != :left_alone {
       if rule.conditions.size == 0 {
         not result.is_out_of_order() and result.goal() is none
@@ -132,8 +133,7 @@ fn plan_once_settled(rules: Rules, patience: Patience, track: Track) -> Plan {
 // The tool takes back its own change if no rule asks for a priority any longer, or if it lowered a
 // thread that has since turned out to be protected.
 fn undoing(track: Track, protects: Bool, by_rule: Goal?) -> Goal? {
-  original = try track.original
-  if original == track.priority() { return none }
+  original = try track.displaced_from()
   if protects and is_demotion(track.priority(), original) { return none }
   if by_rule is some(goal) {
     if not (protects and is_demotion(original, goal.priority)) { return none }
@@ -186,14 +186,14 @@ pub proof fn every_goal_has_a_reason(rules: Rules, patience: Patience, track: Tr
   }
 
   claim if plan.goal() is some(goal) and goal.rule is none {
-    goal.priority == track.original and is_due_an_undo(rules, track, rules.winner(traits))
+    goal.priority == track.earlier.priority and is_due_an_undo(rules, track, rules.winner(traits))
   }
 }
 
 // An undo that's due and allowed is planned, and one that isn't allowed leaves the thread out of
 // order, once its activity is known.
 pub proof fn undoes_when_due(rules: Rules, patience: Patience, track: Track, original: Priority) {
-  require track.original == original and track.traits().cpu is not none
+  require track.earlier.priority == original and track.traits().cpu is not none
   require track.steady_samples >= patience.settle
 
   spec plan = decide(rules, patience, track)
@@ -216,7 +216,7 @@ pub proof fn no_restart_on_a_guess(rules: Rules, patience: Patience, track: Trac
 // A settled thread only passes before it's measured if no measurement could put it out of order.
 pub proof fn no_pass_on_a_guess(rules: Rules, patience: Patience, track: Track, measured: Track) {
   require track.traits().cpu is none and measured.traits().cpu is not none
-  require measured.latest == track.latest and measured.original == track.original
+  require measured.latest == track.latest and measured.earlier == track.earlier
   require measured.reversals == track.reversals
   claim if decide(rules, patience, track) is :no_rule | :correct(_) {
     not decide(rules, patience, measured).is_out_of_order()
@@ -268,7 +268,7 @@ pub proof fn judged_as_if_settled(rules: Rules, patience: Patience, track: Track
   require track.steady_samples < patience.settle and track.unsettled_samples >= 10 * patience.settle
   require twin.steady_samples == patience.settle
   require twin.latest == track.latest and twin.traits() == track.traits()
-  require twin.original == track.original and twin.refused == track.refused
+  require twin.earlier == track.earlier and twin.refused == track.refused
   require twin.reversals == track.reversals
 
   spec plan = decide(rules, patience, track)
@@ -278,7 +278,7 @@ pub proof fn judged_as_if_settled(rules: Rules, patience: Patience, track: Track
 }
 
 spec fn is_due_an_undo(rules: Rules, track: Track, winner: Rule?) -> Bool {
-  original = track.original else return false
+  original = track.earlier.priority
   now = track.latest.thread.scheduling.priority
   is_shielded = is_protected(rules, track.traits())
   is_too_low = winner is some(rule) and rule.priority is some(to) and costs_anything(original, to)

@@ -38,6 +38,25 @@ pub Priority is Shown {
   }
 }
 
+// The same policy with another nice value, if it's one that has any.
+pub fn Priority.with_nice(self, nice: Nice) -> Priority {
+  match self {
+    :nice(_) => :nice(nice)
+    :batch(_) => :batch(nice)
+    :idle | :rr(_) | :fifo(_) | :unmanaged => self
+  }
+}
+
+// A real-time level counts as part of the policy.
+pub fn Priority.has_policy_of(self, other: Priority) -> Bool {
+  claim result
+    == (self == other
+      or (self is :nice(_) and other is :nice(_))
+      or (self is :batch(_) and other is :batch(_)))
+
+  @with_nice(0) == other.with_nice(0)
+}
+
 // Whether the move makes a thread worse off in any way. Some moves do so in both directions: from
 // nice 5 to batch 0 a thread gains a larger share, but no longer preempts others when it wakes.
 pub fn is_demotion(from: Priority, to: Priority) -> Bool {

@@ -8,20 +8,22 @@ import ./planner { Patience, may_change }
 import ./priority { Priority }
 import ./program { Program }
 import ./rules { Rules }
-import ./track { Track }
+import ./track { Earlier, Track }
 
 // A thread that keeps changing mustn't keep the tool from the others.
 const max_looks = 5
 
-// Returns none if the thread has ended, or has no change that still stands.
+// Returns none if the thread has ended, or nothing is left of the tool's changes.
 pub fn restore(rules: Rules, patience: Patience, window: Window, edit track: Track) -> Finding? {
-  // The thread is only moved to its earlier priority, and only from where the tool left it.
+  // The thread is only moved to its earlier priority, which only a move by the program alters.
   claim Kernel.set_priority.calls.size <= 1
+  claim before changes.attempt(_, _, judged, to) { to == judged.displaced_from() }
   claim before Kernel.set_priority(tid, to) {
-    tid == (old track).latest.thread.id.tid
-      and to == (old track).original
-      and last Program.read_thread returned :ok(current)
-      and current.scheduling.priority == (old track).priority()
+    has_moved = any Program.read_thread(_) returned :ok(seen) {
+      seen.scheduling.priority != (old track).priority()
+    }
+
+    tid == (old track).latest.thread.id.tid and (has_moved or to == (old track).earlier.priority)
   }
 
   // Only a sample makes a name steadier.
@@ -33,37 +35,48 @@ pub fn restore(rules: Rules, patience: Patience, window: Window, edit track: Tra
       and judged.latest.roles == (old track).latest.roles
   }
 
-  // No change is left in place without a word.
-  claim if succeeds and result is none and (old track).original is some(earlier) {
-    earlier == (old track).priority()
+  // No change is left in place without a word, even in part.
+  claim if succeeds and result is none {
+    has_moved = any Program.read_thread(_) returned :ok(seen) {
+      seen.scheduling.priority != (old track).priority()
+    }
+
+    (old track).displaced_from() is none
+      or (has_moved and track.displaced_from() is none)
       or last Program.read_process returned :gone
       or last Program.read_thread returned :gone
       or Kernel.set_priority returned :gone
-      or (last Program.read_thread returned :ok(current)
-        and current.scheduling.priority != (old track).priority())
   }
 
   // That word is `kept`, unless the thread has been read back at its earlier priority.
   claim if succeeds and result is some(finding) {
     finding is :kept(_, _, _)
-      or (finding is :restored(_, _)
+      or (finding is :restored(_, to)
+        and Kernel.set_priority(to: to) returned :done
         and last Program.read_thread returned :ok(current)
-        and current.scheduling.priority == (old track).original)
+        and current.scheduling.priority == to)
   }
 
-  original = try track.displaced_from()
-  at = track.priority()
+  if track.earlier == Earlier.at(track.latest.thread.scheduling) { return none }
   for _ in 0..max_looks {
+    invariant track.latest.thread.id == (old track).latest.thread.id
+    invariant (track.earlier.priority == (old track).earlier.priority
+        and track.priority() == (old track).priority())
+      or any Program.read_thread(_) returned :ok(seen) {
+        seen.scheduling.priority != (old track).priority()
+      }
+
     // A whole interval may have passed since the last sample.
     track.refresh(rules, try changes.look(rules, track.latest.thread.id), window)
-    if track.priority() != at { return none }
+    original = try track.displaced_from()
+    at = track.priority()
     if reason_to_keep(rules, patience, track, original) is some(reason) {
       return :kept(at, original, reason)
     }
 
     match changes.attempt(rules, patience, track, original) {
       :verified => return :restored(at, original)
-      :overwritten(found) => return :kept(found, original, :overwritten)
+      :overwritten(found) => return :kept(found.priority, original, :overwritten)
       :refused(reason) => return :kept(at, original, :refused(reason))
       :gone => return none
       :renamed => track.unsettle()
@@ -71,7 +84,7 @@ pub fn restore(rules: Rules, patience: Patience, window: Window, edit track: Tra
     }
   }
 
-  :kept(at, original, :restless)
+  :kept(track.priority(), track.earlier.priority, :restless)
 }
 
 fn reason_to_keep(rules: Rules, patience: Patience, track: Track, to: Priority) -> KeptReason? {

@@ -40,6 +40,25 @@ test "a thread that has moved or ended since the sample has no line, even if it 
   expect restore_line(track) is none and Kernel.set_priority never called
 }
 
+test "what's left of a change after a move since the sample is put back" {
+  track = changed(:nice(0), :batch(5))
+  Program.move(101, :batch(4))
+  expect restore_line(track) == "restored: batch 4 -> nice 4, verified"
+}
+
+test "a nice value that's set under the tool's real-time policy isn't a move" {
+  track = changed(:nice(0), :fifo(2))
+  edit moved = Program.threads.get(101) else panic("it was just started")
+  moved.scheduling.nice = 4
+  expect restore_line(track) == "restored: fifo 2 -> nice 0, verified"
+}
+
+test "nor is the tool's nice value put back under the program's real-time policy" {
+  track = lowered()
+  Program.move(101, :fifo(3))
+  expect restore_line(track) is none and Kernel.set_priority never called
+}
+
 test "a new thread with the same number isn't touched" {
   track = lowered()
   edit successor = Program.threads.get(101) else panic("it was just started")

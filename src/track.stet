@@ -1,11 +1,41 @@
 // What the tool remembers about one thread from sample to sample.
 import ./finding { Drift, Finding }
-import ./priority { Priority }
+import ./priority { Nice, Priority }
 import ./program { Thread }
+import ./rights { Scheduling }
 import ./rules { Percent, Rules, Traits }
 
 // One sample of one thread, with what's known about its process.
 pub data Sighting { thread: Thread, roles: List<Text> }
+
+// Where a thread would be without the tool's changes. A nice value that the program sets while it's
+// hidden, as under `fifo`, only becomes part of `priority` at the thread's next move.
+pub data Earlier { priority: Priority, nice: Nice }
+
+pub fn Earlier.at(scheduling: Scheduling) -> Earlier {
+  Earlier { priority: scheduling.priority, nice: scheduling.nice }
+}
+
+// The policy and the nice value can be set separately, so a move only takes over those that differ.
+pub fn Earlier.after_move(self, from: Scheduling, to: Scheduling) -> Earlier {
+  claim result.nice == if to.nice == from.nice { @nice } else { to.nice }
+  claim result.priority.has_policy_of(
+    if to.priority.has_policy_of(from.priority) { @priority } else { to.priority }
+  )
+  claim if to.priority == from.priority {
+    result.priority == @priority
+  } else if result.priority is :nice(nice) | :batch(nice) {
+    nice == result.nice
+  }
+
+  // A thread that has nothing of the tool's is never given anything to undo.
+  claim if self == Earlier.at(from) and to.moved_to(to.priority) == to { result == Earlier.at(to) }
+
+  nice = if to.nice == from.nice { @nice } else { to.nice }
+  if to.priority == from.priority { return Earlier { ..self, nice } }
+  policy = if to.priority.has_policy_of(from.priority) { @priority } else { to.priority }
+  Earlier { priority: policy.with_nice(nice), nice }
+}
 
 pub type Track {
   pub readonly latest: Sighting,
@@ -25,8 +55,10 @@ pub type Track {
   // It's dropped when the thread's priority changes, since that can no longer be an inherited one.
   pub readonly usual: Priority? = none,
 
-  // The priority that it had before the tool changed it, for as long as that change stands.
-  pub readonly original: Priority? = none,
+  pub readonly earlier: Earlier,
+
+  // Whether the tool has given it a rule's priority, and it hasn't moved since.
+  pub readonly is_set: Bool = false,
 
   // How many of the tool's changes the program has undone.
   pub readonly reversals: Size = 0,
@@ -55,27 +87,36 @@ pub fn Track.new(take first: Sighting, usual: Priority? = none) -> Track {
   claim result.steady_samples == 1 and result.latest == old first
   claim every rules: Rules { result.follows(rules, none) }
 
-  Track { latest: first, usual }
+  Track { earlier: Earlier.at(first.thread.scheduling), latest: first, usual }
 }
 
 // How a thread's record comes from the one before its latest sample. A new thread had none.
-pub spec fn Track.follows(self, rules: Rules, earlier: Track?) -> Bool {
-  known = earlier
+pub spec fn Track.follows(self, rules: Rules, previous: Track?) -> Bool {
+  known = previous
     else return @steady_samples == 1
       and @unsettled_samples == 0
       and @reversals == 0
-      and @original is none
+      and @earlier == Earlier.at(@latest.thread.scheduling)
+      and not @is_set
       and @reported.is_empty()
 
   is_same = @latest.thread.name == known.latest.thread.name and @latest.roles == known.latest.roles
   has_moved = @latest.thread.scheduling.priority != known.latest.thread.scheduling.priority
-  is_undone = has_moved and known.original is not none and not @is_at_winning_priority(rules)
+  is_undone = has_moved and known.is_set and not @is_at_winning_priority(rules)
 
   @steady_samples == (if is_same { known.steady_samples + 1 } else { 1 })
     and @unsettled_samples == known.unsettled_samples
     and @reversals == known.reversals + (if is_undone { 1 } else { 0 })
-    and @original == (if has_moved { none } else { known.original })
+    and @is_set == (known.is_set and not has_moved)
+    and @carries_earlier(rules, known)
     and @reported == known.reported
+}
+
+// A move to the winning rule's priority leaves nothing of the tool's changes. Another may.
+pub spec fn Track.carries_earlier(self, rules: Rules, known: Track) -> Bool {
+  (from, to) = (known.latest.thread.scheduling, @latest.thread.scheduling)
+  is_agreed = to.priority != from.priority and @is_at_winning_priority(rules)
+  @earlier == if is_agreed { Earlier.at(to) } else { known.earlier.after_move(from, to) }
 }
 
 spec fn Track.is_at_winning_priority(self, rules: Rules) -> Bool {
@@ -110,8 +151,9 @@ pub fn Track.observe(edit self, rules: Rules, sighting: Sighting, window: Durati
 
   // Every move from a priority that the tool set is counted, unless the rules agree with it.
   spec has_moved = sighting.thread.scheduling.priority != old @priority()
-  spec was_set = old @original is not none
-  claim @original == if has_moved { none } else { old @original }
+  spec was_set = old @is_set
+  claim @is_set == (was_set and not has_moved)
+  claim @carries_earlier(rules, old self)
   claim @reversals
     == old @reversals
       + (if has_moved and was_set and not @is_at_winning_priority(rules) { 1 } else { 0 })
@@ -136,7 +178,7 @@ pub fn Track.observe(edit self, rules: Rules, sighting: Sighting, window: Durati
 
   // If a thread that the tool changed runs less but still wants to run, the change is the likely
   // cause. Believing that it had calmed down would undo the change.
-  is_held_back = @original is not none and sighting.thread.sleeps is not none
+  is_held_back = @is_set and sighting.thread.sleeps is not none
   @cpu = if is_held_back and measured is some(now) and @cpu is some(before) {
     max(now, before)
   } else {
@@ -149,6 +191,7 @@ pub fn Track.observe(edit self, rules: Rules, sighting: Sighting, window: Durati
   }
 
   from = @priority()
+  @earlier = @earlier.after_move(@latest.thread.scheduling, sighting.thread.scheduling)
   @latest = sighting
   @note_move(rules, from)
 }
@@ -162,9 +205,9 @@ pub fn Track.refresh(edit self, rules: Rules, sighting: Sighting, window: Durati
   @steady_samples = min(@steady_samples, steady_samples)
 }
 
-// Where the thread would be without the tool's changes, if they stand and that's somewhere else.
+// Where the thread would be without the tool's changes, if that's somewhere else.
 pub fn Track.displaced_from(self) -> Priority? {
-  if @original == @priority() { none } else { @original }
+  if @earlier.priority == @priority() { none } else { @earlier.priority }
 }
 
 fn Track.note_move(edit self, rules: Rules, from: Priority) {
@@ -173,20 +216,24 @@ fn Track.note_move(edit self, rules: Rules, from: Priority) {
   if to == from { return }
 
   @usual = none
+  is_reversal = replace(edit @is_set, false)
   if rules.surely_gives(@traits(), to) {
     // The program agrees with the rules, and has left the tool nothing to undo.
-    @original = none
+    @earlier = Earlier.at(@latest.thread.scheduling)
     return
   }
 
-  is_reversal = @original is not none
-  if is_reversal { @record_reversal() }
+  if is_reversal { @reversals += 1 }
   if is_reversal or @is_as_intended { @drift = Drift { from, to, is_reversal } }
 }
 
-pub fn Track.record_reversal(edit self) {
+// For a change that has just been recorded, but that the program moved before it was read back.
+pub fn Track.record_reversal(edit self, found: Scheduling) {
   @reversals += 1
-  @original = none
+  @is_set = false
+  @is_as_intended = false
+  @earlier = @earlier.after_move(@latest.thread.scheduling, found)
+  @latest.thread.scheduling = found
 }
 
 // For a thread that was seen to have another name or other roles since the latest sample.
@@ -210,8 +257,9 @@ pub fn Track.end_turn(edit self, settle: Int, is_measuring: Bool) {
 pub fn Track.record_change(edit self, to: Priority, is_undo: Bool) {
   @usual = none
   @is_as_intended = not is_undo
-  @original = if is_undo { none } else { @original else @priority() }
+  @is_set = not is_undo
   @latest.thread.scheduling = @latest.thread.scheduling.moved_to(to)
+  if is_undo { @earlier = Earlier.at(@latest.thread.scheduling) }
   @refused = none
 }
 
