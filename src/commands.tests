@@ -817,9 +817,11 @@ fn trial_rules() -> Rules {
 }
 
 // Takes 16 samples and restores. The program acts half a second after the first changes.
-fn restore_after(program_acts: fn()) -> Outcome {
+fn restore_after(program_acts: fn()) -> Outcome { restore_under(trial_rules(), program_acts) }
+
+fn restore_under(rules: Rules, program_acts: fn()) -> Outcome {
   (outcome, _) = tasks.all(
-    () => watch(trial_rules(), Settings {}, 16, restores: true),
+    () => watch(rules, Settings {}, 16, restores: true),
     () => {
       pause(875ms)
       program_acts()
@@ -939,6 +941,77 @@ test "an inherited priority isn't put back" {
     "101 \"bg-1\" {lowered}",
     `102 "decode" inherited: it started at nice 10, and the program at nice 0`,
   ]
+}
+
+fn trial_rules_with_default() -> Rules {
+  var rules = trial_rules()
+  rules.in_order += rule_file.parse("rule default -> nice 0").in_order
+  rules
+}
+
+// Thread 101 starts thread 102, which the default corrects. The program acts half a second later.
+fn restore_heir(program_acts: fn()) -> Outcome {
+  restore_under(trial_rules_with_default(), () => {
+    Program.start(102, "worker", Program.priority(101) else panic("it's running"))
+    pause(1s)
+    expect Program.priority(102) == :nice(0)
+    program_acts()
+  })
+}
+
+const from_tool = "but it may have inherited that priority from the tool"
+
+test "a thread isn't put back at a priority that it may have inherited from the tool" {
+  (parent, given) = each(("mix", "fifo 2"), ("bg-1", "nice 10"))
+  start_beside_main(parent, :nice(0))
+  expect restore_heir(() => {}) == :out_of_order
+  expect Program.priority(101) == :nice(0) and Program.priority(102) == :nice(0)
+  expect findings()[1..] == [
+    "102 \"worker\" inherited: it started at {given}, and the program at nice 0",
+    "102 \"worker\" changed: {given} -> nice 0 (rule default), verified",
+    "101 \"{parent}\" restored: {given} -> nice 0, verified",
+    "102 \"worker\" kept: at nice 0, and was at {given}, {from_tool}",
+  ]
+}
+
+test "it is if the tool never gave that priority" {
+  start_beside_main("bg-1", :nice(10))
+  expect restore_heir(() => {}) == :in_order
+  expect findings().last() == `102 "worker" restored: nice 0 -> nice 10, verified`
+}
+
+test "it is if the program started at that priority" {
+  start_beside_main("other", :nice(7))
+  expect restore_under(trial_rules_with_default(), () => Program.start(102, "bg-2")) == :in_order
+  expect findings().last() == "102 \"bg-2\" {restored}"
+}
+
+test "once the program moves it, it's put back unless that brings an inherited part back" {
+  (parent, moved_to, line) = each<(Text, priority.Priority, Text)>(
+    ("bg-1", :nice(4), "restored: nice 0 -> nice 4, verified"),
+    ("load", :batch(4), "kept: at nice 0, and was at batch 4, {from_tool}"),
+    ("load", :nice(4), "kept: at nice 0, and was at batch 4, {from_tool}"),
+    ("load", :rr(1), "restored: nice 0 -> rr 1, verified"),
+    ("bg-1", :batch(0), "kept: at nice 0, and was at batch 10, {from_tool}"),
+    ("mix", :nice(4), "kept: at nice 0, and was at fifo 2, {from_tool}"),
+    ("mix", :batch(0), "restored: nice 0 -> batch 0, verified"),
+  )
+
+  start_beside_main(parent, :nice(0))
+  outcome = restore_heir(() => Program.move(102, moved_to))
+  expect findings().last() == "102 \"worker\" {line}"
+  expect (outcome == :in_order) == line.starts_with("restored")
+}
+
+test "an undo while watching still goes back to a priority that was inherited from the tool" {
+  start_beside_main("mix", :nice(0))
+  outcome = restore_after(() => {
+    Program.start(102, "bg-1", :fifo(2))
+    pause(1s)
+    Program.rename(102, "other")
+  })
+
+  expect outcome == :in_order and Program.priority(102) == :fifo(2)
 }
 
 test "there's nothing to restore in a program that has ended" {

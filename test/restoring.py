@@ -86,6 +86,14 @@ with Puppet() as puppet, trial(puppet) as tool:
     assert tool.stop() == 0 and words(tool) == ["changed", "inherited"]
     assert priority(puppet("list(inboxes)[-1]")) == "nice 10"
 
+with Puppet() as puppet, Tool("watch", RULES + "rule default -> nice 0", puppet, "--restore") as tool:
+    mix = puppet("start('mix')")
+    tool.wait_for(mix, "changed")
+    worker = puppet(f"on({mix}, lambda: start('worker'))")
+    tool.wait_for(worker, "changed")
+    assert tool.stop() == 1 and priority(mix) == priority(worker) == "nice 0"
+    assert tool.wait_for(worker, "kept").endswith("was at fifo 2, but it may have inherited that priority from the tool")
+
 with Puppet() as puppet, trial(puppet) as tool:
     tool.wait_for(puppet("start('bg-1')"), "changed")
     puppet.process.stdin.close()
