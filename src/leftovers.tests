@@ -1,4 +1,4 @@
-// Plays a program twice, with the tool and without it, to see what a trial leaves behind.
+// Plays generated programs, to see what a trial leaves behind that only the tool asked for.
 import system { FakeStdout }
 import ./census { Census }
 import ./commands
@@ -22,13 +22,11 @@ table Name   | text: Str | wanted: Priority? {
   other      | "other"   | none
 }
 
-fn trial_rules() -> Rules {
-  rule_file.parse("""
-    rule background name=bg-* -> nice 10
-    rule loading name=load* -> batch 5
-    rule mixing name=mix* -> fifo 2
-    """)
-}
+const trial = """
+  rule background name=bg-* -> nice 10
+  rule loading name=load* -> batch 5
+  rule mixing name=mix* -> fifo 2
+  """
 
 type Policy = other | batch | rr | idle
 
@@ -96,7 +94,7 @@ fn Twin.move(edit self, to: Scheduling, alone: Scheduling) {
 
 fn Twin.take_turn(edit self, edit census: Census) {
   calls = Kernel.set_priority.calls.size
-  expect commands.sample_and_tend(trial_rules(), Patience {}, edit census)
+  expect commands.sample_and_tend(rule_file.parse(trial), Patience {}, edit census)
   [call] = Kernel.set_priority.calls[calls..] else return
 
   // An undo goes to where the thread would have been, but leaves a hidden nice value as it is.
@@ -108,11 +106,11 @@ fn Twin.take_turn(edit self, edit census: Census) {
   }
 }
 
-fn restore(census: Census) -> List<Finding> {
+fn restore(rules: Rules, census: Census) -> List<Finding> {
   Program.reception = :accepted
   var findings = List<Finding>(), tracks = census.tracks.values()
   for edit track in tracks {
-    if restorer.restore(trial_rules(), Patience {}, 1s, edit track) is some(finding) {
+    if restorer.restore(rules, Patience {}, 1s, edit track) is some(finding) {
       findings.push(finding)
     }
   }
@@ -138,9 +136,58 @@ test "a thread ends where it would have with no tool, or its kept line says wher
 
   // No sample sees this one.
   twin.act(last)
-  if restore(census) is [:kept(at, earlier, _)] {
+  if restore(rule_file.parse(trial), census) is [:kept(at, earlier, _)] {
     expect at == twin.actual().priority and earlier == twin.alone.priority
   } else {
     expect twin.actual().priority == twin.alone.priority
   }
+}
+
+// Each of these is done by one of the threads, and only the tool asks for what its rules give.
+type Event = start(Name) | rename(Name) | set_nice(Niceness) | leave_policy | end
+
+fn is_tools(priority: Priority) -> Bool { priority is :batch(_) | :fifo(_) | :nice(5 | 10) }
+
+fn happen(event: Event, tid: Int, next_tid: Int) {
+  edit thread = Program.threads.get(tid) else panic("the thread is running")
+  from = thread.scheduling
+  match event {
+    :rename(name) => thread.name = copy name.text.bytes
+    :set_nice(nice) => thread.scheduling = reniced(from, nice.value)
+
+    // The guards keep to README.md's limits, for a move to the winning rule's priority and for a
+    // thread that starts with only part of a change.
+    :leave_policy => if not (from.nice == 10 and thread.name == Name.background.text) {
+      thread.scheduling = scheduling(:other, from.nice)
+    }
+    :start(name) => if not is_tools(from.priority)
+        or Name.all.any(it => it.wanted == from.priority) {
+      Program.start(next_tid, name.text, :nice(from.nice))
+      Program.move(next_tid, from.priority)
+    }
+    :end => if tid != 100 { _ = Program.threads.swap_remove(tid) }
+  }
+}
+
+test "however threads start one another, restoring gives none of them a part of the tool's" (
+  first: Name,
+  events: List<(u8, Event, Turns)>,
+) {
+  rules = rule_file.parse("{trial}\nrule default -> nice 0")
+  var census = Census.new(1s)
+  Program.start(100, first.text)
+  for _ in 0..2 {
+    expect commands.sample_and_tend(rules, Patience {}, edit census)
+  }
+
+  for index, (choice, event, turns) in events {
+    happen(event, Program.threads.keys()[Int(choice) % Program.threads.size], 101 + index)
+    for _ in 0..turns {
+      expect commands.sample_and_tend(rules, Patience {}, edit census)
+    }
+  }
+
+  changes = Kernel.set_priority.calls.size
+  _ = restore(rules, census)
+  expect Kernel.set_priority.calls[changes..].map(call => call.args.to).filter(is_tools) == []
 }

@@ -100,6 +100,24 @@ pub data World {
   reversals: Int,
   rights: Rights,
   reception: Reception = :accepted,
+
+  // The program's own priority, and those that rules have given to its threads in earlier turns.
+  started_at: Priority? = none,
+  given: List<Priority> = [],
+}
+
+fn has_nice(priority: Priority?, nice: Nice) -> Bool {
+  priority == :nice(nice) or priority == :batch(nice)
+}
+
+// Whether a thread that's first seen like this may have had a part of `later` from the tool.
+fn World.may_hand_down(self, born: Scheduling, later: Priority) -> Bool {
+  if not @given.has(born.priority) or born.priority == @started_at { return false }
+  policy = at_nice(born.priority, 0)
+  is_tools_policy = @started_at.map(it => at_nice(it, 0)) != policy
+  is_tools_nice = @given.any(it => has_nice(it, born.nice)) and not has_nice(@started_at, born.nice)
+  (is_tools_policy and at_nice(later, 0) == policy)
+    or (is_tools_nice and has_nice(later, born.nice))
 }
 
 // A rule that matches a thread, or still might. Only some have a priority.
@@ -135,19 +153,31 @@ pub type Diary {
   own_nice: Nice,
   is_changed: Bool = false,
 
+  // What rules have given it, and the priorities with a part that it may have had from another's.
+  pub given: List<Priority> = [],
+  suspect: List<Priority>,
+
   reversals: Int = 0,
   refused: Priority? = none,
   was_right: Bool = false,
   said: List<Text> = [],
 }
 
-pub fn Diary.new(identity: Identity, scheduling: Scheduling, usual: Priority?) -> Diary {
+pub fn Diary.new(
+  world: World,
+  identity: Identity,
+  scheduling: Scheduling,
+  usual: Priority?,
+) -> Diary {
   Diary {
     identity,
     scheduling,
     usual,
     own_policy: at_nice(scheduling.priority, 0),
     own_nice: scheduling.nice,
+    suspect: Level.all
+      .map(level => level.priority)
+      .filter(it => world.may_hand_down(scheduling, it)),
   }
 }
 
@@ -232,6 +262,10 @@ pub fn Diary.restore(edit self, world: World) -> Text? {
   if back == from { return none }
 
   kept = "kept: at {from}, and was at {back}, but"
+  if @suspect.has(back) {
+    return "{kept} it may have inherited that priority from the tool"
+  }
+
   is_forbidden = @matches(world).any(it => it.protects) and is_lower(from, back)
   var settled = copy self
   settled.loads.grow_to(world.settle, :asleep)
@@ -428,7 +462,7 @@ fn Diary.move(edit self, world: World, aim: Aim) -> Text {
   found = @read_back(world, aim.priority)
   (@usual, @refused) = (none, none)
   (@scheduling, @is_changed) = (@scheduling.moved_to(aim.priority), true)
-  if aim.source == undo { @start_afresh() }
+  if aim.source == undo { @start_afresh() } else { @given.push_unique(aim.priority) }
   if found.priority == aim.priority {
     return "changed: {from} -> {aim.priority} ({aim.source}), verified{warning}"
   }

@@ -11,7 +11,6 @@ import ./family { Family }
 import ./kernel { Kernel }
 import ./model { Action, Condition, Diary, Identity, Level, Load, Name, Rule, World }
 import ./planner { Patience }
-import ./priority { Priority }
 import ./program { Program }
 import ./rights { Limits, Rights }
 import ./rule_file
@@ -75,7 +74,6 @@ type Stage {
   diaries: Map<Slot, Diary> = Map(),
   sleeps: [Int; 3] = [0; 3],
   is_child_loading: Bool = false,
-  usual: Priority? = none,
 
   // For `--restore`.
   turns_until_restore: Int? = none,
@@ -137,8 +135,8 @@ fn Stage.predict(edit self, slot: Slot) -> List<Text> {
 
   is_child = slot == :in_child
   identity = Identity { name: actor.name, is_child, is_loader: is_child and @is_child_loading }
-  usual = if @is_started and slot == :first { none } else { @usual }
-  edit diary = @diaries.get_or_insert(slot, Diary.new(identity, thread.scheduling, usual))
+  usual = if @is_started and slot == :first { none } else { @world.started_at }
+  edit diary = @diaries.get_or_insert(slot, Diary.new(@world, identity, thread.scheduling, usual))
   diary.sample(@world, identity, actor.load, thread.scheduling).map(line => @line_about(slot, line))
 }
 
@@ -164,8 +162,12 @@ fn Stage.check_turn(edit self) -> Text {
   @ended_badly += @at_risk.filter(slot => not @diaries.has(slot))
   expected = Slot.all.flat_map(slot => @predict(slot))
   @at_risk = Slot.all.filter(slot => @diaries.get(slot)?.ends_badly(@world) == true)
-  for _, diary in @diaries { @rules_met.extend(diary.rules_met(@world)) }
-  @usual = @usual else Program.priority(Slot.first.tid)
+  for _, diary in @diaries {
+    @rules_met.extend(diary.rules_met(@world))
+    for priority in diary.given { @world.given.push_unique(priority) }
+  }
+
+  @world.started_at = @world.started_at else Program.priority(Slot.first.tid)
   @turns_until_restore = @turns_until_restore.map(turns => turns - 1)
   if @turns_until_restore == 0 { @predict_restoring() }
   Stdout.out.clear()
@@ -244,7 +246,8 @@ fn check(story: Story, restores: Bool = false) {
 
 fn check_run(story: Story, started_at: Level) {
   (blank, settings) = set_up(story)
-  var stage = Stage { ..blank, is_started: true, usual: started_at.priority }
+  var stage = Stage { ..blank, is_started: true }
+  stage.world.started_at = started_at.priority
   Signals.after(interval * story.samples() + interval / 4, :chld)
   (_, code) = sockets.receive_signals(
     [:chld],
@@ -298,6 +301,14 @@ test "watch agrees with the model on a thread that keeps changing jobs" (seed: u
 test "restoring agrees with the model on such a thread" (seed: u64, slot: Slot) {
   var rng = random.new(seed)
   check(draw_story(edit rng, slot), restores: true)
+}
+
+test "restoring agrees with the model on a thread that's often replaced" (seed: u64, slot: Slot) {
+  var rng = random.new(seed)
+  var story = Story { ..draw_story(edit rng, slot), user: :root }
+  for at in [5, 11] { story.steps[at].1 = :replace(slot) }
+  story.steps[15] = (3, :exec_child)
+  check(story, restores: true)
 }
 
 // Nor does it often end with a thread that has been unsettled for long.
