@@ -1,7 +1,8 @@
 # Notes
 
 ## Open questions about the spec
-None.
+- **Does an undo count as the tool giving a priority,** for a new thread that's first seen there? Taken to be no, since an undo only hands back what the program had. So that thread is restored.
+- **Is a thread that may have inherited nice 10 from the tool restored there, if the program later sets nice 10 itself?** Taken to be no, since the ticket says that restoring never moves it back there. It's `kept`, and likewise for the inherited policy.
 
 ## Rules that must always hold
 1. A thread that matches a protected rule is never demoted, whatever else it matches, even while it exits.
@@ -19,6 +20,7 @@ None.
 13. A failure of the tool never ends or freezes the program.
 14. Unless /proc or the output fails, no change, and no part of one, outlasts `watch --restore` without a `kept` line, within the limits that README.md gives.
 15. Restoring moves a thread only to the priority that it had before the tool changed it, with any part that the program has set since.
+16. Restoring never gives a thread a policy or nice value that only the tool asked for, within the limits that README.md gives.
 
 ## Other rules that a user would notice
 - When no rule gives a thread a priority any longer, the tool undoes its own change, unless that would demote a protected thread.
@@ -45,6 +47,8 @@ None.
 - If the tool is started with SCHED_RESET_ON_FORK, the program starts at the priority that Linux resets it to.
 - `--restore` judges each thread by a new look at it, and not by the last sample. That look measures its activity, but doesn't count toward a steady name.
 - A thread that's put back, but is at another priority when it's read back, is `kept` at that one.
+- The tool has given a priority once Linux has accepted the change, even if it's overwritten at once or the thread has since ended. A hidden nice value counts as inherited if the tool has given that value.
+- If a thread is `kept` for several reasons, a priority that it may have inherited from the tool is the one that's printed.
 - Only the first move after a change is a reversal, even if part of the change is left.
 - If the program hides the tool's nice value under `idle`, `rr` or `fifo`, it's still the tool's change when it shows again.
 
@@ -66,4 +70,4 @@ None.
 - `--restore` never breaks rule 1 or 2. So a protected thread that the tool raised is `kept`, and so is a thread whose name hasn't settled when the tool stops. The tool doesn't wait for it to.
 - A thread gets no line from `--restore` if the rules have already led it back to its earlier priority, as from nice 0 to nice 10 and then, by a default, to nice 0.
 - Only SIGINT and SIGTERM put the threads back. Other signals, such as SIGHUP, kill the tool as they do without `--restore`, and rule 14 doesn't cover that.
-- A thread other than its process's first that calls exec loses its record, and takes over the first thread's. So the tool's change to it may stay with no line, or it may be put back at the first thread's earlier priority. Rules 14 and 15 don't cover that.
+- A thread other than its process's first that calls exec loses its record, and takes over the first thread's. So the tool's change to it may stay with no line, or it may be put back at the first thread's earlier priority. Rules 14 to 16 don't cover that.

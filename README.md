@@ -21,12 +21,16 @@ If the program moves a changed thread, the policy, with any real-time level, and
 - A move to the [winning rule's priority](#what-it-reports) makes both parts the program's.
 - A nice value that's hidden under `idle`, `rr` or `fifo` isn't put back. If the tool gave it, a thread that's put back at one of those keeps it, and it counts as the program's from then on. If the program sets one there, it's lost unless the program moves the thread again.
 
-A thread is left as it is, with no line, if the tool never changed it, nothing is left of the change, it's already back, or it has ended. **So an inherited priority isn't put back:** a thread that a lowered one started stays low. Every other thread gets one line, after all the other output, by process and then thread number:
+A thread is left as it is, with no line, if the tool never changed it, nothing is left of the change, it's already back, or it has ended. **So an inherited priority isn't put back:** a thread that a lowered one started stays low, unless a rule corrects it. Every other thread gets one line, after all the other output, by process and then thread number:
 
     2027-01-08T09:30:05.000Z 4100/4107 "bg-loader" restored: nice 10 -> nice 0, verified
     2027-01-08T09:30:05.000Z 4100/4108 "Render" kept: at nice -5, and was at nice 0, but it's protected, so it isn't demoted
 
 Putting a thread back is a change like any other. So a thread is `kept` if that would demote it and it's protected, if its name or roles haven't lasted long enough, if the tool may not move it, or if the move doesn't take. Without CAP_SYS_NICE or a high enough RLIMIT_NICE, a thread whose nice value was raised can't go back.
+
+If a new thread is first seen at a priority that the tool has already given to another for a rule, it may have inherited that from the tool. Restoring never moves it back there, unless the program started at that priority, and it's `kept` for that reason. Once the program moves it, it's restored as usual, unless that would give it the inherited policy or nice value, where those differ from the ones that the program started at. Undoing while watching takes no account of this. Nothing shows which thread started another, so this rule errs both ways:
+- **A thread that the program itself put at such a priority is `kept` too.**
+- A thread that's first seen at any other priority is taken to have had it from the program, even if a part came from the tool. That happens if the program alters the other part, in the thread that starts it or before a sample sees the new one.
 
 The closing list and the exit code are judged before anything is put back, except that a `kept` line turns 0 into 1. If the output fails, the threads are still put back. If /proc fails, nothing more is changed. Either gives exit code 3.
 
@@ -136,6 +140,7 @@ When those conditions allow the winning rule's change, the tool acts:
 **Restoring.** Only `watch --restore` puts threads back, and only once it has stopped watching. If the output fails while it's watching, it always starts to put them back.
 - A thread is only moved to its earlier priority, and only if it has just been seen with the last sample's name and roles. That's the one from the last turn's record, unless the program is seen to have moved it since. Looking at it again doesn't make its name any steadier.
 - Unless /proc or the output fails, each thread whose record shows a change has a `kept` line, or was read back at its earlier priority, or was there already, or was seen to have ended, or to have moved and left nothing of the change.
+- A new thread is never moved to the priority that it was first seen at, if the tool had given that for a rule in an earlier turn and it isn't the program's own. Nor is it given a part that its record marks as inherited. Which parts are marked is only tested.
 - A thread is only called `restored` after it's read back at its earlier priority. That it then gets this line is only tested.
 
 **A whole run.** `run` starts nothing until the rules have been read. It takes the same turns as `watch`, each of which is a sample and the changes after it, and asks for a pause of one interval between them. So what's proved above of a change, a thread's counts and its reports holds for `run` too, provided that each turn gets your rules and options and the last turn's records. That it does is only tested.

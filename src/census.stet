@@ -1,4 +1,5 @@
 // A track for each of the program's threads, brought up to date one sample at a time.
+import ./inheritance { Inheritance }
 import ./priority { Priority }
 import ./program { Process, Program, Thread, ThreadId }
 import ./rules { Rules }
@@ -15,6 +16,9 @@ pub type Census {
   // its first thread's in the first sample.
   usual: Priority? = none,
   is_from_start: Bool = false,
+
+  // The priorities that the tool has given to threads for a rule, even to those that have ended.
+  given: Set<Priority> = Set(),
 }
 
 pub fn Census.new(window: Window) -> Census { Census { window } }
@@ -38,7 +42,26 @@ pub fn Census.update(edit self, rules: Rules) -> Bool {
       and result == (processes.size > 0)
   }
 
+  // Nothing that was given is forgotten, and each new thread is compared with all of it.
+  claim if succeeds { @given.has_all(old @given) }
+  claim if succeeds {
+    every _, track in old @tracks {
+      if track.given is some(priority) { @given.has(priority) }
+    }
+  }
+
+  claim if succeeds {
+    every id, track in @tracks {
+      (old @tracks).has(id)
+        or track.inheritance == Inheritance.of(track.latest.thread.scheduling, old @usual, @given)
+    }
+  }
+
   processes = sample()
+  for _, track in @tracks {
+    if track.given is some(priority) { @given.add(priority) }
+  }
+
   var previous = replace(edit @tracks, Map())
   for index, process in processes {
     invariant is_carrying(rules, old @tracks, previous, @tracks)
@@ -63,7 +86,8 @@ pub fn Census.update(edit self, rules: Rules) -> Bool {
         }
         none => {
           is_first = process.is_main and thread.id.tid == thread.id.pid
-          Track.new(sighting, if @is_from_start and is_first { none } else { @usual })
+          usual = if @is_from_start and is_first { none } else { @usual }
+          Track.new(sighting, usual, Inheritance.of(thread.scheduling, @usual, @given))
         }
       }
     }

@@ -13,7 +13,7 @@ pub type Attempt =
   | refused(reason: Text)
   | renamed   // It wasn't tried, since the thread has a new name or new roles.
   | outdated  // It wasn't tried, since the thread has a new priority, or the tool new rights.
-  | gone
+  | gone(was_changed: Bool)
 
 pub fn attempt(rules: Rules, patience: Patience, track: Track, to: Priority) -> Attempt {
   proved require may_change(rules, patience, track, to)
@@ -66,7 +66,7 @@ pub fn attempt(rules: Rules, patience: Patience, track: Track, to: Priority) -> 
         :overwritten(found) => found.priority != to
           and last Program.read_thread returned :ok(changed)
           and changed.scheduling == found
-        :gone => last Program.read_thread returned :gone
+        :gone(was_changed) => was_changed and last Program.read_thread returned :gone
         :refused(_) | :renamed | :outdated => false
       }
     }
@@ -75,7 +75,8 @@ pub fn attempt(rules: Rules, patience: Patience, track: Track, to: Priority) -> 
   // The change is only called off for a thread that has ended or moved on.
   claim if succeeds and Kernel.set_priority never called {
     match result {
-      :gone => last Program.read_process returned :gone or last Program.read_thread returned :gone
+      :gone(_) =>
+        last Program.read_process returned :gone or last Program.read_thread returned :gone
       :renamed => last Program.read_process returned :ok(process)
         and last Program.read_thread returned :ok(current)
         and (current.name != track.latest.thread.name
@@ -90,7 +91,7 @@ pub fn attempt(rules: Rules, patience: Patience, track: Track, to: Priority) -> 
 
   // A large program or blocked output leaves time for a thread to have moved on since the sample.
   planned = track.latest.thread
-  Sighting { thread: current, roles } = look(rules, planned.id) else return :gone
+  Sighting { thread: current, roles } = look(rules, planned.id) else return :gone(false)
   if current.name != planned.name or roles != track.latest.roles { return :renamed }
   if current.scheduling != planned.scheduling or current.rights != planned.rights {
     return :outdated
@@ -98,11 +99,11 @@ pub fn attempt(rules: Rules, patience: Patience, track: Track, to: Priority) -> 
 
   match Kernel.set_priority(planned.id.tid, to) {
     :done => {}
-    :gone => return :gone
+    :gone => return :gone(false)
     :refused(reason) => return :refused(reason)
   }
 
-  changed = read_thread(planned.id) else return :gone
+  changed = read_thread(planned.id) else return :gone(true)
   if changed.scheduling.priority == to { :verified } else { :overwritten(changed.scheduling) }
 }
 

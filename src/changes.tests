@@ -19,7 +19,7 @@ test "a change is made and read back" {
 test "a thread that has moved on since the sample isn't touched" {
   expect lower_after(() => Program.rename(101, "Render")) == :renamed
   expect lower_after(() => Program.move(101, :fifo(9))) == :outdated
-  expect lower_after(() => Program.threads.clear()) == :gone
+  expect lower_after(() => Program.threads.clear()) == :gone(false)
   expect Kernel.set_priority never called
 }
 
@@ -27,5 +27,5 @@ test "a change that didn't take isn't verified" {
   expect lower_after(() => Kernel.set_priority.answer_next(:done))
     == :overwritten(Scheduling { priority: :nice(0), nice: 0 })
   expect lower_after(() => Kernel.set_priority.answer_next(:refused("no"))) == :refused("no")
-  expect lower_after(() => Kernel.set_priority.answer_next(:gone)) == :gone
+  expect lower_after(() => Kernel.set_priority.answer_next(:gone)) == :gone(false)
 }

@@ -974,13 +974,29 @@ test "a thread isn't put back at a priority that it may have inherited from the 
   ]
 }
 
-test "it is if the tool never gave that priority" {
+test "that holds even if the thread that started it ended before its change was read back" {
+  start_beside_main("mix", :nice(0))
+  Program.read_thread.answer_next(:ok(sightings.thread(101, "mix")))
+  Program.read_thread.answer_next(:gone)
+  (outcome, _) = tasks.all(
+    () => watch(trial_rules_with_default(), Settings {}, 16, restores: true),
+    () => {
+      pause(375ms)
+      _ = Program.threads.swap_remove(101)
+      Program.start(102, "worker", :fifo(2))
+    },
+  )
+
+  expect outcome == :out_of_order and Program.priority(102) == :nice(0)
+}
+
+test "a new thread is put back at a priority that the tool never gave" {
   start_beside_main("bg-1", :nice(10))
   expect restore_heir(() => {}) == :in_order
   expect findings().last() == `102 "worker" restored: nice 0 -> nice 10, verified`
 }
 
-test "it is if the program started at that priority" {
+test "it's put back at one that the tool gave, if the program started at that" {
   start_beside_main("other", :nice(7))
   expect restore_under(trial_rules_with_default(), () => Program.start(102, "bg-2")) == :in_order
   expect findings().last() == "102 \"bg-2\" {restored}"

@@ -20,6 +20,7 @@ pub type Finding =
 
 // Why a thread isn't put back at its earlier priority.
 pub type KeptReason =
+  | inherited  // That priority, or a part of it, may have come from the tool.
   | held(Obstacle)
   | unsettled
   | left_alone

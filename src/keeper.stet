@@ -28,13 +28,13 @@ pub fn tend(rules: Rules, patience: Patience, edit track: Track) -> List<Finding
   claim track.latest.thread.id == (old track).latest.thread.id
     and track.traits() == (old track).traits()
   claim if succeeds {
-    has_moved_on = changes.attempt returned :renamed or changes.attempt returned :gone
+    has_moved_on = changes.attempt returned :renamed or changes.attempt returned :gone(_)
     track.steady_samples == if has_moved_on { 0 } else { old track.steady_samples }
   }
 
   // Each turn that leaves a running thread unsettled is counted. One that doesn't starts again,
   // unless the thread's priority awaits a measurement.
-  claim if succeeds and not (changes.attempt returned :gone) {
+  claim if succeeds and not (changes.attempt returned :gone(_)) {
     track.unsettled_samples
       == if track.steady_samples < patience.settle {
         old track.unsettled_samples + 1
@@ -78,8 +78,13 @@ pub fn tend(rules: Rules, patience: Patience, edit track: Track) -> List<Finding
     }
   }
 
+  // Once Linux has given a rule's priority, that's on record, whatever the second look shows.
+  claim if succeeds and planned is :change(goal) and goal.rule is not none {
+    if Kernel.set_priority returned :done { track.given == goal.priority }
+  }
+
   // A thread that's found to have ended doesn't count as off its priority.
-  claim if succeeds and changes.attempt returned :gone {
+  claim if succeeds and changes.attempt returned :gone(_) {
     not planner.decide(rules, patience, track).is_out_of_order()
   }
 
@@ -181,7 +186,8 @@ fn change(rules: Rules, patience: Patience, edit track: Track, goal: Goal) -> Fi
       track.unsettle()
       none
     }
-    :gone => {
+    :gone(was_changed) => {
+      if was_changed and goal.rule is not none { track.record_given(goal.priority) }
       track.record_end()
       none
     }

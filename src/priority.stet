@@ -38,6 +38,10 @@ pub Priority is Shown {
   }
 }
 
+pub fn Priority.nice_value(self) -> Nice? {
+  if self is :nice(nice) | :batch(nice) { nice } else { none }
+}
+
 // The same policy with another nice value, if it's one that has any.
 pub fn Priority.with_nice(self, nice: Nice) -> Priority {
   match self {

@@ -49,6 +49,7 @@ fn describe(finding: Finding) -> Text {
 
 fn explain(reason: KeptReason) -> Text {
   match reason {
+    :inherited => "it may have inherited that priority from the tool"
     :held(obstacle) => wording(obstacle).1
     :unsettled => "its name or roles haven't settled"
     :left_alone => "the program keeps undoing changes, so the thread is left alone"

@@ -26,6 +26,9 @@ pub fn restore(rules: Rules, patience: Patience, window: Window, edit track: Tra
     tid == (old track).latest.thread.id.tid and (has_moved or to == (old track).earlier.priority)
   }
 
+  // It never gets a part that it may have inherited from the tool.
+  claim before Kernel.set_priority(_, to) { not (old track).inheritance.is_part_of(to) }
+
   // Only a sample makes a name steadier.
   claim before changes.attempt(used, limits, judged, _) {
     used == rules
@@ -78,7 +81,7 @@ pub fn restore(rules: Rules, patience: Patience, window: Window, edit track: Tra
       :verified => return :restored(at, original)
       :overwritten(found) => return :kept(found.priority, original, :overwritten)
       :refused(reason) => return :kept(at, original, :refused(reason))
-      :gone => return none
+      :gone(_) => return none
       :renamed => track.unsettle()
       :outdated => {}
     }
@@ -88,8 +91,12 @@ pub fn restore(rules: Rules, patience: Patience, window: Window, edit track: Tra
 }
 
 fn reason_to_keep(rules: Rules, patience: Patience, track: Track, to: Priority) -> KeptReason? {
-  claim (result is none) == (may_change(rules, patience, track, to) and track.refused != to)
+  claim (result is none)
+    == (may_change(rules, patience, track, to)
+      and track.refused != to
+      and not track.inheritance.is_part_of(to))
 
+  if track.inheritance.is_part_of(to) { return :inherited }
   if planner.obstacle(rules, patience, track, to) is some(obstacle) { return :held(obstacle) }
   if track.steady_samples < patience.settle { return :unsettled }
   if track.reversals >= patience.reversals { return :left_alone }

@@ -1,5 +1,6 @@
 // What the tool remembers about one thread from sample to sample.
 import ./finding { Drift, Finding }
+import ./inheritance { Inheritance }
 import ./priority { Nice, Priority }
 import ./program { Thread }
 import ./rights { Scheduling }
@@ -55,7 +56,11 @@ pub type Track {
   // It's dropped when the thread's priority changes, since that can no longer be an inherited one.
   pub readonly usual: Priority? = none,
 
+  pub readonly inheritance: Inheritance,
   pub readonly earlier: Earlier,
+
+  // The last priority that the tool gave it for a rule, however briefly.
+  pub readonly given: Priority? = none,
 
   // Whether the tool has given it a rule's priority, and it hasn't moved since.
   pub readonly is_set: Bool = false,
@@ -77,17 +82,24 @@ pub type Track {
   // A thread that has been left alone stays so.
   claim every method { @reversals >= old @reversals }
 
+  // Nothing that happens later makes an inherited part the program's.
+  claim every method { @inheritance == old @inheritance }
+
 data Reading { at: MonotonicTime, cpu_time: Duration, sleeps: Int? }
 
 fn Sighting.reading(self) -> Reading {
   Reading { at: @thread.read_at, cpu_time: @thread.cpu_time, sleeps: @thread.sleeps }
 }
 
-pub fn Track.new(take first: Sighting, usual: Priority? = none) -> Track {
+pub fn Track.new(
+  take first: Sighting,
+  usual: Priority? = none,
+  inheritance: Inheritance = Inheritance {},
+) -> Track {
   claim result.steady_samples == 1 and result.latest == old first
   claim every rules: Rules { result.follows(rules, none) }
 
-  Track { earlier: Earlier.at(first.thread.scheduling), latest: first, usual }
+  Track { earlier: Earlier.at(first.thread.scheduling), latest: first, usual, inheritance }
 }
 
 // How a thread's record comes from the one before its latest sample. A new thread had none.
@@ -109,6 +121,7 @@ pub spec fn Track.follows(self, rules: Rules, previous: Track?) -> Bool {
     and @reversals == known.reversals + (if is_undone { 1 } else { 0 })
     and @is_set == (known.is_set and not has_moved)
     and @carries_earlier(rules, known)
+    and @inheritance == known.inheritance
     and @reported == known.reported
 }
 
@@ -245,6 +258,9 @@ pub fn Track.record_end(edit self) {
   @unsettled_samples = 0
 }
 
+// For a rule's change to a thread that ended before it was read back. It may have started another.
+pub fn Track.record_given(edit self, to: Priority) { @given = to }
+
 // A name that settles, but never lasts until it's measured, doesn't get the thread judged either.
 pub fn Track.end_turn(edit self, settle: Int, is_measuring: Bool) {
   if @steady_samples < settle {
@@ -259,7 +275,7 @@ pub fn Track.record_change(edit self, to: Priority, is_undo: Bool) {
   @is_as_intended = not is_undo
   @is_set = not is_undo
   @latest.thread.scheduling = @latest.thread.scheduling.moved_to(to)
-  if is_undo { @earlier = Earlier.at(@latest.thread.scheduling) }
+  if is_undo { @earlier = Earlier.at(@latest.thread.scheduling) } else { @given = to }
   @refused = none
 }
 
