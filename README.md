@@ -19,7 +19,7 @@ When this stops, after `--samples` or on SIGINT or SIGTERM, it puts the threads 
 If the program moves a changed thread, the policy, with any real-time level, and the nice value are taken separately. A part that now differs from what the tool set is the program's. The other is still the tool's change, to be undone, restored or `kept`. So a thread that the tool moved from nice 0 to batch 5, and that then sets its nice value to 4, goes back to nice 4. This has limits:
 - **A part that the program sets to just what the tool had set can't be seen,** so it's put back too.
 - A move to the [winning rule's priority](#what-it-reports) makes both parts the program's.
-- A nice value that's hidden under `idle`, `rr` or `fifo` isn't put back. If the tool gave it, a thread that's put back at one of those keeps it, and it counts as the program's from then on. If the program sets one there, it's lost unless the program moves the thread again.
+- A nice value that's hidden under `idle`, `rr` or `fifo` isn't put back. If the tool gave it, a thread that's put back at one of those keeps it, and it counts as the program's from then on. If the program sets one while the tool's policy hides it, it's lost unless the program moves the thread again.
 
 A thread is left as it is, with no line, if the tool never changed it, nothing is left of the change, it's already back, or it has ended. **So an inherited priority isn't put back:** a thread that a lowered one started stays low, unless a rule corrects it. Every other thread gets one line, after all the other output, by process and then thread number:
 
@@ -72,7 +72,9 @@ If the tool already has children, as after `helper & exec threadprio run …`, o
 | `role=ROLE` | in the process that you named or started (`main`), in a descendant (`child`), or in one whose command line matches a role declared above |
 | `cpu>=N`, `cpu<N` | by the percentage of one core that it used in the last second |
 
-A pattern has `*`, `?` and `\` to escape them, and goes in double quotes if it has a space. One that starts with a single quote, or contains `->`, is refused unless that's inside double quotes, where both are ordinary text. So is a `#` that touches a pattern, as in `name=Render*#keep`, or that has a digit straight after it, as in `name=Worker #1`, unless it begins the line or is inside a comment. Quote the pattern, or put spaces around the `#`. A priority is `idle`, `batch N` or `nice N` (-20 to 19), or `rr N` or `fifo N` (1 to 99).
+A pattern has `*`, `?` and `\` to escape them, and goes in double quotes if it has a space. One that starts with a single quote, or contains `->`, is refused unless that's inside double quotes, where both are ordinary text. A priority is `idle`, `batch N` or `nice N` (-20 to 19), or `rr N` or `fifo N` (1 to 99).
+
+A `#` outside double quotes is refused if it touches a pattern, as in `name=Render*#keep`, or has a digit straight after it, as in `name=Worker #1`, unless it begins the line or is inside a comment. Quote the pattern, or put spaces around the `#`.
 
 A thread has to meet all of a rule's conditions, so alternatives take a rule each. A rule is refused if it has more than one `name=`, both `role=main` and `role=child`, or activity conditions that no percentage meets together.
 
@@ -138,9 +140,9 @@ When those conditions allow the winning rule's change, the tool acts:
 - The plan only wants a protected thread lower if a rule with conditions asks for that priority.
 
 **Restoring.** Only `watch --restore` puts threads back, and only once it has stopped watching. If the output fails while it's watching, it always starts to put them back.
-- A thread is only moved to its earlier priority, and only if it has just been seen with the last sample's name and roles. That's the one from the last turn's record, unless the program is seen to have moved it since. Looking at it again doesn't make its name any steadier.
-- Unless /proc or the output fails, each thread whose record shows a change has a `kept` line, or was read back at its earlier priority, or was there already, or was seen to have ended, or to have moved and left nothing of the change.
-- A new thread is never moved to the priority that it was first seen at, if the tool had given that for a rule in an earlier turn and it isn't the program's own. Nor is it given a part that its record marks as inherited. Which parts are marked is only tested.
+- A thread is only moved to its earlier priority, which is the one in the last turn's record unless the program is seen to have moved it since. It has to have just been seen with the last sample's name and roles, and looking at it again doesn't make its name any steadier.
+- Unless /proc or the output fails, each thread whose record shows a change has a `kept` line, or was read back at its earlier priority, or was there already, or was seen to have ended, or to have moved so that its record shows nothing left of the change.
+- A new thread is never put back at the priority that it was first seen at, if the tool had given that for a rule in an earlier turn, and it isn't the one that the program is taken to have started at. Nor is it put back at any other with a part that its record marks as inherited. Finding where the program started, and which parts are marked, is only tested.
 - A thread is only called `restored` after it's read back at its earlier priority. That it then gets this line is only tested.
 
 **A whole run.** `run` starts nothing until the rules have been read. It takes the same turns as `watch`, each of which is a sample and the changes after it, and asks for a pause of one interval between them. So what's proved above of a change, a thread's counts and its reports holds for `run` too, provided that each turn gets your rules and options and the last turn's records. That it does is only tested.

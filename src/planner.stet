@@ -217,8 +217,10 @@ pub proof fn no_restart_on_a_guess(rules: Rules, patience: Patience, track: Trac
 pub proof fn no_pass_on_a_guess(rules: Rules, patience: Patience, track: Track, measured: Track) {
   require track.traits().cpu is none and measured.traits().cpu is not none
   require measured.latest == track.latest and measured.earlier == track.earlier
-  require measured.reversals == track.reversals
-  claim if decide(rules, patience, track) is :no_rule | :correct(_) {
+  require measured.reversals == track.reversals and track.steady_samples >= patience.settle
+
+  spec plan = decide(rules, patience, track)
+  claim if plan != :measuring and not plan.is_out_of_order() {
     not decide(rules, patience, measured).is_out_of_order()
   }
 }

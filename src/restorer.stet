@@ -1,5 +1,5 @@
-// Puts one thread back at the priority that it had before the tool changed it. That's a change like
-// any other, so it has to meet the same conditions.
+// Puts one thread back at the priority that it would have without the tool's changes. That's a
+// change like any other, so it has to meet the same conditions.
 import ./census { Window }
 import ./changes
 import ./finding { Finding, KeptReason }

@@ -56,6 +56,7 @@ pub type Track {
   // It's dropped when the thread's priority changes, since that can no longer be an inherited one.
   pub readonly usual: Priority? = none,
 
+  // What it may have had from the tool when it started, and where it would be without the tool.
   pub readonly inheritance: Inheritance,
   pub readonly earlier: Earlier,
 
