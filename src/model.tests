@@ -153,6 +153,9 @@ pub type Diary {
   own_nice: Nice,
   is_changed: Bool = false,
 
+  // A nice value that the program set while it was hidden, which only counts from its next move.
+  hidden_nice: Nice? = none,
+
   // What rules have given it, and the priorities with a part that it may have had from another's.
   pub given: List<Priority> = [],
   suspect: List<Priority>,
@@ -186,6 +189,7 @@ fn Diary.before_tool(self) -> Priority { at_nice(@own_policy, @own_nice) }
 // The program has moved the thread, and each part that's different is now its own.
 fn Diary.take_over(edit self, now: Scheduling) {
   if at_nice(now.priority, 0) != at_nice(@priority(), 0) { @own_policy = at_nice(now.priority, 0) }
+  if @hidden_nice.take() is some(nice) { @own_nice = nice }
   if now.nice != @scheduling.nice { @own_nice = now.nice }
   (@scheduling, @is_changed) = (now, false)
 }
@@ -193,6 +197,7 @@ fn Diary.take_over(edit self, now: Scheduling) {
 // Nothing is left of the tool's changes.
 fn Diary.start_afresh(edit self) {
   (@own_policy, @own_nice, @is_changed) = (at_nice(@priority(), 0), @scheduling.nice, false)
+  @hidden_nice = none
 }
 
 pub fn Diary.priority(self) -> Priority { @scheduling.priority }
@@ -306,7 +311,12 @@ fn Diary.measure(edit self, identity: Identity, load: Load) {
 
 fn Diary.drift(edit self, world: World, scheduling: Scheduling) -> List<Text> {
   now = scheduling.priority
-  if now == @priority() { return [] }
+  if now == @priority() {
+    if scheduling.nice != @scheduling.nice { @hidden_nice = scheduling.nice }
+    @scheduling = scheduling
+    return []
+  }
+
   line = "drift: moved from {@priority()} to {now}"
   was_changed = @is_changed
   @usual = none

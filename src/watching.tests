@@ -283,6 +283,19 @@ test "run does and says just what the model does" (story: Story, started_at: Lev
   check_run(story, started_at)
 }
 
+test "restoring agrees with the model on a nice value that changes while it's hidden" {
+  var steps: [(Samples, Move); 16] = [(0, :exec_child); 16]
+  steps[0] = (0, :set_reception(each(:accepted, :refused)))
+  steps[1] = (2, :set_priority(:second, :batch_10))
+  steps[2] = (0, :set_priority(:second, each(:rr_5, :rr_20)))
+  steps[3] = (3, each<Move>(:exec_child, :set_priority(:second, :nice_10)))
+  steps[4] = (3, :exec_child)
+  actor = Actor { name: :background, level: each(:nice_0, :rr_5), load: :asleep }
+  rules: SomeRules = [Rule { conditions: [], action: :rule(:rr_20) }]
+  story = Story { rules, user: :root, extra_patience: [0; 3], actors: [actor; 3], steps }
+  check(story, restores: true)
+}
+
 test "run agrees with the model on a thread that's often replaced" (seed: u64, slot: Slot) {
   var rng = random.new(seed)
   var story = draw_story(edit rng, slot)
