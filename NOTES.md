@@ -1,9 +1,5 @@
 # Notes
 
-## Open questions about the spec
-- **Does an undo count as the tool giving a priority,** for a new thread that's first seen there? Taken to be no, since an undo only hands back what the program had. So that thread is restored.
-- **Is a thread that may have inherited nice 10 from the tool restored there, if the program later sets nice 10 itself?** Taken to be no, since the ticket says that restoring never moves it back there. It's `kept`, and likewise for the inherited policy.
-
 ## Rules that must always hold
 1. A thread that matches a protected rule is never demoted, whatever else it matches, even while it exits.
 2. No thread is changed before its name has settled, and an irreversible change waits until the name has been the same for several samples.
@@ -18,9 +14,7 @@
 11. `run` follows every process that descends from its command, and changes or signals no other.
 12. A run in which a thread ended badly never exits with 0.
 13. A failure of the tool never ends or freezes the program.
-14. Unless /proc or the output fails, no change, and no part of one, outlasts `watch --restore` without a `kept` line, within the limits that README.md gives.
-15. Restoring moves a thread only to the priority that it had before the tool changed it, with any part that the program has set since.
-16. Restoring never gives a thread a policy or nice value that only the tool asked for, within the limits that README.md gives.
+14. `watch --restore` moves a thread only to the priority that it had before the tool changed it, with any part that the program has set since, and never gives it a policy or nice value that only the tool asked for. Unless /proc or the output fails, no change, and no part of one, outlasts it without a `kept` line. All of that holds within the limits that README.md gives.
 
 ## Other rules that a user would notice
 - When no rule gives a thread a priority any longer, the tool undoes its own change, unless that would demote a protected thread.
@@ -70,4 +64,6 @@
 - `--restore` never breaks rule 1 or 2. So a protected thread that the tool raised is `kept`, and so is a thread whose name hasn't settled when the tool stops. The tool doesn't wait for it to.
 - A thread gets no line from `--restore` if the rules have already led it back to its earlier priority, as from nice 0 to nice 10 and then, by a default, to nice 0.
 - Only SIGINT and SIGTERM put the threads back. Other signals, such as SIGHUP, kill the tool as they do without `--restore`, and rule 14 doesn't cover that.
-- A thread other than its process's first that calls exec loses its record, and takes over the first thread's. So the tool's change to it may stay with no line, or it may be put back at the first thread's earlier priority. Rules 14 to 16 don't cover that.
+- A thread other than its process's first that calls exec loses its record, and takes over the first thread's. So the tool's change to it may stay with no line, or it may be put back at the first thread's earlier priority. Rule 14 doesn't cover that.
+- An undo doesn't count as the tool giving a priority, since it only hands back what the program had. So a new thread that's first seen there is restored.
+- A thread that may have inherited a policy or nice value from the tool is `kept`, and not restored to it, even if the program later sets that same value itself.
