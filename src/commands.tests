@@ -694,6 +694,24 @@ test "a long wait for a measurement doesn't make a thread unsettled" {
   expect outcome == :in_order and Stdout.out == ""
 }
 
+test "a protected thread above the default is unsettled if no name lasts until it's measured" {
+  sim.set_max_delay(0ms)
+  start_beside_main("audio0", :fifo(5))
+  is_renamed = each(true, false)
+  outcome = watch_with(
+    with_default(),
+    72,
+    () => for job in 1..=24 {
+      pause(750ms)
+      if is_renamed { Program.rename(101, "audio{job}") }
+    },
+  )
+
+  lines: List<Text> = if is_renamed { ["101 \"audio19\" {unsettled}"] } else { [] }
+  expect outcome == :in_order and Program.priority(101) == :fifo(5)
+  expect findings() == lines and Stdout.out.utf8_lossy().lines().size == lines.size
+}
+
 test "a name that never lasts until the change hasn't settled" {
   sim.set_max_delay(0ms)
   Program.sample_time = 250ms
@@ -867,6 +885,23 @@ test "a change that has been undone isn't restored" {
     == [`101 "other" changed: nice 10 -> nice 2 (undoing an earlier change), verified`]
 }
 
+test "a thread that inherits an undone priority is put back at it" {
+  start_beside_main("bg-1", :nice(2))
+  outcome = restore_after(() => {
+    Program.rename(101, "other")
+    pause(1s)
+    Program.start(102, "load", Program.priority(101) else panic("it's running"))
+  })
+
+  expect outcome == :in_order
+  expect findings()[1..] == [
+    `101 "other" changed: nice 10 -> nice 2 (undoing an earlier change), verified`,
+    `102 "load" inherited: it started at nice 2, and the program at nice 0`,
+    `102 "load" changed: nice 2 -> batch 5 (rule loading), verified`,
+    `102 "load" restored: batch 5 -> nice 2, verified`,
+  ]
+}
+
 test "a thread goes back to where the program last put it" {
   Program.start(101, "bg-1")
   expect restore_after(() => Program.move(101, :nice(4))) == :in_order
@@ -1017,6 +1052,20 @@ test "once the program moves it, it's put back unless that brings an inherited p
   outcome = restore_heir(() => Program.move(102, moved_to))
   expect findings().last() == "102 \"worker\" {line}"
   expect (outcome == :in_order) == line.starts_with("restored")
+}
+
+test "a thread that inherited the tool's nice value is kept, even if it later sets that itself" {
+  start_beside_main("bg-1", :nice(0))
+  expect restore_heir(() => Program.move(102, :nice(10))) == :out_of_order
+  expect Program.priority(101) == :nice(0) and Program.priority(102) == :nice(0)
+  expect findings()[1..] == [
+    `102 "worker" inherited: it started at nice 10, and the program at nice 0`,
+    `102 "worker" changed: nice 10 -> nice 0 (rule default), verified`,
+    `102 "worker" drift: moved from nice 0 to nice 10, undoing the tool's change`,
+    `102 "worker" changed: nice 10 -> nice 0 (rule default), verified`,
+    "101 \"bg-1\" {restored}",
+    "102 \"worker\" kept: at nice 0, and was at nice 10, {from_tool}",
+  ]
 }
 
 test "an undo while watching still goes back to a priority that was inherited from the tool" {

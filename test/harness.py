@@ -81,6 +81,10 @@ class Tool:
         with open("out") as out:
             return out.read()
 
+    def lines(self):
+        """What the tool has printed, without the time and the numbers that a finding starts with."""
+        return [line[max(line.find('"'), 0):] for line in self.output().splitlines()]
+
     def findings(self, tid, kind):
         return [line for line in self.output().splitlines() if f"/{tid} " in line and f'" {kind}: ' in line]
 
@@ -117,10 +121,6 @@ class Run(Tool):
             self.process = subprocess.Popen(arguments, text=True, errors="surrogateescape", **streams)
 
     __call__ = Puppet.__call__
-
-    def lines(self):
-        """What the tool has printed, without the time and the numbers that a finding starts with."""
-        return [line[max(line.find('"'), 0):] for line in self.output().splitlines()]
 
     def finish(self):
         self.process.stdin.close()

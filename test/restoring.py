@@ -5,7 +5,7 @@ import resource
 import signal
 import time
 
-from harness import IS_PRIVILEGED, UNPRIVILEGED, Puppet, Tool, priority, skip, wait_until
+from harness import IS_PRIVILEGED, UNPRIVILEGED, Puppet, Tool, is_running, priority, skip, wait_until
 
 if not IS_PRIVILEGED or priority(0) != "nice 0":
     skip("this needs CAP_SYS_NICE, and to start at nice 0")
@@ -98,6 +98,27 @@ with Puppet() as puppet, trial(puppet) as tool:
     tool.wait_for(puppet("start('bg-1')"), "changed")
     puppet.process.stdin.close()
     assert tool.wait() == 0 and words(tool) == ["changed"]
+
+# Only SIGINT and SIGTERM have the threads put back. A script that's run under nohup ignores SIGHUP,
+# and the tool would inherit that.
+signal.signal(signal.SIGHUP, signal.SIG_DFL)
+with Puppet() as puppet, trial(puppet) as tool:
+    tid = puppet("start('bg-1')")
+    tool.wait_for(tid, "changed")
+    tool.process.send_signal(signal.SIGHUP)
+    assert tool.wait() == -signal.SIGHUP and words(tool) == ["changed"] and priority(tid) == "nice 10"
+
+# A process outlives its first thread, which then counts as ended.
+with Puppet() as puppet:
+    tid = puppet("start('bg-1')")
+    print("ctypes.CDLL(None).pthread_exit(None)", file=puppet.process.stdin, flush=True)
+    try:
+        wait_until(lambda: not is_running(puppet.pid))
+        with Tool("watch", RULES + "rule default -> nice 0", puppet, "--restore", "--samples=16") as tool:
+            assert tool.wait() == 0 and tool.output().count(f'/{tid} "bg-1" ') == 2
+            assert lines(tool) == ["changed: nice 0 -> nice 10 (rule background), verified", RESTORED]
+    finally:
+        puppet.process.kill()
 
 # Ctrl-C also ends the reader, as in `| tee` and `2>&1 | tee`.
 for streams in ["stdout"], ["stdout", "stderr"]:

@@ -21,6 +21,11 @@ expect 2 'threadprio: bad:2: expected idle, nice' check bad
 expect 2 'no such file or folder' check missing
 expect 0 usage --help
 
+# Some editors begin a file with a byte-order mark, and end its lines with CR LF.
+printf '\357\273\277' > marked
+printf 'rule %s\r\n' 'background name=bg-* -> nice 10' 'loading name=load* -> batch 5' 'mixing name=mix* -> fifo 2' >> marked
+expect 0 '3 rules, 0 protected' check marked
+
 printf 'rule all -> idle\n' > idle
 expect 1 change plan idle $$ --interval 10ms --window 100ms
 expect 0 keep plan /dev/null $$ --interval 10ms --window 100ms
