@@ -3,7 +3,7 @@ import ./inheritance { Inheritance }
 import ./priority { Priority }
 import ./program { Process, Program, Thread, ThreadId }
 import ./rules { Rules }
-import ./track { Sighting, Track }
+import ./track { Newcomer, Sighting, Track }
 
 pub type Window = Duration where it >= 100ms, "has to be at least 100ms"
 pub type Tracks = Map<ThreadId, Track>
@@ -14,18 +14,18 @@ pub type Census {
 
   // The priority that the program was started at. If the tool didn't start it, that's taken to be
   // its first thread's in the first sample.
-  usual: Priority? = none,
+  starting_priority: Priority? = none,
   is_from_start: Bool = false,
 
   // The priorities that the tool has given to threads for a rule, even to those that have ended.
-  given: Set<Priority> = Set(),
+  ever_given: Set<Priority> = Set(),
 }
 
 pub fn Census.new(window: Window) -> Census { Census { window } }
 
 // For a program that has only just been started, so that every thread but its first is new.
-pub fn Census.from_start(window: Window, started_at: Priority) -> Census {
-  Census { window, usual: started_at, is_from_start: true }
+pub fn Census.from_start(window: Window, starting_priority: Priority) -> Census {
+  Census { window, starting_priority, is_from_start: true }
 }
 
 // Takes a sample, and returns false if the program has ended.
@@ -43,23 +43,24 @@ pub fn Census.update(edit self, rules: Rules) -> Bool {
   }
 
   // Nothing that was given is forgotten, and each new thread is compared with all of it.
-  claim if succeeds { @given.has_all(old @given) }
+  claim if succeeds { @ever_given.has_all(old @ever_given) }
   claim if succeeds {
     every _, track in old @tracks {
-      if track.given is some(priority) { @given.has(priority) }
+      if track.last_given is some(priority) { @ever_given.has(priority) }
     }
   }
 
   claim if succeeds {
     every id, track in @tracks {
       (old @tracks).has(id)
-        or track.inheritance == Inheritance.of(track.latest.thread.scheduling, old @usual, @given)
+        or track.inheritance
+          == Inheritance.of(track.latest.thread.scheduling, old @starting_priority, @ever_given)
     }
   }
 
   processes = sample()
   for _, track in @tracks {
-    if track.given is some(priority) { @given.add(priority) }
+    if track.last_given is some(priority) { @ever_given.add(priority) }
   }
 
   var previous = replace(edit @tracks, Map())
@@ -86,14 +87,24 @@ pub fn Census.update(edit self, rules: Rules) -> Bool {
         }
         none => {
           is_first = process.is_main and thread.id.tid == thread.id.pid
-          usual = if @is_from_start and is_first { none } else { @usual }
-          Track.new(sighting, usual, Inheritance.of(thread.scheduling, @usual, @given))
+          is_new = not (@is_from_start and is_first)
+          newcomer = if is_new and @starting_priority is some(starting_priority) {
+            some(Newcomer { starting_priority })
+          } else {
+            none
+          }
+
+          Track.new(
+            sighting,
+            newcomer,
+            Inheritance.of(thread.scheduling, @starting_priority, @ever_given),
+          )
         }
       }
     }
   }
 
-  if @usual is none { @usual = first_threads_priority(processes) }
+  if @starting_priority is none { @starting_priority = first_threads_priority(processes) }
   not processes.is_empty()
 }
 

@@ -12,11 +12,11 @@ pub type Finding =
   | refused(goal: Goal, reason: Text)
   | held(at: Priority, goal: Goal, obstacle: Obstacle)
   | rules_disagree(winner: Rule, overruled: Rule)
-  | inherited(born_at: Priority, usual: Priority)
+  | inherited(born_at: Priority, starting_priority: Priority)
   | left_alone(reversals: Int)
   | unsettled
   | restored(from: Priority, to: Priority)
-  | kept(at: Priority, original: Priority, reason: KeptReason)
+  | kept(at: Priority, earlier: Priority, reason: KeptReason)
 
 // Why a thread isn't put back at its earlier priority.
 pub type KeptReason =

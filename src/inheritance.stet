@@ -6,20 +6,29 @@ import ./rights { Scheduling }
 // The parts of a thread's first priority that only the tool may have asked for.
 pub data Inheritance { policy: Priority? = none, nice: Nice? = none }
 
-// `usual` is the priority that the program started at, so neither of its parts counts.
-pub fn Inheritance.of(born: Scheduling, usual: Priority?, given: Set<Priority>) -> Inheritance {
-  claim result.is_part_of(born.priority) == (given.has(born.priority) and born.priority != usual)
-  claim if usual is some(own) { not result.is_part_of(own) }
-  claim if not given.has(born.priority) { result == Inheritance {} }
+// Neither part of the program's starting priority counts, since the program asked for those.
+pub fn Inheritance.of(
+  born: Scheduling,
+  starting_priority: Priority?,
+  ever_given: Set<Priority>,
+) -> Inheritance {
+  claim result.is_part_of(born.priority)
+    == (ever_given.has(born.priority) and born.priority != starting_priority)
+  claim if starting_priority is some(own) { not result.is_part_of(own) }
+  claim if not ever_given.has(born.priority) { result == Inheritance {} }
 
-  if not given.has(born.priority) or born.priority == usual { return Inheritance {} }
-  is_usual_policy = usual is some(own) and own.has_policy_of(born.priority)
+  if not ever_given.has(born.priority) or born.priority == starting_priority {
+    return Inheritance {}
+  }
+
+  is_programs_policy = starting_priority is some(own) and own.has_policy_of(born.priority)
 
   // A nice value is inherited even while it's hidden, as under `fifo`.
   nice = born.priority.nice_value() else born.nice
-  is_tools_nice = given.any(it => it.nice_value() == nice) and usual?.nice_value() != nice
+  is_tools_nice =
+    ever_given.any(it => it.nice_value() == nice) and starting_priority?.nice_value() != nice
   Inheritance {
-    policy: if is_usual_policy { none } else { born.priority },
+    policy: if is_programs_policy { none } else { born.priority },
     nice: if is_tools_nice { nice } else { none },
   }
 }

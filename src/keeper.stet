@@ -80,7 +80,7 @@ pub fn tend(rules: Rules, patience: Patience, edit track: Track) -> List<Finding
 
   // Once Linux has given a rule's priority, that's on record, whatever the second look shows.
   claim if succeeds and planned is :change(goal) and goal.rule is not none {
-    if Kernel.set_priority returned :done { track.given == goal.priority }
+    if Kernel.set_priority returned :done { track.last_given == goal.priority }
   }
 
   // A thread that's found to have ended doesn't count as off its priority.
@@ -144,10 +144,10 @@ fn standing_findings(rules: Rules, track: Track, plan: Plan) -> List<Finding> {
 
   // Until a thread is measured, what was reported is taken to stand.
   var findings = if plan is :measuring { copy track.reported } else { List<Finding>() }
-  if track.usual is some(usual) and usual != track.priority() {
+  if track.newcomer?.starting_priority is some(starting) and starting != track.priority() {
     may_be_right = plan is :correct(_)
       or (plan is :measuring and rules.might_give(track.traits(), track.priority()))
-    if not may_be_right { findings.push_unique(:inherited(track.priority(), usual)) }
+    if not may_be_right { findings.push_unique(:inherited(track.priority(), starting)) }
   }
 
   if plan is :measuring { return findings }

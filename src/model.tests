@@ -139,7 +139,7 @@ type Verdict = too_new | unmeasured | left_alone | free | right | move(Aim) | st
 
 pub type Diary {
   // The program's own priority, for a thread that started later and hasn't moved since.
-  usual: Priority?,
+  expected_at_birth: Priority?,
 
   scheduling: Scheduling,
   identity: Identity,
@@ -170,12 +170,12 @@ pub fn Diary.new(
   world: World,
   identity: Identity,
   scheduling: Scheduling,
-  usual: Priority?,
+  expected_at_birth: Priority?,
 ) -> Diary {
   Diary {
     identity,
     scheduling,
-    usual,
+    expected_at_birth,
     own_policy: at_nice(scheduling.priority, 0),
     own_nice: scheduling.nice,
     suspect: Level.all
@@ -319,7 +319,7 @@ fn Diary.drift(edit self, world: World, scheduling: Scheduling) -> List<Text> {
 
   line = "drift: moved from {@priority()} to {now}"
   was_changed = @is_changed
-  @usual = none
+  @expected_at_birth = none
   @take_over(scheduling)
   if winner_of(@matches(world)) is some(winner) and winner.is_sure and winner.priority == now {
     @start_afresh()
@@ -431,9 +431,9 @@ fn Diary.is_irreversible(self, rights: Rights, to: Priority) -> Bool {
 }
 
 fn Diary.inherited(self) -> Text? {
-  usual = try @usual
-  if usual == @priority() { return none }
-  "inherited: it started at {@priority()}, and the program at {usual}"
+  expected_at_birth = try @expected_at_birth
+  if expected_at_birth == @priority() { return none }
+  "inherited: it started at {@priority()}, and the program at {expected_at_birth}"
 }
 
 fn Diary.standing(self, world: World, verdict: Verdict) -> List<Text> {
@@ -470,7 +470,7 @@ fn Diary.move(edit self, world: World, aim: Aim) -> Text {
 
   warning = if @is_irreversible(world.rights, aim.priority) { ", irreversible" } else { "" }
   found = @read_back(world, aim.priority)
-  (@usual, @refused) = (none, none)
+  (@expected_at_birth, @refused) = (none, none)
   (@scheduling, @is_changed) = (@scheduling.moved_to(aim.priority), true)
   if aim.source == undo { @start_afresh() } else { @given.push_unique(aim.priority) }
   if found.priority == aim.priority {

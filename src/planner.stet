@@ -114,7 +114,7 @@ fn plan_once_settled(rules: Rules, patience: Patience, track: Track) -> Plan {
   // The protection may be one that depends on activity, and so not apply after all.
   is_guess = protects and not rules.surely_protects(traits)
   goal = (undoing(track, protects, by_rule) else by_rule)
-    else return if is_guess and track.displaced_from() is not none { :measuring } else { :no_rule }
+    else return if is_guess and track.is_displaced() { :measuring } else { :no_rule }
   if goal.priority == track.priority() { return :correct(goal) }
   is_undo_for_protection = goal.rule is none and by_rule is not none
 
@@ -133,18 +133,19 @@ fn plan_once_settled(rules: Rules, patience: Patience, track: Track) -> Plan {
 // The tool takes back its own change if no rule asks for a priority any longer, or if it lowered a
 // thread that has since turned out to be protected.
 fn undoing(track: Track, protects: Bool, by_rule: Goal?) -> Goal? {
-  original = try track.displaced_from()
-  if protects and is_demotion(track.priority(), original) { return none }
+  if not track.is_displaced() { return none }
+  earlier = track.earlier.priority
+  if protects and is_demotion(track.priority(), earlier) { return none }
   if by_rule is some(goal) {
-    if not (protects and is_demotion(original, goal.priority)) { return none }
+    if not (protects and is_demotion(earlier, goal.priority)) { return none }
 
     // If the thread can't go all the way back, its rule first raises it part of the way.
     is_raise =
       goal.priority != track.priority() and not is_demotion(track.priority(), goal.priority)
-    if is_raise and track.can_move(goal.priority) and not track.can_move(original) { return none }
+    if is_raise and track.can_move(goal.priority) and not track.can_move(earlier) { return none }
   }
 
-  Goal { priority: original, rule: none }
+  Goal { priority: earlier, rule: none }
 }
 
 pub fn obstacle(rules: Rules, patience: Patience, track: Track, to: Priority) -> Obstacle? {
@@ -192,14 +193,14 @@ pub proof fn every_goal_has_a_reason(rules: Rules, patience: Patience, track: Tr
 
 // An undo that's due and allowed is planned, and one that isn't allowed leaves the thread out of
 // order, once its activity is known.
-pub proof fn undoes_when_due(rules: Rules, patience: Patience, track: Track, original: Priority) {
-  require track.earlier.priority == original and track.traits().cpu is not none
+pub proof fn undoes_when_due(rules: Rules, patience: Patience, track: Track, earlier: Priority) {
+  require track.earlier.priority == earlier and track.traits().cpu is not none
   require track.steady_samples >= patience.settle
 
   spec plan = decide(rules, patience, track)
   claim if is_due_an_undo(rules, track, rules.winner(track.traits())) {
-    if may_change(rules, patience, track, original) and track.refused != original {
-      plan == :change(Goal { priority: original, rule: none })
+    if may_change(rules, patience, track, earlier) and track.refused != earlier {
+      plan == :change(Goal { priority: earlier, rule: none })
     } else {
       plan.is_out_of_order()
     }
@@ -280,12 +281,12 @@ pub proof fn judged_as_if_settled(rules: Rules, patience: Patience, track: Track
 }
 
 spec fn is_due_an_undo(rules: Rules, track: Track, winner: Rule?) -> Bool {
-  original = track.earlier.priority
+  earlier = track.earlier.priority
   now = track.latest.thread.scheduling.priority
   is_shielded = is_protected(rules, track.traits())
-  is_too_low = winner is some(rule) and rule.priority is some(to) and costs_anything(original, to)
+  is_too_low = winner is some(rule) and rule.priority is some(to) and costs_anything(earlier, to)
 
-  original != now
+  earlier != now
     and (winner is none or (is_shielded and is_too_low))
-    and not (is_shielded and costs_anything(now, original))
+    and not (is_shielded and costs_anything(now, earlier))
 }

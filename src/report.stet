@@ -28,7 +28,8 @@ fn describe(finding: Finding) -> Text {
       "drift: moved from {drift.from} to {drift.to}{cause}"
     }
     :rules_disagree(winner, overruled) => "conflict: {demand(winner)} overrules {demand(overruled)}"
-    :inherited(born_at, usual) => "inherited: it started at {born_at}, and the program at {usual}"
+    :inherited(born_at, starting_priority) =>
+      "inherited: it started at {born_at}, and the program at {starting_priority}"
     :left_alone(reversals) =>
       "conflict: the program has undone {reversals} changes, so the thread is left alone"
     :unsettled => "unsettled: its name or roles keep changing, so it isn't changed"
@@ -43,7 +44,7 @@ fn describe(finding: Finding) -> Text {
       "{kind}: at {at}, and should be at {goal.priority} ({source(goal)}), but {explanation}"
     }
     :restored(from, to) => "restored: {from} -> {to}, verified"
-    :kept(at, original, reason) => "kept: at {at}, and was at {original}, but {explain(reason)}"
+    :kept(at, earlier, reason) => "kept: at {at}, and was at {earlier}, but {explain(reason)}"
   }
 }
 

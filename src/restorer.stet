@@ -17,7 +17,10 @@ const max_looks = 5
 pub fn restore(rules: Rules, patience: Patience, window: Window, edit track: Track) -> Finding? {
   // The thread is only moved to its earlier priority, which only a move by the program alters.
   claim Kernel.set_priority.calls.size <= 1
-  claim before changes.attempt(_, _, judged, to) { to == judged.displaced_from() }
+  claim before changes.attempt(_, _, judged, to) {
+    judged.is_displaced() and to == judged.earlier.priority
+  }
+
   claim before Kernel.set_priority(tid, to) {
     has_moved = any Program.read_thread(_) returned :ok(seen) {
       seen.scheduling.priority != (old track).priority()
@@ -44,8 +47,8 @@ pub fn restore(rules: Rules, patience: Patience, window: Window, edit track: Tra
       seen.scheduling.priority != (old track).priority()
     }
 
-    (old track).displaced_from() is none
-      or (has_moved and track.displaced_from() is none)
+    not (old track).is_displaced()
+      or (has_moved and not track.is_displaced())
       or last Program.read_process returned :gone
       or last Program.read_thread returned :gone
       or Kernel.set_priority returned :gone
@@ -71,16 +74,16 @@ pub fn restore(rules: Rules, patience: Patience, window: Window, edit track: Tra
 
     // A whole interval may have passed since the last sample.
     track.refresh(rules, try changes.look(rules, track.latest.thread.id), window)
-    original = try track.displaced_from()
-    at = track.priority()
-    if reason_to_keep(rules, patience, track, original) is some(reason) {
-      return :kept(at, original, reason)
+    if not track.is_displaced() { return none }
+    (at, earlier) = (track.priority(), track.earlier.priority)
+    if reason_to_keep(rules, patience, track, earlier) is some(reason) {
+      return :kept(at, earlier, reason)
     }
 
-    match changes.attempt(rules, patience, track, original) {
-      :verified => return :restored(at, original)
-      :overwritten(found) => return :kept(found.priority, original, :overwritten)
-      :refused(reason) => return :kept(at, original, :refused(reason))
+    match changes.attempt(rules, patience, track, earlier) {
+      :verified => return :restored(at, earlier)
+      :overwritten(found) => return :kept(found.priority, earlier, :overwritten)
+      :refused(reason) => return :kept(at, earlier, :refused(reason))
       :gone(_) => return none
       :renamed => track.unsettle()
       :outdated => {}

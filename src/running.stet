@@ -23,8 +23,8 @@ pub fn run(
   signals: SignalQueue,
   interrupt: SignalKind = :int,
 ) -> u8 {
-  claim before keep(used, chosen, started_at, _) {
-    used == rules and chosen == settings and started_at == started.priority
+  claim before keep(used, chosen, starting_priority, _) {
+    used == rules and chosen == settings and starting_priority == started.priority
   }
 
   // The program is always waited for. Its own failure comes first, and then the tool's.
@@ -70,7 +70,12 @@ fn exit_code(program_code: u8, has_failed: Bool, has_any_ended_badly: Bool) -> u
 }
 
 // Takes turns until the task is canceled. Returns false if /proc or the output failed first.
-fn keep(rules: Rules, settings: Settings, started_at: Priority, edit verdict: Verdict) -> Bool {
+fn keep(
+  rules: Rules,
+  settings: Settings,
+  starting_priority: Priority,
+  edit verdict: Verdict,
+) -> Bool {
   // Each turn starts from the records that the last one left, with the same rules and limits.
   claim before take_turn(used, patience, given) {
     used == rules
@@ -95,7 +100,7 @@ fn keep(rules: Rules, settings: Settings, started_at: Priority, edit verdict: Ve
 
   claim if result { last take_turn returned none }
 
-  var census = Census.from_start(settings.window, started_at)
+  var census = Census.from_start(settings.window, starting_priority)
   loop {
     // The program's end mustn't come between a change and its report.
     failure = tasks.uncanceled(forever, () => take_turn(rules, settings.patience, edit census))

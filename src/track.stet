@@ -38,6 +38,10 @@ pub fn Earlier.after_move(self, from: Scheduling, to: Scheduling) -> Earlier {
   Earlier { priority: policy.with_nice(nice), nice }
 }
 
+// A new thread that's still at the priority it was first seen at, which it may have inherited.
+// It's compared with the priority that the program started at.
+pub data Newcomer { starting_priority: Priority }
+
 pub type Track {
   pub readonly latest: Sighting,
 
@@ -52,16 +56,16 @@ pub type Track {
   readings: Deque<Reading> = Deque(),
   cpu: Percent? = none,
 
-  // If the thread is new since the first sample, the priority that the program itself had then.
-  // It's dropped when the thread's priority changes, since that can no longer be an inherited one.
-  pub readonly usual: Priority? = none,
+  // This is none for a thread that was there from the start, or that has been moved since.
+  pub readonly newcomer: Newcomer? = none,
 
   // What it may have had from the tool when it started, and where it would be without the tool.
   pub readonly inheritance: Inheritance,
   pub readonly earlier: Earlier,
 
-  // The last priority that the tool gave it for a rule, however briefly.
-  pub readonly given: Priority? = none,
+  // The last priority that the tool gave it for a rule, however briefly. It only waits here for
+  // the next `Census.update` to collect it.
+  pub readonly last_given: Priority? = none,
 
   // Whether the tool has given it a rule's priority, and it hasn't moved since.
   pub readonly is_set: Bool = false,
@@ -94,13 +98,13 @@ fn Sighting.reading(self) -> Reading {
 
 pub fn Track.new(
   take first: Sighting,
-  usual: Priority? = none,
+  newcomer: Newcomer? = none,
   inheritance: Inheritance = Inheritance {},
 ) -> Track {
   claim result.steady_samples == 1 and result.latest == old first
   claim every rules: Rules { result.follows(rules, none) }
 
-  Track { earlier: Earlier.at(first.thread.scheduling), latest: first, usual, inheritance }
+  Track { earlier: Earlier.at(first.thread.scheduling), latest: first, newcomer, inheritance }
 }
 
 // How a thread's record comes from the one before its latest sample. A new thread had none.
@@ -219,17 +223,15 @@ pub fn Track.refresh(edit self, rules: Rules, sighting: Sighting, window: Durati
   @steady_samples = min(@steady_samples, steady_samples)
 }
 
-// Where the thread would be without the tool's changes, if that's somewhere else.
-pub fn Track.displaced_from(self) -> Priority? {
-  if @earlier.priority == @priority() { none } else { @earlier.priority }
-}
+// Whether the thread would be at another priority without the tool's changes.
+pub fn Track.is_displaced(self) -> Bool { @earlier.priority != @priority() }
 
 fn Track.note_move(edit self, rules: Rules, from: Priority) {
   @drift = none
   to = @priority()
   if to == from { return }
 
-  @usual = none
+  @newcomer = none
   is_reversal = replace(edit @is_set, false)
   if rules.surely_gives(@traits(), to) {
     // The program agrees with the rules, and has left the tool nothing to undo.
@@ -260,7 +262,7 @@ pub fn Track.record_end(edit self) {
 }
 
 // For a rule's change to a thread that ended before it was read back. It may have started another.
-pub fn Track.record_given(edit self, to: Priority) { @given = to }
+pub fn Track.record_given(edit self, to: Priority) { @last_given = to }
 
 // A name that settles, but never lasts until it's measured, doesn't get the thread judged either.
 pub fn Track.end_turn(edit self, settle: Int, is_measuring: Bool) {
@@ -272,11 +274,11 @@ pub fn Track.end_turn(edit self, settle: Int, is_measuring: Bool) {
 }
 
 pub fn Track.record_change(edit self, to: Priority, is_undo: Bool) {
-  @usual = none
+  @newcomer = none
   @is_as_intended = not is_undo
   @is_set = not is_undo
   @latest.thread.scheduling = @latest.thread.scheduling.moved_to(to)
-  if is_undo { @earlier = Earlier.at(@latest.thread.scheduling) } else { @given = to }
+  if is_undo { @earlier = Earlier.at(@latest.thread.scheduling) } else { @last_given = to }
   @refused = none
 }
 

@@ -135,8 +135,9 @@ fn Stage.predict(edit self, slot: Slot) -> List<Text> {
 
   is_child = slot == :in_child
   identity = Identity { name: actor.name, is_child, is_loader: is_child and @is_child_loading }
-  usual = if @is_started and slot == :first { none } else { @world.started_at }
-  edit diary = @diaries.get_or_insert(slot, Diary.new(@world, identity, thread.scheduling, usual))
+  expected_at_birth = if @is_started and slot == :first { none } else { @world.started_at }
+  edit diary =
+    @diaries.get_or_insert(slot, Diary.new(@world, identity, thread.scheduling, expected_at_birth))
   diary.sample(@world, identity, actor.load, thread.scheduling).map(line => @line_about(slot, line))
 }
 
