@@ -1,9 +1,10 @@
 // A track for each of the program's threads, brought up to date one sample at a time.
 import ./inheritance { Inheritance }
+import ./notices { Newcomer }
 import ./priority { Priority }
 import ./program { Process, Program, Thread, ThreadId }
 import ./rules { Rules }
-import ./track { Newcomer, Sighting, Track }
+import ./track { Sighting, Track }
 
 pub type Window = Duration where it >= 100ms, "has to be at least 100ms"
 pub type Tracks = Map<ThreadId, Track>
@@ -46,21 +47,21 @@ pub fn Census.update(edit self, rules: Rules) -> Bool {
   claim if succeeds { @ever_given.has_all(old @ever_given) }
   claim if succeeds {
     every _, track in old @tracks {
-      if track.last_given is some(priority) { @ever_given.has(priority) }
+      if track.ledger.last_given is some(priority) { @ever_given.has(priority) }
     }
   }
 
   claim if succeeds {
     every id, track in @tracks {
       (old @tracks).has(id)
-        or track.inheritance
+        or track.ledger.inheritance
           == Inheritance.of(track.latest.thread.scheduling, old @starting_priority, @ever_given)
     }
   }
 
   processes = sample()
   for _, track in @tracks {
-    if track.last_given is some(priority) { @ever_given.add(priority) }
+    if track.ledger.last_given is some(priority) { @ever_given.add(priority) }
   }
 
   var previous = replace(edit @tracks, Map())
@@ -85,27 +86,22 @@ pub fn Census.update(edit self, rules: Rules) -> Bool {
           track.observe(rules, sighting, @window)
           track
         }
-        none => {
-          is_first = process.is_main and thread.id.tid == thread.id.pid
-          is_new = not (@is_from_start and is_first)
-          newcomer = if is_new and @starting_priority is some(starting_priority) {
-            some(Newcomer { starting_priority })
-          } else {
-            none
-          }
-
-          Track.new(
-            sighting,
-            newcomer,
-            Inheritance.of(thread.scheduling, @starting_priority, @ever_given),
-          )
-        }
+        none => @start_track(sighting, process.is_main)
       }
     }
   }
 
   if @starting_priority is none { @starting_priority = first_threads_priority(processes) }
   not processes.is_empty()
+}
+
+// For a thread that's seen for the first time.
+fn Census.start_track(self, take first: Sighting, is_in_main: Bool) -> Track {
+  id = first.thread.id
+  inheritance = Inheritance.of(first.thread.scheduling, @starting_priority, @ever_given)
+  is_new = not (@is_from_start and is_in_main and id.tid == id.pid)
+  newcomer = @starting_priority.map(starting_priority => Newcomer { starting_priority })
+  Track.new(first, if is_new { newcomer } else { none }, inheritance)
 }
 
 pub spec fn Census.shows(self, rules: Rules, processes: [Process]) -> Bool {

@@ -13,7 +13,7 @@ fn settled() -> Census {
 }
 
 fn steady_counts(census: Census) -> List<Int> {
-  census.tracks.map((_, track) => track.steady_samples)
+  census.tracks.map((_, track) => track.settling.steady_samples)
 }
 
 test "a thread that's listed twice keeps its record, and is counted once" {
@@ -34,6 +34,6 @@ test "in a program that was just started, every thread but the first is new" {
   for tid in [100, 101, 200] { Program.start(tid, "a", :nice(10)) }
   var census = Census.from_start(1s, :nice(3))
   expect census.update(Rules {})
-  expect census.tracks.map((_, track) => track.newcomer?.starting_priority)
+  expect census.tracks.map((_, track) => track.notices.newcomer?.starting_priority)
     == [none, some(:nice(3)), some(:nice(3))]
 }

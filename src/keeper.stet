@@ -2,14 +2,15 @@
 import ./changes
 import ./finding { Finding }
 import ./kernel { Kernel }
+import ./ledger { Earlier }
 import ./planner { Goal, Patience, Plan }
 import ./rules { Rules }
-import ./track { Earlier, Track }
+import ./track { Track }
 
 // Returns what's new since the last sample.
 pub fn tend(rules: Rules, patience: Patience, edit track: Track) -> List<Finding> {
   // Only a sample makes a name steadier, and a thread gets at most one change for each.
-  claim track.steady_samples <= max(old track.steady_samples, 0)
+  claim track.settling.steady_samples <= max(old track.settling.steady_samples, 0)
   claim Kernel.set_priority.calls.size <= 1
 
   claim before Kernel.set_priority(tid, to) {
@@ -29,17 +30,18 @@ pub fn tend(rules: Rules, patience: Patience, edit track: Track) -> List<Finding
     and track.traits() == (old track).traits()
   claim if succeeds {
     has_moved_on = changes.attempt returned :renamed or changes.attempt returned :gone(_)
-    track.steady_samples == if has_moved_on { 0 } else { old track.steady_samples }
+    track.settling.steady_samples
+      == if has_moved_on { 0 } else { old track.settling.steady_samples }
   }
 
   // Each turn that leaves a running thread unsettled is counted. One that doesn't starts again,
   // unless the thread's priority awaits a measurement.
   claim if succeeds and not (changes.attempt returned :gone(_)) {
-    track.unsettled_samples
-      == if track.steady_samples < patience.settle {
-        old track.unsettled_samples + 1
+    track.settling.unsettled_samples
+      == if track.settling.steady_samples < patience.settle {
+        old track.settling.unsettled_samples + 1
       } else if planned == :measuring {
-        old track.unsettled_samples
+        old track.settling.unsettled_samples
       } else {
         0
       }
@@ -47,9 +49,9 @@ pub fn tend(rules: Rules, patience: Patience, edit track: Track) -> List<Finding
 
   // It's reported just when that count reaches ten times the wait, unless it's left alone.
   claim if succeeds {
-    has_grown = track.unsettled_samples > old track.unsettled_samples
-    is_reached = has_grown and track.unsettled_samples == 10 * patience.settle
-    result.has(:unsettled) == (is_reached and track.reversals < patience.reversals)
+    has_grown = track.settling.unsettled_samples > old track.settling.unsettled_samples
+    is_reached = has_grown and track.settling.unsettled_samples == 10 * patience.settle
+    result.has(:unsettled) == (is_reached and track.ledger.reversals < patience.reversals)
   }
 
   // A change that's overwritten is a reversal, and a move like any other. One that stands is
@@ -58,29 +60,29 @@ pub fn tend(rules: Rules, patience: Patience, edit track: Track) -> List<Finding
     if planned is :change(goal)
         and (changes.attempt returned :verified or changes.attempt returned :overwritten(_)) {
       set = (old track).latest.thread.scheduling.moved_to(goal.priority)
-      earlier = if goal.rule is none { Earlier.at(set) } else { old track.earlier }
+      earlier = if goal.rule is none { Earlier.at(set) } else { old track.ledger.earlier }
       if last changes.attempt returned :overwritten(found) {
-        track.reversals == old track.reversals + 1
-          and not track.is_set
+        track.ledger.reversals == old track.ledger.reversals + 1
+          and not track.ledger.is_set
           and track.latest.thread.scheduling == found
-          and track.earlier == earlier.after_move(set, found)
+          and track.ledger.earlier == earlier.after_move(set, found)
       } else {
-        track.reversals == old track.reversals
-          and track.is_set == (goal.rule is not none)
+        track.ledger.reversals == old track.ledger.reversals
+          and track.ledger.is_set == (goal.rule is not none)
           and track.latest.thread.scheduling == set
-          and track.earlier == earlier
+          and track.ledger.earlier == earlier
       }
     } else {
-      track.reversals == old track.reversals
-        and track.is_set == old track.is_set
-        and track.earlier == old track.earlier
+      track.ledger.reversals == old track.ledger.reversals
+        and track.ledger.is_set == old track.ledger.is_set
+        and track.ledger.earlier == old track.ledger.earlier
         and track.latest == old track.latest
     }
   }
 
   // Once Linux has given a rule's priority, that's on record, whatever the second look shows.
   claim if succeeds and planned is :change(goal) and goal.rule is not none {
-    if Kernel.set_priority returned :done { track.last_given == goal.priority }
+    if Kernel.set_priority returned :done { track.ledger.last_given == goal.priority }
   }
 
   // A thread that's found to have ended doesn't count as off its priority.
@@ -94,37 +96,36 @@ pub fn tend(rules: Rules, patience: Patience, edit track: Track) -> List<Finding
   }
 
   // Drift is reported. So is a thread that's left alone or held, unless it has been already.
-  claim if succeeds and (old track).drift is some(drift) { result.has(:drifted(drift)) }
-  claim if succeeds and old track.reversals >= patience.reversals {
-    track.reported.has(:left_alone(track.reversals))
+  claim if succeeds and (old track).notices.drift is some(drift) { result.has(:drifted(drift)) }
+  claim if succeeds and old track.ledger.reversals >= patience.reversals {
+    track.notices.reported.has(:left_alone(track.ledger.reversals))
   }
 
   claim if succeeds and planned is :hold(goal, obstacle) {
-    track.reported.has(:held(track.priority(), goal, obstacle))
+    track.notices.reported.has(:held(track.priority(), goal, obstacle))
   }
 
   claim if succeeds {
-    every finding in track.reported { result.has(finding) or (old track).reported.has(finding) }
+    every finding in track.notices.reported {
+      result.has(finding) or (old track).notices.reported.has(finding)
+    }
   }
 
   // A finding that still stands isn't repeated.
   claim if succeeds {
     every finding in result {
       if finding is :left_alone(_) | :held(_, _, _) | :inherited(_, _) | :rules_disagree(_, _) {
-        track.reported.has(finding) and not (old track).reported.has(finding)
+        track.notices.reported.has(finding) and not (old track).notices.reported.has(finding)
       }
     }
   }
 
   plan = planner.decide(rules, patience, track)
-  track.is_as_intended = plan is :correct(_)
   var news = List<Finding>()
-  if track.drift is some(drift) { news.push(:drifted(drift)) }
-  if plan is not (:settling | :unsettled(_)) {
-    standing = standing_findings(rules, track, plan)
-    news.append(standing.filter(finding => not track.reported.has(finding)))
-    track.reported = standing
-  }
+  if track.notices.drift is some(drift) { news.push(:drifted(drift)) }
+  standing = standing_findings(rules, track, plan)
+  news.append(standing.filter(finding => not track.notices.reported.has(finding)))
+  track.record_findings(standing, is_as_intended: plan is :correct(_))
 
   if plan is :change(goal) and change(rules, patience, edit track, goal) is some(finding) {
     news.push(finding)
@@ -132,7 +133,7 @@ pub fn tend(rules: Rules, patience: Patience, edit track: Track) -> List<Finding
 
   // This comes last, since the look before a change may show that the name didn't settle after all.
   track.end_turn(patience.settle, is_measuring: plan == :measuring)
-  is_at_limit = track.unsettled_samples == patience.unsettled_limit()
+  is_at_limit = track.settling.unsettled_samples == patience.unsettled_limit()
   if is_at_limit and plan is not (:measuring | :left_alone) { news.push(:unsettled) }
 
   news
@@ -140,11 +141,12 @@ pub fn tend(rules: Rules, patience: Patience, edit track: Track) -> List<Finding
 
 // What stays true of a thread from one sample to the next.
 fn standing_findings(rules: Rules, track: Track, plan: Plan) -> List<Finding> {
-  if plan is :left_alone { return [:left_alone(track.reversals)] }
+  if plan is :settling | :unsettled(_) { return track.notices.reported }
+  if plan is :left_alone { return [:left_alone(track.ledger.reversals)] }
 
   // Until a thread is measured, what was reported is taken to stand.
-  var findings = if plan is :measuring { copy track.reported } else { List<Finding>() }
-  if track.newcomer?.starting_priority is some(starting) and starting != track.priority() {
+  var findings = if plan is :measuring { copy track.notices.reported } else { List<Finding>() }
+  if track.notices.newcomer?.starting_priority is some(starting) and starting != track.priority() {
     may_be_right = plan is :correct(_)
       or (plan is :measuring and rules.might_give(track.traits(), track.priority()))
     if not may_be_right { findings.push_unique(:inherited(track.priority(), starting)) }

@@ -55,12 +55,12 @@ pub fn Plan.is_out_of_order(self) -> Bool {
 
 pub fn decide(rules: Rules, patience: Patience, track: Track) -> Plan {
   claim if result is :change(goal) { may_change(rules, patience, track, goal.priority) }
-  claim (result == :left_alone) == (track.reversals >= patience.reversals)
+  claim (result == :left_alone) == (track.ledger.reversals >= patience.reversals)
 
   // Nothing else holds a change back. A thread that the tool has changed before may be due an undo.
   claim if rules.winner(track.traits()) is some(rule) and rule.priority is some(to) {
     is_due = to != track.priority() and not rule.awaits_measurement(track.traits())
-    is_untried = track.earlier.priority == track.priority() and track.refused is none
+    is_untried = track.ledger.earlier.priority == track.priority() and track.ledger.refused is none
     if is_due and is_untried and may_change(rules, patience, track, to) {
       result is :change(goal) and goal.priority == to
     }
@@ -80,9 +80,10 @@ pub fn decide(rules: Rules, patience: Patience, track: Track) -> Plan {
   claim if is_shielded
       and rules.winner(track.traits()) is some(rule)
       and rule.priority is some(to) {
-    is_known = track.steady_samples >= patience.settle and track.traits().cpu is not none
-    is_undo =
-      result.goal() is some(goal) and goal.rule is none and goal.priority == track.earlier.priority
+    is_known = track.settling.steady_samples >= patience.settle and track.activity.cpu is not none
+    is_undo = result.goal() is some(goal)
+      and goal.rule is none
+      and goal.priority == track.ledger.earlier.priority
     if costs_anything(track.priority(), to) and not is_undo and result != :left_alone {
       if rule.conditions.size == 0 {
         not result.is_out_of_order() and result.goal() is none
@@ -92,9 +93,12 @@ pub fn decide(rules: Rules, patience: Patience, track: Track) -> Plan {
     }
   }
 
-  if track.reversals >= patience.reversals { return :left_alone }
-  if track.steady_samples >= patience.settle { return plan_once_settled(rules, patience, track) }
-  if track.unsettled_samples < patience.unsettled_limit() { return :settling }
+  if track.ledger.reversals >= patience.reversals { return :left_alone }
+  if track.settling.steady_samples >= patience.settle {
+    return plan_once_settled(rules, patience, track)
+  }
+
+  if track.settling.unsettled_samples < patience.unsettled_limit() { return :settling }
   match plan_once_settled(rules, patience, track) {
     :change(goal) | :hold(goal, _) => :unsettled(goal)
     else => :settling
@@ -134,7 +138,7 @@ fn plan_once_settled(rules: Rules, patience: Patience, track: Track) -> Plan {
 // thread that has since turned out to be protected.
 fn undoing(track: Track, protects: Bool, by_rule: Goal?) -> Goal? {
   if not track.is_displaced() { return none }
-  earlier = track.earlier.priority
+  earlier = track.ledger.earlier.priority
   if protects and is_demotion(track.priority(), earlier) { return none }
   if by_rule is some(goal) {
     if not (protects and is_demotion(earlier, goal.priority)) { return none }
@@ -153,10 +157,10 @@ pub fn obstacle(rules: Rules, patience: Patience, track: Track, to: Priority) ->
   if rules.protects(track.traits()) and is_demotion(track.priority(), to) { return :protected }
   if track.latest.thread.rights == :not_owner { return :not_owner }
   if not track.can_move(to) { return :needs_restart }
-  if track.refused == to { return :refused }
+  if track.ledger.refused == to { return :refused }
 
   // An unsettled thread is judged as if its name had just settled.
-  steady_samples = max(track.steady_samples, patience.settle)
+  steady_samples = max(track.settling.steady_samples, patience.settle)
   if not track.can_undo(to) and steady_samples < patience.irreversible { return :irreversible }
   none
 }
@@ -169,9 +173,9 @@ pub spec fn may_change(rules: Rules, patience: Patience, track: Track, to: Prior
   is_reversible = rights.allow(moved, from.priority) and rights.allow(moved, :nice(from.nice))
 
   not (is_protected(rules, track.traits()) and costs_anything(from.priority, to))
-    and track.steady_samples >= patience.settle
-    and (is_reversible or track.steady_samples >= patience.irreversible)
-    and track.reversals < patience.reversals
+    and track.settling.steady_samples >= patience.settle
+    and (is_reversible or track.settling.steady_samples >= patience.irreversible)
+    and track.ledger.reversals < patience.reversals
     and rights.allow(from, to)
 }
 
@@ -187,19 +191,20 @@ pub proof fn every_goal_has_a_reason(rules: Rules, patience: Patience, track: Tr
   }
 
   claim if plan.goal() is some(goal) and goal.rule is none {
-    goal.priority == track.earlier.priority and is_due_an_undo(rules, track, rules.winner(traits))
+    goal.priority == track.ledger.earlier.priority
+      and is_due_an_undo(rules, track, rules.winner(traits))
   }
 }
 
 // An undo that's due and allowed is planned, and one that isn't allowed leaves the thread out of
 // order, once its activity is known.
 pub proof fn undoes_when_due(rules: Rules, patience: Patience, track: Track, earlier: Priority) {
-  require track.earlier.priority == earlier and track.traits().cpu is not none
-  require track.steady_samples >= patience.settle
+  require track.ledger.earlier.priority == earlier and track.activity.cpu is not none
+  require track.settling.steady_samples >= patience.settle
 
   spec plan = decide(rules, patience, track)
   claim if is_due_an_undo(rules, track, rules.winner(track.traits())) {
-    if may_change(rules, patience, track, earlier) and track.refused != earlier {
+    if may_change(rules, patience, track, earlier) and track.ledger.refused != earlier {
       plan == :change(Goal { priority: earlier, rule: none })
     } else {
       plan.is_out_of_order()
@@ -216,9 +221,10 @@ pub proof fn no_restart_on_a_guess(rules: Rules, patience: Patience, track: Trac
 
 // A settled thread only passes before it's measured if no measurement could put it out of order.
 pub proof fn no_pass_on_a_guess(rules: Rules, patience: Patience, track: Track, measured: Track) {
-  require track.traits().cpu is none and measured.traits().cpu is not none
-  require measured.latest == track.latest and measured.earlier == track.earlier
-  require measured.reversals == track.reversals and track.steady_samples >= patience.settle
+  require track.activity.cpu is none and measured.activity.cpu is not none
+  require measured.latest == track.latest and measured.ledger.earlier == track.ledger.earlier
+  require measured.ledger.reversals == track.ledger.reversals
+    and track.settling.steady_samples >= patience.settle
 
   spec plan = decide(rules, patience, track)
   claim if plan != :measuring and not plan.is_out_of_order() {
@@ -229,8 +235,8 @@ pub proof fn no_pass_on_a_guess(rules: Rules, patience: Patience, track: Track, 
 // Whatever the tool did to it before, a steady thread isn't left where it is if it may be moved to
 // its rule's priority.
 pub proof fn no_thread_is_stranded(rules: Rules, patience: Patience, track: Track, to: Priority) {
-  require track.steady_samples >= patience.irreversible and track.traits().cpu is not none
-  require to != track.priority() and track.refused is none
+  require track.settling.steady_samples >= patience.irreversible and track.activity.cpu is not none
+  require to != track.priority() and track.ledger.refused is none
   claim if rules.winner(track.traits()) is some(rule) and rule.priority == to {
     if may_change(rules, patience, track, to) { decide(rules, patience, track) is :change(_) }
   }
@@ -239,8 +245,8 @@ pub proof fn no_thread_is_stranded(rules: Rules, patience: Patience, track: Trac
 // Apart from undos and reversals, a thread that's settled and measured is out of order just when
 // its rule asks for another priority, unless that's a default that would demote a protected thread.
 pub proof fn out_of_order_means_off_its_rule(rules: Rules, patience: Patience, track: Track) {
-  require track.steady_samples >= patience.settle and track.traits().cpu is not none
-  require track.reversals < patience.reversals
+  require track.settling.steady_samples >= patience.settle and track.activity.cpu is not none
+  require track.ledger.reversals < patience.reversals
 
   spec winner = rules.winner(track.traits())
   claim if not is_due_an_undo(rules, track, winner) {
@@ -257,9 +263,9 @@ pub proof fn out_of_order_means_off_its_rule(rules: Rules, patience: Patience, t
 // A thread that's left alone is out of order. Any other has to settle before it can be, or else
 // fail to for ten times as long.
 pub proof fn unjudged_threads(rules: Rules, patience: Patience, track: Track) {
-  spec is_left_alone = track.reversals >= patience.reversals
-  spec is_settling =
-    track.steady_samples < patience.settle and track.unsettled_samples < 10 * patience.settle
+  spec is_left_alone = track.ledger.reversals >= patience.reversals
+  spec is_settling = track.settling.steady_samples < patience.settle
+    and track.settling.unsettled_samples < 10 * patience.settle
   claim if is_left_alone or is_settling {
     decide(rules, patience, track).is_out_of_order() == is_left_alone
   }
@@ -268,11 +274,13 @@ pub proof fn unjudged_threads(rules: Rules, patience: Patience, track: Track) {
 // From then on, it's out of order just when a twin whose name had settled would be, and has the
 // same goal.
 pub proof fn judged_as_if_settled(rules: Rules, patience: Patience, track: Track, twin: Track) {
-  require track.steady_samples < patience.settle and track.unsettled_samples >= 10 * patience.settle
-  require twin.steady_samples == patience.settle
+  require track.settling.steady_samples < patience.settle
+    and track.settling.unsettled_samples >= 10 * patience.settle
+  require twin.settling.steady_samples == patience.settle
   require twin.latest == track.latest and twin.traits() == track.traits()
-  require twin.earlier == track.earlier and twin.refused == track.refused
-  require twin.reversals == track.reversals
+  require twin.ledger.earlier == track.ledger.earlier
+    and twin.ledger.refused == track.ledger.refused
+  require twin.ledger.reversals == track.ledger.reversals
 
   spec plan = decide(rules, patience, track)
   spec settled = decide(rules, patience, twin)
@@ -281,7 +289,7 @@ pub proof fn judged_as_if_settled(rules: Rules, patience: Patience, track: Track
 }
 
 spec fn is_due_an_undo(rules: Rules, track: Track, winner: Rule?) -> Bool {
-  earlier = track.earlier.priority
+  earlier = track.ledger.earlier.priority
   now = track.latest.thread.scheduling.priority
   is_shielded = is_protected(rules, track.traits())
   is_too_low = winner is some(rule) and rule.priority is some(to) and costs_anything(earlier, to)

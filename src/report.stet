@@ -88,7 +88,7 @@ pub fn plan_table(rules: Rules, patience: Patience, tracks: [Track]) -> Text {
       "{id.tid}",
       safe_name(track),
       track.latest.roles.join(","),
-      track.traits().cpu.map(cpu => "{cpu}%") else "-",
+      track.activity.cpu.map(cpu => "{cpu}%") else "-",
       "{track.priority()}",
       goal.map(it => "{it.priority}") else "-",
       goal.map(it => it.rule else "(undo)") else "-",

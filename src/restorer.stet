@@ -4,11 +4,12 @@ import ./census { Window }
 import ./changes
 import ./finding { Finding, KeptReason }
 import ./kernel { Kernel }
+import ./ledger { Earlier }
 import ./planner { Patience, may_change }
 import ./priority { Priority }
 import ./program { Program }
 import ./rules { Rules }
-import ./track { Earlier, Track }
+import ./track { Track }
 
 // A thread that keeps changing mustn't keep the tool from the others.
 const max_looks = 5
@@ -18,7 +19,7 @@ pub fn restore(rules: Rules, patience: Patience, window: Window, edit track: Tra
   // The thread is only moved to its earlier priority, which only a move by the program alters.
   claim Kernel.set_priority.calls.size <= 1
   claim before changes.attempt(_, _, judged, to) {
-    judged.is_displaced() and to == judged.earlier.priority
+    judged.is_displaced() and to == judged.ledger.earlier.priority
   }
 
   claim before Kernel.set_priority(tid, to) {
@@ -26,17 +27,18 @@ pub fn restore(rules: Rules, patience: Patience, window: Window, edit track: Tra
       seen.scheduling.priority != (old track).priority()
     }
 
-    tid == (old track).latest.thread.id.tid and (has_moved or to == (old track).earlier.priority)
+    tid == (old track).latest.thread.id.tid
+      and (has_moved or to == (old track).ledger.earlier.priority)
   }
 
   // It never gets a part that it may have inherited from the tool.
-  claim before Kernel.set_priority(_, to) { not (old track).inheritance.is_part_of(to) }
+  claim before Kernel.set_priority(_, to) { not (old track).ledger.inheritance.is_part_of(to) }
 
   // Only a sample makes a name steadier.
   claim before changes.attempt(used, limits, judged, _) {
     used == rules
       and limits == patience
-      and judged.steady_samples <= (old track).steady_samples
+      and judged.settling.steady_samples <= (old track).settling.steady_samples
       and judged.latest.thread.name == (old track).latest.thread.name
       and judged.latest.roles == (old track).latest.roles
   }
@@ -63,10 +65,10 @@ pub fn restore(rules: Rules, patience: Patience, window: Window, edit track: Tra
         and current.scheduling.priority == to)
   }
 
-  if track.earlier == Earlier.at(track.latest.thread.scheduling) { return none }
+  if track.ledger.earlier == Earlier.at(track.latest.thread.scheduling) { return none }
   for _ in 0..max_looks {
     invariant track.latest.thread.id == (old track).latest.thread.id
-    invariant (track.earlier.priority == (old track).earlier.priority
+    invariant (track.ledger.earlier.priority == (old track).ledger.earlier.priority
         and track.priority() == (old track).priority())
       or any Program.read_thread(_) returned :ok(seen) {
         seen.scheduling.priority != (old track).priority()
@@ -75,7 +77,7 @@ pub fn restore(rules: Rules, patience: Patience, window: Window, edit track: Tra
     // A whole interval may have passed since the last sample.
     track.refresh(rules, try changes.look(rules, track.latest.thread.id), window)
     if not track.is_displaced() { return none }
-    (at, earlier) = (track.priority(), track.earlier.priority)
+    (at, earlier) = (track.priority(), track.ledger.earlier.priority)
     if reason_to_keep(rules, patience, track, earlier) is some(reason) {
       return :kept(at, earlier, reason)
     }
@@ -90,18 +92,18 @@ pub fn restore(rules: Rules, patience: Patience, window: Window, edit track: Tra
     }
   }
 
-  :kept(track.priority(), track.earlier.priority, :restless)
+  :kept(track.priority(), track.ledger.earlier.priority, :restless)
 }
 
 fn reason_to_keep(rules: Rules, patience: Patience, track: Track, to: Priority) -> KeptReason? {
   claim (result is none)
     == (may_change(rules, patience, track, to)
-      and track.refused != to
-      and not track.inheritance.is_part_of(to))
+      and track.ledger.refused != to
+      and not track.ledger.inheritance.is_part_of(to))
 
-  if track.inheritance.is_part_of(to) { return :inherited }
+  if track.ledger.inheritance.is_part_of(to) { return :inherited }
   if planner.obstacle(rules, patience, track, to) is some(obstacle) { return :held(obstacle) }
-  if track.steady_samples < patience.settle { return :unsettled }
-  if track.reversals >= patience.reversals { return :left_alone }
+  if track.settling.steady_samples < patience.settle { return :unsettled }
+  if track.ledger.reversals >= patience.reversals { return :left_alone }
   none
 }
