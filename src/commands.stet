@@ -1,59 +1,27 @@
 // The commands that look at a running program.
 import io
 import tasks
-import time
-import ./census { Census, Window }
+import ./census { Census }
 import ./finding { Finding }
 import ./keeper
 import ./kernel { Kernel }
-import ./planner { Patience }
-import ./program { Program }
+import ./outcome { Outcome, out_of_order, outcome_of }
+import ./output { LostOutput, print, print_finding }
 import ./report
 import ./restorer
 import ./rules { Rules }
+import ./settings { Settings }
 import ./track { Track }
-
-pub type Interval = Duration where it >= 1ms, "has to be at least 1ms"
-
-pub data Settings {
-  patience: Patience = Patience {},
-  interval: Interval = 250ms,
-  window: Window = 1s,
-}
-
-// Whether a steady thread has settled after this many samples, and been measured if a rule asks.
-pub spec fn can_judge(rules: Rules, settings: Settings, samples: Int) -> Bool {
-  asks_about_activity = any rule in rules.in_order {
-    any condition in rule.conditions { condition is not (:name(_) | :role(_)) }
-  }
-
-  paused = (samples - 1) * settings.interval.micros()
-  samples >= settings.patience.settle
-    and (paused >= settings.window.micros() or not asks_about_activity)
-}
-
-pub fn samples_needed(rules: Rules, settings: Settings) -> Int {
-  claim every samples: Int { can_judge(rules, settings, samples) == (samples >= result) }
-
-  if not rules.in_order.any(rule => rule.asks_about_activity()) { return settings.patience.settle }
-  pauses = settings.window.micros().ceil_div(settings.interval.micros())
-  max(settings.patience.settle, pauses + 1)
-}
-
-// Whether any thread is known to be away from its intended priority.
-pub type Outcome = in_order | out_of_order
+import ./turn { sample_and_tend, sleep_through }
 
 pub data ProgramEnded {}
-
-// This is told apart from a failure of /proc, since threads can still be put back after it.
-pub data LostOutput { cause: io.Error }
 
 // Samples the program for long enough to judge a steady thread, and prints what `watch` would do.
 pub fn plan(rules: Rules, settings: Settings) -> Outcome {
   claim never uses Kernel
   claim if succeeds {
     last Census.update(final, _) returned true
-      and result == verdict(rules, settings.patience, final)
+      and result == outcome_of(rules, settings.patience, final)
   }
 
   patience = settings.patience
@@ -156,7 +124,7 @@ fn keep_and_judge(
   // The outcome is that of the last turn, and a program that has ended is in order.
   claim if succeeds {
     last sample_and_tend(_, _, final) returned runs
-      and result == verdict(rules, settings.patience, final)
+      and result == outcome_of(rules, settings.patience, final)
       and (runs or result == :in_order)
   }
 
@@ -262,79 +230,4 @@ fn print_each(findings: [(Track, Finding)]) {
   for (track, finding) in findings {
     tasks.uncanceled(forever, () => print_finding(track, finding))
   }
-}
-
-// Returns false if the task was canceled.
-pub fn sleep_through(interval: Interval) -> Bool { tasks.sleep(interval) == :woke }
-
-pub fn sample_and_tend(rules: Rules, patience: Patience, edit census: Census) -> Bool {
-  // Only a thread in this turn's sample is changed.
-  claim before Kernel.set_priority(tid, _) {
-    last Program.sample returned :ok(processes) and any process in processes {
-      any thread in process.threads { thread.id.tid == tid }
-    }
-  }
-
-  // Each thread is judged by its record from the last turn, and one more sample.
-  claim before keeper.tend(used, limits, track) {
-    used == rules
-      and limits == patience
-      and track.follows(rules, (old census).tracks.get(track.latest.thread.id))
-  }
-
-  // No thread is passed over, and each record is kept as it was left.
-  claim if succeeds {
-    every _, track in census.tracks {
-      any tend_and_print(_, _, tended) returned _ { tended == track }
-    }
-  }
-
-  claim if succeeds and not result { census.tracks.size == 0 }
-  claim (fails LostOutput) == (io.write_stdout failed)
-
-  is_running = census.update(rules)
-  for _, edit track in census.tracks {
-    invariant every id, done in census.tracks {
-      _rest.has(id) or any tend_and_print(_, _, tended) returned _ { tended == done }
-    }
-
-    tend_and_print(rules, patience, edit track)
-  }
-
-  is_running
-}
-
-fn tend_and_print(rules: Rules, patience: Patience, edit track: Track) {
-  claim (fails LostOutput) == (io.write_stdout failed)
-  claim if succeeds {
-    last keeper.tend(_, _, tended) returned findings
-      and tended == track
-      and every finding in findings { print_finding(track, finding) returned _ }
-  }
-
-  for finding in keeper.tend(rules, patience, edit track) { print_finding(track, finding) }
-}
-
-fn print_finding(track: Track, finding: Finding) {
-  claim if succeeds {
-    any io.write_stdout(text) returned _ { text.ends_with(report.line(track, finding)) }
-  }
-
-  print("{time.format_ms(Clock.now())} {report.line(track, finding)}")
-}
-
-fn print(text: Str) {
-  io.write_stdout(text) catch cause { fail LostOutput { cause } }
-}
-
-fn out_of_order(rules: Rules, patience: Patience, census: Census) -> List<Track> {
-  census.tracks.values().filter(track => planner.decide(rules, patience, track).is_out_of_order())
-}
-
-spec fn verdict(rules: Rules, patience: Patience, census: Census) -> Outcome {
-  is_any_off = any _, track in census.tracks {
-    planner.decide(rules, patience, track).is_out_of_order()
-  }
-
-  if is_any_off { :out_of_order } else { :in_order }
 }

@@ -3,6 +3,7 @@ import system { FakeStdout }
 import tasks
 import ./fake_linux { FakeLinux }
 import ./fake_pipe { FakePipe }
+import ./planner { Patience }
 import ./priority
 import ./program { Program }
 import ./rights { Limits }

@@ -1,7 +1,6 @@
 // Plays generated programs, to see what a trial leaves behind that only the tool asked for.
 import system { FakeStdout }
 import ./census { Census }
-import ./commands
 import ./fake_linux { FakeLinux, quick_nice }
 import ./finding { Finding }
 import ./kernel { Kernel }
@@ -12,6 +11,7 @@ import ./restorer
 import ./rights { Scheduling }
 import ./rule_file
 import ./rules { Rules }
+import ./turn
 
 with Program, Kernel = FakeLinux {}, Stdout, Console = FakeStdout.new()
 
@@ -94,7 +94,7 @@ fn Twin.move(edit self, to: Scheduling, alone: Scheduling) {
 
 fn Twin.take_turn(edit self, edit census: Census) {
   calls = Kernel.set_priority.calls.size
-  expect commands.sample_and_tend(rule_file.parse(trial), Patience {}, edit census)
+  expect turn.sample_and_tend(rule_file.parse(trial), Patience {}, edit census)
   [call] = Kernel.set_priority.calls[calls..] else return
 
   // An undo goes to where the thread would have been, but leaves a hidden nice value as it is.
@@ -176,15 +176,11 @@ test "however threads start one another, restoring gives none of them a part of 
   rules = rule_file.parse("{trial}\nrule default -> nice 0")
   var census = Census.new(1s)
   Program.start(100, first.text)
-  for _ in 0..2 {
-    expect commands.sample_and_tend(rules, Patience {}, edit census)
-  }
+  for _ in 0..2 { expect turn.sample_and_tend(rules, Patience {}, edit census) }
 
   for index, (choice, event, turns) in events {
     happen(event, Program.threads.keys()[Int(choice) % Program.threads.size], 101 + index)
-    for _ in 0..turns {
-      expect commands.sample_and_tend(rules, Patience {}, edit census)
-    }
+    for _ in 0..turns { expect turn.sample_and_tend(rules, Patience {}, edit census) }
   }
 
   changes = Kernel.set_priority.calls.size

@@ -5,31 +5,35 @@ import sockets
 import system
 import unix
 import ./census { Window }
-import ./commands { Interval, LostOutput, Outcome, ProgramEnded, Settings }
 import ./changes
+import ./commands { ProgramEnded }
 import ./family { Descendants, Fallback, Family, Handles }
 import ./keeper
 import ./kernel { Kernel }
 import ./launch { CantStart }
+import ./outcome { Outcome }
+import ./output { LostOutput }
 import ./planner { Patience, Reversals, SettleSamples, SeveralSamples }
 import ./procfs { Procfs, Unwatchable }
 import ./program { Pid, Program }
 import ./relay
+import ./restorer
 import ./rule_file
 import ./rules { Rules }
 import ./running { Started }
+import ./settings { Interval, Settings, can_judge, samples_needed }
 import ./standard_error { StandardError }
 import ./supervisor
 import ./trial
-import ./restorer
+import ./turn
 
 // No code can change a thread without meeting the conditions that `attempt` sets.
 claim never uses Kernel except [changes.attempt]
 
 // Nor can it make up a thread's record, or go round the code that counts and reports changes.
 claim never uses changes.attempt except [keeper.tend, restorer.restore]
-claim never uses keeper.tend except [commands.tend_and_print]
-claim never uses commands.tend_and_print except [commands.sample_and_tend]
+claim never uses keeper.tend except [turn.tend_and_print]
+claim never uses turn.tend_and_print except [turn.sample_and_tend]
 claim never uses restorer.restore except [commands.restore_and_print]
 claim never uses commands.restore_and_print except [commands.watch]
 
@@ -133,7 +137,7 @@ fn run(command: Command) -> u8 {
 
   // No program passes just because it wasn't watched for long enough.
   claim before commands.watch(used, settings, max_samples) {
-    max_samples is not some(samples) or commands.can_judge(used, settings, samples)
+    max_samples is not some(samples) or can_judge(used, settings, samples)
   }
 
   // The command is carried out, and its outcome is the exit code.
@@ -166,7 +170,7 @@ fn run(command: Command) -> u8 {
       loaded = read_rules(file)
       var settings = sampling.settings()
       settings.patience.reversals = watching.reversals
-      needed = commands.samples_needed(loaded, settings)
+      needed = samples_needed(loaded, settings)
       if watching.samples is some(samples) and samples < needed { fail TooFewSamples { needed } }
       with Program = Procfs.open(pid, unix.Process.pid()) {
         if watching.restore {

@@ -3,7 +3,6 @@
 import system { FakeStdout }
 import tasks
 import ./census { Census }
-import ./commands
 import ./fake_linux { FakeLinux }
 import ./kernel { Kernel }
 import ./model { Level, Name, Rule }
@@ -11,6 +10,7 @@ import ./planner { Patience }
 import ./program { Program }
 import ./rule_file
 import ./rules { Rules }
+import ./turn
 
 with Program, Kernel = FakeLinux {}, Stdout, Console = FakeStdout.new()
 
@@ -31,7 +31,7 @@ fn name_for_job(name: Name, job: Int) -> Text {
 
 fn take_turns(rules: Rules, edit census: Census, turns: Int, is_busy: Bool) {
   for _ in 0..turns {
-    expect commands.sample_and_tend(rules, Patience {}, edit census)
+    expect turn.sample_and_tend(rules, Patience {}, edit census)
     expect tasks.sleep(250ms) == :woke
     for _, edit thread in Program.threads {
       if is_busy { thread.cpu_time += 250ms }

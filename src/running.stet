@@ -4,13 +4,15 @@ import sockets { SignalQueue }
 import tasks
 import unix { SignalKind }
 import ./census { Census }
-import ./commands { LostOutput, Settings }
 import ./family { Family }
+import ./output { LostOutput }
 import ./planner { Patience }
 import ./priority { Priority }
 import ./program { Pid }
 import ./rules { Rules }
+import ./settings { Settings }
 import ./supervisor
+import ./turn
 import ./verdict { Verdict }
 
 pub data Started { main: Pid, priority: Priority }
@@ -85,8 +87,8 @@ fn keep(
   }
 
   // Samples that came with no pause between them wouldn't show that a name had settled.
-  claim before take_turn(_, _, _) { take_turn.calls.size <= commands.sleep_through.calls.size }
-  claim before commands.sleep_through(pause) { pause == settings.interval }
+  claim before take_turn(_, _, _) { take_turn.calls.size <= turn.sleep_through.calls.size }
+  claim before turn.sleep_through(pause) { pause == settings.interval }
 
   // Every turn goes into the verdict, even one that failed.
   claim before take_turn(_, _, _) { Verdict.record.calls.size == take_turn.calls.size }
@@ -110,18 +112,18 @@ fn keep(
       return false
     }
 
-    if not commands.sleep_through(settings.interval) { return Family.failure() is none }
+    if not turn.sleep_through(settings.interval) { return Family.failure() is none }
   }
 }
 
 // Returns what failed, if anything did. An empty sample isn't the end, since a process can hand
 // over to another while /proc is being read.
 fn take_turn(rules: Rules, patience: Patience, edit census: Census) -> Text? {
-  claim commands.sample_and_tend.calls.size <= 1
-  claim if result is none { commands.sample_and_tend returned _ }
+  claim turn.sample_and_tend.calls.size <= 1
+  claim if result is none { turn.sample_and_tend returned _ }
 
   if Family.failure() is some(error) { return error.unquoted() }
-  _ = commands.sample_and_tend(rules, patience, edit census) catch e {
+  _ = turn.sample_and_tend(rules, patience, edit census) catch e {
     return match e {
       io.Error(error) => error.unquoted()
       LostOutput(lost) => lost.cause.unquoted()

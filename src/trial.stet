@@ -2,8 +2,11 @@
 // `sockets.until_signal` won't do, since it kills the tool after a grace period or a second Ctrl-C.
 import sockets
 import tasks
-import ./commands { LostOutput, Outcome, Settings }
+import ./commands
+import ./outcome { Outcome }
+import ./output { LostOutput }
 import ./rules { Rules }
+import ./settings { Settings }
 import ./spool { Backlog, Spool, Spooled }
 
 pub fn watch(rules: Rules, settings: Settings, max_samples: Int?) -> Outcome {

@@ -4,7 +4,7 @@ import random
 import sockets { FakeSignals }
 import system { FakeStdout }
 import tasks
-import ./commands { Settings }
+import ./commands
 import ./fake_linux { FakeLinux, Reception, child_pid }
 import ./fake_processes { FakeProcesses }
 import ./family { Family }
@@ -15,6 +15,7 @@ import ./program { Program }
 import ./rights { Limits, Rights }
 import ./rule_file
 import ./running { Started }
+import ./settings { Settings }
 
 with Program, Kernel = FakeLinux {}, Stdout, Console = FakeStdout.new()
 with Family = FakeProcesses {}, Signals = FakeSignals.new()
