@@ -1,5 +1,4 @@
 import sim
-import system { FakeStdout }
 import tasks
 import ./fake_linux { FakeLinux }
 import ./fake_pipe { FakePipe }
@@ -9,8 +8,9 @@ import ./program { Program }
 import ./rights { Limits }
 import ./rule_file
 import ./sightings { ordinary_user }
+import ./timing { pause }
 
-with Program, Kernel = FakeLinux {}, Stdout, Console = FakeStdout.new()
+with Program, Kernel = FakeLinux {}, Stdout, Console = FakePipe {}
 
 fn headset() -> Rules {
   rule_file.parse("""
@@ -107,13 +107,6 @@ test "a plan takes as long as it needs to judge a thread, and little more" (
   expect Program.sample.calls.size >= 5 and taken <= max(turn * 5, window + turn * 3)
 }
 
-// What `watch` has printed, without the times.
-fn findings() -> List<Text> {
-  Stdout.out.utf8_lossy()
-    .lines()
-    .filter_map(line => line.cut_text("Z 100/").1.map(rest => copy rest))
-}
-
 // Watches for ten seconds, while the program does something.
 fn watch_while(program_runs: fn()) -> Outcome { watch_with(headset(), 40, program_runs) }
 
@@ -130,13 +123,12 @@ fn watch_with(rules: Rules, samples: Int, program_runs: fn()) -> Outcome {
   outcome
 }
 
-fn pause(time: Duration) { expect tasks.sleep(time) == :woke }
-
 test "a thread is changed once, when its name has settled" {
   Program.start(101, "bg-1")
   expect watch_while(() => expect Program.priority(101) == :nice(0)) == :in_order
   expect Program.priority(101) == :nice(10)
-  expect findings() == [`101 "bg-1" changed: nice 0 -> nice 10 (rule background), verified`]
+  expect Stdout.findings()
+    == [`100/101 "bg-1" changed: nice 0 -> nice 10 (rule background), verified`]
 }
 
 test "a new thread isn't lowered for good under the name that it inherited" {
@@ -154,10 +146,10 @@ test "a new thread isn't lowered for good under the name that it inherited" {
   waiting =
     "waiting: at nice 0, and should be at nice 10 (rule background), but that can't be undone, "
       + "so its name has to stay the same for longer"
-  expect findings() == [
-    "102 \"bg-1\" {waiting}",
-    "103 \"bg-1\" {waiting}",
-    `103 "bg-1" changed: nice 0 -> nice 10 (rule background), verified, irreversible`,
+  expect Stdout.findings() == [
+    "100/102 \"bg-1\" {waiting}",
+    "100/103 \"bg-1\" {waiting}",
+    `100/103 "bg-1" changed: nice 0 -> nice 10 (rule background), verified, irreversible`,
   ]
 }
 
@@ -182,9 +174,9 @@ test "a thread that needs a restart is reported once, and listed at the end" {
   Program.rights = ordinary_user
   Program.start(101, "Render", :nice(10))
   expect watch_while(() => {}) == :out_of_order
-  [finding] = findings() else panic("expected one finding")
+  [finding] = Stdout.findings() else panic("expected one finding")
   expect finding.starts_with(
-    `101 "Render" restart: at nice 10, and should be at nice 0 (rule render)`
+    `100/101 "Render" restart: at nice 10, and should be at nice 0 (rule render)`
   )
   expect Stdout.out.contains("Still not as intended:\nPID")
 }
@@ -199,7 +191,8 @@ test "a change that Linux refuses is tried again only when the thread has change
   })
 
   expect outcome == :in_order
-  expect findings()[0] == `101 "bg-1" failed: couldn't set nice 10: Operation not permitted`
+  expect Stdout.findings()[0]
+    == `100/101 "bg-1" failed: couldn't set nice 10: Operation not permitted`
 }
 
 test "a change that Linux refused is tried again after the tool has moved the thread" {
@@ -229,9 +222,9 @@ test "drift is reported and corrected, and isn't a reversal unless the tool had 
   })
 
   expect outcome == :in_order
-  expect findings() == [
-    `101 "Render" drift: moved from nice 0 to nice 4`,
-    `101 "Render" changed: nice 4 -> nice 0 (rule render), verified`,
+  expect Stdout.findings() == [
+    `100/101 "Render" drift: moved from nice 0 to nice 4`,
+    `100/101 "Render" changed: nice 4 -> nice 0 (rule render), verified`,
   ]
 }
 
@@ -247,18 +240,18 @@ test "after three reversals, that thread is left alone, whatever it's called lat
     Program.start(102, "bg-1")
   })
 
-  changed = `101 "bg-1" changed: nice 0 -> nice 10 (rule background), verified`
-  undone = `101 "bg-1" drift: moved from nice 10 to nice 0, undoing the tool's change`
+  changed = `100/101 "bg-1" changed: nice 0 -> nice 10 (rule background), verified`
+  undone = `100/101 "bg-1" drift: moved from nice 10 to nice 0, undoing the tool's change`
   expect outcome == :out_of_order
-  expect findings() == [
+  expect Stdout.findings() == [
     changed,
     undone,
     changed,
     undone,
     changed,
     undone,
-    `101 "bg-1" conflict: the program has undone 3 changes, so the thread is left alone`,
-    `102 "bg-1" changed: nice 0 -> nice 10 (rule background), verified`,
+    `100/101 "bg-1" conflict: the program has undone 3 changes, so the thread is left alone`,
+    `100/102 "bg-1" changed: nice 0 -> nice 10 (rule background), verified`,
   ]
 }
 
@@ -266,9 +259,9 @@ test "a change that's undone before it's read back is a reversal too" {
   Program.start(101, "bg-1")
   for _ in 0..3 { Kernel.set_priority.answer_next(:done) }
   expect watch_while(() => {}) == :out_of_order and Kernel.set_priority.calls.size == 3
-  expect findings()[2..] == [
-    `101 "bg-1" failed: set to nice 10, but then found at nice 0`,
-    `101 "bg-1" conflict: the program has undone 3 changes, so the thread is left alone`,
+  expect Stdout.findings()[2..] == [
+    `100/101 "bg-1" failed: set to nice 10, but then found at nice 0`,
+    `100/101 "bg-1" conflict: the program has undone 3 changes, so the thread is left alone`,
   ]
 }
 
@@ -284,8 +277,8 @@ fn name_late(name: Str) -> Outcome {
 
 test "a change is undone when its rule no longer matches" {
   expect name_late("decoder") == :in_order
-  expect findings()[1..]
-    == [`101 "decoder" changed: nice 10 -> nice 2 (undoing an earlier change), verified`]
+  expect Stdout.findings()[1..]
+    == [`100/101 "decoder" changed: nice 10 -> nice 2 (undoing an earlier change), verified`]
 }
 
 test "a thread that turns out to be protected gets its priority back, whatever else it matches" {
@@ -296,8 +289,8 @@ test "a thread that turns out to be protected gets its priority back, whatever e
 test "a change that can't be undone is reported as needing a restart" {
   Program.rights = ordinary_user
   expect name_late("audio") == :out_of_order
-  expect findings()
-    .any(line => line.starts_with(`101 "audio" restart: at nice 10, and should be at nice 2`))
+  expect Stdout.findings()
+    .any(line => line.starts_with(`100/101 "audio" restart: at nice 10, and should be at nice 2`))
 }
 
 test "a protected thread that can't go all the way back is still raised to its rule's priority" {
@@ -309,9 +302,9 @@ test "a protected thread that can't go all the way back is still raised to its r
   })
 
   expect outcome == :out_of_order and Program.priority(101) == :nice(0)
-  [_, _, raised, held] = findings() else panic("expected a wait, two changes and a restart")
-  expect raised == `101 "Render" changed: nice 10 -> nice 0 (rule render), verified`
-  expect held.starts_with(`101 "Render" restart: at nice 0, and should be at nice -5 (undoing`)
+  [_, _, raised, held] = Stdout.findings() else panic("expected a wait, two changes and a restart")
+  expect raised == `100/101 "Render" changed: nice 10 -> nice 0 (rule render), verified`
+  expect held.starts_with(`100/101 "Render" restart: at nice 0, and should be at nice -5 (undoing`)
 }
 
 // An ordinary user lowers a thread, which is then renamed, and sampled too briefly to measure it.
@@ -331,13 +324,14 @@ fn rename_after_lowering(name: Str) -> Outcome {
 
 test "no restart is asked for on behalf of a protection that may not apply" {
   expect rename_after_lowering("bg-2") == :in_order
-  expect findings()
-    == [`101 "bg-1" changed: nice 0 -> nice 10 (rule background), verified, irreversible`]
+  expect Stdout.findings()
+    == [`100/101 "bg-1" changed: nice 0 -> nice 10 (rule background), verified, irreversible`]
 }
 
 test "a protection by name asks for a restart without waiting for a measurement" {
   expect rename_after_lowering("bg-audio") == :out_of_order
-  expect findings()[1].starts_with(`101 "bg-audio" restart: at nice 10, and should be at nice 0`)
+  expect Stdout.findings()[1]
+    .starts_with(`100/101 "bg-audio" restart: at nice 10, and should be at nice 0`)
 }
 
 test "undoing a change never demotes a protected thread" {
@@ -352,9 +346,9 @@ test "undoing a change never demotes a protected thread" {
 
 test "rules that disagree are reported once, by both commands" {
   Program.start(101, "bg-disk", :nice(10))
-  conflict = `101 "bg-disk" conflict: rule background (nice 10) overrules rule disk (idle)`
-  expect plan(headset(), Settings {}) == :in_order and Stdout.out.ends_with("100/{conflict}\n")
-  expect watch_while(() => {}) == :in_order and findings() == [conflict]
+  conflict = `100/101 "bg-disk" conflict: rule background (nice 10) overrules rule disk (idle)`
+  expect plan(headset(), Settings {}) == :in_order and Stdout.out.ends_with("{conflict}\n")
+  expect watch_while(() => {}) == :in_order and Stdout.findings() == [conflict]
 }
 
 test "an inherited priority is corrected if a rule says how, and reported either way" {
@@ -369,10 +363,10 @@ test "an inherited priority is corrected if a rule says how, and reported either
   })
 
   expect outcome == :in_order
-  expect findings() == [
-    `102 "Render" inherited: it started at nice 10, and the program at nice 0`,
-    `102 "Render" changed: nice 10 -> nice 0 (rule render), verified`,
-    `103 "decoder" inherited: it started at nice 10, and the program at nice 0`,
+  expect Stdout.findings() == [
+    `100/102 "Render" inherited: it started at nice 10, and the program at nice 0`,
+    `100/102 "Render" changed: nice 10 -> nice 0 (rule render), verified`,
+    `100/103 "decoder" inherited: it started at nice 10, and the program at nice 0`,
   ]
 }
 
@@ -417,15 +411,16 @@ test "a protected rule with no conditions is a default too" {
 test "a default raises a protected thread" {
   start_beside_main("audio", :nice(10))
   expect watch(with_default(), Settings {}, 8) == :in_order
-  expect findings() == [`101 "audio" changed: nice 10 -> nice 0 (rule default), verified`]
+  expect Stdout.findings()
+    == [`100/101 "audio" changed: nice 10 -> nice 0 (rule default), verified`]
 }
 
 test "a protected thread that can't be raised to the default needs a restart" {
   Program.rights = ordinary_user
   start_beside_main("audio", :nice(10))
   expect watch(with_default(), Settings {}, 8) == :out_of_order
-  expect findings() == [
-    `101 "audio" restart: at nice 10, and should be at nice 0 (rule default), `
+  expect Stdout.findings() == [
+    `100/101 "audio" restart: at nice 10, and should be at nice 0 (rule default), `
       + "but it needs a restart, since the tool may not raise it that far",
   ]
   expect Stdout.out.contains("Still not as intended:") and Stdout.out.contains("\n100  101  audio")
@@ -435,8 +430,8 @@ test "a rule with conditions that would demote a protected thread is a conflict"
   start_beside_main("bg-audio", :nice(0))
   expect watch(with_default(), Settings {}, 8) == :out_of_order
   expect Program.priority(101) == :nice(0)
-  expect findings() == [
-    `101 "bg-audio" conflict: at nice 0, and should be at nice 10 (rule background), `
+  expect Stdout.findings() == [
+    `100/101 "bg-audio" conflict: at nice 0, and should be at nice 10 (rule background), `
       + "but it's protected, so it isn't demoted",
   ]
   expect Stdout.out.contains("Still not as intended:")
@@ -458,7 +453,8 @@ test "a protected thread keeps its policy, even if a rule offers the same level 
 test "a default demotes a thread that isn't protected" {
   start_beside_main("decode", :fifo(20))
   expect watch(with_default(), Settings {}, 8) == :in_order
-  expect findings() == [`101 "decode" changed: fifo 20 -> nice 0 (rule default), verified`]
+  expect Stdout.findings()
+    == [`100/101 "decode" changed: fifo 20 -> nice 0 (rule default), verified`]
 }
 
 test "a thread that turns out to be protected goes back above the default, and is then in order" {
@@ -469,9 +465,9 @@ test "a thread that turns out to be protected goes back above the default, and i
   })
 
   expect outcome == :in_order
-  expect findings() == [
-    `101 "bg-1" changed: nice -10 -> nice 10 (rule background), verified`,
-    `101 "audio" changed: nice 10 -> nice -10 (undoing an earlier change), verified`,
+  expect Stdout.findings() == [
+    `100/101 "bg-1" changed: nice -10 -> nice 10 (rule background), verified`,
+    `100/101 "audio" changed: nice 10 -> nice -10 (undoing an earlier change), verified`,
   ]
 }
 
@@ -489,8 +485,10 @@ test "an undo that needs a restart is reported, even for a thread that's above t
   })
 
   expect outcome == :out_of_order
-  [_, _, finding] = findings() else panic("expected a wait, a change and one more finding")
-  expect finding.starts_with(`101 "audio" restart: at nice -5, and should be at nice -10 (undoing`)
+  [_, _, finding] = Stdout.findings() else panic("expected a wait, a change and one more finding")
+  expect finding.starts_with(
+    `100/101 "audio" restart: at nice -5, and should be at nice -10 (undoing`
+  )
 }
 
 test "drift and inherited priorities are reported for protected threads above the default" {
@@ -503,9 +501,9 @@ test "drift and inherited priorities are reported for protected threads above th
     Program.move(101, :fifo(30))  // This isn't drift, since no rule asked for fifo 20.
   })
 
-  expect findings() == [
-    `101 "audio" drift: moved from nice 0 to fifo 20`,
-    `102 "audio" inherited: it started at fifo 20, and the program at nice 0`,
+  expect Stdout.findings() == [
+    `100/101 "audio" drift: moved from nice 0 to fifo 20`,
+    `100/102 "audio" inherited: it started at fifo 20, and the program at nice 0`,
   ]
   expect outcome == :in_order
 }
@@ -569,19 +567,17 @@ fn render_frames(priorities: [priority.Nice]) -> Outcome {
   })
 }
 
-fn count_findings(word: Str) -> Int { findings().count(line => line.contains("\" {word}: ")) }
-
 test "a pool thread that takes its new rule's priority isn't reversing the tool" {
   expect render_frames([-5, -5, -5, -5]) == :in_order and Program.priority(101) == :nice(10)
-  again = `101 "bg-1" changed: nice -5 -> nice 10 (rule background), verified`
-  expect findings() == ["101 \"bg-1\" {lowered}", again, again, again, again]
+  again = `100/101 "bg-1" changed: nice -5 -> nice 10 (rule background), verified`
+  expect Stdout.findings() == ["100/101 \"bg-1\" {lowered}", again, again, again, again]
 }
 
 test "one that takes another priority is left alone, even if it agrees with the rules in between" {
   priorities: List<priority.Nice> = each([0, 0, 0], [0, -5, 0, -5, 0])
-  expect render_frames(priorities) == :out_of_order and count_findings("drift") == 3
-  expect findings().last()
-    == `101 "Render" conflict: the program has undone 3 changes, so the thread is left alone`
+  expect render_frames(priorities) == :out_of_order and Stdout.count("drift") == 3
+  expect Stdout.findings().last()
+    == `100/101 "Render" conflict: the program has undone 3 changes, so the thread is left alone`
   expect Stdout.out.contains("\n100  101  bg-1")
 }
 
@@ -594,8 +590,8 @@ test "a move that's sampled before the rename is a reversal" {
     Program.rename(101, "Render")
   })
 
-  expect findings()[1]
-    == `101 "bg-1" drift: moved from nice 10 to nice -5, undoing the tool's change`
+  expect Stdout.findings()[1]
+    == `100/101 "bg-1" drift: moved from nice 10 to nice -5, undoing the tool's change`
 }
 
 test "a move to the priority of a rule that awaits a measurement is a reversal" {
@@ -610,8 +606,8 @@ test "a move to the priority of a rule that awaits a measurement is a reversal" 
     Program.move(101, :nice(-5))
   })
 
-  expect findings()[1..]
-    == [`101 "Render" drift: moved from nice 10 to nice -5, undoing the tool's change`]
+  expect Stdout.findings()[1..]
+    == [`100/101 "Render" drift: moved from nice 10 to nice -5, undoing the tool's change`]
 }
 
 test "a change isn't undone once the thread has taken its rule's priority by itself" {
@@ -624,7 +620,7 @@ test "a change isn't undone once the thread has taken its rule's priority by its
     Program.rename(101, "decoder")
   })
 
-  expect outcome == :in_order and Program.priority(101) == :nice(0) and findings().size == 1
+  expect outcome == :in_order and Program.priority(101) == :nice(0) and Stdout.findings().size == 1
 }
 
 const unsettled = "unsettled: its name or roles keep changing, so it isn't changed"
@@ -645,7 +641,7 @@ fn watch_jobs(at: priority.Priority, samples: Int, time: Duration = 10s) -> Outc
 
 test "a thread whose name keeps changing is reported once, at the 20th sample, and listed" {
   expect watch_jobs(:nice(0), each(20, 24)) == :out_of_order and Kernel.set_priority never called
-  expect findings() == ["101 \"bg-94\" {unsettled}"]
+  expect Stdout.findings() == ["100/101 \"bg-94\" {unsettled}"]
   expect Stdout.out.contains("Still not as intended:\nPID")
   expect Stdout.out.ends_with(
     "nice 0  nice 10  background  hold: its name or roles keep changing\n"
@@ -657,13 +653,13 @@ test "it isn't reported or listed before that" {
 }
 
 test "it's reported, but in order, if it has the priority for its latest name" {
-  expect watch_jobs(:nice(10), 24) == :in_order and Stdout.out.utf8_lossy().lines().size == 1
-  expect count_findings("unsettled") == 1
+  expect watch_jobs(:nice(10), 24) == :in_order and Stdout.lines().size == 1
+  expect Stdout.count("unsettled") == 1
 }
 
 test "it's changed if it settles in the end" {
   expect watch_jobs(:nice(0), 32, 6s) == :in_order and not Stdout.out.contains("Still not")
-  expect findings() == ["101 \"bg-94\" {unsettled}", "101 \"bg-121\" {lowered}"]
+  expect Stdout.findings() == ["100/101 \"bg-94\" {unsettled}", "100/101 \"bg-121\" {lowered}"]
 }
 
 test "settling starts the count of unsettled samples again" {
@@ -678,7 +674,7 @@ test "settling starts the count of unsettled samples again" {
     },
   )
 
-  expect outcome == :in_order and findings().size == reports == count_findings("unsettled")
+  expect outcome == :in_order and Stdout.findings().size == reports == Stdout.count("unsettled")
 }
 
 test "a long wait for a measurement doesn't make a thread unsettled" {
@@ -708,9 +704,9 @@ test "a protected thread above the default is unsettled if no name lasts until i
     },
   )
 
-  lines: List<Text> = if is_renamed { ["101 \"audio19\" {unsettled}"] } else { [] }
+  lines: List<Text> = if is_renamed { ["100/101 \"audio19\" {unsettled}"] } else { [] }
   expect outcome == :in_order and Program.priority(101) == :fifo(5)
-  expect findings() == lines and Stdout.out.utf8_lossy().lines().size == lines.size
+  expect Stdout.findings() == lines and Stdout.lines().size == lines.size
 }
 
 test "a name that never lasts until the change hasn't settled" {
@@ -730,7 +726,7 @@ test "a name that never lasts until the change hasn't settled" {
   )
 
   expect Program.read_thread.calls.size == 10 and Kernel.set_priority never called
-  expect outcome == :out_of_order and findings() == ["101 \"bg-10\" {unsettled}"]
+  expect outcome == :out_of_order and Stdout.findings() == ["100/101 \"bg-10\" {unsettled}"]
 }
 
 test "a thread that's left alone isn't reported as unsettled too" {
@@ -742,7 +738,7 @@ test "a thread that's left alone isn't reported as unsettled too" {
   })
 
   expect outcome == :out_of_order and Stdout.out.ends_with("the program keeps undoing changes\n")
-  expect count_findings("conflict") == 1 and count_findings("unsettled") == 0
+  expect Stdout.count("conflict") == 1 and Stdout.count("unsettled") == 0
 }
 
 test "a plan waits for a name to settle, however many samples it takes" {
@@ -860,30 +856,30 @@ test "the threads that were changed are put back, if that's asked for" {
   began = copy Program.threads
   restores = each(true, false)
   expect watch(trial_rules(), Settings {}, 16, restores) == :in_order
-  expect count_findings("changed") == 3
+  expect Stdout.count("changed") == 3
   if restores {
     expect Program.threads == began
-    expect findings()[3..] == [
-      "101 \"bg-1\" {restored}",
-      `102 "load" restored: batch 5 -> nice 3, verified`,
-      `103 "mix" restored: fifo 2 -> nice 0, verified`,
+    expect Stdout.findings()[3..] == [
+      "100/101 \"bg-1\" {restored}",
+      `100/102 "load" restored: batch 5 -> nice 3, verified`,
+      `100/103 "mix" restored: fifo 2 -> nice 0, verified`,
     ]
   } else {
-    expect findings().size == 3 and Kernel.set_priority.calls.size == 3
+    expect Stdout.findings().size == 3 and Kernel.set_priority.calls.size == 3
   }
 }
 
 test "a thread goes back to where it was before the first of several changes" {
   Program.start(101, "bg-1", :nice(2))
   expect restore_after(() => Program.rename(101, "load")) == :in_order
-  expect findings()[2..] == [`101 "load" restored: batch 5 -> nice 2, verified`]
+  expect Stdout.findings()[2..] == [`100/101 "load" restored: batch 5 -> nice 2, verified`]
 }
 
 test "a change that has been undone isn't restored" {
   Program.start(101, "bg-1", :nice(2))
   expect restore_after(() => Program.rename(101, "other")) == :in_order
-  expect findings()[1..]
-    == [`101 "other" changed: nice 10 -> nice 2 (undoing an earlier change), verified`]
+  expect Stdout.findings()[1..]
+    == [`100/101 "other" changed: nice 10 -> nice 2 (undoing an earlier change), verified`]
 }
 
 test "a thread that inherits an undone priority is put back at it" {
@@ -895,19 +891,19 @@ test "a thread that inherits an undone priority is put back at it" {
   })
 
   expect outcome == :in_order
-  expect findings()[1..] == [
-    `101 "other" changed: nice 10 -> nice 2 (undoing an earlier change), verified`,
-    `102 "load" inherited: it started at nice 2, and the program at nice 0`,
-    `102 "load" changed: nice 2 -> batch 5 (rule loading), verified`,
-    `102 "load" restored: batch 5 -> nice 2, verified`,
+  expect Stdout.findings()[1..] == [
+    `100/101 "other" changed: nice 10 -> nice 2 (undoing an earlier change), verified`,
+    `100/102 "load" inherited: it started at nice 2, and the program at nice 0`,
+    `100/102 "load" changed: nice 2 -> batch 5 (rule loading), verified`,
+    `100/102 "load" restored: batch 5 -> nice 2, verified`,
   ]
 }
 
 test "a thread goes back to where the program last put it" {
   Program.start(101, "bg-1")
   expect restore_after(() => Program.move(101, :nice(4))) == :in_order
-  expect count_findings("changed") == 2 and count_findings("drift") == 1
-  expect findings()[3..] == [`101 "bg-1" restored: nice 10 -> nice 4, verified`]
+  expect Stdout.count("changed") == 2 and Stdout.count("drift") == 1
+  expect Stdout.findings()[3..] == [`100/101 "bg-1" restored: nice 10 -> nice 4, verified`]
 }
 
 test "the part of a change that the program didn't overwrite is restored" {
@@ -919,8 +915,8 @@ test "the part of a change that the program didn't overwrite is restored" {
 
   Program.start(101, name)
   expect restore_after(() => Program.move(101, moved_to)) == :in_order
-  expect count_findings("changed") == 2 and count_findings("drift") == 1
-  expect findings()[3..] == ["101 \"{name}\" {line}"]
+  expect Stdout.count("changed") == 2 and Stdout.count("drift") == 1
+  expect Stdout.findings()[3..] == ["100/101 \"{name}\" {line}"]
 }
 
 test "it's undone when its rule no longer matches" {
@@ -933,8 +929,8 @@ test "it's undone when its rule no longer matches" {
   })
 
   expect outcome == :in_order
-  expect findings()[3..]
-    == [`101 "other" changed: batch 5 -> nice 4 (undoing an earlier change), verified`]
+  expect Stdout.findings()[3..]
+    == [`100/101 "other" changed: batch 5 -> nice 4 (undoing an earlier change), verified`]
 }
 
 test "it's kept if the thread is left alone" {
@@ -947,9 +943,9 @@ test "it's kept if the thread is left alone" {
   )
 
   expect outcome == :out_of_order and Program.priority(101) == :batch(4)
-  expect findings()[6..] == [
-    `101 "load" conflict: the program has undone 3 changes, so the thread is left alone`,
-    `101 "load" kept: at batch 4, and was at nice 4, `
+  expect Stdout.findings()[6..] == [
+    `100/101 "load" conflict: the program has undone 3 changes, so the thread is left alone`,
+    `100/101 "load" kept: at batch 4, and was at nice 4, `
       + "but the program keeps undoing changes, so the thread is left alone",
   ]
 }
@@ -958,9 +954,9 @@ test "a thread that's kept isn't listed, but puts the outcome out of order" {
   Program.rights = ordinary_user
   Program.start(101, "bg-1")
   expect restore_after(() => {}) == :out_of_order and Program.priority(101) == :nice(10)
-  expect count_findings("waiting") == 1 and not Stdout.out.contains("Still not")
-  expect findings()[2..] == [
-    `101 "bg-1" kept: at nice 10, and was at nice 0, `
+  expect Stdout.count("waiting") == 1 and not Stdout.out.contains("Still not")
+  expect Stdout.findings()[2..] == [
+    `100/101 "bg-1" kept: at nice 10, and was at nice 0, `
       + "but it needs a restart, since the tool may not raise it that far",
   ]
 }
@@ -973,9 +969,9 @@ test "an inherited priority isn't put back" {
   })
 
   expect outcome == :in_order and Program.priority(102) == :nice(10)
-  expect findings() == [
-    "101 \"bg-1\" {lowered}",
-    `102 "decode" inherited: it started at nice 10, and the program at nice 0`,
+  expect Stdout.findings() == [
+    "100/101 \"bg-1\" {lowered}",
+    `100/102 "decode" inherited: it started at nice 10, and the program at nice 0`,
   ]
 }
 
@@ -1002,11 +998,11 @@ test "a thread isn't put back at a priority that it may have inherited from the 
   start_beside_main(parent, :nice(0))
   expect restore_heir(() => {}) == :out_of_order
   expect Program.priority(101) == :nice(0) and Program.priority(102) == :nice(0)
-  expect findings()[1..] == [
-    "102 \"worker\" inherited: it started at {given}, and the program at nice 0",
-    "102 \"worker\" changed: {given} -> nice 0 (rule default), verified",
-    "101 \"{parent}\" restored: {given} -> nice 0, verified",
-    "102 \"worker\" kept: at nice 0, and was at {given}, {from_tool}",
+  expect Stdout.findings()[1..] == [
+    "100/102 \"worker\" inherited: it started at {given}, and the program at nice 0",
+    "100/102 \"worker\" changed: {given} -> nice 0 (rule default), verified",
+    "100/101 \"{parent}\" restored: {given} -> nice 0, verified",
+    "100/102 \"worker\" kept: at nice 0, and was at {given}, {from_tool}",
   ]
 }
 
@@ -1029,13 +1025,13 @@ test "that holds even if the thread that started it ended before its change was 
 test "a new thread is put back at a priority that the tool never gave" {
   start_beside_main("bg-1", :nice(10))
   expect restore_heir(() => {}) == :in_order
-  expect findings().last() == `102 "worker" restored: nice 0 -> nice 10, verified`
+  expect Stdout.findings().last() == `100/102 "worker" restored: nice 0 -> nice 10, verified`
 }
 
 test "it's put back at one that the tool gave, if the program started at that" {
   start_beside_main("other", :nice(7))
   expect restore_under(trial_rules_with_default(), () => Program.start(102, "bg-2")) == :in_order
-  expect findings().last() == "102 \"bg-2\" {restored}"
+  expect Stdout.findings().last() == "100/102 \"bg-2\" {restored}"
 }
 
 test "once the program moves it, it's put back unless that brings an inherited part back" {
@@ -1051,7 +1047,7 @@ test "once the program moves it, it's put back unless that brings an inherited p
 
   start_beside_main(parent, :nice(0))
   outcome = restore_heir(() => Program.move(102, moved_to))
-  expect findings().last() == "102 \"worker\" {line}"
+  expect Stdout.findings().last() == "100/102 \"worker\" {line}"
   expect (outcome == :in_order) == line.starts_with("restored")
 }
 
@@ -1059,13 +1055,13 @@ test "a thread that inherited the tool's nice value is kept, even if it later se
   start_beside_main("bg-1", :nice(0))
   expect restore_heir(() => Program.move(102, :nice(10))) == :out_of_order
   expect Program.priority(101) == :nice(0) and Program.priority(102) == :nice(0)
-  expect findings()[1..] == [
-    `102 "worker" inherited: it started at nice 10, and the program at nice 0`,
-    `102 "worker" changed: nice 10 -> nice 0 (rule default), verified`,
-    `102 "worker" drift: moved from nice 0 to nice 10, undoing the tool's change`,
-    `102 "worker" changed: nice 10 -> nice 0 (rule default), verified`,
-    "101 \"bg-1\" {restored}",
-    "102 \"worker\" kept: at nice 0, and was at nice 10, {from_tool}",
+  expect Stdout.findings()[1..] == [
+    `100/102 "worker" inherited: it started at nice 10, and the program at nice 0`,
+    `100/102 "worker" changed: nice 10 -> nice 0 (rule default), verified`,
+    `100/102 "worker" drift: moved from nice 0 to nice 10, undoing the tool's change`,
+    `100/102 "worker" changed: nice 10 -> nice 0 (rule default), verified`,
+    "100/101 \"bg-1\" {restored}",
+    "100/102 \"worker\" kept: at nice 0, and was at nice 10, {from_tool}",
   ]
 }
 
@@ -1083,7 +1079,7 @@ test "an undo while watching still goes back to a priority that was inherited fr
 test "there's nothing to restore in a program that has ended" {
   Program.start(101, "bg-1")
   expect restore_after(() => Program.threads.clear()) == :in_order
-  expect findings() == ["101 \"bg-1\" {lowered}"]
+  expect Stdout.findings() == ["100/101 \"bg-1\" {lowered}"]
 }
 
 test "restoring is reported after the closing list, by process and then thread" {
@@ -1092,13 +1088,14 @@ test "restoring is reported after the closing list, by process and then thread" 
   Program.start(104, "bg-audio")
   expect restore_after(() => {}) == :out_of_order
 
-  lines = Stdout.out.utf8_lossy().lines()
+  lines = Stdout.lines()
   expect lines[5] == "Still not as intended:" and lines[7].starts_with("100  104")
-  expect lines[8..].map(line => copy (line.cut(' ').1 else line))
+  expect lines[8..] == Stdout.findings()[5..]
+  expect lines[8..]
     == ["100/102", "100/103", "100/300", "200/200"].map(id => "{id} \"bg-1\" {restored}")
 }
 
-test "the threads are put back whichever line is the first to be lost" with Stdout = FakePipe {} {
+test "the threads are put back whichever line is the first to be lost" {
   for tid in [101, 102] { Program.start(tid, "bg-1") }
   Program.start(103, "bg-audio")
   Stdout.writes_left = each(0..6)
@@ -1111,7 +1108,7 @@ test "nothing is put back once a sample has failed" {
   Program.start(101, "bg-1")
   broken = io.error("/proc", :other)
   expect restore_after(() => Program.sample.answer_next(:failed(broken))) fails io.Error { .. }
-  expect Program.priority(101) == :nice(10) and findings().size == 1
+  expect Program.priority(101) == :nice(10) and Stdout.findings().size == 1
 }
 
 test "if /proc fails partway through restoring, the threads that were put back are reported" {
@@ -1122,6 +1119,6 @@ test "if /proc fails partway through restoring, the threads that were put back a
     Program.read_process.answer_next(:failed(io.error("/proc", :other)))
   }) fails io.Error { .. }
 
-  expect findings()[3..] == ["101 \"bg-1\" {restored}"]
+  expect Stdout.findings()[3..] == ["100/101 \"bg-1\" {restored}"]
   expect Program.priority(102) == :nice(10) and Program.priority(103) == :nice(10)
 }

@@ -1,7 +1,7 @@
 // Plays generated programs, to see what a trial leaves behind that only the tool asked for.
-import system { FakeStdout }
 import ./census { Census }
 import ./fake_linux { FakeLinux, quick_nice }
+import ./fake_pipe { FakePipe }
 import ./finding { Finding }
 import ./kernel { Kernel }
 import ./planner { Patience }
@@ -13,7 +13,7 @@ import ./rule_file
 import ./rules { Rules }
 import ./turn
 
-with Program, Kernel = FakeLinux {}, Stdout, Console = FakeStdout.new()
+with Program, Kernel = FakeLinux {}, Stdout, Console = FakePipe {}
 
 table Name   | text: Str | wanted: Priority? {
   background | "bg-1"    | :nice(10)

@@ -7,6 +7,7 @@ import ./census { Census }
 import ./changes
 import ./priority
 import ./rule_file
+import ./timing { pause }
 
 with Fs, Disk, FileInfo, FileControl = FakeDisk.new()
 
@@ -378,8 +379,6 @@ fn sample_while(edit procfs: Procfs, program_runs: fn()) -> List<Process> {
 
   processes
 }
-
-fn pause(time: Duration) { expect tasks.sleep(time) == :woke }
 
 test "a thread that's caught between two policies doesn't stop the tool" {
   var procfs = open_machine()

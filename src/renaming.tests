@@ -1,18 +1,18 @@
 // Compares a thread that's renamed for each job with a twin that keeps one such name. The rules
 // can't tell the two apart, so the renaming mustn't hide anything.
-import system { FakeStdout }
-import tasks
 import ./census { Census }
 import ./fake_linux { FakeLinux }
+import ./fake_pipe { FakePipe }
 import ./kernel { Kernel }
 import ./model { Level, Name, Rule }
 import ./planner { Patience }
 import ./program { Program }
 import ./rule_file
 import ./rules { Rules }
+import ./timing { pause }
 import ./turn
 
-with Program, Kernel = FakeLinux {}, Stdout, Console = FakeStdout.new()
+with Program, Kernel = FakeLinux {}, Stdout, Console = FakePipe {}
 
 const renamed = 101
 const twin = 102
@@ -32,16 +32,11 @@ fn name_for_job(name: Name, job: Int) -> Text {
 fn take_turns(rules: Rules, edit census: Census, turns: Int, is_busy: Bool) {
   for _ in 0..turns {
     expect turn.sample_and_tend(rules, Patience {}, edit census)
-    expect tasks.sleep(250ms) == :woke
+    pause(250ms)
     for _, edit thread in Program.threads {
       if is_busy { thread.cpu_time += 250ms }
     }
   }
-}
-
-fn count_lines(tid: Int, word: Str) -> Int {
-  lines = Stdout.out.utf8_lossy().lines()
-  lines.count(line => line.contains("/{tid} ") and line.contains("\" {word}: "))
 }
 
 fn is_off(rules: Rules, census: Census, tid: Int) -> Bool {
@@ -65,12 +60,12 @@ fn check(drawn: [Rule], level: Level, earlier: Name?, name: Name, pace: Pace, is
 
   is_alike = Program.priority(renamed) == Program.priority(twin)
     and is_off(rules, census, renamed) == is_off(rules, census, twin)
-  expect is_alike or count_lines(renamed, "unsettled") > 0
-  expect count_lines(renamed, "unsettled") <= 1
+  expect is_alike or Stdout.count("unsettled", renamed) > 0
+  expect Stdout.count("unsettled", renamed) <= 1
 
   is_asked_for = drawn.any(rule => rule.level() == level)
   if pace > 1 and not is_asked_for {
-    expect count_lines(renamed, "inherited") == count_lines(twin, "inherited")
+    expect Stdout.count("inherited", renamed) == Stdout.count("inherited", twin)
   }
 }
 

@@ -1,15 +1,16 @@
 import sim
 import sockets { FakeSignals }
-import system { FakeStdout }
 import ./fake_linux { FakeLinux, child_pid }
+import ./fake_pipe { FakePipe }
 import ./fake_processes { FakeProcesses, PromptSignals }
 import ./family { Family }
 import ./kernel { Kernel }
 import ./program { Program }
 import ./rule_file
 import ./sightings { ordinary_user }
+import ./timing { pause }
 
-with Program, Kernel = FakeLinux {}, Stdout, Console = FakeStdout.new()
+with Program, Kernel = FakeLinux {}, Stdout, Console = FakePipe {}
 with Family = FakeProcesses {}, Signals = FakeSignals.new()
 
 const headset = """
@@ -17,8 +18,6 @@ const headset = """
   rule background  name=bg-*     -> nice 10
   rule default                   -> nice 0
   """
-
-fn pause(time: Duration) { expect tasks.sleep(time) == :woke }
 
 fn end(pid: Pid, code: u8 = 0) {
   Program.threads.retain((_, thread) => thread.id.pid != pid)
@@ -56,18 +55,13 @@ fn run_for(time: Duration, code: u8 = 0, settings: Settings = Settings {}) -> u8
   })
 }
 
-// The lines, without the time and the numbers that a finding starts with.
-fn printed() -> List<Text> {
-  Stdout.out.utf8_lossy().lines().map(line => copy line[(line.find('"') else 0)..])
-}
-
 test "a program's threads are changed, and a run in which all went well says no more" {
   Program.start(101, "Render")
   Program.start(102, "bg-1")
   expect run_for(2s) == 0
-  expect printed() == [
-    `"Render" changed: nice 0 -> nice -5 (rule render), verified`,
-    `"bg-1" changed: nice 0 -> nice 10 (rule background), verified`,
+  expect Stdout.lines() == [
+    `100/101 "Render" changed: nice 0 -> nice -5 (rule render), verified`,
+    `100/102 "bg-1" changed: nice 0 -> nice 10 (rule background), verified`,
   ]
 }
 
@@ -75,17 +69,17 @@ test "a priority that was inherited before the first sample is reported" {
   Program.start(101, "bg-1", :nice(10))
   Program.start(102, "decode", :nice(10))
   expect run_for(2s) == 0
-  expect printed() == [
-    `"decode" inherited: it started at nice 10, and the program at nice 0`,
-    `"decode" changed: nice 10 -> nice 0 (rule default), verified`,
+  expect Stdout.lines() == [
+    `100/102 "decode" inherited: it started at nice 10, and the program at nice 0`,
+    `100/102 "decode" changed: nice 10 -> nice 0 (rule default), verified`,
     "no thread matched rule render",
   ]
 }
 
 test "a thread that's renamed too often to be measured is reported, and doesn't end badly" {
   rules = rule_file.parse("rule busy cpu>=50 -> batch 5\nrule d -> nice 0")
-  inherited = `"job0" inherited: it started at nice 10, and the program at nice 0`
-  unsettled = `"job19" unsettled: its name or roles keep changing, so it isn't changed`
+  inherited = `100/101 "job0" inherited: it started at nice 10, and the program at nice 0`
+  unsettled = `100/101 "job19" unsettled: its name or roles keep changing, so it isn't changed`
   is_spinning = each(false, true)
   code = run_under(rules, Settings {}, () => {
     Program.start(101, "job0", if is_spinning { :nice(0) } else { :nice(10) })
@@ -101,7 +95,7 @@ test "a thread that's renamed too often to be measured is reported, and doesn't 
 
   expect code == 0 and Kernel.set_priority never called
   first: List<Text> = if is_spinning { [] } else { [inherited] }
-  expect printed() == first + [unsettled, "no thread matched rule busy"]
+  expect Stdout.lines() == first + [unsettled, "no thread matched rule busy"]
 }
 
 test "a thread that ended badly fails the run, unless the program itself failed" {
@@ -118,9 +112,13 @@ test "a thread that ended badly fails the run, unless the program itself failed"
   })
 
   expect code == expected
-  expect printed()[..4].map(line => copy line.cut(':').0)
-    == [`"bg-1" waiting`, `"bg-1" changed`, `"Render" inherited`, `"Render" restart`]
-  expect printed()[4..] == [
+  expect Stdout.lines()[..4].map(line => copy line.cut(':').0) == [
+    `100/101 "bg-1" waiting`,
+    `100/101 "bg-1" changed`,
+    `100/102 "Render" inherited`,
+    `100/102 "Render" restart`,
+  ]
+  expect Stdout.lines()[4..] == [
     "Ended while not as intended:",
     "PID  TID  NAME    ROLES  CPU  NOW      WANTED   RULE    PLAN",
     "100  102  Render  main   0%   nice 10  nice -5  render  hold: it needs a restart, since the tool may not raise it that far",
@@ -131,15 +129,16 @@ test "a thread that was only waiting didn't end badly" {
   Program.rights = ordinary_user
   Program.start(101, "bg-1")
   expect run_for(2s, settings: Settings { patience: Patience { irreversible: 40 } }) == 0
-  expect printed() is [waiting, "no thread matched rule render"] and waiting.contains("waiting")
+  expect Stdout.lines() is [waiting, "no thread matched rule render"]
+    and waiting.contains("waiting")
 }
 
 test "threads that last until the program's end are judged too" {
   Program.rights = ordinary_user
   for at in 1..=25 { Program.start(100 + at, "Render{at}") }
   expect run_for(2s) == 1
-  expect printed()[..25].all(line => line.contains("restart: "))
-  expect printed()[47..] == ["and 5 more", "no thread matched rule background"]
+  expect Stdout.lines()[..25].all(line => line.contains("restart: "))
+  expect Stdout.lines()[47..] == ["and 5 more", "no thread matched rule background"]
 }
 
 test "the run lasts until the last process ends, and only the first one's code counts" {
@@ -178,7 +177,8 @@ test "after /proc or the output fails, nothing is changed and the program is wai
     pause(1s)
     Program.start(102, "Render")
     pause(1m)
-    expect Program.priority(102) == :nice(0) and printed()[0].ends_with("no more changes are made")
+    expect Program.priority(102) == :nice(0)
+      and Stdout.lines()[0].ends_with("no more changes are made")
     end(100, u8(own_code))
   })
 

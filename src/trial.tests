@@ -17,27 +17,27 @@ fn are_back() -> Bool {
   Program.priority(101) == :nice(0) and Program.priority(102) == :nice(0)
 }
 
-// The word that each line has after the thread's name.
-fn words() -> Text {
-  Stdout.out.utf8_lossy().lines().filter_map(line => line.words().get(3)).join(" ")
+// Whether the tool has printed findings of these kinds, and nothing else.
+fn has_printed(kinds: [Text]) -> Bool {
+  Stdout.kinds() == kinds and Stdout.lines().size == kinds.size
 }
 
-const every_word = "changed: changed: restored: restored:"
+const every_line: List<Text> = ["changed", "changed", "restored", "restored"]
 
 test "the threads are put back after the last sample" {
-  expect lower_two(16) == :in_order and are_back() and words() == every_word
+  expect lower_two(16) == :in_order and are_back() and has_printed(every_line)
 }
 
 test "the threads are put back after a signal, even if the sample is slow and another follows" {
   Program.sample_time = each(0s, 20s)
   Signals.after(21s, each(:int, :term))
   Signals.after(22s, :int)
-  expect lower_two() == :in_order and are_back() and words() == every_word
+  expect lower_two() == :in_order and are_back() and has_printed(every_line)
 }
 
 test "a signal before the first change leaves nothing to do" {
   Signals.after(100ms, :int)
-  expect lower_two() == :in_order and Kernel.set_priority never called and words() == ""
+  expect lower_two() == :in_order and Kernel.set_priority never called and has_printed([])
 }
 
 test "a reader that goes away, before the signal or after it, is a failure" {
@@ -58,7 +58,7 @@ test "after a signal, a reader that has stalled holds no thread back, and misses
   Signals.after(2s, :term)
   (outcome, _) = tasks.all(() => lower_two(), () => expect tasks.sleep(3s) == :woke and are_back())
 
-  expect outcome == :in_order and words() == every_word
+  expect outcome == :in_order and has_printed(every_line)
 }
 
 test "a failure of /proc loses none of the lines before it" {
@@ -68,5 +68,5 @@ test "a failure of /proc loses none of the lines before it" {
   for _ in 0..4 { Program.read_process.answer_next(:ok(process)) }
   Program.read_process.answer_next(:failed(io.error("/proc", :other)))
   expect lower_two() fails io.Error { .. }
-  expect words() == "changed: changed: restored:" and Program.priority(102) == :nice(10)
+  expect has_printed(every_line[..3]) and Program.priority(102) == :nice(10)
 }

@@ -2,10 +2,10 @@
 // model.
 import random
 import sockets { FakeSignals }
-import system { FakeStdout }
 import tasks
 import ./commands
 import ./fake_linux { FakeLinux, Reception, child_pid }
+import ./fake_pipe { FakePipe }
 import ./fake_processes { FakeProcesses }
 import ./family { Family }
 import ./kernel { Kernel }
@@ -16,8 +16,9 @@ import ./rights { Limits, Rights }
 import ./rule_file
 import ./running { Started }
 import ./settings { Settings }
+import ./timing { pause }
 
-with Program, Kernel = FakeLinux {}, Stdout, Console = FakeStdout.new()
+with Program, Kernel = FakeLinux {}, Stdout, Console = FakePipe {}
 with Family = FakeProcesses {}, Signals = FakeSignals.new()
 
 // This is long, so that the time taken to print doesn't affect the measurement of activity.
@@ -173,18 +174,19 @@ fn Stage.check_turn(edit self) -> Text {
   @turns_until_restore = @turns_until_restore.map(turns => turns - 1)
   if @turns_until_restore == 0 { @predict_restoring() }
   Stdout.out.clear()
-  expect tasks.sleep(interval) == :woke
+  pause(interval)
 
-  lines = Stdout.out.utf8_lossy().lines()
-  expect lines.last_items(@restore_lines.size).map(without_time) == @restore_lines
-  printed = lines[..lines.size - @restore_lines.size].join("\n")
-  (findings, listing) = printed.cut_text("Still not as intended:\n")
-  expect findings.lines().map(without_time) == expected
   for slot, diary in @diaries { expect Program.priority(slot.tid) == diary.priority() }
-  listing else ""
-}
+  expect Stdout.findings() == expected + @restore_lines
 
-fn without_time(line: Str) -> Text { line.cut(' ').1 else line }
+  // Any listing comes after the turn's findings, and before those of restoring.
+  lines = Stdout.lines()
+  expect lines.first_items(expected.size) == expected
+  expect lines.last_items(@restore_lines.size) == @restore_lines
+  listing = lines[expected.size..lines.size - @restore_lines.size]
+  expect listing.is_empty() or listing[0] == "Still not as intended:"
+  listing.join("\n")
+}
 
 // Returns any listing that was printed after the last turn.
 fn Stage.play(edit self, steps: [(Samples, Move)]) -> Text {
@@ -234,7 +236,7 @@ fn check(story: Story, restores: Bool = false) {
   (listing, outcome) = tasks.all(
     () => stage.play(story.steps),
     () => {
-      expect tasks.sleep(interval / 2) == :woke
+      pause(interval / 2)
       rules = rule_file.parse(model.rules_file(story.rules))
       commands.watch(rules, settings, story.samples(), restores)
     },
@@ -260,7 +262,7 @@ fn check_run(story: Story, started_at: Level) {
         Family.end(100, 0)
       },
       () => {
-        expect tasks.sleep(interval / 2) == :woke
+        pause(interval / 2)
         rules = rule_file.parse(model.rules_file(story.rules))
         running.run(rules, settings, Started { main: 100, priority: started_at.priority }, signals)
       },
