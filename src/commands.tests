@@ -7,19 +7,11 @@ import ./priority
 import ./program { Program }
 import ./rights { Limits }
 import ./rule_file
+import ./rule_sets { raising_render, with_default, without_default }
 import ./sightings { ordinary_user }
 import ./timing { pause }
 
 with Program, Kernel = FakeLinux {}, Stdout, Console = FakePipe {}
-
-fn headset() -> Rules {
-  rule_file.parse("""
-    rule background name=bg-* -> nice 10
-    rule disk name=*-disk -> idle
-    protect render name=Render -> nice 0
-    protect audio name=*audio
-    """)
-}
 
 test "a plan lists every thread" {
   Program.rights = ordinary_user
@@ -27,7 +19,7 @@ test "a plan lists every thread" {
   Program.start(101, "bg-1")
   Program.start(102, "bg-audio")
   Program.start(103, "Render", :nice(10))
-  expect plan(headset(), Settings {}) == :out_of_order
+  expect plan(without_default(), Settings {}) == :out_of_order
   expect Stdout.out == """
     PID  TID  NAME      ROLES  CPU  NOW      WANTED   RULE        PLAN
     100  100  hmd\u{fffd}[2J   main   0%   nice 0   -        -           keep
@@ -66,17 +58,17 @@ test "a plan shows roles, and doesn't judge a thread that's too new" {
 test "a program that follows the rules is in order" {
   Program.start(100, "Render")
   Program.start(101, "bg-1", :nice(10))
-  expect plan(headset(), Settings {}) == :in_order
+  expect plan(without_default(), Settings {}) == :in_order
 }
 
 test "there's no plan for a program that has ended" {
-  expect plan(headset(), Settings {}) fails ProgramEnded {}
+  expect plan(without_default(), Settings {}) fails ProgramEnded {}
 }
 
 test "nor for one whose threads have all ended, while Linux is still freeing its memory" {
   remains = program.Process { is_main: true, command: [], threads: [] }
   for _ in 0..5 { Program.sample.answer_next(:ok([remains])) }
-  expect plan(headset(), Settings {}) fails ProgramEnded {}
+  expect plan(without_default(), Settings {}) fails ProgramEnded {}
 }
 
 fn time_plan(settings: Settings, sample_time: Duration) -> Duration {
@@ -108,7 +100,7 @@ test "a plan takes as long as it needs to judge a thread, and little more" (
 }
 
 // Watches for ten seconds, while the program does something.
-fn watch_while(program_runs: fn()) -> Outcome { watch_with(headset(), 40, program_runs) }
+fn watch_while(program_runs: fn()) -> Outcome { watch_with(without_default(), 40, program_runs) }
 
 // Samples are 250ms apart, and the program starts between two of them.
 fn watch_with(rules: Rules, samples: Int, program_runs: fn()) -> Outcome {
@@ -347,7 +339,7 @@ test "undoing a change never demotes a protected thread" {
 test "rules that disagree are reported once, by both commands" {
   Program.start(101, "bg-disk", :nice(10))
   conflict = `100/101 "bg-disk" conflict: rule background (nice 10) overrules rule disk (idle)`
-  expect plan(headset(), Settings {}) == :in_order and Stdout.out.ends_with("{conflict}\n")
+  expect plan(without_default(), Settings {}) == :in_order and Stdout.out.ends_with("{conflict}\n")
   expect watch_while(() => {}) == :in_order and Stdout.findings() == [conflict]
 }
 
@@ -368,14 +360,6 @@ test "an inherited priority is corrected if a rule says how, and reported either
     `100/102 "Render" changed: nice 10 -> nice 0 (rule render), verified`,
     `100/103 "decoder" inherited: it started at nice 10, and the program at nice 0`,
   ]
-}
-
-fn with_default() -> Rules {
-  rule_file.parse("""
-    protect audio name=*audio*
-    rule background name=bg-* -> nice 10
-    rule default -> nice 0
-    """)
 }
 
 fn start_beside_main(name: Str, at: priority.Priority) {
@@ -542,20 +526,12 @@ test "a thread that ends before its change isn't left out of order" {
   expect overtake_change(() => Program.threads.clear()) == :in_order and Stdout.out == ""
 }
 
-fn pool() -> Rules {
-  rule_file.parse("""
-    protect render name=Render* -> nice -5
-    rule background name=bg-* -> nice 10
-    rule default -> nice 0
-    """)
-}
-
 const lowered = "changed: nice 0 -> nice 10 (rule background), verified"
 
 // Each time that it has been lowered, a pool thread renders a frame at a priority of its own.
 fn render_frames(priorities: [priority.Nice]) -> Outcome {
   start_beside_main("bg-1", :nice(0))
-  watch_with(pool(), 40, () => {
+  watch_with(raising_render(), 40, () => {
     for nice in priorities {
       pause(750ms)
       expect Program.priority(101) == :nice(10)
@@ -583,7 +559,7 @@ test "one that takes another priority is left alone, even if it agrees with the 
 
 test "a move that's sampled before the rename is a reversal" {
   start_beside_main("bg-1", :nice(0))
-  _ = watch_with(pool(), 8, () => {
+  _ = watch_with(raising_render(), 8, () => {
     pause(1s)
     Program.move(101, :nice(-5))
     pause(250ms)
@@ -636,7 +612,7 @@ fn run_jobs(time: Duration) {
 fn watch_jobs(at: priority.Priority, samples: Int, time: Duration = 10s) -> Outcome {
   sim.set_max_delay(0ms)
   start_beside_main("bg-1", at)
-  watch_with(pool(), samples, () => run_jobs(time))
+  watch_with(raising_render(), samples, () => run_jobs(time))
 }
 
 test "a thread whose name keeps changing is reported once, at the 20th sample, and listed" {
@@ -666,7 +642,7 @@ test "settling starts the count of unsettled samples again" {
   (time, reports) = each((4s, 0), (6s, 2))
   start_beside_main("bg-1", :nice(10))
   outcome = watch_with(
-    pool(),
+    raising_render(),
     60,
     () => for _ in 0..2 {
       run_jobs(time)
@@ -716,7 +692,7 @@ test "a name that never lasts until the change hasn't settled" {
 
   // Each name is in two samples, and is replaced while the tool is finishing the second.
   outcome = watch_with(
-    pool(),
+    raising_render(),
     20,
     () => for job in 2..=11 {
       pause(500ms)
@@ -732,7 +708,7 @@ test "a name that never lasts until the change hasn't settled" {
 test "a thread that's left alone isn't reported as unsettled too" {
   Program.reception = :overwritten
   start_beside_main("bg-1", :nice(0))
-  outcome = watch_with(pool(), 40, () => {
+  outcome = watch_with(raising_render(), 40, () => {
     pause(2s)
     run_jobs(10s)
   })
@@ -743,7 +719,8 @@ test "a thread that's left alone isn't reported as unsettled too" {
 
 test "a plan waits for a name to settle, however many samples it takes" {
   start_beside_main("bg-1", :nice(0))
-  (outcome, _) = tasks.all(() => plan(pool(), Settings { window: 8s }), () => run_jobs(10s))
+  (outcome, _) =
+    tasks.all(() => plan(raising_render(), Settings { window: 8s }), () => run_jobs(10s))
   expect outcome == :in_order and Stdout.out.ends_with("wait for its name to settle\n")
 }
 
@@ -770,7 +747,7 @@ fn nice_of(slot: Int) -> Int {
 // Takes one sample, and checks each change that the tool made against the spec.
 fn check_sample(edit census: Census, edit diaries: List<Diary>) {
   before = [nice_of(0), nice_of(1)]
-  expect sample_and_tend(headset(), Patience {}, edit census)
+  expect sample_and_tend(without_default(), Patience {}, edit census)
   for slot, edit diary in diaries {
     diary.samples += 1
     if diary.set_by_tool is some(nice) and nice != before[slot] {

@@ -4,7 +4,7 @@ import ./rule_file
 import ./sightings { ordinary_user, sighting }
 import ./track { Sighting }
 
-const headset = """
+const by_name_and_activity = """
   rule background name=bg-* -> nice 10
   rule hogs name=worker cpu>=50 -> idle
   protect render name=Render -> nice -5
@@ -18,7 +18,7 @@ fn seen_now(seen: Sighting) -> Sighting {
 
 // The plan for a thread that has looked the same in some samples, a quarter of a second apart.
 fn plan_after(samples: Int, seen: Sighting) -> Plan {
-  rules = rule_file.parse(headset)
+  rules = rule_file.parse(by_name_and_activity)
   var track = Track.new(seen_now(seen))
   for _ in 1..samples {
     _ = tasks.sleep(250ms)

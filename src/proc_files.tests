@@ -1,4 +1,4 @@
-import ./samples { StatFile, limits_file, status_file }
+import ./fake_proc_files { StatFile, limits_file, status_file }
 
 test "a line that Linux wrote is read" {
   line = "1907 (cat) R 1900 1900 1419 0 -1 4194304 99 0 0 0 7 2 0 0 25 5 1 0 4555 3133440 409 "

@@ -2,7 +2,7 @@ import sim
 import system { FakeDisk }
 import tasks
 import ./rules { Percent, Rules }
-import ./samples { StatFile, limits_file, status_file }
+import ./fake_proc_files { StatFile, limits_file, status_file }
 import ./census { Census }
 import ./changes
 import ./priority

@@ -1,6 +1,6 @@
 import ./rule_file
 
-fn headset() -> Rules {
+fn overlapping() -> Rules {
   rule_file.parse("""
     role loader command=*--loader*
     rule hogs name=bg-* cpu>=80 -> idle
@@ -17,15 +17,15 @@ fn thread(name: Str, cpu: Percent? = 0, role: Str = "main") -> Traits {
   Traits { name: copy name.bytes, roles: [role], cpu }
 }
 
-fn winner_name(traits: Traits) -> Text? { headset().winner(traits).map(rule => rule.name) }
+fn winner_name(traits: Traits) -> Text? { overlapping().winner(traits).map(rule => rule.name) }
 
 fn overruled_names(traits: Traits) -> List<Text> {
-  winner = headset().winner(traits) else panic("the last rule matches every thread")
-  headset().overruled(traits, winner).map(rule => rule.name)
+  winner = overlapping().winner(traits) else panic("the last rule matches every thread")
+  overlapping().overruled(traits, winner).map(rule => rule.name)
 }
 
-expect headset().roles_of("hmd --loader 2", false) == ["child", "loader"]
-expect headset().roles_of("hmd", true) == ["main"]
+expect overlapping().roles_of("hmd --loader 2", false) == ["child", "loader"]
+expect overlapping().roles_of("hmd", true) == ["main"]
 expect Rules {}.winner(thread("a")) is none
 
 test "the first matching rule wins" {
@@ -38,14 +38,14 @@ test "the first matching rule wins" {
 test "a protected rule's priority wins over an earlier rule's" {
   expect winner_name(thread("Render1", 0, "loader")) == "render"
   expect winner_name(thread("bg-audio")) == "background"
-  expect headset().protects(thread("bg-audio")) and not headset().protects(thread("bg-1"))
+  expect overlapping().protects(thread("bg-audio")) and not overlapping().protects(thread("bg-1"))
 }
 
 test "a rule about activity keeps its place until the thread has been measured" {
-  winner = headset().winner(thread("bg-1", none)) else panic("a rule could match")
+  winner = overlapping().winner(thread("bg-1", none)) else panic("a rule could match")
   expect winner.name == "hogs" and winner.awaits_measurement(thread("bg-1", none))
-  expect headset().protects(thread("mix", none)) and headset().protects(thread("mix", 20))
-  expect not headset().protects(thread("mix", 19))
+  expect overlapping().protects(thread("mix", none)) and overlapping().protects(thread("mix", 20))
+  expect not overlapping().protects(thread("mix", 19))
 }
 
 test "rules that disagree are in conflict, apart from a default" {

@@ -7,17 +7,12 @@ import ./family { Family }
 import ./kernel { Kernel }
 import ./program { Program }
 import ./rule_file
+import ./rule_sets { raising_render }
 import ./sightings { ordinary_user }
 import ./timing { pause }
 
 with Program, Kernel = FakeLinux {}, Stdout, Console = FakePipe {}
 with Family = FakeProcesses {}, Signals = FakeSignals.new()
-
-const headset = """
-  protect render   name=Render*  -> nice -5
-  rule background  name=bg-*     -> nice 10
-  rule default                   -> nice 0
-  """
 
 fn end(pid: Pid, code: u8 = 0) {
   Program.threads.retain((_, thread) => thread.id.pid != pid)
@@ -27,7 +22,7 @@ fn end(pid: Pid, code: u8 = 0) {
 
 // Process 100 is `main`, and the program acts between two samples.
 fn run_with(settings: Settings, program_runs: concurrent fn()) -> u8 {
-  run_under(rule_file.parse(headset), settings, program_runs)
+  run_under(raising_render(), settings, program_runs)
 }
 
 fn run_under(rules: Rules, settings: Settings, program_runs: concurrent fn()) -> u8 {
