@@ -34,6 +34,12 @@ pub fn FakeLinux.start(edit self, tid: Int, name: Str, priority: Priority = :nic
   @threads[tid] = thread
 }
 
+// Starts the program's first thread, at nice 0, and thread 101.
+pub fn FakeLinux.start_beside_main(edit self, name: Str, priority: Priority) {
+  @start(100, "hmd")
+  @start(101, name, priority)
+}
+
 pub fn FakeLinux.rename(edit self, tid: Int, name: Str) {
   edit thread = @threads.get(tid) else panic("there's no such thread")
   thread.name = copy name.bytes

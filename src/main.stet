@@ -6,13 +6,13 @@ import system
 import unix
 import ./census { Window }
 import ./changes
-import ./commands { ProgramEnded }
 import ./family { Descendants, Fallback, Family, Handles }
 import ./keeper
 import ./kernel { Kernel }
 import ./launch { CantStart }
 import ./outcome { Outcome }
 import ./output { LostOutput }
+import ./plan_command { ProgramEnded }
 import ./planner { Patience, Reversals, SettleSamples, SeveralSamples }
 import ./procfs { Procfs, Unwatchable }
 import ./program { Pid, Program }
@@ -20,12 +20,13 @@ import ./relay
 import ./restorer
 import ./rule_file
 import ./rules { Rules }
-import ./running { Started }
+import ./run_command { Started }
 import ./settings { Interval, Settings, can_judge, samples_needed }
 import ./standard_error { StandardError }
 import ./supervisor
 import ./trial
 import ./turn
+import ./watch_command
 
 // No code can change a thread without meeting the conditions that `attempt` sets.
 claim never uses Kernel except [changes.attempt]
@@ -34,8 +35,8 @@ claim never uses Kernel except [changes.attempt]
 claim never uses changes.attempt except [keeper.tend, restorer.restore]
 claim never uses keeper.tend except [turn.tend_and_print]
 claim never uses turn.tend_and_print except [turn.sample_and_tend]
-claim never uses restorer.restore except [commands.restore_and_print]
-claim never uses commands.restore_and_print except [commands.watch]
+claim never uses restorer.restore except [watch_command.restore_and_print]
+claim never uses watch_command.restore_and_print except [watch_command.watch]
 
 // Nor can it signal the program, except to pass on a signal that the tool got.
 claim never uses Family.signal except [supervisor.wait_for_end]
@@ -102,7 +103,7 @@ fn run(command: Command) -> u8 {
   claim if command is :check(_) | :plan(_, _, _) { Kernel.set_priority never called }
 
   // The options set the waits and the limit of reversals.
-  claim before commands.watch(_, settings, _, restores) {
+  claim before watch_command.watch(_, settings, _, restores) {
     command is :watch(_, _, sampling, watching)
       and restores == watching.restore
       and settings.interval == sampling.interval
@@ -113,7 +114,7 @@ fn run(command: Command) -> u8 {
   }
 
   // The rules and the process are the ones that the command names.
-  claim before commands.watch(used, _, max_samples) {
+  claim before watch_command.watch(used, _, max_samples) {
     command is :watch(file, pid, _, watching)
       and last read_rules(opened) returned loaded
       and identical(opened, file)
@@ -136,15 +137,15 @@ fn run(command: Command) -> u8 {
   }
 
   // No program passes just because it wasn't watched for long enough.
-  claim before commands.watch(used, settings, max_samples) {
+  claim before watch_command.watch(used, settings, max_samples) {
     max_samples is not some(samples) or can_judge(used, settings, samples)
   }
 
   // The command is carried out, and its outcome is the exit code.
-  claim if succeeds and command is :plan(_, _, _) { commands.plan returned _ }
-  claim if succeeds and command is :watch(_, _, _, _) { commands.watch returned _ }
+  claim if succeeds and command is :plan(_, _, _) { plan_command.plan returned _ }
+  claim if succeeds and command is :watch(_, _, _, _) { watch_command.watch returned _ }
   claim if succeeds and command is not :run(_, _, _, _) {
-    is_off = commands.plan returned :out_of_order or commands.watch returned :out_of_order
+    is_off = plan_command.plan returned :out_of_order or watch_command.watch returned :out_of_order
     result == if is_off { 1 } else { 0 }
   }
 
@@ -163,7 +164,7 @@ fn run(command: Command) -> u8 {
     :plan(file, pid, sampling) => {
       loaded = read_rules(file)
       with Program = Procfs.open(pid, unix.Process.pid()) {
-        exit_code(commands.plan(loaded, sampling.settings()))
+        exit_code(plan_command.plan(loaded, sampling.settings()))
       }
     }
     :watch(file, pid, sampling, watching) => {
@@ -178,7 +179,7 @@ fn run(command: Command) -> u8 {
         }
 
         (outcome, _) = sockets.until_signal([:int, :term], 5s, () => {
-          commands.watch(loaded, settings, watching.samples)
+          watch_command.watch(loaded, settings, watching.samples)
         })
 
         exit_code(outcome)
@@ -201,12 +202,12 @@ fn is_after_dashes(words: Words) -> Bool {
 }
 
 fn start_and_keep(loaded: Rules, settings: Settings, words: Words) -> u8 {
-  claim before running.run(used, chosen, _, _, _) { used == loaded and chosen == settings }
+  claim before run_command.run(used, chosen, _, _, _) { used == loaded and chosen == settings }
 
   // Once the program has started, nothing but its end ends the run.
   claim if fails { (launch.start never returned _) }
   claim if succeeds {
-    after launch.start(_, _) returned _ { last running.run returned code and result == code }
+    after launch.start(_, _) returned _ { last run_command.run returned code and result == code }
   }
 
   var processes = Procfs.as_parent(unix.Process.pid()) catch Unwatchable(reason) {
@@ -221,7 +222,7 @@ fn start_and_keep(loaded: Rules, settings: Settings, words: Words) -> u8 {
     processes.note_start(main)
     with Fallback = Handles.new(), Stdout = StandardError.open() {
       with Program = edit processes, Family = descendants {
-        running.run(loaded, settings, Started { main, priority }, signals, interrupt)
+        run_command.run(loaded, settings, Started { main, priority }, signals, interrupt)
       }
     }
   })

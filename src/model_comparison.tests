@@ -3,7 +3,6 @@
 import random
 import sockets { FakeSignals }
 import tasks
-import ./commands
 import ./fake_linux { FakeLinux, Reception, child_pid }
 import ./fake_pipe { FakePipe }
 import ./fake_processes { FakeProcesses }
@@ -14,9 +13,10 @@ import ./planner { Patience }
 import ./program { Program }
 import ./rights { Limits, Rights }
 import ./rule_file
-import ./running { Started }
+import ./run_command { Started }
 import ./settings { Settings }
 import ./timing { pause }
+import ./watch_command
 
 with Program, Kernel = FakeLinux {}, Stdout, Console = FakePipe {}
 with Family = FakeProcesses {}, Signals = FakeSignals.new()
@@ -238,7 +238,7 @@ fn check(story: Story, restores: Bool = false) {
     () => {
       pause(interval / 2)
       rules = rule_file.parse(model.rules_file(story.rules))
-      commands.watch(rules, settings, story.samples(), restores)
+      watch_command.watch(rules, settings, story.samples(), restores)
     },
   )
 
@@ -264,7 +264,12 @@ fn check_run(story: Story, started_at: Level) {
       () => {
         pause(interval / 2)
         rules = rule_file.parse(model.rules_file(story.rules))
-        running.run(rules, settings, Started { main: 100, priority: started_at.priority }, signals)
+        run_command.run(
+          rules,
+          settings,
+          Started { main: 100, priority: started_at.priority },
+          signals,
+        )
       },
     ),
   )

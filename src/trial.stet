@@ -2,12 +2,12 @@
 // `sockets.until_signal` won't do, since it kills the tool after a grace period or a second Ctrl-C.
 import sockets
 import tasks
-import ./commands
 import ./outcome { Outcome }
 import ./output { LostOutput }
 import ./rules { Rules }
 import ./settings { Settings }
 import ./spool { Backlog, Spool, Spooled }
+import ./watch_command
 
 pub fn watch(rules: Rules, settings: Settings, max_samples: Int?) -> Outcome {
   sockets.receive_signals([:int, :term], signals => {
@@ -30,7 +30,7 @@ pub fn watch(rules: Rules, settings: Settings, max_samples: Int?) -> Outcome {
 
 fn watch_into_spool(rules: Rules, settings: Settings, max_samples: Int?) -> Outcome {
   with Stdout = Spooled {} {
-    outcome = commands.watch(rules, settings, max_samples, restores: true) catch e {
+    outcome = watch_command.watch(rules, settings, max_samples, restores: true) catch e {
       Spool.close()
       fail e
     }

@@ -1,4 +1,5 @@
-// Keeps a program that the tool has started at its priorities, and judges its whole run.
+// `run`, which keeps a program that the tool has started at its priorities, and judges its whole
+// run.
 import io
 import sockets { SignalQueue }
 import tasks
