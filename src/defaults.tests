@@ -34,7 +34,7 @@ test "a plan keeps a protected thread that a default would demote" {
     """
 }
 
-test "a protected rule with no conditions is a default too" {
+test "a protected rule with no conditions is a default" {
   Program.start_beside_main("decode", :fifo(20))
   expect watch(rule_file.parse("protect all -> nice 0"), Settings {}, 8) == :in_order
   expect Stdout.out == "" and Program.priority(101) == :fifo(20)

@@ -320,7 +320,10 @@ test "watch agrees with the model on a thread that keeps changing jobs" (seed: u
   check(draw_story(edit rng, slot))
 }
 
-test "restoring agrees with the model on such a thread" (seed: u64, slot: Slot) {
+test "restoring agrees with the model on a thread that keeps changing jobs" (
+  seed: u64,
+  slot: Slot,
+) {
   var rng = random.new(seed)
   check(draw_story(edit rng, slot), restores: true)
 }
@@ -333,7 +336,7 @@ test "restoring agrees with the model on a thread that's often replaced" (seed: 
   check(story, restores: true)
 }
 
-// Nor does it often end with a thread that has been unsettled for long.
+// A generated story seldom ends with a thread that has been unsettled for long.
 test "watch agrees with the model on a thread that fails to settle" (seed: u64, slot: Slot) {
   var rng = random.new(seed)
   var story = draw_story(edit rng, slot)

@@ -52,7 +52,7 @@ test "a plan shows roles, and doesn't judge a thread that's too new" {
     """
 }
 
-test "a program that follows the rules is in order" {
+test "a plan finds a program that follows the rules to be in order" {
   Program.start(100, "Render")
   Program.start(101, "bg-1", :nice(10))
   expect plan(without_default(), Settings {}) == :in_order
@@ -62,7 +62,7 @@ test "there's no plan for a program that has ended" {
   expect plan(without_default(), Settings {}) fails ProgramEnded {}
 }
 
-test "nor for one whose threads have all ended, while Linux is still freeing its memory" {
+test "there's no plan for a program whose threads have ended while Linux still frees its memory" {
   remains = Process { is_main: true, command: [], threads: [] }
   for _ in 0..5 { Program.sample.answer_next(:ok([remains])) }
   expect plan(without_default(), Settings {}) fails ProgramEnded {}

@@ -38,7 +38,7 @@ test "a pool thread that takes its new rule's priority isn't reversing the tool"
   expect Stdout.findings() == ["100/101 \"bg-1\" {lowered}", again, again, again, again]
 }
 
-test "one that takes another priority is left alone, even if it agrees with the rules in between" {
+test "a pool thread that keeps defying its rule is left alone, even if it obeys in between" {
   priorities: List<Nice> = each([0, 0, 0], [0, -5, 0, -5, 0])
   expect render_frames(priorities) == :out_of_order and Stdout.count("drift") == 3
   expect Stdout.findings().last()
@@ -46,7 +46,7 @@ test "one that takes another priority is left alone, even if it agrees with the 
   expect Stdout.out.contains("\n100  101  bg-1")
 }
 
-test "a move that's sampled before the rename is a reversal" {
+test "a move to a new job's priority is a reversal if it's sampled before the rename" {
   Program.start_beside_main("bg-1", :nice(0))
   _ = watch_with(raising_render(), 8, () => {
     pause(1s)
@@ -113,16 +113,16 @@ test "a thread whose name keeps changing is reported once, at the 20th sample, a
   )
 }
 
-test "it isn't reported or listed before that" {
+test "a thread whose name keeps changing isn't reported or listed before the 20th sample" {
   expect watch_jobs(:nice(0), 19) == :in_order and Stdout.out == ""
 }
 
-test "it's reported, but in order, if it has the priority for its latest name" {
+test "an unsettled thread is reported, but in order, if it has the priority for its latest name" {
   expect watch_jobs(:nice(10), 24) == :in_order and Stdout.lines().size == 1
   expect Stdout.count("unsettled") == 1
 }
 
-test "it's changed if it settles in the end" {
+test "a thread that was reported as unsettled is changed if it settles in the end" {
   expect watch_jobs(:nice(0), 32, 6s) == :in_order and not Stdout.out.contains("Still not")
   expect Stdout.findings() == ["100/101 \"bg-94\" {unsettled}", "100/101 \"bg-121\" {lowered}"]
 }
@@ -194,7 +194,7 @@ test "a name that never lasts until the change hasn't settled" {
   expect outcome == :out_of_order and Stdout.findings() == ["100/101 \"bg-10\" {unsettled}"]
 }
 
-test "a thread that's left alone isn't reported as unsettled too" {
+test "a thread that's left alone isn't also reported as unsettled" {
   Program.reception = :overwritten
   Program.start_beside_main("bg-1", :nice(0))
   outcome = watch_with(raising_render(), 40, () => {

@@ -80,7 +80,7 @@ test "a renamed thread is treated as its twin is, or is reported" (
   check(drawn, level, earlier, name, pace, is_busy)
 }
 
-test "that holds if only a protection depends on activity" {
+test "a renamed thread is treated as its twin is, or reported, if only a protection needs measuring" {
   hot = Rule { conditions: [:busy], action: :protect(none) }
   other = Rule { conditions: each([], [:background]), action: :rule(each(:nice_10, :fifo_5)) }
   check([hot, other], each(:nice_0, :deadline), :background, :other, 3, each(false, true))

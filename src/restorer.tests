@@ -53,7 +53,7 @@ test "a nice value that's set under the tool's real-time policy isn't a move" {
   expect restore_line(track) == "restored: fifo 2 -> nice 0, verified"
 }
 
-test "nor is the tool's nice value put back under the program's real-time policy" {
+test "the tool's nice value isn't put back while the program's real-time policy hides it" {
   track = lowered()
   Program.move(101, :fifo(3))
   expect restore_line(track) is none and Kernel.set_priority never called
@@ -116,7 +116,7 @@ test "a new name doesn't settle by being looked at again" {
   expect Kernel.set_priority never called
 }
 
-test "a name that's only seen just before the change keeps the thread too" {
+test "a thread is kept if it's renamed just before it would be put back" {
   for name in ["job", "next"] {
     Program.read_thread.answer_next(:ok(thread(101, name, :nice(10))))
   }
@@ -124,7 +124,7 @@ test "a name that's only seen just before the change keeps the thread too" {
   expect restore_line(lowered()) == "{kept} its name or roles haven't settled"
 }
 
-test "going back for good waits for the longer count" {
+test "a thread isn't put back irreversibly until its name has lasted for the longer count" {
   var track = changed(:nice(10), :nice(0))
   Program.rights = ordinary_user
   for _ in 2..5 {

@@ -44,7 +44,7 @@ fn restore_under(rules: Rules, program_acts: fn()) -> Outcome {
 
 const restored = "restored: nice 10 -> nice 0, verified"
 
-test "the threads that were changed are put back, if that's asked for" {
+test "changed threads are put back with --restore, and stay changed without it" {
   Program.start(101, "bg-1")
   Program.start(102, "load", :nice(3))
   Program.start(103, "mix")
@@ -65,7 +65,7 @@ test "the threads that were changed are put back, if that's asked for" {
   }
 }
 
-test "a thread goes back to where it was before the first of several changes" {
+test "a thread is restored to where it was before the first of several changes" {
   Program.start(101, "bg-1", :nice(2))
   expect restore_after(() => Program.rename(101, "load")) == :in_order
   expect Stdout.findings()[2..] == [`100/101 "load" restored: batch 5 -> nice 2, verified`]
@@ -95,7 +95,7 @@ test "a thread that inherits an undone priority is put back at it" {
   ]
 }
 
-test "a thread goes back to where the program last put it" {
+test "a thread is restored to where the program last put it" {
   Program.start(101, "bg-1")
   expect restore_after(() => Program.move(101, :nice(4))) == :in_order
   expect Stdout.count("changed") == 2 and Stdout.count("drift") == 1
@@ -115,7 +115,7 @@ test "the part of a change that the program didn't overwrite is restored" {
   expect Stdout.findings()[3..] == ["100/101 \"{name}\" {line}"]
 }
 
-test "it's undone when its rule no longer matches" {
+test "the part of a change that the program didn't overwrite is undone when no rule matches" {
   Program.start(101, "load")
   outcome = watch_with(trial_rules(), 16, () => {
     pause(750ms)
@@ -129,7 +129,7 @@ test "it's undone when its rule no longer matches" {
     == [`100/101 "other" changed: batch 5 -> nice 4 (undoing an earlier change), verified`]
 }
 
-test "it's kept if the thread is left alone" {
+test "the part of a change that the program didn't overwrite is kept if the thread is left alone" {
   Program.start(101, "load")
   outcome = restore_after(
     () => for _ in 0..3 {
@@ -202,7 +202,7 @@ test "a thread isn't put back at a priority that it may have inherited from the 
   ]
 }
 
-test "that holds even if the thread that started it ended before its change was read back" {
+test "a priority counts as the tool's even if the thread that got it ended before it was read back" {
   Program.start_beside_main("mix", :nice(0))
   Program.read_thread.answer_next(:ok(sightings.thread(101, "mix")))
   Program.read_thread.answer_next(:gone)
@@ -224,13 +224,13 @@ test "a new thread is put back at a priority that the tool never gave" {
   expect Stdout.findings().last() == `100/102 "worker" restored: nice 0 -> nice 10, verified`
 }
 
-test "it's put back at one that the tool gave, if the program started at that" {
+test "a new thread is put back at a priority that the tool gave, if the program started at it" {
   Program.start_beside_main("other", :nice(7))
   expect restore_under(trial_rules_with_default(), () => Program.start(102, "bg-2")) == :in_order
   expect Stdout.findings().last() == "100/102 \"bg-2\" {restored}"
 }
 
-test "once the program moves it, it's put back unless that brings an inherited part back" {
+test "a new thread that the program has moved is put back, unless that gives it an inherited part" {
   (parent, moved_to, line) = each<(Text, Priority, Text)>(
     ("bg-1", :nice(4), "restored: nice 0 -> nice 4, verified"),
     ("load", :batch(4), "kept: at nice 0, and was at batch 4, {from_tool}"),

@@ -128,7 +128,7 @@ test "a thread that was only waiting didn't end badly" {
     and waiting.contains("waiting")
 }
 
-test "threads that last until the program's end are judged too" {
+test "threads that last until the program's end are judged" {
   Program.rights = ordinary_user
   for at in 1..=25 { Program.start(100 + at, "Render{at}") }
   expect run_for(2s) == 1

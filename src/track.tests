@@ -1,6 +1,6 @@
 import ./sightings { sighting }
 
-test "a new name or new roles start the count again" {
+test "a new name or new roles start the count of steady samples again" {
   var track = Track.new(sighting("loader"))
   track.observe(Rules {}, sighting("loader"), 1s)
   track.observe(Rules {}, sighting("loader", :nice(5)), 1s)

@@ -56,7 +56,10 @@ fn check_sample(edit census: Census, edit diaries: List<Diary>) {
   }
 }
 
-test "whatever the program does, the rules hold" (moves: List<Move>, is_privileged: Bool) {
+test "whatever the program does, each change follows the spec and none is missed" (
+  moves: List<Move>,
+  is_privileged: Bool,
+) {
   Program.rights = if is_privileged { :unlimited } else { ordinary_user }
   for tid in [101, 102] { Program.start(tid, "other") }
   var census = Census.new(1s), diaries: List<Diary> = [Diary {}, Diary {}]

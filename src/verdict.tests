@@ -44,7 +44,7 @@ test "a thread that's unjudged, waiting or back in order doesn't end badly" {
   expect verdict_on(raise, [[seen(2, "Render")], [seen(2, "other")]]) == ""
 }
 
-test "the first 20 to end are listed, with ties by process and then thread" {
+test "the first 20 threads to end badly are listed, with ties by process and then thread" {
   early = [seen(2, "Render", 300, 301), seen(2, "Render", 200, 900), seen(2, "Render", 200, 201)]
   count = each(17, 18, 40)
   late = List.filled_by(count, at => seen(2, "Render", 100, 100 + count - at))

@@ -117,7 +117,7 @@ test "drift is reported and corrected, and isn't a reversal unless the tool had 
   ]
 }
 
-test "after three reversals, that thread is left alone, whatever it's called later" {
+test "after three reversals, a thread is left alone, whatever it's called later" {
   Program.start(101, "bg-1")
   outcome = watch_while(() => {
     for _ in 0..6 {
@@ -144,7 +144,7 @@ test "after three reversals, that thread is left alone, whatever it's called lat
   ]
 }
 
-test "a change that's undone before it's read back is a reversal too" {
+test "a change that's undone before it's read back is a reversal" {
   Program.start(101, "bg-1")
   for _ in 0..3 { Kernel.set_priority.answer_next(:done) }
   expect watch_while(() => {}) == :out_of_order and Kernel.set_priority.calls.size == 3
@@ -154,7 +154,7 @@ test "a change that's undone before it's read back is a reversal too" {
   ]
 }
 
-test "rules that disagree are reported once, by both commands" {
+test "rules that disagree are reported once, by plan and by watch" {
   Program.start(101, "bg-disk", :nice(10))
   conflict = `100/101 "bg-disk" conflict: rule background (nice 10) overrules rule disk (idle)`
   expect plan(without_default(), Settings {}) == :in_order and Stdout.out.ends_with("{conflict}\n")
