@@ -17,26 +17,28 @@ import ./planner { Patience, Reversals, SettleSamples, SeveralSamples }
 import ./procfs { Procfs, Unwatchable }
 import ./program { Pid, Program }
 import ./relay
-import ./restorer
+import ./restoring/restorer
+import ./restoring/stopping
+import ./restoring/trial
 import ./rule_file
 import ./rules { Rules }
 import ./run_command { Started }
 import ./settings { Interval, Settings, can_judge, samples_needed }
 import ./standard_error { StandardError }
 import ./supervisor
-import ./trial
 import ./turn
-import ./watch_command
+import ./watch_command { keep_and_judge }
 
 // No code can change a thread without meeting the conditions that `attempt` sets.
 claim never uses Kernel except [changes.attempt]
 
 // Nor can it make up a thread's record, or go round the code that counts and reports changes.
-claim never uses changes.attempt except [keeper.tend, restorer.restore]
+claim never uses changes.attempt except [keeper.tend, restorer.put_back]
 claim never uses keeper.tend except [turn.tend_and_print]
 claim never uses turn.tend_and_print except [turn.sample_and_tend]
-claim never uses restorer.restore except [watch_command.restore_and_print]
-claim never uses watch_command.restore_and_print except [watch_command.watch]
+claim never uses restorer.put_back except [restorer.restore_and_print]
+claim never uses restorer.restore_and_print except [trial.watch_and_restore]
+claim never uses keep_and_judge except [watch_command.watch, trial.watch_and_restore]
 
 // Nor can it signal the program, except to pass on a signal that the tool got.
 claim never uses Family.signal except [supervisor.wait_for_end]
@@ -102,10 +104,18 @@ table exit_code(outcome: Outcome) -> u8 {
 fn run(command: Command) -> u8 {
   claim if command is :check(_) | :plan(_, _, _) { Kernel.set_priority never called }
 
+  // Threads are put back just when that's asked for.
+  claim before trial.watch_and_restore(_, _, _) {
+    command is :watch(_, _, _, watching) and watching.restore
+  }
+
+  claim before watch_command.watch(_, _, _) {
+    command is :watch(_, _, _, watching) and not watching.restore
+  }
+
   // The options set the waits and the limit of reversals.
-  claim before watch_command.watch(_, settings, _, restores) {
+  claim before keep_and_judge(_, settings, _, _) {
     command is :watch(_, _, sampling, watching)
-      and restores == watching.restore
       and settings.interval == sampling.interval
       and settings.window == sampling.window
       and settings.patience.settle == sampling.settle
@@ -114,7 +124,7 @@ fn run(command: Command) -> u8 {
   }
 
   // The rules and the process are the ones that the command names.
-  claim before watch_command.watch(used, _, max_samples) {
+  claim before keep_and_judge(used, _, max_samples, _) {
     command is :watch(file, pid, _, watching)
       and last read_rules(opened) returned loaded
       and identical(opened, file)
@@ -137,15 +147,20 @@ fn run(command: Command) -> u8 {
   }
 
   // No program passes just because it wasn't watched for long enough.
-  claim before watch_command.watch(used, settings, max_samples) {
+  claim before keep_and_judge(used, settings, max_samples, _) {
     max_samples is not some(samples) or can_judge(used, settings, samples)
   }
 
   // The command is carried out, and its outcome is the exit code.
   claim if succeeds and command is :plan(_, _, _) { plan_command.plan returned _ }
-  claim if succeeds and command is :watch(_, _, _, _) { watch_command.watch returned _ }
+  claim if succeeds and command is :watch(_, _, _, _) {
+    watch_command.watch returned _ or trial.watch_and_restore returned _
+  }
+
   claim if succeeds and command is not :run(_, _, _, _) {
-    is_off = plan_command.plan returned :out_of_order or watch_command.watch returned :out_of_order
+    is_off = plan_command.plan returned :out_of_order
+      or watch_command.watch returned :out_of_order
+      or trial.watch_and_restore returned :out_of_order
     result == if is_off { 1 } else { 0 }
   }
 
@@ -175,7 +190,7 @@ fn run(command: Command) -> u8 {
       if watching.samples is some(samples) and samples < needed { fail TooFewSamples { needed } }
       with Program = Procfs.open(pid, unix.Process.pid()) {
         if watching.restore {
-          return exit_code(trial.watch(loaded, settings, watching.samples))
+          return exit_code(stopping.run_trial(loaded, settings, watching.samples))
         }
 
         (outcome, _) = sockets.until_signal([:int, :term], 5s, () => {

@@ -11,6 +11,7 @@ import ./kernel { Kernel }
 import ./model { Action, Condition, Diary, Identity, Level, Load, Name, Rule, World }
 import ./planner { Patience }
 import ./program { Program }
+import ./restoring/trial
 import ./rights { Limits, Rights }
 import ./rule_file
 import ./run_command { Started }
@@ -238,7 +239,11 @@ fn check(story: Story, restores: Bool = false) {
     () => {
       pause(interval / 2)
       rules = rule_file.parse(model.rules_file(story.rules))
-      watch_command.watch(rules, settings, story.samples(), restores)
+      if restores {
+        return trial.watch_and_restore(rules, settings, story.samples())
+      }
+
+      watch_command.watch(rules, settings, story.samples())
     },
   )
 

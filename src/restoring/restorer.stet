@@ -1,21 +1,109 @@
-// Puts one thread back at the priority that it would have without the tool's changes. That's a
+// Puts each thread back at the priority that it would have without the tool's changes. That's a
 // change like any other, so it has to meet the same conditions.
-import ./census { Window }
-import ./changes
-import ./finding { Finding, KeptReason }
-import ./kernel { Kernel }
-import ./ledger { Earlier }
-import ./planner { Patience, may_change }
-import ./priority { Priority }
-import ./program { Program }
-import ./rules { Rules }
-import ./track { Track }
+import tasks
+import ../census { Census, Window }
+import ../changes
+import ../finding { Finding, KeptReason }
+import ../kernel { Kernel }
+import ../ledger { Earlier }
+import ../output { print_finding }
+import ../planner { Patience, may_change }
+import ../priority { Priority }
+import ../program { Program }
+import ../rules { Rules }
+import ../settings { Settings }
+import ../track { Track }
 
 // A thread that keeps changing mustn't keep the tool from the others.
 const max_looks = 5
 
+// Returns whether any thread was kept. The lines come last, so that the output can't hold a thread
+// back.
+pub fn restore_and_print(rules: Rules, settings: Settings, census: Census) -> Bool {
+  claim before put_back(used, patience, window, track) {
+    used == rules
+      and patience == settings.patience
+      and window == settings.window
+      and census.tracks.values().has(track)
+  }
+
+  // No thread is passed over, and all that's found is printed.
+  claim if succeeds {
+    every _, track in census.tracks { restore_one(_, _, track) returned _ }
+  }
+
+  claim if succeeds {
+    after restore_one(_, _, _) returned found {
+      if found is some((track, finding)) { print_finding(track, finding) returned _ }
+    }
+  }
+
+  claim if succeeds {
+    result == any restore_one(_, _, _) returned found { found is some((_, :kept(_, _, _))) }
+  }
+
+  var findings = List<(Track, Finding)>()
+  tasks.uncanceled(forever, () => restore_each(rules, settings, census, edit findings)) catch e {
+    print_each(findings)
+    fail e
+  }
+
+  print_each(findings)
+  findings.any(((_, finding)) => finding is :kept(_, _, _))
+}
+
+fn restore_each(
+  rules: Rules,
+  settings: Settings,
+  census: Census,
+  edit findings: List<(Track, Finding)>,
+) {
+  claim if succeeds {
+    every restore_one(_, _, _) returned found {
+      if found is some(pair) { findings.has(pair) }
+    }
+  }
+
+  claim if succeeds {
+    every _, track in census.tracks { restore_one(_, _, track) returned _ }
+  }
+
+  var tracks = census.tracks.values()
+  tracks.sort_by(track => (track.latest.thread.id.pid, track.latest.thread.id.tid))
+  for track in tracks {
+    invariant every restore_one(_, _, _) returned found {
+      if found is some(pair) { findings.has(pair) }
+    }
+
+    if restore_one(rules, settings, track) is some(found) { findings.push(found) }
+  }
+}
+
+// The record that's returned has the thread's latest name.
+fn restore_one(rules: Rules, settings: Settings, track: Track) -> (Track, Finding)? {
+  claim before put_back(_, _, _, given) { given == track }
+  claim if succeeds {
+    last put_back returned finding
+      and (if result is some((_, passed_on)) { finding == passed_on } else { finding is none })
+  }
+
+  var refreshed = copy track
+  finding = try put_back(rules, settings.patience, settings.window, edit refreshed)
+  (refreshed, finding)
+}
+
+fn print_each(findings: [(Track, Finding)]) {
+  claim if succeeds {
+    every pair in findings { print_finding(pair.0, pair.1) returned _ }
+  }
+
+  for (track, finding) in findings {
+    tasks.uncanceled(forever, () => print_finding(track, finding))
+  }
+}
+
 // Returns none if the thread has ended, or nothing is left of the tool's changes.
-pub fn restore(rules: Rules, patience: Patience, window: Window, edit track: Track) -> Finding? {
+pub fn put_back(rules: Rules, patience: Patience, window: Window, edit track: Track) -> Finding? {
   // The thread is only moved to its earlier priority, which only a move by the program alters.
   claim Kernel.set_priority.calls.size <= 1
   claim before changes.attempt(_, _, judged, to) {

@@ -1,11 +1,11 @@
 import tasks
-import ./fake_linux { FakeLinux }
-import ./kernel { Kernel }
-import ./program { Program, Thread }
-import ./report
-import ./rights { Limits }
-import ./rule_file
-import ./sightings { ordinary_user, sighting, thread }
+import ../fake_linux { FakeLinux }
+import ../kernel { Kernel }
+import ../program { Program, Thread }
+import ../report
+import ../rights { Limits }
+import ../rule_file
+import ../sightings { ordinary_user, sighting, thread }
 
 with Program, Kernel = FakeLinux {}
 
@@ -22,7 +22,7 @@ fn lowered() -> Track { changed(:nice(0), :nice(10)) }
 
 // Returns the line that restoring gives, without the thread's numbers and name.
 fn restore_line(take track: Track, rules: Str = "protect audio name=audio") -> Text? {
-  finding = try restore(rule_file.parse(rules), Patience {}, 1s, edit track)
+  finding = try put_back(rule_file.parse(rules), Patience {}, 1s, edit track)
   copy (try report.line(track, finding).cut_text("\" ").1).trim()
 }
 

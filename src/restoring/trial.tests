@@ -1,20 +1,16 @@
 // What `watch --restore` puts back, and what it keeps.
 import io
 import tasks
-import ./fake_linux { FakeLinux }
-import ./fake_pipe { FakePipe }
-import ./kernel { Kernel }
-import ./outcome { Outcome }
-import ./output { LostOutput }
-import ./priority { Priority }
-import ./program { Process, Program }
-import ./rule_file
-import ./rules { Rules }
-import ./settings { Settings }
-import ./sightings { ordinary_user }
-import ./timing { pause }
-import ./watch_command { watch }
-import ./watch_helpers { lowered, watch_with }
+import ../fake_linux { FakeLinux }
+import ../fake_pipe { FakePipe }
+import ../kernel { Kernel }
+import ../priority { Priority }
+import ../program { Process, Program }
+import ../rule_file
+import ../sightings { ordinary_user }
+import ../timing { pause }
+import ../watch_command { watch }
+import ../watch_helpers { lowered, watch_with }
 
 with Program, Kernel = FakeLinux {}, Stdout, Console = FakePipe {}
 
@@ -32,7 +28,7 @@ fn restore_after(program_acts: fn()) -> Outcome { restore_under(trial_rules(), p
 
 fn restore_under(rules: Rules, program_acts: fn()) -> Outcome {
   (outcome, _) = tasks.all(
-    () => watch(rules, Settings {}, 16, restores: true),
+    () => watch_and_restore(rules, Settings {}, 16),
     () => {
       pause(875ms)
       program_acts()
@@ -51,7 +47,13 @@ test "changed threads are put back with --restore, and stay changed without it" 
   Program.start(104, "other", :nice(7))
   began = copy Program.threads
   restores = each(true, false)
-  expect watch(trial_rules(), Settings {}, 16, restores) == :in_order
+  outcome = if restores {
+    watch_and_restore(trial_rules(), Settings {}, 16)
+  } else {
+    watch(trial_rules(), Settings {}, 16)
+  }
+
+  expect outcome == :in_order
   expect Stdout.count("changed") == 3
   if restores {
     expect Program.threads == began
@@ -207,7 +209,7 @@ test "a priority counts as the tool's even if the thread that got it ended befor
   Program.read_thread.answer_next(:ok(sightings.thread(101, "mix")))
   Program.read_thread.answer_next(:gone)
   (outcome, _) = tasks.all(
-    () => watch(trial_rules_with_default(), Settings {}, 16, restores: true),
+    () => watch_and_restore(trial_rules_with_default(), Settings {}, 16),
     () => {
       pause(375ms)
       _ = Program.threads.swap_remove(101)
@@ -295,7 +297,7 @@ test "the threads are put back whichever line is the first to be lost" {
   for tid in [101, 102] { Program.start(tid, "bg-1") }
   Program.start(103, "bg-audio")
   Stdout.writes_left = each(0..6)
-  expect watch(trial_rules(), Settings {}, 16, restores: true) fails LostOutput { .. }
+  expect watch_and_restore(trial_rules(), Settings {}, 16) fails LostOutput { .. }
   expect Kernel.set_priority called
   expect Program.priority(101) == :nice(0) and Program.priority(102) == :nice(0)
 }

@@ -1,16 +1,16 @@
 import io
 import sockets { FakeSignals }
-import ./fake_linux { FakeLinux }
-import ./fake_pipe { FakePipe }
-import ./kernel { Kernel }
-import ./program { Program }
-import ./rule_file
+import ../fake_linux { FakeLinux }
+import ../fake_pipe { FakePipe }
+import ../kernel { Kernel }
+import ../program { Program }
+import ../rule_file
 
 with Program, Kernel = FakeLinux {}, Stdout = FakePipe {}, Signals = FakeSignals.new()
 
 fn lower_two(max_samples: Int? = none) -> Outcome {
   for tid in [101, 102] { Program.start(tid, "bg-1") }
-  watch(rule_file.parse("rule background name=bg-* -> nice 10"), Settings {}, max_samples)
+  run_trial(rule_file.parse("rule background name=bg-* -> nice 10"), Settings {}, max_samples)
 }
 
 fn are_back() -> Bool {

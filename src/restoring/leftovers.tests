@@ -1,17 +1,17 @@
 // Plays generated programs, to see what a trial leaves behind that only the tool asked for.
-import ./census { Census }
-import ./fake_linux { FakeLinux, quick_nice }
-import ./fake_pipe { FakePipe }
-import ./finding { Finding }
-import ./kernel { Kernel }
-import ./planner { Patience }
-import ./priority { Nice, Priority }
-import ./program { Program }
+import ../census { Census }
+import ../fake_linux { FakeLinux, quick_nice }
+import ../fake_pipe { FakePipe }
+import ../finding { Finding }
+import ../kernel { Kernel }
+import ../planner { Patience }
+import ../priority { Nice, Priority }
+import ../program { Program }
 import ./restorer
-import ./rights { Scheduling }
-import ./rule_file
-import ./rules { Rules }
-import ./turn
+import ../rights { Scheduling }
+import ../rule_file
+import ../rules { Rules }
+import ../turn
 
 with Program, Kernel = FakeLinux {}, Stdout, Console = FakePipe {}
 
@@ -110,7 +110,7 @@ fn restore(rules: Rules, census: Census) -> List<Finding> {
   Program.reception = :accepted
   var findings = List<Finding>(), tracks = census.tracks.values()
   for edit track in tracks {
-    if restorer.restore(rules, Patience {}, 1s, edit track) is some(finding) {
+    if restorer.put_back(rules, Patience {}, 1s, edit track) is some(finding) {
       findings.push(finding)
     }
   }

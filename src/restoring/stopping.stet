@@ -1,20 +1,20 @@
-// Runs `watch --restore`, so that SIGINT or SIGTERM always has the threads put back.
+// Stops a trial, so that SIGINT or SIGTERM always has the threads put back.
 // `sockets.until_signal` won't do, since it kills the tool after a grace period or a second Ctrl-C.
 import sockets
 import tasks
-import ./outcome { Outcome }
-import ./output { LostOutput }
-import ./rules { Rules }
-import ./settings { Settings }
+import ../outcome { Outcome }
+import ../output { LostOutput }
+import ../rules { Rules }
+import ../settings { Settings }
 import ./spool { Backlog, Spool, Spooled }
-import ./watch_command
+import ./trial
 
-pub fn watch(rules: Rules, settings: Settings, max_samples: Int?) -> Outcome {
+pub fn run_trial(rules: Rules, settings: Settings, max_samples: Int?) -> Outcome {
   sockets.receive_signals([:int, :term], signals => {
     with Spool = Backlog.new() {
       (outcome, _) = tasks.all(
         () => tasks.cancel_when(
-          () => watch_into_spool(rules, settings, max_samples),
+          () => run_into_spool(rules, settings, max_samples),
           () => if signals.next() is not none { Spool.hurry() },
         ),
 
@@ -28,9 +28,9 @@ pub fn watch(rules: Rules, settings: Settings, max_samples: Int?) -> Outcome {
   })
 }
 
-fn watch_into_spool(rules: Rules, settings: Settings, max_samples: Int?) -> Outcome {
+fn run_into_spool(rules: Rules, settings: Settings, max_samples: Int?) -> Outcome {
   with Stdout = Spooled {} {
-    outcome = watch_command.watch(rules, settings, max_samples, restores: true) catch e {
+    outcome = trial.watch_and_restore(rules, settings, max_samples) catch e {
       Spool.close()
       fail e
     }
