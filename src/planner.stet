@@ -25,7 +25,7 @@ pub data Goal { priority: Priority, rule: Text? }
 
 pub type Plan =
   | settling    // Its name is too new to act on.
-  | measuring   // Its priority depends on its activity, which isn't known yet.
+  | measuring   // It isn't judged until it's measured, for a reason in `plan_once_settled`.
   | left_alone  // The program keeps undoing the tool's changes.
   | no_rule     // No rule gives it a priority, apart from a default that may not demote it.
   | correct(Goal)
@@ -105,56 +105,78 @@ pub fn decide(rules: Rules, patience: Patience, track: Track) -> Plan {
   }
 }
 
+// What the rules say of a thread. Until it's measured, this counts those that still might match.
+data Ruling { winner: Rule?, protects: Bool }
+
 fn plan_once_settled(rules: Rules, patience: Patience, track: Track) -> Plan {
   traits = track.traits()
-  winner = rules.winner(traits)
-  if winner is some(rule) and rule.awaits_measurement(traits) { return :measuring }
-  by_rule = winner.map(rule => {
-    Goal { priority: rule.priority else panic("a winner has a priority"), rule: rule.name }
-  })
+  ruling = Ruling { winner: rules.winner(traits), protects: rules.protects(traits) }
 
-  protects = rules.protects(traits)
+  // Any one of these is reason enough to wait, and none outlasts the first measurement.
+  is_waiting = traits.cpu is none
+    and (ruling.winner?.awaits_measurement(traits) == true
+      or ruling.bars_its_goal(patience, track)
+      or hangs_on_a_guess(rules, ruling, patience, track))
 
-  // The protection may be one that depends on activity, and so not apply after all.
-  is_guess = protects and not rules.surely_protects(traits)
-  goal = (undoing(track, protects, by_rule) else by_rule)
-    else return if is_guess and track.is_displaced() { :measuring } else { :no_rule }
+  if is_waiting { :measuring } else { ruling.plan(patience, track) }
+}
+
+// Whether the thread's protection is what keeps it from its goal. If that protection depends on
+// activity, it may not apply after all. Any other waits as well, even if no rule asks about
+// activity, so that such a conflict is only ever reported of a thread that has been measured.
+fn Ruling.bars_its_goal(self, patience: Patience, track: Track) -> Bool {
+  if not @protects { return false }
+  @goal(track) is some(goal) and obstacle(patience, track, goal.priority, @protects) == :protected
+}
+
+// Whether the plan would be different without a protection that may turn out not to apply. A change
+// still goes ahead, since a protected thread is only ever raised.
+fn hangs_on_a_guess(rules: Rules, ruling: Ruling, patience: Patience, track: Track) -> Bool {
+  if not ruling.protects or rules.surely_protects(track.traits()) { return false }
+  plan = ruling.plan(patience, track)
+  plan is not :change(_) and plan != Ruling { ..ruling, protects: false }.plan(patience, track)
+}
+
+// The plan if no measurement is waited for.
+fn Ruling.plan(self, patience: Patience, track: Track) -> Plan {
+  goal = @goal(track) else return :no_rule
   if goal.priority == track.priority() { return :correct(goal) }
-  is_undo_for_protection = goal.rule is none and by_rule is not none
 
-  // A default gives way to a protection, even if there's another obstacle too.
-  is_default = winner is some(rule) and rule.is_default()
-  gives_way = is_default and protects and is_demotion(track.priority(), goal.priority)
-  match obstacle(rules, patience, track, goal.priority) {
-    none => :change(goal)
-    some(:protected) if traits.cpu is none => :measuring
-    some(_) if is_guess and (is_undo_for_protection or gives_way) => :measuring
-    some(_) if gives_way => :no_rule
-    some(reason) => :hold(goal, reason)
+  // A default gives way to a protection, whatever other obstacle there is.
+  is_default = @winner is some(rule) and rule.is_default()
+  if is_default and @protects and is_demotion(track.priority(), goal.priority) { return :no_rule }
+
+  reason = obstacle(patience, track, goal.priority, @protects) else return :change(goal)
+  :hold(goal, reason)
+}
+
+// An undo comes before the winning rule's priority.
+fn Ruling.goal(self, track: Track) -> Goal? {
+  if @wants_undo(track) {
+    return Goal { priority: track.ledger.earlier.priority, rule: none }
   }
+
+  winner = try @winner
+  Goal { priority: winner.priority else panic("a winner has a priority"), rule: winner.name }
 }
 
 // The tool takes back its own change if no rule asks for a priority any longer, or if it lowered a
 // thread that has since turned out to be protected.
-fn undoing(track: Track, protects: Bool, by_rule: Goal?) -> Goal? {
-  if not track.is_displaced() { return none }
-  earlier = track.ledger.earlier.priority
-  if protects and is_demotion(track.priority(), earlier) { return none }
-  if by_rule is some(goal) {
-    if not (protects and is_demotion(earlier, goal.priority)) { return none }
+fn Ruling.wants_undo(self, track: Track) -> Bool {
+  (now, earlier) = (track.priority(), track.ledger.earlier.priority)
+  if not track.is_displaced() or (@protects and is_demotion(now, earlier)) { return false }
+  wanted = @winner?.priority else return true
+  if not (@protects and is_demotion(earlier, wanted)) { return false }
 
-    // If the thread can't go all the way back, its rule first raises it part of the way.
-    is_raise =
-      goal.priority != track.priority() and not is_demotion(track.priority(), goal.priority)
-    if is_raise and track.can_move(goal.priority) and not track.can_move(earlier) { return none }
-  }
-
-  Goal { priority: earlier, rule: none }
+  // If the thread can't go all the way back, its rule first raises it part of the way.
+  can_raise = wanted != now and not is_demotion(now, wanted) and track.can_move(wanted)
+  track.can_move(earlier) or not can_raise
 }
 
-pub fn obstacle(rules: Rules, patience: Patience, track: Track, to: Priority) -> Obstacle? {
+// The first thing that keeps a thread from being moved, given whether a rule protects it.
+pub fn obstacle(patience: Patience, track: Track, to: Priority, protects: Bool) -> Obstacle? {
   if track.priority() == :unmanaged { return :unmanaged }
-  if rules.protects(track.traits()) and is_demotion(track.priority(), to) { return :protected }
+  if protects and is_demotion(track.priority(), to) { return :protected }
   if track.latest.thread.rights == :not_owner { return :not_owner }
   if not track.can_move(to) { return :needs_restart }
   if track.ledger.refused == to { return :refused }

@@ -190,7 +190,8 @@ fn reason_to_keep(rules: Rules, patience: Patience, track: Track, to: Priority) 
       and not track.ledger.inheritance.is_part_of(to))
 
   if track.ledger.inheritance.is_part_of(to) { return :inherited }
-  if planner.obstacle(rules, patience, track, to) is some(obstacle) { return :held(obstacle) }
+  protects = rules.protects(track.traits())
+  if planner.obstacle(patience, track, to, protects) is some(obstacle) { return :held(obstacle) }
   if track.settling.steady_samples < patience.settle { return :unsettled }
   if track.ledger.reversals >= patience.reversals { return :left_alone }
   none
