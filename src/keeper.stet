@@ -133,29 +133,46 @@ pub fn tend(rules: Rules, patience: Patience, edit track: Track) -> List<Finding
 
   // This comes last, since the look before a change may show that the name didn't settle after all.
   track.end_turn(patience.settle, is_measuring: plan == :measuring)
-  is_at_limit = track.settling.unsettled_samples == patience.unsettled_limit()
-  if is_at_limit and plan is not (:measuring | :left_alone) { news.push(:unsettled) }
+  if is_newly_unsettled(patience, track) and plan != :left_alone { news.push(:unsettled) }
 
   news
 }
 
-// What stays true of a thread from one sample to the next.
+// The count only grows in a turn that ends with the thread unsettled, so this is true just once.
+fn is_newly_unsettled(patience: Patience, track: Track) -> Bool {
+  track.settling.steady_samples < patience.settle
+    and track.settling.unsettled_samples == patience.unsettled_limit()
+}
+
+// What stays true of a thread from one sample to the next. Until a thread can be judged, what was
+// reported is taken to stand.
 fn standing_findings(rules: Rules, track: Track, plan: Plan) -> List<Finding> {
-  if plan is :settling | :unsettled(_) { return track.notices.reported }
-  if plan is :left_alone { return [:left_alone(track.ledger.reversals)] }
-
-  // Until a thread is measured, what was reported is taken to stand.
-  var findings = if plan is :measuring { copy track.notices.reported } else { List<Finding>() }
-  if track.notices.newcomer?.starting_priority is some(starting) and starting != track.priority() {
-    may_be_right = plan is :correct(_)
-      or (plan is :measuring and rules.might_give(track.traits(), track.priority()))
-    if not may_be_right { findings.push_unique(:inherited(track.priority(), starting)) }
+  match plan {
+    :settling | :unsettled(_) => track.notices.reported
+    :measuring => track.notices.reported + surely_inherited(rules, track)
+    :left_alone => [:left_alone(track.ledger.reversals)]
+    :correct(_) => disagreements(rules, track)
+    :no_rule | :change(_) => inherited(track) + disagreements(rules, track)
+    :hold(goal, obstacle) => inherited(track)
+      + disagreements(rules, track)
+      + [Finding.held(track.priority(), goal, obstacle)]
   }
+}
 
-  if plan is :measuring { return findings }
-  findings.append(disagreements(rules, track))
-  if plan is :hold(goal, obstacle) { findings.push(:held(track.priority(), goal, obstacle)) }
-  findings
+// Has one finding if the thread is new, and still at another priority than the program started at.
+fn inherited(track: Track) -> List<Finding> {
+  starting_priority = track.notices.newcomer?.starting_priority else return []
+  if starting_priority == track.priority() { return [] }
+  [:inherited(track.priority(), starting_priority)]
+}
+
+// That finding needn't wait for a measurement, unless a rule that might match asks for the
+// priority.
+fn surely_inherited(rules: Rules, track: Track) -> List<Finding> {
+  inherited(track).filter(finding => {
+    not track.notices.reported.has(finding)
+      and not rules.might_give(track.traits(), track.priority())
+  })
 }
 
 pub fn disagreements(rules: Rules, track: Track) -> List<Finding> {
