@@ -106,15 +106,22 @@ pub fn decide(rules: Rules, patience: Patience, track: Track) -> Plan {
 }
 
 // What the rules say of a thread. Until it's measured, this counts those that still might match.
-data Ruling { winner: Rule?, protects: Bool }
+data Ruling { by_rule: Goal?, is_default: Bool, protects: Bool }
 
 fn plan_once_settled(rules: Rules, patience: Patience, track: Track) -> Plan {
   traits = track.traits()
-  ruling = Ruling { winner: rules.winner(traits), protects: rules.protects(traits) }
+  winner = rules.winner(traits)
+  ruling = Ruling {
+    by_rule: winner.map(rule => {
+      Goal { priority: rule.priority else panic("a winner has a priority"), rule: rule.name }
+    }),
+    is_default: winner is some(rule) and rule.is_default(),
+    protects: rules.protects(traits),
+  }
 
   // Any one of these is reason enough to wait, and none outlasts the first measurement.
   is_waiting = traits.cpu is none
-    and (ruling.winner?.awaits_measurement(traits) == true
+    and ((winner is some(rule) and rule.awaits_measurement(traits))
       or ruling.bars_its_goal(patience, track)
       or hangs_on_a_guess(rules, ruling, patience, track))
 
@@ -143,8 +150,7 @@ fn Ruling.plan(self, patience: Patience, track: Track) -> Plan {
   if goal.priority == track.priority() { return :correct(goal) }
 
   // A default gives way to a protection, whatever other obstacle there is.
-  is_default = @winner is some(rule) and rule.is_default()
-  if is_default and @protects and is_demotion(track.priority(), goal.priority) { return :no_rule }
+  if @is_default and @protects and is_demotion(track.priority(), goal.priority) { return :no_rule }
 
   reason = obstacle(patience, track, goal.priority, @protects) else return :change(goal)
   :hold(goal, reason)
@@ -156,8 +162,7 @@ fn Ruling.goal(self, track: Track) -> Goal? {
     return Goal { priority: track.ledger.earlier.priority, rule: none }
   }
 
-  winner = try @winner
-  Goal { priority: winner.priority else panic("a winner has a priority"), rule: winner.name }
+  @by_rule
 }
 
 // The tool takes back its own change if no rule asks for a priority any longer, or if it lowered a
@@ -165,7 +170,7 @@ fn Ruling.goal(self, track: Track) -> Goal? {
 fn Ruling.wants_undo(self, track: Track) -> Bool {
   (now, earlier) = (track.priority(), track.ledger.earlier.priority)
   if not track.is_displaced() or (@protects and is_demotion(now, earlier)) { return false }
-  wanted = @winner?.priority else return true
+  wanted = @by_rule?.priority else return true
   if not (@protects and is_demotion(earlier, wanted)) { return false }
 
   // If the thread can't go all the way back, its rule first raises it part of the way.
