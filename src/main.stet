@@ -45,11 +45,14 @@ claim never uses Family.signal except [supervisor.wait_for_end]
 
 // Keeps a program's threads at their intended priorities.
 type Command =
-  | check(rules: cli.File)                                // look for mistakes in a rules file
-  | plan(rules: cli.File, pid: Pid, Sampling)             // list what would be done to each thread
-  | watch(rules: cli.File, pid: Pid, Sampling, Watching)  // keep the threads at their priorities
+  // look for mistakes in a rules file
+  | check(rules: cli.File)
+  // list what would be done to each thread
+  | plan(rules: cli.File, pid: Pid, Sampling)
+  // keep the threads at their priorities
+  | watch(rules: cli.File, pid: Pid, Sampling, Keeping, Watching)
   // start the command after --, and watch it
-  | run(rules: cli.File, command: Words, Sampling, Running)
+  | run(rules: cli.File, command: Words, Sampling, Keeping)
 
 Command is cli.Cli
 
@@ -62,22 +65,26 @@ data Sampling {
   settle_irreversible: SeveralSamples = 5,  // the same, before a change that can't be undone
 }
 
-data Watching {
+data Keeping {
   reversals: Reversals = 3,  // leave a thread alone once the program has undone this many changes
-  samples: Int?,  // stop after this many, and not only when the program ends
+}
+
+data Watching {
+  samples: Int?,          // stop after this many, and not only when the program ends
   restore: Bool = false,  // on stopping, put the changed threads back at their earlier priorities
 }
 
-data Running {
-  reversals: Reversals = 3,  // leave a thread alone once the program has undone this many changes
-}
-
 Sampling is cli.Cli
+Keeping is cli.Cli
 Watching is cli.Cli
-Running is cli.Cli
 
-fn Sampling.settings(self) -> Settings {
-  patience = Patience { settle: @settle, irreversible: @settle_irreversible }
+fn Sampling.settings(self, keeping: Keeping = Keeping {}) -> Settings {
+  patience = Patience {
+    settle: @settle,
+    irreversible: @settle_irreversible,
+    reversals: keeping.reversals,
+  }
+
   Settings { patience, interval: @interval, window: @window }
 }
 
@@ -106,26 +113,26 @@ fn run(command: Command) -> u8 {
 
   // Threads are put back just when that's asked for.
   claim before trial.watch_and_restore(_, _, _) {
-    command is :watch(_, _, _, watching) and watching.restore
+    command is :watch(_, _, _, _, watching) and watching.restore
   }
 
   claim before watch_command.watch(_, _, _) {
-    command is :watch(_, _, _, watching) and not watching.restore
+    command is :watch(_, _, _, _, watching) and not watching.restore
   }
 
   // The options set the waits and the limit of reversals.
   claim before keep_and_judge(_, settings, _, _) {
-    command is :watch(_, _, sampling, watching)
+    command is :watch(_, _, sampling, keeping, _)
       and settings.interval == sampling.interval
       and settings.window == sampling.window
       and settings.patience.settle == sampling.settle
       and settings.patience.irreversible == sampling.settle_irreversible
-      and settings.patience.reversals == watching.reversals
+      and settings.patience.reversals == keeping.reversals
   }
 
   // The rules and the process are the ones that the command names.
   claim before keep_and_judge(used, _, max_samples, _) {
-    command is :watch(file, pid, _, watching)
+    command is :watch(file, pid, _, _, watching)
       and last read_rules(opened) returned loaded
       and identical(opened, file)
       and used == loaded
@@ -135,7 +142,7 @@ fn run(command: Command) -> u8 {
 
   // The same goes for `run`, which starts nothing unless its rules have been read.
   claim before start_and_keep(used, settings, _) {
-    command is :run(file, _, sampling, options)
+    command is :run(file, _, sampling, keeping)
       and last read_rules(opened) returned loaded
       and identical(opened, file)
       and used == loaded
@@ -143,7 +150,7 @@ fn run(command: Command) -> u8 {
       and settings.window == sampling.window
       and settings.patience.settle == sampling.settle
       and settings.patience.irreversible == sampling.settle_irreversible
-      and settings.patience.reversals == options.reversals
+      and settings.patience.reversals == keeping.reversals
   }
 
   // No program passes just because it wasn't watched for long enough.
@@ -153,7 +160,7 @@ fn run(command: Command) -> u8 {
 
   // The command is carried out, and its outcome is the exit code.
   claim if succeeds and command is :plan(_, _, _) { plan_command.plan returned _ }
-  claim if succeeds and command is :watch(_, _, _, _) {
+  claim if succeeds and command is :watch(_, _, _, _, _) {
     watch_command.watch returned _ or trial.watch_and_restore returned _
   }
 
@@ -182,10 +189,9 @@ fn run(command: Command) -> u8 {
         exit_code(plan_command.plan(loaded, sampling.settings()))
       }
     }
-    :watch(file, pid, sampling, watching) => {
+    :watch(file, pid, sampling, keeping, watching) => {
       loaded = read_rules(file)
-      var settings = sampling.settings()
-      settings.patience.reversals = watching.reversals
+      settings = sampling.settings(keeping)
       needed = samples_needed(loaded, settings)
       if watching.samples is some(samples) and samples < needed { fail TooFewSamples { needed } }
       with Program = Procfs.open(pid, unix.Process.pid()) {
@@ -200,12 +206,10 @@ fn run(command: Command) -> u8 {
         exit_code(outcome)
       }
     }
-    :run(file, words, sampling, options) => {
+    :run(file, words, sampling, keeping) => {
       if not is_after_dashes(words) { fail MisplacedCommand {} }
       if relay.is_needed() { return relay.run_copy() }
-      var settings = sampling.settings()
-      settings.patience.reversals = options.reversals
-      start_and_keep(read_rules(file), settings, words)
+      start_and_keep(read_rules(file), sampling.settings(keeping), words)
     }
   }
 }
