@@ -99,9 +99,7 @@ pub fn Rules.surely_protects(self, traits: Traits) -> Bool {
     every cpu: Percent { is_protected(self, Traits { ..traits, cpu }) }
   }
 
-  @in_order.any(rule => {
-    rule.is_protected and rule.could_match(traits) and not rule.awaits_measurement(traits)
-  })
+  @in_order.any(rule => rule.is_protected and rule.surely_matches(traits))
 }
 
 pub spec fn is_protected(rules: Rules, traits: Traits) -> Bool {
@@ -172,7 +170,6 @@ pub fn Rules.overruled(self, traits: Traits, winner: Rule) -> List<Rule> {
 
   @in_order.filter(rule => {
     disagrees = rule.priority is not none and rule.priority != winner.priority
-    is_match = rule.could_match(traits) and not rule.awaits_measurement(traits)
-    disagrees and is_match and not rule.is_default()
+    disagrees and rule.surely_matches(traits) and not rule.is_default()
   })
 }
