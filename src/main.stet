@@ -11,7 +11,6 @@ import ./keeper
 import ./kernel { Kernel }
 import ./launch { CantStart }
 import ./outcome { Outcome }
-import ./output { LostOutput }
 import ./plan_command { ProgramEnded }
 import ./planner { Patience, Reversals, SettleSamples, SeveralSamples }
 import ./procfs { Procfs, Unwatchable }
@@ -26,6 +25,7 @@ import ./run_command { Started }
 import ./settings { Interval, Settings, can_judge, samples_needed }
 import ./standard_error { StandardError }
 import ./supervisor
+import ./system_failure { SystemFailure }
 import ./turn
 import ./watch_command { keep_and_judge }
 
@@ -253,7 +253,7 @@ fn complain(code: u8, message: Str) -> u8 {
 
 fn main() -> u8 {
   command = cli.read<Command>("threadprio") catch e { return cli.report(e) }
-  run(command) catch e {
+  system_failure.in_words(() => run(command)) catch e {
     match e {
       BadRules(bad) => complain(bad_input, bad.message)
       TooFewSamples(few) =>
@@ -263,9 +263,7 @@ fn main() -> u8 {
       CantStart(cause) => complain(bad_input, "can't start {cause.program}: {cause.reason}")
       Unwatchable(reason) => complain(bad_input, reason.message)
       ProgramEnded(_) => complain(bad_input, "the program ended before a plan could be made")
-      io.Error(error) => complain(system_failed, error.unquoted())
-      LostOutput(lost) => complain(system_failed, lost.cause.unquoted())
-      NoAnswer(_) => complain(system_failed, "reading /proc was interrupted")
+      SystemFailure(failure) => complain(system_failed, failure.reason)
     }
   }
 }

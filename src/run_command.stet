@@ -6,13 +6,13 @@ import tasks
 import unix { SignalKind }
 import ./census { Census }
 import ./family { Family }
-import ./output { LostOutput }
 import ./planner { Patience }
 import ./priority { Priority }
 import ./program { Pid }
 import ./rules { Rules }
 import ./settings { Settings }
 import ./supervisor
+import ./system_failure
 import ./turn
 import ./verdict { Verdict }
 
@@ -124,12 +124,10 @@ fn take_turn(rules: Rules, patience: Patience, edit census: Census) -> Text? {
   claim if result is none { turn.sample_and_tend returned _ }
 
   if Family.failure() is some(error) { return error.unquoted() }
-  _ = turn.sample_and_tend(rules, patience, edit census) catch e {
-    return match e {
-      io.Error(error) => error.unquoted()
-      LostOutput(lost) => lost.cause.unquoted()
-      NoAnswer(_) => "reading /proc was interrupted"
-    }
+  _ = system_failure.in_words(
+    () => turn.sample_and_tend(rules, patience, edit census)
+  ) catch failure {
+    return failure.reason
   }
 
   _ = Family.remember(census.tracks.keys())
