@@ -3,10 +3,9 @@
 import subprocess
 import sys
 
-from harness import UNPRIVILEGED, Tool, priority, skip
+from harness import UNPRIVILEGED, Tool, priority, require_nice_0
 
-if priority(0) != "nice 0":
-    skip("the tests aren't running at nice 0")
+require_nice_0()
 
 # With samples this close together, 1 GB takes many of them to free.
 PACE = "--interval=5ms"

@@ -41,6 +41,18 @@ def priority(tid):
     return "idle" if policy == "idle" else f"{policy} {os.getpriority(os.PRIO_PROCESS, tid)}"
 
 
+def require_nice_0():
+    if priority(0) != "nice 0":
+        skip("this needs to start at nice 0")
+
+
+def require_privilege():
+    """Skips a script that has to raise priorities, and expects its threads to start at nice 0."""
+    if not IS_PRIVILEGED:
+        skip("this needs CAP_SYS_NICE")
+    require_nice_0()
+
+
 def is_running(pid):
     try:
         with open(f"/proc/{pid}/stat") as stat:

@@ -3,10 +3,9 @@
 import itertools
 import time
 
-from harness import IS_PRIVILEGED, Puppet, Tool, priority, skip
+from harness import Puppet, Tool, priority, require_privilege
 
-if not IS_PRIVILEGED or priority(0) != "nice 0":
-    skip("this needs CAP_SYS_NICE, and to start at nice 0")
+require_privilege()
 
 RULES = """
 protect render name=Render* -> nice -5

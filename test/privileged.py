@@ -3,10 +3,9 @@
 import os
 import time
 
-from harness import IS_PRIVILEGED, Puppet, Tool, priority, skip, wait_until
+from harness import Puppet, Tool, priority, require_privilege, wait_until
 
-if not IS_PRIVILEGED or priority(0) != "nice 0":
-    skip("this needs CAP_SYS_NICE, and to start at nice 0")
+require_privilege()
 
 RULES = """
 role helper command="sleep 6?"

@@ -5,10 +5,9 @@ import resource
 import signal
 import time
 
-from harness import IS_PRIVILEGED, UNPRIVILEGED, Puppet, Tool, is_running, priority, skip, wait_until
+from harness import UNPRIVILEGED, Puppet, Tool, is_running, priority, require_privilege, wait_until
 
-if not IS_PRIVILEGED or priority(0) != "nice 0":
-    skip("this needs CAP_SYS_NICE, and to start at nice 0")
+require_privilege()
 
 RULES = """
 rule background  name=bg-*   -> nice 10

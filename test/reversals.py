@@ -1,9 +1,8 @@
 #!/usr/bin/env python3
 """`--reversals`, under both of the commands that take it."""
-from harness import IS_PRIVILEGED, Puppet, Run, Tool, priority, skip, wait_until
+from harness import Puppet, Run, Tool, require_privilege, wait_until
 
-if not IS_PRIVILEGED or priority(0) != "nice 0":
-    skip("this needs CAP_SYS_NICE, and to start at nice 0")
+require_privilege()
 
 RULES = "rule background name=bg-* -> nice 10"
 CHANGED = '"bg-1" changed: nice 0 -> nice 10 (rule background), verified'

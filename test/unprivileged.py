@@ -1,9 +1,8 @@
 #!/usr/bin/env python3
 """The headset team's problem, for a user who can lower a priority but not raise one."""
-from harness import UNPRIVILEGED, Puppet, Tool, priority, skip
+from harness import UNPRIVILEGED, Puppet, Tool, priority, require_nice_0
 
-if priority(0) != "nice 0":
-    skip("the tests aren't running at nice 0")
+require_nice_0()
 
 RULES = """
 rule background name=bg-* -> nice 10

@@ -5,10 +5,9 @@ import subprocess
 import sys
 import time
 
-from harness import IS_PRIVILEGED, PUPPET, UNPRIVILEGED, Run, priority, skip, wait_until
+from harness import PUPPET, UNPRIVILEGED, Run, priority, require_privilege, wait_until
 
-if not IS_PRIVILEGED or priority(0) != "nice 0":
-    skip("this needs CAP_SYS_NICE, and to start at nice 0")
+require_privilege()
 
 RULES = """
 protect render   name=Render*  -> nice -5
