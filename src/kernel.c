@@ -1,6 +1,5 @@
 // The C side of kernel.stet.
 // cc:
-#define _GNU_SOURCE
 #include "stet.h"
 #include <errno.h>
 #include <sched.h>
