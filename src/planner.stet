@@ -17,6 +17,7 @@ pub data Patience {
 }
 
 // A thread that stays unsettled for this many samples is reported, and judged by its latest name.
+// `--settle` may be any Int, so ten times it needs a wider type.
 pub fn Patience.unsettled_limit(self) -> i128 { 10 * i128(@settle) }
 
 // The priority that a thread should have, and the rule that says so. With no rule, the goal is to
