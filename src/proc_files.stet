@@ -7,11 +7,16 @@ pub const clock_tick = 10ms
 
 const pf_exiting = 4
 
+// How far a thread has got in ending.
+pub type Life =
+  | alive
+  | exiting  // It has begun to exit, and may take seconds to free its process's memory.
+  | exited   // It's a zombie, or dead.
+
 pub data Stat {
   id: Int,
   name: List<u8>,
-  has_exited: Bool,
-  is_exiting: Bool = false,
+  life: Life,
   is_runnable: Bool,
   parent: Int,
   cpu_time: Duration,
@@ -28,8 +33,7 @@ pub fn parse_stat(bytes: [u8]) -> Stat? {
   Stat {
     id: try id.trim().to_int(),
     name: copy name,
-    has_exited: (try fields.first()) is ['Z'] | ['X'],
-    is_exiting: ((try number(fields, 9)) & pf_exiting) != 0,
+    life: try parse_life(fields),
     is_runnable: (try fields.first()) is ['R'],
     parent: try number(fields, 4),
     cpu_time: clock_tick * (try number(fields, 14)) + clock_tick * (try number(fields, 15)),
@@ -41,6 +45,12 @@ pub fn parse_stat(bytes: [u8]) -> Stat? {
 
 // proc(5) numbers the fields from 1, and the first one after the name is the third.
 fn number(fields: [[u8]], field: u8) -> Int? { (try fields.get(Int(field) - 3)).to_int() }
+
+fn parse_life(fields: [[u8]]) -> Life? {
+  flags = try number(fields, 9)
+  if (try fields.first()) is ['Z'] | ['X'] { return :exited }
+  if (flags & pf_exiting) != 0 { :exiting } else { :alive }
+}
 
 fn parse_scheduling(fields: [[u8]]) -> Scheduling? {
   nice = try Nice.of(try number(fields, 19))

@@ -6,7 +6,7 @@ test "a line that Linux wrote is read" {
   expect parse_stat(line) == Stat {
     id: 1907,
     name: copy "cat".bytes,
-    has_exited: false,
+    life: :alive,
     is_runnable: true,
     parent: 1900,
     cpu_time: 90ms,
@@ -19,7 +19,7 @@ test "a line that Linux wrote is read" {
 test "no name can pass for the other fields" (rest: List<u8>) {
   name = concat([each("", ") Z 1 ", "(\n"), rest])
   stat = parse_stat(StatFile { id: 3, name, parent: 2 }.bytes()) else panic("it wasn't read")
-  expect stat.name == name and stat.parent == 2 and not stat.has_exited
+  expect stat.name == name and stat.parent == 2 and stat.life == :alive
 }
 
 fn priority_of(policy: Int, level: Int = 0) -> Priority? {

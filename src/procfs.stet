@@ -225,7 +225,7 @@ fn Procfs.read_once(self, pid: Pid, tid: Pid, limits: Limits) -> Thread? {
 // of roles, and may then take seconds to free its process's memory.
 fn thread_stat(pid: Pid, tid: Pid) -> Stat? {
   stat = try read_parsed("/proc/{pid}/task/{tid}/stat", proc_files.parse_stat)
-  if stat.has_exited or stat.is_exiting { none } else { stat }
+  if stat.life == :alive { stat } else { none }
 }
 
 // A read that meets an exec by a later thread shows the process as dead. That thread has taken over
@@ -235,7 +235,7 @@ fn running_process(pid: Pid) -> Stat? { process_stat(pid) else process_stat(pid)
 // A process whose first thread has exited looks like a zombie, but still runs if it has others.
 fn process_stat(pid: Pid) -> Stat? {
   stat = try read_parsed("/proc/{pid}/stat", proc_files.parse_stat)
-  if stat.has_exited and stat.thread_count <= 1 { none } else { stat }
+  if stat.life == :exited and stat.thread_count <= 1 { none } else { stat }
 }
 
 // Where /proc is mounted with hidepid, other users' processes can't be read.
