@@ -27,7 +27,7 @@ These are the ones that neither SPEC.md nor README.md gives.
 - A change of roles counts as a rename does: it starts both the wait for a steady name and the measurement of activity again.
 - A name that's gone again by the look just before the change hasn't settled, so that sample counts as unsettled.
 - A thread that's reported as unsettled, is then judged, and fails to settle for as long again, is reported again.
-- A thread awaits a measurement if its winning rule asks about activity, or if a protection that may not apply holds its change or undo back, or asks for an undo that can't be made. So does a protected thread that its rule or a default would demote, even if no rule asks about activity. If such a thread is renamed faster than `--window`, it gets the `unsettled` line, but isn't off its priority.
+- A thread awaits a measurement if its winning rule asks about activity, or if a protection that may not apply holds its change or undo back, or asks for an undo that can't be made. So does a protected thread that its rule or a default would demote, even if no rule asks about activity, unless it's a deadline thread. If such a thread is renamed faster than `--window`, it gets the `unsettled` line, but isn't off its priority.
 - Activity is an average since the latest sample that's at least a window old, so it covers any time for which the tool was stopped or its output was blocked.
 - A thread that didn't sleep during the window counts as 100% busy, however little of a core it got. One that the tool has changed only counts as quieter when a sample finds it asleep.
 
