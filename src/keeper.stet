@@ -184,6 +184,9 @@ pub fn disagreements(rules: Rules, track: Track) -> List<Finding> {
 
 fn change(rules: Rules, patience: Patience, edit track: Track, goal: Goal) -> Finding? {
   proved require planner.may_change(rules, patience, track, goal.priority)
+  claim if succeeds and goal.rule is not none and Kernel.set_priority returned :done {
+    track.ledger.last_given == goal.priority
+  }
 
   match changes.attempt(rules, patience, track, goal.priority) {
     :verified => {
